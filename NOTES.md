@@ -1,0 +1,16 @@
+# Notes
+
+## Open questions about the spec
+- **Does "no memory beyond the packed records" cover a search too?** We take it to. A search keeps its place in a queue of fixed size and never allocates. The price is that one which outgrows its queue has to read some listings again.
+- **Is "a desired wage" hourly, or a weekly income?** We take it as an hourly rate, like all other pay here. "More hours" is how far the seeker's upper limit has to rise before some job in range pays that rate.
+- **How long is a month or a year?** We count 52 weeks, 26 fortnights, 24 half months and 12 months to the year, as payrolls do.
+- **What if two filings of one job disagree on its hours or its hourly rate?** We refuse the listings and name the job, since showing either filing would be a guess.
+
+## Rules that must always hold
+1. I'm shown every job in my occupations that fits my hours, and no other.
+2. Pay never rises as my list goes on.
+3. Pay is compared exactly as an hourly rate, however it was quoted.
+4. I never see a job twice, however many of my occupations it's filed under.
+5. The extra hours that I'm told of reach my wage, and no fewer would.
+6. Arranging and searching take no memory beyond the records, and lose none of them.
+7. A search reads few listings beyond those that it returns.

@@ -1,0 +1,3 @@
+# bestpay
+
+A Stet package that streams the best-paid jobs within a range of weekly hours.
