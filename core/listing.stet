@@ -1,0 +1,58 @@
+// The packed record, and the order in which a search returns records.
+import ./pay { Period, Rate, WeeklyMinutes, minutes_in_week, quoted_rate }
+
+// One job, filed under one occupation, in 16 bytes. A job with two occupations has two listings.
+pub type Listing {
+  pub readonly job: u32,
+  pub readonly occupation: u32,
+  pub readonly pay: u32,
+  pub readonly minutes: WeeklyMinutes,
+  pub readonly per: Period,
+} where per is :hour or minutes > 0
+
+Listing is Equal
+
+pub type HoursError = outside_a_week | not_whole_minutes | salary_without_hours
+
+HoursError is Shown {
+  fn text(self) -> Text {
+    match self {
+      :outside_a_week => "weekly hours have to be from 0 to 168"
+      :not_whole_minutes => "weekly hours have to be a whole number of minutes"
+      :salary_without_hours => "a job with no weekly hours has to be paid by the hour"
+    }
+  }
+}
+
+// The hours are for each week. The pay is for each period, in the currency's smallest unit.
+pub fn Listing.new(job: u32, occupation: u32, hours: Duration, pay: u32, per: Period) -> Listing
+    fails HoursError {
+  claim succeeds == (0s <= hours <= 168h and hours % 1m == 0s and (per is :hour or hours > 0s))
+  claim if succeeds {
+    result.hours() == hours
+      and (result.job, result.occupation, result.pay, result.per) == (job, occupation, pay, per)
+  }
+
+  if hours < 0s or hours > minutes_in_week * 1m { fail :outside_a_week }
+  if hours % 1m != 0s { fail :not_whole_minutes }
+  if hours == 0s and per is not :hour { fail :salary_without_hours }
+  Listing { job, occupation, pay, minutes: u16(hours / 1m), per }
+}
+
+pub fn Listing.hours(self) -> Duration { Int(@minutes) * 1m }
+
+pub inline fn Listing.rate(self) -> Rate { quoted_rate(@pay, @per, @minutes) }
+
+// A listing's place in a list of results. All the filings of one job have the same rank.
+pub data Rank { rate: Rate, minutes: WeeklyMinutes, job: u32 }
+
+pub inline fn rank_of(listing: Listing) -> Rank {
+  Rank { rate: listing.rate(), minutes: listing.minutes, job: listing.job }
+}
+
+// Better pay comes first, then fewer hours, and then the lower job number.
+pub inline fn Rank.is_before(self, other: Rank) -> Bool {
+  difference = @rate.compare(other.rate)
+  if difference != 0 { return difference > 0 }
+  if @minutes != other.minutes { @minutes < other.minutes } else { @job < other.job }
+}

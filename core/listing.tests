@@ -1,0 +1,48 @@
+fn rate(hours: Duration, pay: u32, per: Period) -> Rate { Listing(1, 1, hours, pay, per).rate() }
+
+test "every way to quote $24 an hour gives the same rate" {
+  quote = each(
+    rate(20h, 24_00, :hour),
+    rate(0h, 24_00, :hour),
+    rate(20h, 120_00, :day(4)),
+    rate(20h, 480_00, :week),
+    rate(20h, 960_00, :fortnight),
+    rate(20h, 1_040_00, :half_month),
+    rate(20h, 2_080_00, :month),
+    rate(37.5h, 46_800_00, :year),
+  )
+
+  expect quote.compare(Rate.hourly(24_00)) == 0 and quote.per_hour_rounded_down() == 24_00
+}
+
+test "a cent a year decides between two rates" {
+  expect rate(40h, 49_920_01, :year).compare(Rate.hourly(24_00)) > 0
+  expect rate(40h, 49_919_99, :year).compare(Rate.hourly(24_00)) < 0
+  expect rate(40h, 49_919_99, :year).per_hour_rounded_down() == 23_99
+}
+
+test "the highest and lowest rates can be compared" {
+  most = u32.max_value()
+  expect rate(1m, most, :day(7)).compare(rate(168h, most, :day(7))) > 0
+  expect rate(168h, 1, :year).compare(rate(1m, most, :day(7))) < 0
+  expect rate(168h, 1, :year).compare(Rate.hourly(0)) > 0
+}
+
+test "hours that no job could have are refused" {
+  expect Listing(1, 1, each(-1m, 168h + 1m, 100_000h), 100, :hour) fails :outside_a_week
+  expect Listing(1, 1, 20h + 1s, 100, :hour) fails :not_whole_minutes
+  expect Listing(1, 1, 0h, 100, :week) fails :salary_without_hours
+}
+
+test "better pay ranks first, then fewer hours, then the lower job number" {
+  ranks = [
+    rank_of(Listing(9, 1, 30h, 25_00, :hour)),
+    rank_of(Listing(8, 1, 10h, 240_00, :week)),
+    rank_of(Listing(1, 1, 20h, 24_00, :hour)),
+    rank_of(Listing(2, 1, 20h, 480_00, :week)),
+  ]
+
+  i = each(0..4)
+  j = each(0..4)
+  expect ranks[i].is_before(ranks[j]) == (i < j)
+}

@@ -1,0 +1,47 @@
+// Pay as it's quoted, and as an exact hourly rate.
+
+pub const minutes_in_week = 7 * 24 * 60
+const weeks_in_year = 52
+const most_periods_in_year = 7 * weeks_in_year
+
+pub type WeeklyMinutes = u16 where it <= minutes_in_week
+pub type DaysPerWeek = u8 where 1 <= it <= 7
+
+// What one amount of pay buys. A day rate needs the number of days that are worked each week.
+pub type Period = hour | day(DaysPerWeek) | week | fortnight | half_month | month | year
+
+type YearlyPay = Int where 0 <= it < most_periods_in_year << 32
+
+// An hourly rate, kept as a year's pay for working some minutes each week. Nothing is divided, so
+// nothing is rounded.
+pub type Rate { yearly: YearlyPay, minutes: WeeklyMinutes } where minutes > 0
+
+// The amount is in the currency's smallest unit, such as cents.
+pub fn Rate.hourly(amount: u32) -> Rate {
+  Rate { yearly: Int(amount) * weeks_in_year, minutes: 60 }
+}
+
+// The rate of a job that pays this amount each period, for these minutes each week.
+pub inline fn quoted_rate(amount: u32, per: Period, minutes: WeeklyMinutes) -> Rate {
+  require per is :hour or minutes > 0
+
+  periods: Int = match per {
+    :hour | :week => weeks_in_year
+    :day(days) => Int(days) * weeks_in_year
+    :fortnight => 26
+    :half_month => 24
+    :month => 12
+    :year => 1
+  }
+
+  Rate { yearly: Int(amount) * periods, minutes: if per is :hour { 60 } else { minutes } }
+}
+
+// Positive if this rate is the higher one, negative if it's the lower, and 0 if they're equal.
+pub fn Rate.compare(self, other: Rate) -> Int {
+  @yearly * Int(other.minutes) - other.yearly * Int(@minutes)
+}
+
+// The pay for an hour, rounded down to the currency's smallest unit. This is for showing a rate,
+// and two rates that it shows alike may still differ.
+pub fn Rate.per_hour_rounded_down(self) -> Int { @yearly * 60 / (weeks_in_year * Int(@minutes)) }
