@@ -1,0 +1,52 @@
+import random
+
+fn listing(job: Int, hours: Int, pay: Int) -> Listing {
+  Listing(u32(job), 1, hours * 1h, u32(pay), :hour)
+}
+
+fn tree_of(listings: [Listing]) -> List<Listing> {
+  var tree = copy listings
+  tree.sort_with(is_left_of)
+  arrange(edit tree)
+  tree
+}
+
+fn subtree(tree: [Listing], node: Int) -> List<Listing> {
+  if node > tree.size { return [] }
+  subtree(tree, 2 * node) + [tree[node - 1]] + subtree(tree, 2 * node + 1)
+}
+
+// These listings are all paid by the hour, so the two orders can be stated without the code's.
+fn by_rank(x: Listing) -> (Int, u16, u32) { (-Int(x.pay), x.minutes, x.job) }
+fn by_hours(x: Listing) -> (u16, Int, u32) { (x.minutes, -Int(x.pay), x.job) }
+
+fn expect_a_tree_from(listings: [Listing]) {
+  tree = tree_of(listings)
+  expect tree.sorted_by(by_rank) == listings.sorted_by(by_rank)
+  for node in 2..=tree.size {
+    expect by_rank(tree[node / 2 - 1]) <= by_rank(tree[node - 1])
+    if node.is_power_of_two() { continue }
+    rightmost = subtree(tree, node - 1).map(by_hours).max() else panic("a subtree has a root")
+    expect subtree(tree, node).all(x => rightmost <= by_hours(x))
+  }
+}
+
+test "the best pay is at the root, and fewer hours go to the left" {
+  rows = [(10, 15), (12, 18), (15, 11), (20, 30), (25, 12), (30, 14)]
+  tree = tree_of(rows.map(((hours, pay)) => listing(hours, hours, pay)))
+  expect tree.map(x => x.job) == [20, 12, 30, 10, 15, 25]
+}
+
+test "each size of tree keeps its listings and both orders, with few ties or many" {
+  size = each(0..70)
+  choices = each(1, 3, 100)
+  var rng = random.new(size)
+  expect_a_tree_from(
+    List.filled_by(size, _ => listing(rng.below(choices), rng.below(choices), rng.below(choices)))
+  )
+}
+
+test "pay that rises or falls with the hours makes a tree too" {
+  slope = each(1, -1)
+  expect_a_tree_from(List.filled_by(168, i => listing(i, i, 1000 + slope * i)))
+}
