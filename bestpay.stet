@@ -2,8 +2,10 @@
 
 pub module
 
+import sorted
 import ./core/listing
 import ./core/pay
+import ./core/tree
 
 pub type Listing = listing.Listing
 pub type HoursError = listing.HoursError
@@ -11,3 +13,51 @@ pub type Period = pay.Period
 pub type DaysPerWeek = pay.DaysPerWeek
 pub type WeeklyMinutes = pay.WeeklyMinutes
 pub type Rate = pay.Rate
+
+// The listings, and nothing else. They're in order of occupation, and each occupation's stretch of
+// them is a priority search tree.
+pub type Board { pub readonly listings: List<Listing> }
+
+// Two listings of this job differ in their hours or their hourly rate.
+pub data ConflictingListings { job: u32 }
+
+ConflictingListings is Shown {
+  fn text(self) -> Text {
+    "the listings of job {@job} differ in their hours or hourly rate"
+  }
+}
+
+// Arranges the listings where they are, in n log n time.
+pub fn Board.new(take listings: List<Listing>) -> Board fails ConflictingListings {
+  claim never allocates
+
+  refuse_conflicts(edit listings)
+  sorted.sort_unstable(edit listings, (a, b) => {
+    if a.occupation != b.occupation { a.occupation < b.occupation } else { tree.is_left_of(a, b) }
+  })
+
+  var start = 0
+  while start < listings.size {
+    occupation = listings[start].occupation
+    size = listings[start..].partition_point(each => each.occupation == occupation)
+    tree.arrange(edit listings[start..start + size])
+    start += size
+  }
+
+  Board { listings }
+}
+
+// Gives the list back, to be changed and arranged again.
+pub fn Board.into_listings(take self) -> List<Listing> { take @listings }
+
+// A search can drop a repeat without remembering what it has returned only because a job's listings
+// all rank alike, and so come up one after another.
+fn refuse_conflicts(edit listings: [Listing]) fails ConflictingListings {
+  sorted.sort_unstable(edit listings, (a, b) => a.job < b.job)
+  for at in 1..listings.size {
+    (a, b) = (listings[at - 1], listings[at])
+    if a.job == b.job and (a.minutes != b.minutes or a.rate().compare(b.rate()) != 0) {
+      fail ConflictingListings { job: a.job }
+    }
+  }
+}
