@@ -5,6 +5,8 @@ pub module
 import sorted
 import ./core/listing
 import ./core/pay
+import ./core/reader { Window }
+import ./core/search
 import ./core/tree
 
 pub type Listing = listing.Listing
@@ -13,6 +15,9 @@ pub type Period = pay.Period
 pub type DaysPerWeek = pay.DaysPerWeek
 pub type WeeklyMinutes = pay.WeeklyMinutes
 pub type Rate = pay.Rate
+pub type Search<room> = search.Search<room>
+
+pub const default_room = 256
 
 // The listings, and nothing else. They're in order of occupation, and each occupation's stretch of
 // them is a priority search tree.
@@ -45,6 +50,32 @@ pub fn Board.new(take listings: List<Listing>) -> Board fails ConflictingListing
   }
 
   Board { listings }
+}
+
+// Streams the jobs of these occupations whose weekly hours are from `least` to `most`, including
+// both. Better pay comes first, then fewer hours, and then the lower job number.
+pub fn Board.search(
+  self,
+  occupations: [u32],
+  least: Duration,
+  most: Duration,
+) -> Search<default_room> {
+  claim never allocates
+
+  @search_with_room<default_room>(occupations, least, most)
+}
+
+// Gives the same jobs as `search`. With more room, a long search reads fewer listings twice.
+pub fn Board.search_with_room<room>(
+  self,
+  occupations: [u32],
+  least: Duration,
+  most: Duration,
+) -> Search<room> {
+  require room >= 2
+  claim never allocates
+
+  search.start<room>(@listings, occupations, Window(least, most))
 }
 
 // Gives the list back, to be changed and arranged again.

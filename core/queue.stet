@@ -12,7 +12,7 @@ pub type Queue<T: Plain, room> {
 
   // Once something has been forgotten, this is the worst rank that was kept.
   horizon: Rank? = none,
-} where size <= room
+} where size <= room and room >= 2
 
 // The filler only gives the unused entries a value.
 pub fn Queue.new<T: Plain, room>(filler: Ranked<T>) -> Queue<T, room> {

@@ -1,0 +1,106 @@
+// Streams the listings of several trees, best first.
+//
+// One queue holds the nodes whose parents have been passed, from all the trees. Taking the best of
+// them and adding its children gives the listings in order of rank.
+import ./listing { Listing, Rank, rank_of }
+import ./pay { Rate }
+import ./queue { Queue, Ranked }
+import ./reader { Reader, Tree, Window }
+import ./tree { Node }
+
+data Place { tree: Tree, node: Node }
+
+// A search in progress, which borrows its board and its occupations. `room` is the number of
+// listings that it can keep waiting.
+pub type Search<room> {
+  reader: Reader,
+  occupations: [u32],
+  window: Window,
+  waiting: Queue<Place, room>,
+
+  // Every job up to this rank has been returned, or lies outside the window.
+  passed: Rank? = none,
+}
+
+pub fn start<room>(listings: [Listing], occupations: [u32], window: Window) -> Search<room> {
+  filler = Ranked {
+    rank: Rank { rate: Rate.hourly(0), minutes: 0, job: 0 },
+    value: Place { tree: Tree { start: 0, size: 0 }, node: 1 },
+  }
+
+  var search = Search<room> {
+    reader: Reader(listings),
+    occupations,
+    window,
+    waiting: Queue<Place, room>(filler),
+  }
+
+  search.fill_queue()
+  search
+}
+
+pub Search<room> is Iterator {
+  // Returns the best job that hasn't been returned yet, or none if there are no more.
+  fn next(edit self) -> Listing? {
+    claim never allocates
+
+    loop {
+      best = @waiting.pop() else {
+        if not @waiting.has_forgotten() { return none }
+        @fill_queue()
+        continue
+      }
+
+      Place { tree, node } = best.value
+      @offer(tree, 2 * node)
+      @offer(tree, 2 * node + 1)
+
+      listing = @reader.at(tree, node)
+      if has_passed(@passed, listing) { continue }  // It's another listing of the last job.
+      @passed = rank_of(listing)
+      if @window.has(listing) { return listing }
+    }
+  }
+}
+
+// How many times the search has read a listing so far, for any reason.
+pub fn Search.reads<room>(self) -> Size { @reader.reads }
+
+inline fn Search.offer<room>(edit self, tree: Tree, node: Node) {
+  if node > tree.size { return }
+  listing = @reader.at(tree, node)
+  if @reader.may_reach(@window, tree, node, listing) { @enqueue(tree, node, listing) }
+}
+
+inline fn Search.enqueue<room>(edit self, tree: Tree, node: Node, listing: Listing) {
+  @waiting.offer(Ranked { rank: rank_of(listing), value: Place { tree, node } })
+}
+
+// Queues the topmost nodes that haven't been passed. At first those are the roots. Later this
+// recovers what a full queue had to forget.
+fn Search.fill_queue<room>(edit self) {
+  @waiting.clear()
+  for occupation in @occupations {
+    tree = @reader.tree_of(occupation)
+    tree.walk(node => {
+      listing = @reader.at(tree, node)
+      if not @reader.may_reach(@window, tree, node, listing) { return false }
+      if has_passed(@passed, listing) { return not @has_passed_subtree(tree, node) }
+      @enqueue(tree, node, listing)
+      false
+    })
+  }
+}
+
+// Listings with equal hours are in order of rank across the tree. So if a subtree lies between two
+// of those, and the second has been passed, all of it has.
+fn Search.has_passed_subtree<room>(edit self, tree: Tree, node: Node) -> Bool {
+  right = @reader.right_bound(tree, node) else return false
+  has_passed(@passed, right)
+    and @reader.left_bound(tree, node) is some(left)
+    and left.minutes == right.minutes
+}
+
+inline fn has_passed(passed: Rank?, listing: Listing) -> Bool {
+  passed is some(last) and not last.is_before(rank_of(listing))
+}
