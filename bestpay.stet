@@ -5,7 +5,8 @@ pub module
 import sorted
 import ./core/listing
 import ./core/pay
-import ./core/reader { Window }
+import ./core/reach
+import ./core/reader { Reader, Window }
 import ./core/search
 import ./core/tree
 
@@ -76,6 +77,26 @@ pub fn Board.search_with_room<room>(
   claim never allocates
 
   search.start<room>(@listings, occupations, Window(least, most))
+}
+
+// Working `extra` more each week brings this listing into range.
+pub data MoreHours { extra: Duration, listing: Listing }
+
+// Says how far `most` has to rise before a search finds a job that pays the wage or more, which is
+// 0s if it already does. The listing is the best paid of the shortest such jobs. Returns none if
+// more hours wouldn't help.
+pub fn Board.more_hours_for(
+  self,
+  wage: Rate,
+  occupations: [u32],
+  least: Duration,
+  most: Duration,
+) -> MoreHours? {
+  claim never allocates
+
+  var reader = Reader(@listings)
+  listing = try reach.shortest_paying(edit reader, wage, occupations, Window(least, most).least)
+  MoreHours { extra: max(listing.hours() - most, 0s), listing }
 }
 
 // Gives the list back, to be changed and arranged again.

@@ -39,6 +39,22 @@ pub fn search(
   seen.keys()
 }
 
+// The shortest job that pays as well as `wanted` does, for `least` hours or more.
+pub fn shortest_paying(
+  listings: [Listing],
+  wanted: Listing,
+  occupations: [u32],
+  least: Duration,
+) -> Listing? {
+  var found = listings.filter(
+    x => occupations.has(x.occupation) and x.hours() >= least and not pays_more(wanted, x)
+  )
+  found.sort_by(x => x.job)
+  found.sort_with(pays_more)
+  found.sort_by(x => x.minutes)
+  found.first()
+}
+
 const periods: List<Period> = [:hour, :day(3), :week, :fortnight, :half_month, :month, :year]
 
 // Each job is filed from one to three times, under occupations 0 to 3, and sometimes twice under

@@ -1,0 +1,61 @@
+import bestpay { Board, Listing, Rate }
+import ./model
+
+// The extra hours and the job, for someone who can work from 18 to 26 hours in occupation 1 or 2.
+fn advice(wage: u32) -> (Duration, u32)? {
+  board = Board([
+    Listing(1, 1, 10h, 90_00, :hour),
+    Listing(2, 1, 20h, 25_00, :hour),
+    Listing(3, 2, 27.5h, 825_00, :week),  // $30 an hour
+    Listing(4, 1, 32h, 34_00, :hour),
+    Listing(5, 2, 32h, 58_240_00, :year),  // $35 an hour
+    Listing(6, 3, 27h, 90_00, :hour),
+  ])
+
+  more = try board.more_hours_for(Rate.hourly(wage), [1, 2], 18h, 26h)
+  (more.extra, more.listing.job)
+}
+
+test advice {
+  0     => (0s, 2)
+  25_00 => (0s, 2)
+  25_01 => (1.5h, 3)
+  30_00 => (1.5h, 3)
+  30_01 => (6h, 5)
+  35_00 => (6h, 5)
+  35_01 => none
+}
+
+test "an empty board reaches no wage" {
+  expect Board([]).more_hours_for(Rate.hourly(0), [1], 0h, 1h) is none
+}
+
+test "the advice agrees with the model, and with a search" (seed: u32, size: u8) {
+  variety = each(1, 3, 12, 160)
+  listings = model.random_listings(seed, 1 + Int(size), variety)
+  board = Board(listings)
+  occupations: List<u32> = [seed % 5, seed / 5 % 5]
+  least = Int(seed) % (variety + 2) * 1h
+  most = Int(seed) / 256 % (variety + 1) * 1h
+  for wanted in listings.first_items(8) {
+    expected = model.shortest_paying(listings, wanted, occupations, least)
+    found = board.more_hours_for(wanted.rate(), occupations, least, most)
+    expect found?.listing.job == expected?.job
+
+    more = found else continue
+    expect more.extra >= 0s and reaches(board, wanted, occupations, least, most + more.extra)
+    if more.extra > 0s {
+      expect not reaches(board, wanted, occupations, least, most + more.extra - 1us)
+    }
+  }
+}
+
+fn reaches(
+  board: Board,
+  wanted: Listing,
+  occupations: [u32],
+  least: Duration,
+  most: Duration,
+) -> Bool {
+  board.search(occupations, least, most).first() is some(best) and not model.pays_more(wanted, best)
+}
