@@ -42,4 +42,12 @@ pub proof fn better_pay_ranks_first(a: Listing, b: Listing) {
 pub proof fn ranks_are_in_one_order(a: Rank, b: Rank, c: Rank) {
   claim not (a.is_before(b) and b.is_before(a))
   claim if a.is_before(b) and b.is_before(c) { a.is_before(c) }
+
+  rates_are_in_one_order(a.rate, b.rate, c.rate)
+}
+
+proof fn rates_are_in_one_order(a: Rate, b: Rate, c: Rate) {
+  claim if a.compare(b) >= 0 and b.compare(c) >= 0 { a.compare(c) >= 0 }
+  claim if a.compare(b) > 0 and b.compare(c) >= 0 { a.compare(c) > 0 }
+  claim if a.compare(b) >= 0 and b.compare(c) > 0 { a.compare(c) > 0 }
 }

@@ -52,7 +52,9 @@ pub inline fn rank_of(listing: Listing) -> Rank {
 
 // Better pay comes first, then fewer hours, and then the lower job number.
 pub inline fn Rank.is_before(self, other: Rank) -> Bool {
-  difference = @rate.compare(other.rate)
-  if difference != 0 { return difference > 0 }
-  if @minutes != other.minutes { @minutes < other.minutes } else { @job < other.job }
+  // `compare` gives a whole number, so adding 0 or 1 only decides a tie, and needs no branch.
+  wins_tie = @tie_break() < other.tie_break()
+  @rate.compare(other.rate) + Int(wins_tie) > 0
 }
+
+inline fn Rank.tie_break(self) -> Int { (Int(@minutes) << 32) + Int(@job) }
