@@ -1,0 +1,23 @@
+import random
+import ./tree
+
+test "finding the shortest job reads a few listings on each level" {
+  var rng = random.new(3)
+  slope = each(-1, 0, 1)
+  var listings = List.filled_by(4000, job => {
+    minutes = rng.below(3000)
+    Listing(u32(job), 0, minutes * 1m, u32(3000 + slope * minutes + rng.below(300)), :hour)
+  })
+
+  listings.sort_with(is_left_of)
+  tree.arrange(edit listings)
+
+  // On each of 12 levels it meets four nodes and a neighbor of each, and finding the tree costs 2.
+  for wage in 0..6600 by 110 {
+    for least in 0..3200 by 160 {
+      var reader = Reader(listings)
+      _ = shortest_paying(edit reader, Rate.hourly(u32(wage)), [0], least)
+      expect reader.reads <= 10 * 12
+    }
+  }
+}

@@ -1,0 +1,52 @@
+import bestpay { Board, Listing }
+import random
+
+// How pay depends on hours. In `best_just_outside`, the jobs that a search from 18 to 26 hours has
+// to pass over outrank all those that it wants, and crowd against its ends.
+type Shape = scattered | rising | falling | flat | best_just_outside
+
+const size = 8000
+const levels = 13
+
+// Occupation 0 and occupation 1 each get `size` listings.
+fn board_of(shape: Shape, step: Duration) -> Board {
+  var rng = random.new(7)
+  Board(List.filled_by(2 * size, job => {
+    hours = rng.between(1, 44h / step) * step
+    pay = match shape {
+      :scattered => rng.below(10_000)
+      :rising => hours / 1m
+      :falling => 10_000 - hours / 1m
+      :flat => 10_000
+      :best_just_outside => if 18h <= hours <= 26h {
+        rng.below(100)
+      } else {
+        10_000 - (hours - 22h).abs() / 1m
+      }
+    }
+
+    Listing(u32(job), u32(job % 2), hours, u32(pay), :hour)
+  }))
+}
+
+// Passing a node reads it and its two children. On each level of a tree, the range's ends cost at
+// most 14 more reads, and finding the tree costs 2.
+test "until its room runs out, a search reads three listings for each job, and a few for each level" {
+  board = board_of(each(Shape.all), each(1m, 1h))
+  occupations: List<u32> = [0, 1]
+  for (least, most) in [(18h, 26h), (20h, 20h), (0h, 168h), (50h, 60h), (26h, 18h)] {
+    var search = board.search(occupations, least, most)
+    for returned in 1..=400 {
+      _ = search.next()
+      expect search.reads() <= 3 * returned + 16 * levels * occupations.size
+    }
+  }
+}
+
+// This runs out of room. It only passes if a refill skips the subtrees that are used up.
+test "with whole hours, a search of the whole board reads under four listings for each job" {
+  board = board_of(each(Shape.all), 1h)
+  var search = board.search([0, 1], 0h, 168h), returned = 0
+  while search.next() is not none { returned += 1 }
+  expect returned == 2 * size and search.reads() < 4 * returned
+}
