@@ -94,6 +94,12 @@ pub fn Board.more_hours_for(
   most: Duration,
 ) -> MoreHours? {
   claim never allocates
+  claim if result is some(more) {
+    more.listing.rate().compare(wage) >= 0
+      and more.listing.hours() >= least
+      and more.extra >= 0s
+      and (most < 0s or more.listing.hours() <= most + more.extra)
+  }
 
   var reader = Reader(@listings)
   listing = try reach.shortest_paying(edit reader, wage, occupations, Window(least, most).least)

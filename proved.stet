@@ -1,5 +1,6 @@
 // Laws that span several calls. This file is only here for its proofs, and users can't import it.
-import ./core/listing { Listing, Rank, rank_of }
+import ./bestpay { Board }
+import ./core/listing { Listing, rank_of }
 import ./core/pay { Rate }
 
 // A listing's pay for one minute, as a fraction: the pay for some stretch of time, over the minutes
@@ -38,16 +39,23 @@ pub proof fn better_pay_ranks_first(a: Listing, b: Listing) {
   claim if rank_of(a).is_before(rank_of(b)) { not pays_more(b, a) }
 }
 
-// So a rule about neighbors in a list of results holds between any two of them.
-pub proof fn ranks_are_in_one_order(a: Rank, b: Rank, c: Rank) {
-  claim not (a.is_before(b) and b.is_before(a))
-  claim if a.is_before(b) and b.is_before(c) { a.is_before(c) }
+// Whatever the board, a search keeps to its hours, and each job ranks after the one before it.
+pub fn search_to_the_end(
+  board: Board,
+  occupations: [u32],
+  least: Duration,
+  most: Duration,
+) -> List<Listing> {
+  claim every listing in result { least <= listing.hours() <= most }
+  claim every at in 1..result.size { rank_of(result[at - 1]).is_before(rank_of(result[at])) }
 
-  rates_are_in_one_order(a.rate, b.rate, c.rate)
-}
+  var search = board.search(occupations, least, most), found = List<Listing>()
+  loop {
+    invariant search.is_for(least, most)
+    invariant if found.last() is some(last) { search.has_just_passed(last) }
+    invariant every listing in found { least <= listing.hours() <= most }
+    invariant every at in 1..found.size { rank_of(found[at - 1]).is_before(rank_of(found[at])) }
 
-proof fn rates_are_in_one_order(a: Rate, b: Rate, c: Rate) {
-  claim if a.compare(b) >= 0 and b.compare(c) >= 0 { a.compare(c) >= 0 }
-  claim if a.compare(b) > 0 and b.compare(c) >= 0 { a.compare(c) > 0 }
-  claim if a.compare(b) >= 0 and b.compare(c) > 0 { a.compare(c) > 0 }
+    found.push(search.next() else return found)
+  }
 }

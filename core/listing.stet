@@ -1,5 +1,5 @@
 // The packed record, and the order in which a search returns records.
-import ./pay { Period, Rate, WeeklyMinutes, minutes_in_week, quoted_rate }
+import ./pay { Period, Rate, WeeklyMinutes, minutes_in_week, quoted_rate, rates_are_in_one_order }
 
 // One job, filed under one occupation, in 16 bytes. A job with two occupations has two listings.
 pub type Listing {
@@ -58,3 +58,10 @@ pub inline fn Rank.is_before(self, other: Rank) -> Bool {
 }
 
 inline fn Rank.tie_break(self) -> Int { (Int(@minutes) << 32) + Int(@job) }
+
+pub proof fn ranks_are_in_one_order(a: Rank, b: Rank, c: Rank) {
+  claim not (a.is_before(b) and b.is_before(a))
+  claim if a.is_before(b) and b.is_before(c) { a.is_before(c) }
+
+  rates_are_in_one_order(a.rate, b.rate, c.rate)
+}

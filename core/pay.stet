@@ -45,3 +45,9 @@ pub fn Rate.compare(self, other: Rate) -> Int {
 // The pay for an hour, rounded down to the currency's smallest unit. This is for showing a rate,
 // and two rates that it shows alike may still differ.
 pub fn Rate.per_hour_rounded_down(self) -> Int { @yearly * 60 / (weeks_in_year * Int(@minutes)) }
+
+pub proof fn rates_are_in_one_order(a: Rate, b: Rate, c: Rate) {
+  claim if a.compare(b) >= 0 and b.compare(c) >= 0 { a.compare(c) >= 0 }
+  claim if a.compare(b) > 0 and b.compare(c) >= 0 { a.compare(c) > 0 }
+  claim if a.compare(b) >= 0 and b.compare(c) > 0 { a.compare(c) > 0 }
+}

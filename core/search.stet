@@ -2,7 +2,7 @@
 //
 // One queue holds the nodes whose parents have been passed, from all the trees. Taking the best of
 // them and adding its children gives the listings in order of rank.
-import ./listing { Listing, Rank, rank_of }
+import ./listing { Listing, Rank, rank_of, ranks_are_in_one_order }
 import ./pay { Rate }
 import ./queue { Queue, Ranked }
 import ./reader { Reader, Tree, Window }
@@ -43,8 +43,16 @@ pub Search<room> is Iterator {
   // Returns the best job that hasn't been returned yet, or none if there are no more.
   fn next(edit self) -> Listing? {
     claim never allocates
+    claim @window == old @window
+    claim if result is some(found) {
+      @window.has(found) and @passed == rank_of(found) and not has_passed(old @passed, found)
+    }
 
     loop {
+      invariant if old @passed is some(first) {
+        @passed is some(last) and (first == last or first.is_before(last))
+      }
+
       best = @waiting.pop() else {
         if not @waiting.has_forgotten() { return none }
         @fill_queue()
@@ -56,8 +64,14 @@ pub Search<room> is Iterator {
       @offer(tree, 2 * node + 1)
 
       listing = @reader.at(tree, node)
-      if has_passed(@passed, listing) { continue }  // It's another listing of the last job.
-      @passed = rank_of(listing)
+      rank = rank_of(listing)
+      if @passed is some(last) and not last.is_before(rank) {
+        if rank.job == last.job { continue }  // It's another listing of the same job.
+        panic("the queue gives listings in order of rank")
+      }
+
+      proof ranks_are_in_one_order(old @passed else rank, @passed else rank, rank)
+      @passed = rank
       if @window.has(listing) { return listing }
     }
   }
@@ -103,4 +117,14 @@ fn Search.has_passed_subtree<room>(edit self, tree: Tree, node: Node) -> Bool {
 
 inline fn has_passed(passed: Rank?, listing: Listing) -> Bool {
   passed is some(last) and not last.is_before(rank_of(listing))
+}
+
+// These let proved.stet follow a search from one call to the next.
+
+pub spec fn Search.is_for<room>(self, least: Duration, most: Duration) -> Bool {
+  @window == Window(least, most)
+}
+
+pub spec fn Search.has_just_passed<room>(self, listing: Listing) -> Bool {
+  @passed == rank_of(listing)
 }
