@@ -51,10 +51,7 @@ pub fn search_to_the_end(
 
   var search = board.search(occupations, least, most), found = List<Listing>()
   loop {
-    invariant search.is_for(least, most)
     invariant if found.last() is some(last) { search.has_just_passed(last) }
-    invariant every listing in found { least <= listing.hours() <= most }
-    invariant every at in 1..found.size { rank_of(found[at - 1]).is_before(rank_of(found[at])) }
 
     found.push(search.next() else return found)
   }

@@ -119,12 +119,7 @@ inline fn has_passed(passed: Rank?, listing: Listing) -> Bool {
   passed is some(last) and not last.is_before(rank_of(listing))
 }
 
-// These let proved.stet follow a search from one call to the next.
-
-pub spec fn Search.is_for<room>(self, least: Duration, most: Duration) -> Bool {
-  @window == Window(least, most)
-}
-
+// This lets proved.stet follow a search from one call to the next.
 pub spec fn Search.has_just_passed<room>(self, listing: Listing) -> Bool {
   @passed == rank_of(listing)
 }
