@@ -14,3 +14,11 @@
 5. The extra hours that I'm told of reach my wage, and no fewer would.
 6. Arranging and searching take no memory beyond the records, and lose none of them.
 7. A search reads few listings beyond those that it returns.
+
+## Other rules
+- A job that's filed under several requested occupations is returned as one of those listings, with no promise of which.
+- Filing a job twice under one occupation, or requesting an occupation twice, changes no result.
+- An occupation with no listings, or a range whose `least` is above its `most`, finds nothing and isn't an error.
+- A wage is reached by pay that equals it. The job that's named is the best paid of the shortest that do, even when the range already has one.
+- Jobs with fewer hours than `least` never count toward reaching a wage.
+- All of a board's pay is taken to be in one currency.
