@@ -57,7 +57,7 @@ pub inline fn Rank.is_before(self, other: Rank) -> Bool {
   @rate.compare(other.rate) + Int(wins_tie) > 0
 }
 
-inline fn Rank.tie_break(self) -> Int { (Int(@minutes) << 32) + Int(@job) }
+pub inline fn Rank.tie_break(self) -> Int { (Int(@minutes) << 32) + Int(@job) }
 
 pub proof fn ranks_are_in_one_order(a: Rank, b: Rank, c: Rank) {
   claim not (a.is_before(b) and b.is_before(a))

@@ -25,21 +25,32 @@ pub fn Rate.hourly(amount: u32) -> Rate {
 pub inline fn quoted_rate(amount: u32, per: Period, minutes: WeeklyMinutes) -> Rate {
   require per is :hour or minutes > 0
 
+  // With only constants in its arms, the match is a lookup and not a branch.
+  days: Int = if per is :day(count) { count } else { 1 }
   periods: Int = match per {
-    :hour | :week => weeks_in_year
-    :day(days) => Int(days) * weeks_in_year
+    :hour | :day(_) | :week => weeks_in_year
     :fortnight => 26
     :half_month => 24
     :month => 12
     :year => 1
   }
 
-  Rate { yearly: Int(amount) * periods, minutes: if per is :hour { 60 } else { minutes } }
+  Rate { yearly: Int(amount) * days * periods, minutes: if per is :hour { 60 } else { minutes } }
 }
 
 // Positive if this rate is the higher one, negative if it's the lower, and 0 if they're equal.
 pub fn Rate.compare(self, other: Rate) -> Int {
   @yearly * Int(other.minutes) - other.yearly * Int(@minutes)
+}
+
+// A number that's higher for a higher rate, and the same for an equal one.
+//
+// The division rounds, but never enough to join two rates. If they differ, their cross products
+// differ by a multiple of the gcd of their periods in a year, and the smaller of those periods is
+// at most 12 times that gcd. So they're apart by one part in 12 * 2^32 * 10,080 or more, which is
+// eight times what an F64 can tell apart.
+pub inline fn order_of(rate: Rate) -> Int {
+  Int.wrap((F64(rate.yearly) / F64(rate.minutes)).bits())
 }
 
 // The pay for an hour, rounded down to the currency's smallest unit. This is for showing a rate,

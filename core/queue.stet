@@ -1,78 +1,134 @@
 // A priority queue of fixed size. When it's full it forgets its worse half, and notes from which
-// rank on it has forgotten things, so that what it does return is never out of turn.
+// key on it has forgotten things, so that what it does return is never out of turn.
+//
+// It's a tournament. An entry stays in one slot, and a change replays the matches from that slot
+// to the final, which takes no branch that depends on the keys.
+import hint
 import sorted
-import ./listing { Rank }
+import ./key { Key, after_all, spare_bits }
 
-pub data Ranked<T: Plain> { rank: Rank, value: T }
+const most_slots = 1 << spare_bits
+const first_width = 16
 
 pub type Queue<T: Plain, room> {
-  // The first `size` of these are a binary heap.
-  entries: [Ranked<T>; room],
-  size: Size = 0,
+  // Each key has the number of its slot in its spare bits.
+  keys: [Key; room],
+  values: [T; room],
 
-  // Once something has been forgotten, this is the worst rank that was kept.
-  horizon: Rank? = none,
-} where size <= room and room >= 2
+  // The slot that won each match. Match n is between matches 2n and 2n + 1, and slot s enters as
+  // match `width + s`.
+  winners: [u32; room],
 
-// The filler only gives the unused entries a value.
-pub fn Queue.new<T: Plain, room>(filler: Ranked<T>) -> Queue<T, room> {
+  // The number of slots that take part, which is even. It grows, so a short queue has few rounds.
+  width: Size = 0,
+  best: Key = after_all,
+
+  // The first vacant slot, or `most_slots` if there's none. Its key holds the number of the next.
+  vacant: Size = most_slots,
+
+  // Entries from this key on may have been forgotten.
+  horizon: Key = after_all,
+}
+
+// The filler only gives the unused slots a value.
+pub inline fn Queue.new<T: Plain, room>(filler: T) -> Queue<T, room> {
   require room >= 2
 
-  Queue { entries: [filler; room] }
+  Queue { keys: [0; room], values: [filler; room], winners: [0; room] }
+}
+
+pub inline fn Queue.peek<T: Plain, room>(self) -> T? {
+  if @best >= after_all { none } else { @values[slot_of(@best)] }
 }
 
 // Nothing that's forgotten ranks before something that's kept, and the best entry is always kept.
-pub fn Queue.offer<T: Plain, room>(edit self, entry: Ranked<T>) {
-  if @size == room { @forget_worse_half() }
-  if @horizon is some(horizon) and not entry.rank.is_before(horizon) { return }
-  @size += 1
-  rise(edit @entries, @size - 1, entry)
-}
-
-pub fn Queue.pop<T: Plain, room>(edit self) -> Ranked<T>? {
-  if @size == 0 { return none }
-  best = @entries[0]
-  @size -= 1
-
-  // The last entry usually belongs near the bottom, so the gap sinks all the way before it's
-  // filled.
-  var gap = 0
-  while 2 * gap + 1 < @size {
-    left = 2 * gap + 1
-    child = left + Int(@entries[left + 1].rank.is_before(@entries[left].rank))
-    if child == @size { break }  // That's the last entry itself.
-    @entries[gap] = @entries[child]
-    gap = child
+pub inline fn Queue.offer<T: Plain, room>(edit self, key: Key, value: T) {
+  if key >= @horizon { return }
+  if @vacant == most_slots {
+    @make_room()
+    if key >= @horizon { return }
   }
 
-  last = @entries[@size]
-  rise(edit @entries, gap, last)
-  best
+  slot = @vacant
+  @vacant = Int(u64.wrap(@keys[slot]) >> spare_bits)
+  @values[slot] = value
+  @replay(slot, key)
 }
 
-pub fn Queue.has_forgotten<T: Plain, room>(self) -> Bool { @horizon is not none }
-
-pub fn Queue.clear<T: Plain, room>(edit self) {
-  @size = 0
-  @horizon = none
+// Takes out the entry that `peek` gave, and offers another.
+pub inline fn Queue.replace_best<T: Plain, room>(edit self, key: Key, value: T) {
+  if key >= @horizon { return @remove_best() }
+  slot = slot_of(@best)
+  @values[slot] = value
+  @replay(slot, key)
 }
 
-fn Queue.forget_worse_half<T: Plain, room>(edit self) {
-  // A sorted array is a heap.
-  sorted.sort_unstable(edit @entries, (a, b) => a.rank.is_before(b.rank))
-  @size = room / 2
-  @horizon = @entries[@size - 1].rank
+pub inline fn Queue.remove_best<T: Plain, room>(edit self) {
+  slot = slot_of(@best)
+  @replay(slot, vacancy(@vacant))
+  @vacant = slot
 }
 
-// Puts the entry in a gap of the heap, or as far above it as its rank calls for.
-inline fn rise<T: Plain>(edit heap: [Ranked<T>], start: Size, entry: Ranked<T>) {
-  var gap = start
-  while gap > 0 {
-    parent = (gap - 1) / 2
-    if not entry.rank.is_before(heap[parent].rank) { break }
-    heap[gap] = heap[parent]
-    gap = parent
+pub fn Queue.has_forgotten<T: Plain, room>(self) -> Bool { @horizon != after_all }
+
+// Lets an empty queue take entries of any rank again.
+pub fn Queue.reopen<T: Plain, room>(edit self) { @horizon = after_all }
+
+inline fn slot_of(key: Key) -> Size { Int(u64.wrap(key) % most_slots) }
+
+inline fn vacancy(next: Size) -> Key { after_all | i128(next << spare_bits) }
+
+inline fn Queue.replay<T: Plain, room>(edit self, slot: Size, key: Key) {
+  var best = key | i128(slot), at = (@width + slot) / 2
+  @keys[slot] = best
+  best = min(best, @keys[slot ^ 1])
+  while at > 1 {
+    @winners[at] = u32(slot_of(best))
+    rival = at ^ 1
+    best = min(best, @keys[@winners[rival]])
+    at /= 2
   }
 
-  heap[gap] = entry
+  @best = best
+}
+
+fn Queue.make_room<T: Plain, room>(edit self) {
+  hint.no_inline()
+  wider = min(max(2 * @width, first_width), min(room, most_slots) / 2 * 2)
+  var kept = @width
+  if wider > @width { @width = wider } else { kept = @forget_worse_half() }
+
+  for slot in reverse kept..@width {
+    @keys[slot] = vacancy(@vacant) | i128(slot)
+    @vacant = slot
+  }
+
+  half = @width / 2
+  for pair in 0..half {
+    @winners[half + pair] = u32(slot_of(min(@keys[2 * pair], @keys[2 * pair + 1])))
+  }
+
+  for at in reverse 1..half {
+    @winners[at] = u32(slot_of(min(@keys[@winners[2 * at]], @keys[@winners[2 * at + 1]])))
+  }
+
+  @best = @keys[@winners[1]]
+}
+
+// Moves the better half to the first slots, and returns its size.
+fn Queue.forget_worse_half<T: Plain, room>(edit self) -> Size {
+  kept = @width / 2
+  sorted.select_nth(edit @keys[..@width], kept - 1, (a, b) => a < b)
+  @horizon = @keys[kept - 1] - slot_of(@keys[kept - 1])
+
+  // Each key that's kept still names the slot of its value. The winners serve as scratch space.
+  for at in 0..kept { @winners[at] = u32(slot_of(@keys[at])) }
+  for at in 0..kept {
+    var from = Int(@winners[at])
+    while from < at { from = @winners[from] }
+    @values.swap(at, from)
+    @keys[at] += at - slot_of(@keys[at])
+  }
+
+  kept
 }

@@ -3,8 +3,8 @@
 // One queue holds the nodes whose parents have been passed, from all the trees. Taking the best of
 // them and adding its children gives the listings in order of rank.
 import ./listing { Listing, Rank, rank_of, ranks_are_in_one_order }
-import ./pay { Rate }
-import ./queue { Queue, Ranked }
+import ./key { key_of }
+import ./queue { Queue }
 import ./reader { Reader, Tree, Window }
 import ./tree { Node }
 
@@ -23,11 +23,7 @@ pub type Search<room> {
 }
 
 pub fn start<room>(listings: [Listing], occupations: [u32], window: Window) -> Search<room> {
-  filler = Ranked {
-    rank: Rank { rate: Rate.hourly(0), minutes: 0, job: 0 },
-    value: Place { tree: Tree { start: 0, size: 0 }, node: 1 },
-  }
-
+  filler = Place { tree: Tree { start: 0, size: 0 }, node: 1 }
   var search = Search<room> {
     reader: Reader(listings),
     occupations,
@@ -43,8 +39,8 @@ pub Search<room> is Iterator {
   // Returns the best job that hasn't been returned yet, or none if there are no more.
   fn next(edit self) -> Listing? {
     claim never allocates
-    claim @window == old @window
-    claim if result is some(found) {
+    tested claim @window == old @window
+    tested claim if result is some(found) {
       @window.has(found) and @passed == rank_of(found) and not has_passed(old @passed, found)
     }
 
@@ -53,13 +49,14 @@ pub Search<room> is Iterator {
         @passed is some(last) and (first == last or first.is_before(last))
       }
 
-      best = @waiting.pop() else {
+      best = @waiting.peek() else {
         if not @waiting.has_forgotten() { return none }
         @fill_queue()
         continue
       }
 
-      Place { tree, node } = best.value
+      Place { tree, node } = best
+      @waiting.remove_best()
       @offer(tree, 2 * node)
       @offer(tree, 2 * node + 1)
 
@@ -87,13 +84,13 @@ inline fn Search.offer<room>(edit self, tree: Tree, node: Node) {
 }
 
 inline fn Search.enqueue<room>(edit self, tree: Tree, node: Node, listing: Listing) {
-  @waiting.offer(Ranked { rank: rank_of(listing), value: Place { tree, node } })
+  @waiting.offer(key_of(listing), Place { tree, node })
 }
 
 // Queues the topmost nodes that haven't been passed. At first those are the roots. Later this
 // recovers what a full queue had to forget.
 fn Search.fill_queue<room>(edit self) {
-  @waiting.clear()
+  @waiting.reopen()
   for occupation in @occupations {
     tree = @reader.tree_of(occupation)
     tree.walk(node => {
