@@ -94,7 +94,7 @@ pub fn Board.more_hours_for(
   most: Duration,
 ) -> MoreHours? {
   claim never allocates
-  claim if result is some(more) {
+  tested claim if result is some(more) {
     more.listing.rate().compare(wage) >= 0
       and more.listing.hours() >= least
       and more.extra >= 0s

@@ -28,7 +28,7 @@ pub type Queue<T: Plain, room> {
 
   // Entries from this key on may have been forgotten.
   horizon: Key = after_all,
-}
+} where room >= 2
 
 // The filler only gives the unused slots a value.
 pub inline fn Queue.new<T: Plain, room>(filler: T) -> Queue<T, room> {

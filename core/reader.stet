@@ -5,8 +5,9 @@ import ./tree { Node }
 
 pub type Reader { listings: [Listing], pub readonly reads: Size = 0 }
 
-// Where one occupation's tree is among the listings.
-pub data Tree { start: Size, size: Size }
+// Where one occupation's tree starts among the listings. It ends where the occupation changes,
+// which saves a second search to find its size.
+pub data Tree { start: Size, occupation: u32 }
 
 // A range of weekly minutes, including both ends.
 pub data Window { least: Int, most: Int }
@@ -20,28 +21,34 @@ pub fn Window.has(self, listing: Listing) -> Bool { @least <= listing.minutes <=
 
 pub fn Reader.new(listings: [Listing]) -> Reader { Reader { listings } }
 
-// An occupation that has no listings has an empty tree.
-pub fn Reader.tree_of(edit self, occupation: u32) -> Tree {
-  // Both searches cover the whole list, so that the second retraces the first through the cache.
-  start = @count_while(each => each < occupation)
-  end = @count_while(each => each <= occupation)
-  Tree { start, size: end - start }
+pub const batch_size = 32
+
+// Finds where the trees of a batch of occupations start. The binary searches go side by side, so
+// that their waits for memory overlap.
+pub fn Reader.starts_of(edit self, occupations: [u32]) -> [Size; batch_size] {
+  require occupations.size <= batch_size
+
+  // Each start is at most `span` past the place that's been reached.
+  var starts = [Size(0); batch_size], span = @listings.size
+  while span > 0 {
+    step = (span + 1) / 2
+    for at, occupation in occupations {
+      next = starts[at] + step
+      starts[at] = if @listings[next - 1].occupation < occupation { next } else { starts[at] }
+    }
+
+    @reads += occupations.size
+    span -= step
+  }
+
+  starts
 }
 
-inline fn Reader.count_while(edit self, is_early: fn(u32) -> Bool) -> Size {
-  var reads = 0
-  count = @listings.partition_point(listing => {
-    reads += 1
-    is_early(listing.occupation)
-  })
-
-  @reads += reads
-  count
-}
-
-pub inline fn Reader.at(edit self, tree: Tree, node: Node) -> Listing {
+// Returns none if the tree has no such node.
+pub inline fn Reader.at(edit self, tree: Tree, node: Node) -> Listing? {
+  listing = try @listings.get(tree.start + node - 1)
   @reads += 1
-  @listings[tree.start + node - 1]
+  if listing.occupation == tree.occupation { listing } else { none }
 }
 
 // The node before this one on its level. Nothing in this one's subtree is to the left of it.
@@ -51,7 +58,7 @@ pub inline fn Reader.left_bound(edit self, tree: Tree, node: Node) -> Listing? {
 
 // The node after this one on its level. Nothing in this one's subtree is to the right of it.
 pub inline fn Reader.right_bound(edit self, tree: Tree, node: Node) -> Listing? {
-  if node == tree.size or (node + 1).is_power_of_two() { none } else { @at(tree, node + 1) }
+  if (node + 1).is_power_of_two() { none } else { @at(tree, node + 1) }
 }
 
 // Whether a node's subtree might have something in the window, given the node's own listing. Of
@@ -73,11 +80,12 @@ pub inline fn Reader.may_reach(
 }
 
 // Walks a tree depth first, from the left, and only goes below a node if `enter` returns true for
-// it. A node's number spells out the path to it, so this needs no stack.
-pub inline fn Tree.walk(self, enter: fn(Node) -> Bool) {
+// it, which it mustn't for a node that's missing. A node's number spells out the path to it, so
+// this needs no stack.
+pub inline fn walk(enter: fn(Node) -> Bool) {
   var node = 1
   loop {
-    if node <= @size and enter(node) {
+    if enter(node) {
       node *= 2
     } else {
       // Climb out of every subtree that ends here, and step to the right.

@@ -5,7 +5,7 @@
 import ./listing { Listing, Rank, rank_of, ranks_are_in_one_order }
 import ./key { key_of }
 import ./queue { Queue }
-import ./reader { Reader, Tree, Window }
+import ./reader { Reader, Tree, Window, batch_size, walk }
 import ./tree { Node }
 
 data Place { tree: Tree, node: Node }
@@ -23,7 +23,7 @@ pub type Search<room> {
 }
 
 pub fn start<room>(listings: [Listing], occupations: [u32], window: Window) -> Search<room> {
-  filler = Place { tree: Tree { start: 0, size: 0 }, node: 1 }
+  filler = Place { tree: Tree { start: 0, occupation: 0 }, node: 1 }
   var search = Search<room> {
     reader: Reader(listings),
     occupations,
@@ -57,10 +57,9 @@ pub Search<room> is Iterator {
 
       Place { tree, node } = best
       @waiting.remove_best()
-      @offer(tree, 2 * node)
-      @offer(tree, 2 * node + 1)
+      if @offer(tree, 2 * node) { _ = @offer(tree, 2 * node + 1) }
 
-      listing = @reader.at(tree, node)
+      listing = @reader.at(tree, node) else panic("the queue only has nodes that exist")
       rank = rank_of(listing)
       if @passed is some(last) and not last.is_before(rank) {
         if rank.job == last.job { continue }  // It's another listing of the same job.
@@ -77,10 +76,11 @@ pub Search<room> is Iterator {
 // How many times the search has read a listing so far, for any reason.
 pub fn Search.reads<room>(self) -> Size { @reader.reads }
 
-inline fn Search.offer<room>(edit self, tree: Tree, node: Node) {
-  if node > tree.size { return }
-  listing = @reader.at(tree, node)
+// Returns false if the tree ends before this node.
+inline fn Search.offer<room>(edit self, tree: Tree, node: Node) -> Bool {
+  listing = @reader.at(tree, node) else return false
   if @reader.may_reach(@window, tree, node, listing) { @enqueue(tree, node, listing) }
+  true
 }
 
 inline fn Search.enqueue<room>(edit self, tree: Tree, node: Node, listing: Listing) {
@@ -91,16 +91,21 @@ inline fn Search.enqueue<room>(edit self, tree: Tree, node: Node, listing: Listi
 // recovers what a full queue had to forget.
 fn Search.fill_queue<room>(edit self) {
   @waiting.reopen()
-  for occupation in @occupations {
-    tree = @reader.tree_of(occupation)
-    tree.walk(node => {
-      listing = @reader.at(tree, node)
-      if not @reader.may_reach(@window, tree, node, listing) { return false }
-      if has_passed(@passed, listing) { return not @has_passed_subtree(tree, node) }
-      @enqueue(tree, node, listing)
-      false
-    })
+  occupations = @occupations
+  for batch in occupations.chunks(batch_size) {
+    starts = @reader.starts_of(batch)
+    for at, occupation in batch { @fill_from(Tree { start: starts[at], occupation }) }
   }
+}
+
+inline fn Search.fill_from<room>(edit self, tree: Tree) {
+  walk(node => {
+    listing = @reader.at(tree, node) else return false
+    if not @reader.may_reach(@window, tree, node, listing) { return false }
+    if has_passed(@passed, listing) { return not @has_passed_subtree(tree, node) }
+    @enqueue(tree, node, listing)
+    false
+  })
 }
 
 // Listings with equal hours are in order of rank across the tree. So if a subtree lies between two

@@ -101,3 +101,9 @@ test "any pay and any hours agree with the model" (drawn: List<Listing>, least: 
 
   expect_the_models_jobs(listings, [0, 1], Int(least) * 1m, Int(most) * 1m)
 }
+
+test "a search finds its trees among many, in any order" {
+  listings = List.filled_by(300, i => Listing(u32(i), u32(i * i % 199), 20h, u32(i % 7), :hour))
+  occupations = List.filled_by(each(31, 32, 33, 150), i => u32(i * 37 % 211))
+  expect_the_models_jobs(listings, occupations, 0h, 40h)
+}
