@@ -43,6 +43,10 @@ pub fn Listing.hours(self) -> Duration { Int(@minutes) * 1m }
 
 pub inline fn Listing.rate(self) -> Rate { quoted_rate(@pay, @per, @minutes) }
 
+// Among listings that are known to share an occupation, its last bit can serve as a mark. Marking a
+// listing twice restores it.
+pub inline fn toggle_mark(edit listing: Listing) { listing.occupation ^= 1 }
+
 // A listing's place in a list of results. All the filings of one job have the same rank.
 pub data Rank { rate: Rate, minutes: WeeklyMinutes, job: u32 }
 

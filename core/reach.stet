@@ -2,7 +2,7 @@
 import ./listing { Listing }
 import ./pay { Rate, minutes_in_week }
 import ./reader { Reader, Tree, Window, batch_size, walk }
-import ./tree { is_left_of }
+import ./tree { is_left_of, offset_of }
 
 // Of the listings with at least these minutes that pay the wage or more, returns the one with the
 // fewest. If several tie, it's the one that a search would give first.
@@ -38,16 +38,27 @@ inline fn improve(
   window: Window,
 ) {
   walk(node => {
-    listing = reader.at(tree, node) else return false
-    if listing.rate().compare(wage) < 0 { return false }
-    if not window.has(listing) { return reader.may_reach(window, tree, node, listing) }
-    if would_improve(shortest, listing) {
-      shortest = listing
-      return true
+    best = reader.at(tree, offset_of(node)) else return false
+    if best.rate().compare(wage) < 0 or not reader.may_reach(window, tree, node, best) {
+      return false
     }
 
-    bound = reader.left_bound(tree, node) else return true
-    would_improve(shortest, bound)
+    if window.has(best) {
+      if would_improve(shortest, best) {
+        shortest = best
+      } else if reader.left_bound(tree, node) is some(bound)
+          and not would_improve(shortest, bound) {
+        return false
+      }
+    }
+
+    for offset in offset_of(node) + 1..offset_of(node + 1) {
+      listing = reader.at(tree, offset) else return false
+      if listing.rate().compare(wage) < 0 { return false }
+      if window.has(listing) and would_improve(shortest, listing) { shortest = listing }
+    }
+
+    true
   })
 }
 

@@ -12,12 +12,13 @@ test "finding the shortest job reads a few listings on each level" {
   listings.sort_with(is_left_of)
   tree.arrange(edit listings)
 
-  // On each of 12 levels it meets four nodes and a neighbor of each, and finding the tree costs 2.
+  // On each of 9 levels it meets four nodes and a neighbor of each, and reads the rest of two of
+  // them. Finding the tree costs 12.
   for wage in 0..6600 by 110 {
     for least in 0..3200 by 160 {
       var reader = Reader(listings)
       _ = shortest_paying(edit reader, Rate.hourly(u32(wage)), [0], least)
-      expect reader.reads <= 10 * 12
+      expect reader.reads <= 9 * (8 + 2 * 7) + 12
     }
   }
 }

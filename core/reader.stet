@@ -1,7 +1,7 @@
 // Finds the way through a board's trees. Every query reads its listings here, where they're
 // counted.
 import ./listing { Listing }
-import ./tree { Node }
+import ./tree { Node, offset_of }
 
 pub type Reader { listings: [Listing], pub readonly reads: Size = 0 }
 
@@ -44,25 +44,30 @@ pub fn Reader.starts_of(edit self, occupations: [u32]) -> [Size; batch_size] {
   starts
 }
 
-// Returns none if the tree has no such node.
-pub inline fn Reader.at(edit self, tree: Tree, node: Node) -> Listing? {
-  listing = try @listings.get(tree.start + node - 1)
+// Returns none if the tree ends before this offset.
+pub inline fn Reader.at(edit self, tree: Tree, offset: Size) -> Listing? {
+  listing = try @listings.get(tree.start + offset)
   @reads += 1
   if listing.occupation == tree.occupation { listing } else { none }
 }
 
-// The node before this one on its level. Nothing in this one's subtree is to the left of it.
+// Starts to fetch a listing that may soon be read.
+pub inline fn Reader.prefetch(self, tree: Tree, offset: Size) {
+  @listings.prefetch(tree.start + offset)
+}
+
+// The best of the node before this one on its level. This one's subtree has nothing to its left.
 pub inline fn Reader.left_bound(edit self, tree: Tree, node: Node) -> Listing? {
-  if node.is_power_of_two() { none } else { @at(tree, node - 1) }
+  if node.is_power_of_two() { none } else { @at(tree, offset_of(node - 1)) }
 }
 
-// The node after this one on its level. Nothing in this one's subtree is to the right of it.
+// The best of the node after this one on its level. This one's subtree has nothing to its right.
 pub inline fn Reader.right_bound(edit self, tree: Tree, node: Node) -> Listing? {
-  if (node + 1).is_power_of_two() { none } else { @at(tree, node + 1) }
+  if (node + 1).is_power_of_two() { none } else { @at(tree, offset_of(node + 1)) }
 }
 
-// Whether a node's subtree might have something in the window, given the node's own listing. Of
-// the nodes outside the window, only the nearest on each side passes, so at most two on a level.
+// Whether a node's subtree might have something in the window, given the node's best listing. Of
+// the nodes whose best is outside the window, only the nearest on each side passes.
 pub inline fn Reader.may_reach(
   edit self,
   window: Window,

@@ -1,14 +1,15 @@
 // Streams the listings of several trees, best first.
 //
-// One queue holds the nodes whose parents have been passed, from all the trees. Taking the best of
-// them and adding its children gives the listings in order of rank.
+// One queue holds the next listing of each node whose parent has been passed, from all the trees.
+// Taking the best of them, and adding the one after it or else the node's children, gives the
+// listings in order of rank.
 import ./listing { Listing, Rank, rank_of, ranks_are_in_one_order }
-import ./key { key_of }
+import ./key { Key, key_of }
 import ./queue { Queue }
 import ./reader { Reader, Tree, Window, batch_size, walk }
-import ./tree { Node }
+import ./tree { Node, node_size, offset_of }
 
-data Place { tree: Tree, node: Node }
+data Place { tree: Tree, offset: Size }
 
 // A search in progress, which borrows its board and its occupations. `room` is the number of
 // listings that it can keep waiting.
@@ -23,7 +24,7 @@ pub type Search<room> {
 }
 
 pub fn start<room>(listings: [Listing], occupations: [u32], window: Window) -> Search<room> {
-  filler = Place { tree: Tree { start: 0, occupation: 0 }, node: 1 }
+  filler = Place { tree: Tree { start: 0, occupation: 0 }, offset: 0 }
   var search = Search<room> {
     reader: Reader(listings),
     occupations,
@@ -55,11 +56,9 @@ pub Search<room> is Iterator {
         continue
       }
 
-      Place { tree, node } = best
-      @waiting.remove_best()
-      if @offer(tree, 2 * node) { _ = @offer(tree, 2 * node + 1) }
+      listing = @reader.at(best.tree, best.offset) else panic("the queue's listings exist")
+      @advance(best.tree, best.offset)
 
-      listing = @reader.at(tree, node) else panic("the queue only has nodes that exist")
       rank = rank_of(listing)
       if @passed is some(last) and not last.is_before(rank) {
         if rank.job == last.job { continue }  // It's another listing of the same job.
@@ -76,18 +75,62 @@ pub Search<room> is Iterator {
 // How many times the search has read a listing so far, for any reason.
 pub fn Search.reads<room>(self) -> Size { @reader.reads }
 
-// Returns false if the tree ends before this node.
-inline fn Search.offer<room>(edit self, tree: Tree, node: Node) -> Bool {
-  listing = @reader.at(tree, node) else return false
-  if @reader.may_reach(@window, tree, node, listing) { @enqueue(tree, node, listing) }
-  true
+// Replaces the queue's best entry with the next listing of its node, or else with the children.
+inline fn Search.advance<room>(edit self, tree: Tree, from: Size) {
+  // By the end of a node, this has asked for both of its children.
+  @reader.prefetch(tree, 2 * from + node_size)
+
+  var offset = from + 1
+  while offset % node_size != 0 {
+    listing = @reader.at(tree, offset) else return @waiting.remove_best()
+    if @window.has(listing) {
+      return @waiting.replace_best(key_of(listing), Place { tree, offset })
+    }
+
+    offset += 1
+  }
+
+  @descend(tree, offset / node_size)
 }
 
-inline fn Search.enqueue<room>(edit self, tree: Tree, node: Node, listing: Listing) {
-  @waiting.offer(key_of(listing), Place { tree, node })
+// This follows the rule of `may_reach`, but reads each child only once.
+inline fn Search.descend<room>(edit self, tree: Tree, parent: Node) {
+  (left, right) = (2 * parent, 2 * parent + 1)
+  left_best = @reader.at(tree, offset_of(left)) else return @waiting.remove_best()
+  right_best = if left_best.minutes > @window.most {
+    none
+  } else {
+    @reader.at(tree, offset_of(right))
+  }
+
+  var first = left, first_best = left_best
+  if right_best is some(best) and best.minutes < @window.least {
+    (first, first_best) = (right, best)
+  } else if right_best is some(best) {
+    (key, place) = @enter(tree, left, left_best)
+    @waiting.replace_best(key, place)
+    (right_key, right_place) = @enter(tree, right, best)
+    return @waiting.offer(right_key, right_place)
+  }
+
+  if not @reader.may_reach(@window, tree, first, first_best) { return @waiting.remove_best() }
+  (key, place) = @enter(tree, first, first_best)
+  @waiting.replace_best(key, place)
 }
 
-// Queues the topmost nodes that haven't been passed. At first those are the roots. Later this
+// The entry for a node's first listing in the window. If it has none, its last listing stands in
+// for its children, which are only read if the search gets that far.
+inline fn Search.enter<room>(edit self, tree: Tree, node: Node, best: Listing) -> (Key, Place) {
+  var offset = offset_of(node), listing = best
+  while not @window.has(listing) and (offset + 1) % node_size != 0 {
+    listing = @reader.at(tree, offset + 1) else break
+    offset += 1
+  }
+
+  (key_of(listing), Place { tree, offset })
+}
+
+// Queues the topmost listings that haven't been passed. At first those are the roots. Later this
 // recovers what a full queue had to forget.
 fn Search.fill_queue<room>(edit self) {
   @waiting.reopen()
@@ -100,10 +143,21 @@ fn Search.fill_queue<room>(edit self) {
 
 inline fn Search.fill_from<room>(edit self, tree: Tree) {
   walk(node => {
-    listing = @reader.at(tree, node) else return false
+    var offset = offset_of(node), listing = @reader.at(tree, offset) else return false
     if not @reader.may_reach(@window, tree, node, listing) { return false }
-    if has_passed(@passed, listing) { return not @has_passed_subtree(tree, node) }
-    @enqueue(tree, node, listing)
+    if has_passed(@passed, listing) {
+      if @has_passed_subtree(tree, node) { return false }
+      if @reader.at(tree, offset + node_size - 1) is some(last) and has_passed(@passed, last) {
+        return true
+      }
+
+      while has_passed(@passed, listing) {
+        offset += 1
+        listing = @reader.at(tree, offset) else return false
+      }
+    }
+
+    @waiting.offer(key_of(listing), Place { tree, offset })
     false
   })
 }

@@ -1,65 +1,156 @@
 // An implicit priority search tree: one occupation's listings, with no links and no split keys.
 //
-// Nodes are numbered from 1, level by level. Node n is at index n - 1, and its children are 2n and
-// 2n + 1. Two rules give the positions their meaning:
-// - No child ranks before its parent, so the tree is a heap by pay.
-// - On each level, a node's whole subtree comes before the next node's in `is_left_of`. So each
-//   level is sorted by hours, and a node's two neighbors bound the hours of all that's under it.
-import sorted
-import ./listing { Listing, rank_of }
+// A node is `node_size` listings in order of rank, and only the last node may have fewer. Nodes are
+// numbered from 1 and stored level by level, and the children of node n are 2n and 2n + 1. Two
+// rules give the positions their meaning:
+// - Nothing in a child ranks before anything in its parent, so the tree is a heap by pay.
+// - On each level, a node's whole subtree comes before the next node's in `is_left_of`. So any
+//   listings of a node's two neighbors bound the hours of all that's under it.
+import ./listing { Listing, rank_of, toggle_mark }
+import ./pay { order_of }
+
+// Larger nodes make fewer entries in a search's queue, but more reads at the ends of its range.
+pub const node_size = 8
 
 pub type Node = Size where it >= 1
+
+// The position of a node's best listing.
+pub inline fn offset_of(node: Node) -> Size { (node - 1) * node_size }
 
 // The order across the tree: by hours, and then by rank.
 pub inline fn is_left_of(a: Listing, b: Listing) -> Bool {
   if a.minutes != b.minutes { a.minutes < b.minutes } else { rank_of(a).is_before(rank_of(b)) }
 }
 
-// Turns listings that are sorted by `is_left_of` into a tree, in n log n time.
+// Turns one occupation's listings, sorted by `is_left_of`, into a tree in n log n time.
 pub fn arrange(edit tree: [Listing]) {
   claim never allocates
 
-  // The last level is whatever the others leave, and that's already in order.
-  for depth in 0..tree.size.bit_width() - 1 { fill_level(edit tree, depth) }
+  arrange_depth_first(edit tree)
+
+  // Only full nodes can trade places, so a short one goes to the end first.
+  (nodes, left_over) = (tree.size / node_size, tree.size % node_size)
+  if left_over > 0 {
+    tree[depth_first_position(nodes + 1, nodes + 1) * node_size..].rotate_left(left_over)
+  }
+
+  put_in_level_order(edit tree[..nodes * node_size])
 }
 
-// The listings from this level on are sorted, so each of its subtrees is a stretch of them. This
-// moves the best of each stretch to the level, and leaves the rest sorted behind it.
-fn fill_level(edit tree: [Listing], depth: Int) {
-  first = 1 << depth
-  var end = tree.size, rest_start = tree.size
-  for node in reverse first..2 * first {
-    start = end - subtree_size(tree.size, node)
-    best = start + find_best(tree[start..end])
-    for at in reverse start..end {
-      if at == best { continue }
-      rest_start -= 1
-      tree.swap(at, rest_start)
+// Makes a sorted stretch into a root, its left subtree and then its right one.
+fn arrange_depth_first(edit stretch: [Listing]) {
+  // If the hours are all the same, it's in order of rank, and that's such a tree already.
+  if stretch.is_empty() or stretch[0].minutes == stretch[stretch.size - 1].minutes { return }
+  move_best_to_front(edit stretch)
+  if stretch.size <= node_size { return }
+  middle = node_size + left_size(stretch.size)
+  arrange_depth_first(edit stretch[node_size..middle])
+  arrange_depth_first(edit stretch[middle..])
+}
+
+// The number of listings under the root's left child, in a tree that has more than a root.
+fn left_size(size: Size) -> Int {
+  half_level = node_size << (size.ceil_div(node_size).bit_width() - 2)
+  on_last_level = size - (2 * half_level - node_size)
+  half_level - node_size + min(on_last_level, half_level)
+}
+
+// Moves a node's worth of the best listings to the front, and leaves the rest sorted behind them.
+fn move_best_to_front(edit stretch: [Listing]) {
+  var places = find_best(stretch), best = [stretch[0]; node_size]
+  count = min(node_size, stretch.size)
+  for at in 0..count { best[at] = stretch[places[at]] }
+
+  // Each gap between two of the best moves back, by the number of them that come after it.
+  for at in 1..count {
+    for to in reverse 0..at {
+      (places[to], places[to + 1]) =
+        (min(places[to], places[to + 1]), max(places[to], places[to + 1]))
+    }
+  }
+
+  for at in reverse 0..count {
+    start = if at == 0 { 0 } else { places[at - 1] + 1 }
+    stretch.copy_items(start, start + count - at, places[at] - start)
+  }
+
+  stretch[..count].copy_from(best[..count])
+}
+
+// The positions of a sorted stretch's best listings, in order of rank. Of two that pay alike, the
+// earlier ranks first.
+fn find_best(stretch: [Listing]) -> [Int; node_size] {
+  var places = [0; node_size], rates = [-1; node_size], at = 0
+  while at < stretch.size {
+    rate = order_of(stretch[at].rate())
+    if rate <= rates[node_size - 1] {
+      at = end_of_hours(stretch, at)  // The rest with these hours pay no more.
+      continue
     }
 
-    end = start
+    var place = node_size - 1
+    while place > 0 and rates[place - 1] < rate {
+      (rates[place], places[place]) = (rates[place - 1], places[place - 1])
+      place -= 1
+    }
+
+    (rates[place], places[place]) = (rate, at)
+    at += 1
   }
 
-  // The swaps keep the order of the rest, but shuffle the listings that were chosen.
-  sorted.sort_unstable(edit tree[end..rest_start], is_left_of)
+  places
 }
 
-fn subtree_size(tree_size: Size, node: Node) -> Int {
-  levels_below = tree_size.bit_width() - node.bit_width()
-  widest = 1 << levels_below
-  on_last_level = (tree_size + 1 - node * widest).clamp(0, widest)
-  widest - 1 + on_last_level
-}
-
-// The position of the best listing in a stretch that's sorted by `is_left_of`.
-fn find_best(stretch: [Listing]) -> Size {
-  var best = 0, best_rank = rank_of(stretch[0])
-  for at in 1..stretch.size {
-    // Of the listings that have the same hours, the first is the best.
-    if stretch[at].minutes == stretch[at - 1].minutes { continue }
-    rank = rank_of(stretch[at])
-    if rank.is_before(best_rank) { (best, best_rank) = (at, rank) }
+// The first position after this one that has more hours.
+inline fn end_of_hours(stretch: [Listing], start: Size) -> Size {
+  minutes = stretch[start].minutes
+  var last = start, step = 1
+  while last + step < stretch.size and stretch[last + step].minutes == minutes {
+    last += step
+    step *= 2
   }
 
-  best
+  while step > 1 {
+    step /= 2
+    probe = min(last + step, stretch.size - 1)
+    last = if stretch[probe].minutes == minutes { probe } else { last }
+  }
+
+  last + 1
+}
+
+// Follows each cycle of the change from depth-first order, and marks the nodes that it fills so
+// that no cycle is followed twice.
+fn put_in_level_order(edit tree: [Listing]) {
+  nodes = tree.size / node_size
+  if nodes <= 3 { return }  // The two orders are the same.
+  occupation = tree[0].occupation
+  var held = [tree[0]; node_size]
+  for first in 2..=nodes {
+    if tree[offset_of(first)].occupation == occupation {
+      held.copy_from(tree[offset_of(first)..offset_of(first + 1)])
+      var node = first
+      loop {
+        source = 1 + depth_first_position(node, nodes)
+        if source == first { break }
+        tree.copy_items(offset_of(source), offset_of(node), node_size)
+        toggle_mark(edit tree[offset_of(node)])
+        node = source
+      }
+
+      tree[offset_of(node)..offset_of(node + 1)].copy_from(held)
+      toggle_mark(edit tree[offset_of(node)])
+    }
+
+    toggle_mark(edit tree[offset_of(first)])
+  }
+}
+
+// How many nodes a depth-first walk meets before this one, in a tree of that many nodes.
+inline fn depth_first_position(node: Node, nodes: Node) -> Size {
+  (depth, height) = (node.bit_width() - 1, nodes.bit_width() - 1)
+  nodes_to_left = node - (1 << depth)
+  leaves_to_left = nodes_to_left << (height - depth)
+  missing_leaves = max(leaves_to_left - (nodes + 1 - (1 << height)), 0)
+  depth + 2 * leaves_to_left - nodes_to_left.count_ones() - missing_leaves
 }

@@ -11,9 +11,14 @@ fn tree_of(listings: [Listing]) -> List<Listing> {
   tree
 }
 
+fn contents(tree: [Listing], node: Int) -> List<Listing> {
+  copy tree[min((node - 1) * node_size, tree.size)..].first_items(node_size)
+}
+
 fn subtree(tree: [Listing], node: Int) -> List<Listing> {
-  if node > tree.size { return [] }
-  subtree(tree, 2 * node) + [tree[node - 1]] + subtree(tree, 2 * node + 1)
+  own = contents(tree, node)
+  if own.is_empty() { return [] }
+  subtree(tree, 2 * node) + own + subtree(tree, 2 * node + 1)
 }
 
 // These listings are all paid by the hour, so the two orders can be stated without the code's.
@@ -23,8 +28,9 @@ fn by_hours(x: Listing) -> (u16, Int, u32) { (x.minutes, -Int(x.pay), x.job) }
 fn expect_a_tree_from(listings: [Listing]) {
   tree = tree_of(listings)
   expect tree.sorted_by(by_rank) == listings.sorted_by(by_rank)
-  for node in 2..=tree.size {
-    expect by_rank(tree[node / 2 - 1]) <= by_rank(tree[node - 1])
+  for node in 1..=tree.size.ceil_div(node_size) {
+    parent = if node == 1 { List<Listing>() } else { contents(tree, node / 2) }
+    expect (parent + contents(tree, node)).map(by_rank).is_sorted()
     if node.is_power_of_two() { continue }
     rightmost = subtree(tree, node - 1).map(by_hours).max() else panic("a subtree has a root")
     expect subtree(tree, node).all(x => rightmost <= by_hours(x))
@@ -32,13 +38,14 @@ fn expect_a_tree_from(listings: [Listing]) {
 }
 
 test "the best pay is at the root, and fewer hours go to the left" {
-  rows = [(10, 15), (12, 18), (15, 11), (20, 30), (25, 12), (30, 14)]
-  tree = tree_of(rows.map(((hours, pay)) => listing(hours, hours, pay)))
-  expect tree.map(x => x.job) == [20, 12, 30, 10, 15, 25]
+  tree = tree_of(List.filled_by(20, hours => listing(hours, hours, hours * 7 % 20)))
+  expect contents(tree, 1).map(x => x.job) == [17, 14, 11, 8, 5, 2, 19, 16]
+  expect contents(tree, 2).map(x => x.job) == [10, 7, 4, 1, 9, 6, 3, 0]
+  expect contents(tree, 3).map(x => x.job) == [13, 18, 15, 12]
 }
 
 test "each size of tree keeps its listings and both orders, with few ties or many" {
-  size = each(0..70)
+  size = each(0..270)
   choices = each(1, 3, 100)
   var rng = random.new(size)
   expect_a_tree_from(

@@ -9,7 +9,7 @@ test "each occupation gets a stretch of its own, with its best pay first" {
     Listing(5, 7, 5h, 11_00, :hour),
   ])
 
-  expect board.listings.map(each => each.job) == [4, 2, 3, 5, 1]
+  expect board.listings.map(each => each.job) == [4, 2, 3, 1, 5]
 }
 
 test "a board can be empty, and gives its list back for a change" {
