@@ -18,8 +18,8 @@ pub type WeeklyMinutes = pay.WeeklyMinutes
 pub type Rate = pay.Rate
 pub type Search<room> = search.Search<room>
 
-// A search takes 40 bytes for each place in its room.
-pub const default_room = 512
+// A search sets aside 48 bytes for each place in its room, and only touches those that it needs.
+pub const default_room = 4096
 
 // The listings, and nothing else. They're in order of occupation, and each occupation's stretch of
 // them is a priority search tree.

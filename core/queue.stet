@@ -1,4 +1,4 @@
-// A priority queue of fixed size. When it's full it forgets its worse half, and notes from which
+// A priority queue of fixed size. When it's full it forgets its worst entries, and notes from which
 // key on it has forgotten things, so that what it does return is never out of turn.
 //
 // It's a tournament. An entry stays in one slot, and a change replays the matches from that slot
@@ -10,14 +10,35 @@ import ./key { Key, after_all, spare_bits }
 const most_slots = 1 << spare_bits
 const first_width = 16
 
-pub type Queue<T: Plain, room> {
-  // Each key has the number of its slot in its spare bits.
-  keys: [Key; room],
-  values: [T; room],
+data Slot<T: Plain> {
+  // This has the number of the slot in its spare bits.
+  key: Key,
+  value: T,
 
-  // The slot that won each match. Match n is between matches 2n and 2n + 1, and slot s enters as
-  // match `width + s`.
-  winners: [u32; room],
+  // The slot that won the match with this slot's number. Match n is between matches 2n and 2n + 1,
+  // and slot s enters as match `width + s`.
+  winner: u32,
+}
+
+// The cases share their memory, so a short queue doesn't pay for clearing all of its room.
+type Storage<T: Plain, room> =
+  | small([Slot<T>; room / 64])
+  | medium([Slot<T>; room / 16])
+  | large([Slot<T>; room / 4])
+  | whole([Slot<T>; room])
+
+inline fn Storage.slots<T: Plain, room>(self) -> edit [Slot<T>] {
+  match edit self {
+    :small(slots) => slots[..]
+    :medium(slots) => slots[..]
+    :large(slots) => slots[..]
+    :whole(slots) => slots[..]
+  }
+}
+
+pub type Queue<T: Plain, room> {
+  storage: Storage<T, room>,
+  blank: T,
 
   // The number of slots that take part, which is even. It grows, so a short queue has few rounds.
   width: Size = 0,
@@ -30,15 +51,15 @@ pub type Queue<T: Plain, room> {
   horizon: Key = after_all,
 } where room >= 2
 
-// The filler only gives the unused slots a value.
-pub inline fn Queue.new<T: Plain, room>(filler: T) -> Queue<T, room> {
+// The blank only gives the unused slots a value.
+pub inline fn Queue.new<T: Plain, room>(blank: T) -> Queue<T, room> {
   require room >= 2
 
-  Queue { keys: [0; room], values: [filler; room], winners: [0; room] }
+  Queue { storage: :small([Slot { key: 0, value: blank, winner: 0 }; room / 64]), blank }
 }
 
 pub inline fn Queue.peek<T: Plain, room>(self) -> T? {
-  if @best >= after_all { none } else { @values[slot_of(@best)] }
+  if @best >= after_all { none } else { @storage.slots()[slot_of(@best)].value }
 }
 
 // Nothing that's forgotten ranks before something that's kept, and the best entry is always kept.
@@ -50,8 +71,10 @@ pub inline fn Queue.offer<T: Plain, room>(edit self, key: Key, value: T) {
   }
 
   slot = @vacant
-  @vacant = Int(u64.wrap(@keys[slot]) >> spare_bits)
-  @values[slot] = value
+  edit taken = @storage.slots()[slot]
+  next = Int(u64.wrap(taken.key) >> spare_bits)
+  taken.value = value
+  @vacant = next
   @replay(slot, key)
 }
 
@@ -59,7 +82,7 @@ pub inline fn Queue.offer<T: Plain, room>(edit self, key: Key, value: T) {
 pub inline fn Queue.replace_best<T: Plain, room>(edit self, key: Key, value: T) {
   if key >= @horizon { return @remove_best() }
   slot = slot_of(@best)
-  @values[slot] = value
+  @storage.slots()[slot].value = value
   @replay(slot, key)
 }
 
@@ -80,55 +103,71 @@ inline fn vacancy(next: Size) -> Key { after_all | i128(next << spare_bits) }
 
 inline fn Queue.replay<T: Plain, room>(edit self, slot: Size, key: Key) {
   var best = key | i128(slot), at = (@width + slot) / 2
-  @keys[slot] = best
-  best = min(best, @keys[slot ^ 1])
+  edit slots = @storage.slots()
+  slots[slot].key = best
+  best = min(best, slots[slot ^ 1].key)
   while at > 1 {
-    @winners[at] = u32(slot_of(best))
-    rival = at ^ 1
-    best = min(best, @keys[@winners[rival]])
+    slots[at].winner = u32(slot_of(best))
+    best = min(best, slots[slots[at ^ 1].winner].key)
     at /= 2
   }
 
   @best = best
 }
 
+// Frees some slots of a full queue, by growing if it can.
 fn Queue.make_room<T: Plain, room>(edit self) {
   hint.no_inline()
-  wider = min(max(2 * @width, first_width), min(room, most_slots) / 2 * 2)
   var kept = @width
-  if wider > @width { @width = wider } else { kept = @forget_worse_half() }
-
-  for slot in reverse kept..@width {
-    @keys[slot] = vacancy(@vacant) | i128(slot)
-    @vacant = slot
+  width = min(max(2 * @width, first_width), min(room, most_slots) / 2 * 2)
+  while @storage.slots().size < width { @enlarge() }
+  edit slots = @storage.slots()
+  if width == kept {
+    kept = width * 3 / 4
+    @horizon = keep_best(edit slots[..width], kept)
   }
 
-  half = @width / 2
+  for slot in kept..width { slots[slot].key = vacancy(slot + 1) | i128(slot) }
+  slots[width - 1].key = vacancy(most_slots) | i128(width - 1)
+  @best = play_all(edit slots[..width])
+  (@width, @vacant) = (width, kept)
+}
+
+fn Queue.enlarge<T: Plain, room>(edit self) {
+  hint.no_inline()
+  blank = Slot { key: 0, value: @blank, winner: 0 }
+  @storage = match @storage {
+    :small(slots) => :medium(padded<T, room / 16>(slots, blank))
+    :medium(slots) => :large(padded<T, room / 4>(slots, blank))
+    :large(slots) => :whole(padded<T, room>(slots, blank))
+    :whole(_) => panic("no queue is wider than its room")
+  }
+}
+
+inline fn padded<T: Plain, size>(slots: [Slot<T>], blank: Slot<T>) -> [Slot<T>; size] {
+  var wider = [blank; size]
+  wider[..slots.size].copy_from(slots)
+  wider
+}
+
+// Plays every match, and returns the best key.
+fn play_all<T: Plain>(edit slots: [Slot<T>]) -> Key {
+  half = slots.size / 2
   for pair in 0..half {
-    @winners[half + pair] = u32(slot_of(min(@keys[2 * pair], @keys[2 * pair + 1])))
+    slots[half + pair].winner = u32(slot_of(min(slots[2 * pair].key, slots[2 * pair + 1].key)))
   }
 
   for at in reverse 1..half {
-    @winners[at] = u32(slot_of(min(@keys[@winners[2 * at]], @keys[@winners[2 * at + 1]])))
+    (left, right) = (slots[2 * at].winner, slots[2 * at + 1].winner)
+    slots[at].winner = u32(slot_of(min(slots[left].key, slots[right].key)))
   }
 
-  @best = @keys[@winners[1]]
+  slots[slots[1].winner].key
 }
 
-// Moves the better half to the first slots, and returns its size.
-fn Queue.forget_worse_half<T: Plain, room>(edit self) -> Size {
-  kept = @width / 2
-  sorted.select_nth(edit @keys[..@width], kept - 1, (a, b) => a < b)
-  @horizon = @keys[kept - 1] - slot_of(@keys[kept - 1])
-
-  // Each key that's kept still names the slot of its value. The winners serve as scratch space.
-  for at in 0..kept { @winners[at] = u32(slot_of(@keys[at])) }
-  for at in 0..kept {
-    var from = Int(@winners[at])
-    while from < at { from = @winners[from] }
-    @values.swap(at, from)
-    @keys[at] += at - slot_of(@keys[at])
-  }
-
-  kept
+// Moves the best entries to the first slots, and returns the key of the worst of them.
+fn keep_best<T: Plain>(edit slots: [Slot<T>], count: Size) -> Key {
+  sorted.select_nth(edit slots, count - 1, (a, b) => a.key < b.key)
+  for at in 0..count { slots[at].key += at - slot_of(slots[at].key) }
+  slots[count - 1].key - (count - 1)
 }

@@ -60,3 +60,10 @@ test "what ranks after a forgotten entry stays out until the queue is reopened" 
   offer(edit queue, 7)
   expect drain(edit queue) == [7] and not queue.has_forgotten()
 }
+
+test "it keeps its entries as it grows through each size of storage" {
+  var queue = Queue<u8, 1024>(0)
+  numbers = List.filled_by(each(16, 17, 65, 257, 1024), i => u8(i * 101 % 256))
+  for number in numbers { offer(edit queue, number) }
+  expect drain(edit queue) == numbers.sorted() and not queue.has_forgotten()
+}

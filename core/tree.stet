@@ -38,6 +38,7 @@ pub fn arrange(edit tree: [Listing]) {
 }
 
 // Makes a sorted stretch into a root, its left subtree and then its right one.
+// allow(may-not-terminate): each call gets at most two thirds of the stretch.
 fn arrange_depth_first(edit stretch: [Listing]) {
   // If the hours are all the same, it's in order of rank, and that's such a tree already.
   if stretch.is_empty() or stretch[0].minutes == stretch[stretch.size - 1].minutes { return }
