@@ -3,8 +3,10 @@
 pub module
 
 import sorted
+import ./core/across
 import ./core/listing
 import ./core/pay
+import ./core/radix { Scratch }
 import ./core/reach
 import ./core/reader { Reader, Window }
 import ./core/search
@@ -39,17 +41,17 @@ pub fn Board.new(take listings: List<Listing>) -> Board fails ConflictingListing
   claim never allocates
 
   refuse_conflicts(edit listings)
-  sorted.sort_unstable(edit listings, (a, b) => {
-    if a.occupation != b.occupation { a.occupation < b.occupation } else { tree.is_left_of(a, b) }
-  })
-
-  var start = 0
-  while start < listings.size {
-    occupation = listings[start].occupation
-    size = listings[start..].partition_point(each => each.occupation == occupation)
-    tree.arrange(edit listings[start..start + size])
-    start += size
-  }
+  var scratch = Scratch(listings.first() else return Board { listings })
+  radix.split(
+    edit listings,
+    edit scratch,
+    1,
+    each => each.occupation,
+    (edit stretch, edit space) => {
+      across.sort(edit stretch, edit space)
+      tree.arrange(edit stretch)
+    },
+  )
 
   Board { listings }
 }

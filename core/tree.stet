@@ -8,6 +8,7 @@
 //   listings of a node's two neighbors bound the hours of all that's under it.
 import ./listing { Listing, rank_of, toggle_mark }
 import ./pay { order_of }
+import ./radix { end_of_run }
 
 // Larger nodes make fewer entries in a search's queue, but more reads at the ends of its range.
 pub const node_size = 8
@@ -85,7 +86,9 @@ fn find_best(stretch: [Listing]) -> [Int; node_size] {
   while at < stretch.size {
     rate = order_of(stretch[at].rate())
     if rate <= rates[node_size - 1] {
-      at = end_of_hours(stretch, at)  // The rest with these hours pay no more.
+      // The rest with these hours pay no more.
+      minutes = stretch[at].minutes
+      at = end_of_run(stretch, at, each => each.minutes == minutes)
       continue
     }
 
@@ -100,24 +103,6 @@ fn find_best(stretch: [Listing]) -> [Int; node_size] {
   }
 
   places
-}
-
-// The first position after this one that has more hours.
-inline fn end_of_hours(stretch: [Listing], start: Size) -> Size {
-  minutes = stretch[start].minutes
-  var last = start, step = 1
-  while last + step < stretch.size and stretch[last + step].minutes == minutes {
-    last += step
-    step *= 2
-  }
-
-  while step > 1 {
-    step /= 2
-    probe = min(last + step, stretch.size - 1)
-    last = if stretch[probe].minutes == minutes { probe } else { last }
-  }
-
-  last + 1
 }
 
 // Follows each cycle of the change from depth-first order, and marks the nodes that it fills so

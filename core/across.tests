@@ -1,0 +1,23 @@
+import random
+import ./tree { is_left_of }
+
+fn expect_a_plain_sorts_order(given: [Listing]) {
+  var listings = copy given, expected = copy given, scratch = Scratch(Listing(0, 0, 0h, 0, :hour))
+  sort(edit listings, edit scratch)
+  expected.sort_with(is_left_of)
+  expect listings.map(x => (x.minutes, x.job)) == expected.map(x => (x.minutes, x.job))
+  for at in 0..given.size { expect listings[at].rate().compare(expected[at].rate()) == 0 }
+}
+
+test "any listings are put in the order of a plain sort" (listings: List<Listing>) {
+  expect_a_plain_sorts_order(listings)
+}
+
+test "so are listings that tie in their hours, their pay or their job" {
+  (hours, pays, jobs) = (each(1, 3, 168), each(1, 5, 1 << 32), each(1, 1 << 32))
+  var rng = random.new(1)
+  expect_a_plain_sorts_order(List.filled_by(each(few + 1, 2500), _ => {
+    (job, pay) = (u32(rng.below(jobs)), u32(rng.below(pays)))
+    Listing(job, 0, rng.between(1, hours) * 1h, pay, if job % 2 == 0 { :hour } else { :week })
+  }))
+}
