@@ -2,8 +2,8 @@
 
 pub module
 
-import sorted
 import ./core/across
+import ./core/conflicts
 import ./core/listing
 import ./core/pay
 import ./core/radix { Scratch }
@@ -40,8 +40,12 @@ ConflictingListings is Shown {
 pub fn Board.new(take listings: List<Listing>) -> Board fails ConflictingListings {
   claim never allocates
 
-  refuse_conflicts(edit listings)
   var scratch = Scratch(listings.first() else return Board { listings })
+
+  // A search can drop a repeat without remembering what it has returned only because a job's
+  // listings all rank alike, and so come up one after another.
+  if conflicts.lowest(edit listings, edit scratch) is some(job) { fail ConflictingListings { job } }
+
   radix.split(
     edit listings,
     edit scratch,
@@ -110,15 +114,3 @@ pub fn Board.more_hours_for(
 
 // Gives the list back, to be changed and arranged again.
 pub fn Board.into_listings(take self) -> List<Listing> { take @listings }
-
-// A search can drop a repeat without remembering what it has returned only because a job's listings
-// all rank alike, and so come up one after another.
-fn refuse_conflicts(edit listings: [Listing]) fails ConflictingListings {
-  sorted.sort_unstable(edit listings, (a, b) => a.job < b.job)
-  for at in 1..listings.size {
-    (a, b) = (listings[at - 1], listings[at])
-    if a.job == b.job and (a.minutes != b.minutes or a.rate().compare(b.rate()) != 0) {
-      fail ConflictingListings { job: a.job }
-    }
-  }
-}

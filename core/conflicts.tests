@@ -1,0 +1,30 @@
+import random
+
+fn plain_lowest(listings: [Listing]) -> u32? {
+  by_job = listings.sorted_by(x => x.job)
+  for at in 1..by_job.size {
+    (a, b) = (by_job[at - 1], by_job[at])
+    if a.job == b.job and (a.minutes != b.minutes or a.rate().compare(b.rate()) != 0) {
+      return a.job
+    }
+  }
+
+  none
+}
+
+test "the lowest job in conflict is named, whether jobs are one, dense or far apart" {
+  (size, step, conflicts) = (each(9, piece_size + 900), each(0, 1, 1 << 14, 104_729), each(0, 1, 3))
+  var rng = random.new(size + conflicts)
+  var listings = List.filled_by(size, _ => Listing(u32(rng.below(size) * step), 0, 20h, 10, :hour))
+  for at in 0..conflicts {
+    job = listings[rng.below(size)].job
+    listings.push(
+      if at == 1 { Listing(job, 1, 21h, 10, :hour) } else { Listing(job, 1, 20h, 201, :week) }
+    )
+  }
+
+  rng.shuffle(edit listings)
+  expected = plain_lowest(listings)
+  var scratch = Scratch(listings[0])
+  expect lowest(edit listings, edit scratch) == expected and (expected is none) == (conflicts == 0)
+}
