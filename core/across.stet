@@ -1,9 +1,10 @@
 // Sorts listings in the order that runs across a tree: by hours, and then by rank.
 import ./listing { Listing }
 import ./pay { order_of }
+import ./places { Keys, places_of }
 import ./radix { Scratch, split }
 
-const few = 16
+const few = 32
 
 pub fn sort(edit listings: [Listing], edit scratch: Scratch) {
   split(edit listings, edit scratch, few, each => each.minutes, sort_by_pay)
@@ -27,22 +28,20 @@ fn sort_by_job(edit piece: [Listing], edit scratch: Scratch) {
   )
 }
 
-// Each listing's place is the number of keys below its own, which takes no branch to count.
 fn sort_few(edit piece: [Listing]) {
   require piece.size <= few
 
   if piece.size < 2 { return }
-  var keys = [i128(0); few], unsorted = [piece[0]; few]
+  var keys = Keys {}, given = [piece[0]; few]
   for at, listing in piece {
-    unsorted[at] = listing
+    given[at] = listing
+
+    // The key is the minutes, the pay, the job and the position, so the pay spans both halves.
     pay = Int.max_value() - order_of(listing.rate())
-    keys[at] =
-      (i128(listing.minutes) << 112) | (i128(pay) << 48) | i128((Int(listing.job) << 16) + at)
+    keys.high[at] = (Int(listing.minutes) << 48) + (pay >> 15)
+    keys.low[at] = ((pay & 0x7fff) << 48) + (Int(listing.job) << 16) + at
   }
 
-  for at in 0..piece.size {
-    var place = 0
-    for other in 0..piece.size { place += Int(keys[other] < keys[at]) }
-    piece[place] = unsorted[at]
-  }
+  places = places_of(keys, piece.size)
+  for at in 0..piece.size { piece[places[at]] = given[at] }
 }

@@ -2,7 +2,7 @@
 import ./listing { Listing }
 
 const most_buckets = 4096
-const spare_size = 2048
+const spare_size = 4096
 
 // Working space of a fixed size, which one arrangement uses for all of its passes.
 pub type Scratch {

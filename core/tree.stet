@@ -8,6 +8,7 @@
 //   listings of a node's two neighbors bound the hours of all that's under it.
 import ./listing { Listing, rank_of, toggle_mark }
 import ./pay { order_of }
+import ./places { Keys, most_keys, places_of }
 import ./radix { end_of_run }
 
 // Larger nodes make fewer entries in a search's queue, but more reads at the ends of its range.
@@ -43,8 +44,8 @@ pub fn arrange(edit tree: [Listing]) {
 fn arrange_depth_first(edit stretch: [Listing]) {
   // If the hours are all the same, it's in order of rank, and that's such a tree already.
   if stretch.is_empty() or stretch[0].minutes == stretch[stretch.size - 1].minutes { return }
+  if stretch.size <= most_keys { return arrange_short(edit stretch) }
   move_best_to_front(edit stretch)
-  if stretch.size <= node_size { return }
   middle = node_size + left_size(stretch.size)
   arrange_depth_first(edit stretch[node_size..middle])
   arrange_depth_first(edit stretch[middle..])
@@ -59,30 +60,32 @@ fn left_size(size: Size) -> Int {
 
 // Moves a node's worth of the best listings to the front, and leaves the rest sorted behind them.
 fn move_best_to_front(edit stretch: [Listing]) {
-  var places = find_best(stretch), best = [stretch[0]; node_size]
-  count = min(node_size, stretch.size)
-  for at in 0..count { best[at] = stretch[places[at]] }
+  require stretch.size >= node_size
 
-  // Each gap between two of the best moves back, by the number of them that come after it.
-  for at in 1..count {
+  var positions = find_best(stretch), best = [stretch[0]; node_size]
+  for at in 0..node_size { best[at] = stretch[positions[at]] }
+
+  // This sorts the positions without a branch.
+  for at in 1..node_size {
     for to in reverse 0..at {
-      (places[to], places[to + 1]) =
-        (min(places[to], places[to + 1]), max(places[to], places[to + 1]))
+      (positions[to], positions[to + 1]) =
+        (min(positions[to], positions[to + 1]), max(positions[to], positions[to + 1]))
     }
   }
 
-  for at in reverse 0..count {
-    start = if at == 0 { 0 } else { places[at - 1] + 1 }
-    stretch.copy_items(start, start + count - at, places[at] - start)
+  // Each gap between two of the best moves back, by the number of them that come after it.
+  for at in reverse 0..node_size {
+    start = if at == 0 { 0 } else { positions[at - 1] + 1 }
+    stretch.copy_items(start, start + node_size - at, positions[at] - start)
   }
 
-  stretch[..count].copy_from(best[..count])
+  stretch[..node_size].copy_from(best)
 }
 
 // The positions of a sorted stretch's best listings, in order of rank. Of two that pay alike, the
 // earlier ranks first.
 fn find_best(stretch: [Listing]) -> [Int; node_size] {
-  var places = [0; node_size], rates = [-1; node_size], at = 0
+  var positions = [0; node_size], rates = [-1; node_size], at = 0
   while at < stretch.size {
     rate = order_of(stretch[at].rate())
     if rate <= rates[node_size - 1] {
@@ -94,15 +97,62 @@ fn find_best(stretch: [Listing]) -> [Int; node_size] {
 
     var place = node_size - 1
     while place > 0 and rates[place - 1] < rate {
-      (rates[place], places[place]) = (rates[place - 1], places[place - 1])
+      (rates[place], positions[place]) = (rates[place - 1], positions[place - 1])
       place -= 1
     }
 
-    (rates[place], places[place]) = (rate, at)
+    (rates[place], positions[place]) = (rate, at)
     at += 1
   }
 
-  places
+  positions
+}
+
+// Ranks a short stretch once, and then only has to move positions, which are bytes.
+fn arrange_short(edit stretch: [Listing]) {
+  require 0 < stretch.size <= most_keys
+
+  var keys = Keys {}, given = [stretch[0]; most_keys]
+  for at, listing in stretch {
+    given[at] = listing
+    (keys.high[at], keys.low[at]) = (-order_of(listing.rate()), at)
+  }
+
+  ranks = places_of(keys, stretch.size)
+  var by_rank = [u8(0); most_keys], by_hours = [u8(0); most_keys]
+  for at in 0..stretch.size { (by_rank[ranks[at]], by_hours[at]) = (u8(at), u8(at)) }
+  deal(edit by_rank[..stretch.size], edit by_hours[..stretch.size], ranks)
+  for at in 0..stretch.size { stretch[at] = given[by_rank[at]] }
+}
+
+// Given a subtree's positions in two orders, puts `by_rank` in depth-first order. Its first node is
+// in place already, and the rest are dealt to the left or the right without leaving their order.
+// allow(may-not-terminate): each call gets at most two thirds of the positions.
+fn deal(edit by_rank: [u8], edit by_hours: [u8], ranks: [Int; most_keys]) {
+  size = by_rank.size
+  if size <= 2 * node_size { return }
+
+  last_in_root = ranks[by_rank[node_size - 1]]
+  var kept = 0
+  for at in 0..size {
+    position = by_hours[at]
+    by_hours[kept] = position
+    kept += Int(ranks[position] > last_in_root)
+  }
+
+  left = left_size(size)
+  first_on_right = by_hours[left]
+  var undealt = [u8(0); most_keys], to_left = node_size, to_right = node_size + left
+  undealt[..size].copy_from(by_rank)
+  for position in undealt[node_size..size] {
+    is_left = position < first_on_right
+    by_rank[if is_left { to_left } else { to_right }] = position
+    to_left += Int(is_left)
+    to_right += Int(not is_left)
+  }
+
+  deal(edit by_rank[node_size..node_size + left], edit by_hours[..left], ranks)
+  deal(edit by_rank[node_size + left..], edit by_hours[left..kept], ranks)
 }
 
 // Follows each cycle of the change from depth-first order, and marks the nodes that it fills so
