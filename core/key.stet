@@ -14,5 +14,8 @@ pub const after_all: Key = i128(Int.max_value()) << 64
 pub inline fn key_of(listing: Listing) -> Key { key_of_rank(rank_of(listing)) }
 
 pub inline fn key_of_rank(rank: Rank) -> Key {
-  (i128(~order_of(rank.rate)) << 64) | i128(rank.tie_break() << spare_bits)
+  (i128(~order_of(rank.rate)) << 64) | i128(u64(rank.tie_break() << spare_bits))
 }
+
+// The number that's been put in a key's spare bits.
+pub inline fn spare_of(key: Key) -> Size { Int(u64.wrap(key) % (1 << spare_bits)) }

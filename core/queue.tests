@@ -48,7 +48,7 @@ test "with too little room, it keeps the best few and says so" (numbers: List<u8
   expect queue.has_forgotten() == (kept.size < numbers.size)
 }
 
-test "what ranks after a forgotten entry stays out until the queue is reopened" {
+test "what ranks after a forgotten entry stays out until the queue is cleared" {
   var queue = Queue<u8, 2>(0)
   for number in [u8(5), 6, 4] { offer(edit queue, number) }
   expect drain(edit queue) == [4, 5]
@@ -56,7 +56,7 @@ test "what ranks after a forgotten entry stays out until the queue is reopened" 
   offer(edit queue, 7)
   expect pop(edit queue) is none
 
-  queue.reopen()
+  queue.clear()
   offer(edit queue, 7)
   expect drain(edit queue) == [7] and not queue.has_forgotten()
 }
@@ -66,4 +66,15 @@ test "it keeps its entries as it grows through each size of storage" {
   numbers = List.filled_by(each(16, 17, 65, 257, 1024), i => u8(i * 101 % 256))
   for number in numbers { offer(edit queue, number) }
   expect drain(edit queue) == numbers.sorted() and not queue.has_forgotten()
+}
+
+test "entries that are loaded come out as those that are offered do" (numbers: List<u8>) {
+  var loaded = Queue<u8, 20>(0), offered = Queue<u8, 20>(0)
+  for number in numbers {
+    loaded.load(key_for(number), number)
+    offer(edit offered, number)
+  }
+
+  loaded.play_all()
+  expect drain(edit loaded) == drain(edit offered)
 }

@@ -1,9 +1,10 @@
 // Finds the way through a board's trees. Every query reads its listings here, where they're
 // counted.
+import hint
 import ./listing { Listing }
 import ./tree { Node, offset_of }
 
-pub type Reader { listings: [Listing], pub readonly reads: Size = 0 }
+pub type Reader { listings: [Listing], pub readonly reads: Int = 0 }
 
 // Where one occupation's tree starts among the listings. It ends where the occupation changes,
 // which saves a second search to find its size.
@@ -28,20 +29,30 @@ pub const batch_size = 32
 pub fn Reader.starts_of(edit self, occupations: [u32]) -> [Size; batch_size] {
   require occupations.size <= batch_size
 
+  hint.no_inline()  // Where it's inlined, it's turned into vector code that's slower.
+
   // Each start is at most `span` past the place that's been reached.
   var starts = [Size(0); batch_size], span = @listings.size
   while span > 0 {
     step = (span + 1) / 2
+    span -= step
+    next_step = (span + 1) / 2
     for at, occupation in occupations {
-      next = starts[at] + step
-      starts[at] = if @listings[next - 1].occupation < occupation { next } else { starts[at] }
+      (stay, move) = (starts[at], starts[at] + step)
+      @listings.prefetch(stay + next_step - 1)
+      @listings.prefetch(move + next_step - 1)
+      starts[at] = if @listings[move - 1].occupation < occupation { move } else { stay }
     }
 
     @reads += occupations.size
-    span -= step
   }
 
   starts
+}
+
+pub inline fn Reader.listing(edit self, position: Size) -> Listing {
+  @reads += 1
+  @listings[position]
 }
 
 // Returns none if the tree ends before this offset.

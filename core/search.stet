@@ -3,13 +3,26 @@
 // One queue holds the next listing of each node whose parent has been passed, from all the trees.
 // Taking the best of them, and adding the one after it or else the node's children, gives the
 // listings in order of rank.
+import hint
 import ./listing { Listing, Rank, rank_of, ranks_are_in_one_order }
-import ./key { Key, key_of }
+import ./key { Key, after_all, key_of, spare_of }
 import ./queue { Queue }
 import ./reader { Reader, Tree, Window, batch_size, walk }
 import ./tree { Node, node_size, offset_of }
 
-data Place { tree: Tree, offset: Size }
+// A listing in the queue, by the start of its tree and its offset from there.
+data Place {
+  start: Size,
+  offset: Size,
+
+  // The key of the node's next listing in the window, with the distance to it in its spare bits. A
+  // key takes a division, so it's worked out a turn before the queue needs it.
+  ahead: Key = not_looked_up,
+}
+
+// These are the two values of `ahead` that aren't keys.
+const not_looked_up: Key = after_all
+const end_of_node: Key = i128(1) << 64
 
 // A search in progress, which borrows its board and its occupations. `room` is the number of
 // listings that it can keep waiting.
@@ -24,7 +37,7 @@ pub type Search<room> {
 }
 
 pub fn start<room>(listings: [Listing], occupations: [u32], window: Window) -> Search<room> {
-  filler = Place { tree: Tree { start: 0, occupation: 0 }, offset: 0 }
+  filler = Place { start: 0, offset: 0 }
   var search = Search<room> {
     reader: Reader(listings),
     occupations,
@@ -56,8 +69,8 @@ pub Search<room> is Iterator {
         continue
       }
 
-      listing = @reader.at(best.tree, best.offset) else panic("the queue's listings exist")
-      @advance(best.tree, best.offset)
+      listing = @reader.listing(best.start + best.offset)
+      @advance(Tree { start: best.start, occupation: listing.occupation }, best)
 
       rank = rank_of(listing)
       if @passed is some(last) and not last.is_before(rank) {
@@ -76,25 +89,35 @@ pub Search<room> is Iterator {
 pub fn Search.reads<room>(self) -> Size { @reader.reads }
 
 // Replaces the queue's best entry with the next listing of its node, or else with the children.
-inline fn Search.advance<room>(edit self, tree: Tree, from: Size) {
+inline fn Search.advance<room>(edit self, tree: Tree, place: Place) {
   // By the end of a node, this has asked for both of its children.
-  @reader.prefetch(tree, 2 * from + node_size)
+  @reader.prefetch(tree, 2 * place.offset + node_size)
 
-  var offset = from + 1
-  while offset % node_size != 0 {
-    listing = @reader.at(tree, offset) else return @waiting.remove_best()
-    if @window.has(listing) {
-      return @waiting.replace_best(key_of(listing), Place { tree, offset })
-    }
+  ahead = if place.ahead == not_looked_up { @look_ahead(tree, place.offset) } else { place.ahead }
+  if ahead == end_of_node { return @descend(tree, place.offset / node_size + 1) }
+  distance = spare_of(ahead)
+  offset = place.offset + distance
+  @waiting.replace_best(ahead ^ i128(distance), Place {
+    ..place,
+    offset,
+    ahead: @look_ahead(tree, offset),
+  })
+}
 
-    offset += 1
+inline fn Search.look_ahead<room>(edit self, tree: Tree, offset: Size) -> Key {
+  var next = offset + 1
+  while next % node_size != 0 {
+    listing = @reader.at(tree, next) else break
+    if @window.has(listing) { return key_of(listing) | i128(u64(next - offset)) }
+    next += 1
   }
 
-  @descend(tree, offset / node_size)
+  end_of_node
 }
 
 // This follows the rule of `may_reach`, but reads each child only once.
-inline fn Search.descend<room>(edit self, tree: Tree, parent: Node) {
+fn Search.descend<room>(edit self, tree: Tree, parent: Node) {
+  hint.no_inline()
   (left, right) = (2 * parent, 2 * parent + 1)
   left_best = @reader.at(tree, offset_of(left)) else return @waiting.remove_best()
   right_best = if left_best.minutes > @window.most {
@@ -127,18 +150,20 @@ inline fn Search.enter<room>(edit self, tree: Tree, node: Node, best: Listing) -
     offset += 1
   }
 
-  (key_of(listing), Place { tree, offset })
+  (key_of(listing), Place { start: tree.start, offset, ahead: @look_ahead(tree, offset) })
 }
 
 // Queues the topmost listings that haven't been passed. At first those are the roots. Later this
 // recovers what a full queue had to forget.
 fn Search.fill_queue<room>(edit self) {
-  @waiting.reopen()
+  @waiting.clear()
   occupations = @occupations
   for batch in occupations.chunks(batch_size) {
     starts = @reader.starts_of(batch)
     for at, occupation in batch { @fill_from(Tree { start: starts[at], occupation }) }
   }
+
+  @waiting.play_all()
 }
 
 inline fn Search.fill_from<room>(edit self, tree: Tree) {
@@ -157,7 +182,7 @@ inline fn Search.fill_from<room>(edit self, tree: Tree) {
       }
     }
 
-    @waiting.offer(key_of(listing), Place { tree, offset })
+    @waiting.load(key_of(listing), Place { start: tree.start, offset })
     false
   })
 }
