@@ -2,7 +2,7 @@
 // counted.
 import hint
 import ./listing { Listing }
-import ./tree { Node, offset_of }
+import ./tree { Node, node_size, offset_of }
 
 pub type Reader { listings: [Listing], pub readonly reads: Int = 0 }
 
@@ -65,6 +65,11 @@ pub inline fn Reader.at(edit self, tree: Tree, offset: Size) -> Listing? {
 // Starts to fetch a listing that may soon be read.
 pub inline fn Reader.prefetch(self, tree: Tree, offset: Size) {
   @listings.prefetch(tree.start + offset)
+}
+
+// A node lies in two or three cache lines.
+pub inline fn Reader.prefetch_node(self, tree: Tree, node: Node) {
+  for offset in [0, node_size / 2, node_size - 1] { @prefetch(tree, offset_of(node) + offset) }
 }
 
 // The best of the node before this one on its level. This one's subtree has nothing to its left.

@@ -144,6 +144,10 @@ fn Search.descend<room>(edit self, tree: Tree, parent: Node) {
 // The entry for a node's first listing in the window. If it has none, its last listing stands in
 // for its children, which are only read if the search gets that far.
 inline fn Search.enter<room>(edit self, tree: Tree, node: Node, best: Listing) -> (Key, Place) {
+  @reader.prefetch_node(tree, node)
+  @reader.prefetch(tree, offset_of(2 * node))
+  @reader.prefetch(tree, offset_of(2 * node + 1))
+
   var offset = offset_of(node), listing = best
   while not @window.has(listing) and (offset + 1) % node_size != 0 {
     listing = @reader.at(tree, offset + 1) else break
@@ -167,13 +171,22 @@ fn Search.fill_queue<room>(edit self) {
 }
 
 inline fn Search.fill_from<room>(edit self, tree: Tree) {
+  // Once a node is found missing, later ones aren't looked for.
+  var missing = Int.max_value()
   walk(node => {
-    var offset = offset_of(node), listing = @reader.at(tree, offset) else return false
+    if node >= missing { return false }
+    var offset = offset_of(node)
+    var listing = @reader.at(tree, offset) else {
+      missing = node
+      return false
+    }
+
     if not @reader.may_reach(@window, tree, node, listing) { return false }
     if has_passed(@passed, listing) {
-      if @has_passed_subtree(tree, node) { return false }
+      @reader.prefetch_node(tree, 2 * node)
+      @reader.prefetch_node(tree, 2 * node + 1)
       if @reader.at(tree, offset + node_size - 1) is some(last) and has_passed(@passed, last) {
-        return true
+        return last.minutes != listing.minutes or not @has_passed_subtree(tree, node)
       }
 
       while has_passed(@passed, listing) {
