@@ -2,6 +2,7 @@
 
 pub module
 
+import sorted
 import ./core/across
 import ./core/conflicts
 import ./core/listing
@@ -40,23 +41,13 @@ ConflictingListings is Shown {
 pub fn Board.new(take listings: List<Listing>) -> Board fails ConflictingListings {
   claim never allocates
 
-  var scratch = Scratch(listings.first() else return Board { listings })
+  var scratch = Scratch()
 
   // A search can drop a repeat without remembering what it has returned only because a job's
   // listings all rank alike, and so come up one after another.
   if conflicts.lowest(edit listings, edit scratch) is some(job) { fail ConflictingListings { job } }
 
-  radix.split(
-    edit listings,
-    edit scratch,
-    1,
-    each => each.occupation,
-    (edit stretch, edit space) => {
-      across.sort(edit stretch, edit space)
-      tree.arrange(edit stretch)
-    },
-  )
-
+  radix.split(edit listings, edit scratch, few, each => each.occupation, arrange_trees)
   Board { listings }
 }
 
@@ -114,3 +105,21 @@ pub fn Board.more_hours_for(
 
 // Gives the list back, to be changed and arranged again.
 pub fn Board.into_listings(take self) -> List<Listing> { take @listings }
+
+const few = 16
+
+// A piece that's more than a few listings has one occupation.
+fn arrange_trees(edit piece: [Listing], edit scratch: Scratch) {
+  if piece.size <= few {
+    sorted.sort_unstable(edit piece, (a, b) => a.occupation < b.occupation)
+  }
+
+  var start = 0
+  while start < piece.size {
+    occupation = piece[start].occupation
+    end = radix.end_of_run(piece, start, each => each.occupation == occupation)
+    across.sort(edit piece[start..end], edit scratch)
+    tree.arrange(edit piece[start..end])
+    start = end
+  }
+}

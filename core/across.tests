@@ -2,7 +2,7 @@ import random
 import ./tree { is_left_of }
 
 fn expect_a_plain_sorts_order(given: [Listing]) {
-  var listings = copy given, expected = copy given, scratch = Scratch(Listing(0, 0, 0h, 0, :hour))
+  var listings = copy given, expected = copy given, scratch = Scratch()
   sort(edit listings, edit scratch)
   expected.sort_with(is_left_of)
   expect listings.map(x => (x.minutes, x.job)) == expected.map(x => (x.minutes, x.job))

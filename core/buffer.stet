@@ -30,16 +30,23 @@ pub inline fn Buffer.grow_to<T: Plain, size>(edit self, count: Size, blank: T) {
 
 fn Buffer.enlarge<T: Plain, size>(edit self, blank: T) {
   hint.no_inline()  // This keeps its large temporaries out of its callers' frames.
-  self = match self {
-    :small(items) => :medium(padded<T, size / 16>(items, blank))
-    :medium(items) => :large(padded<T, size / 4>(items, blank))
-    :large(items) => :whole(padded<T, size>(items, blank))
+  match self {
+    :small(_) => enlarge_from<T, size, size / 64>(edit self, blank)
+    :medium(_) => enlarge_from<T, size, size / 16>(edit self, blank)
+    :large(_) => enlarge_from<T, size, size / 4>(edit self, blank)
     :whole(_) => panic("a buffer isn't asked for more than its size")
   }
 }
 
-inline fn padded<T: Plain, size>(items: [T], blank: T) -> [T; size] {
-  var wider = [blank; size]
-  wider[..items.size].copy_from(items)
-  wider
+// Setting the items aside lets the next case be built in place, and not on the stack.
+fn enlarge_from<T: Plain, size, count>(edit buffer: Buffer<T, size>, blank: T) {
+  var kept = [blank; count]
+  kept.copy_from(buffer.items())
+  match buffer {
+    :small(_) => buffer = :medium([blank; size / 16])
+    :medium(_) => buffer = :large([blank; size / 4])
+    else => buffer = :whole([blank; size])
+  }
+
+  buffer.items()[..count].copy_from(kept)
 }

@@ -25,6 +25,6 @@ test "the lowest job in conflict is named, whether jobs are one, dense or far ap
 
   rng.shuffle(edit listings)
   expected = plain_lowest(listings)
-  var scratch = Scratch(listings[0])
+  var scratch = Scratch()
   expect lowest(edit listings, edit scratch) == expected and (expected is none) == (conflicts == 0)
 }

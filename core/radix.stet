@@ -1,19 +1,25 @@
 // Puts listings in order of a number, in place, by the leading digits of its range.
+import hint
 import ./listing { Listing }
 
 const most_buckets = 4096
 const spare_size = 4096
 
-// Working space of a fixed size, which one arrangement uses for all of its passes.
-pub type Scratch {
-  heads: [Int; most_buckets],
-  ends: [Int; most_buckets],
-  spare: [Listing; spare_size],
-}
+// Working space of a fixed size, which one arrangement uses for all of its passes. A board that
+// needs no pass doesn't clear it.
+pub type Scratch { tables: Tables? = none }
 
-// The filler only gives the spare listings a value.
-pub inline fn Scratch.new(filler: Listing) -> Scratch {
-  Scratch { heads: [0; most_buckets], ends: [0; most_buckets], spare: [filler; spare_size] }
+pub inline fn Scratch.new() -> Scratch { Scratch {} }
+
+type Tables { heads: [Int; most_buckets], ends: [Int; most_buckets], spare: [Listing; spare_size] }
+
+fn Scratch.prepare(edit self, filler: Listing) {
+  hint.no_inline()  // This keeps its large temporaries out of the frames of `split`.
+  @tables = Tables {
+    heads: [0; most_buckets],
+    ends: [0; most_buckets],
+    spare: [filler; spare_size],
+  }
 }
 
 // Says which bucket a number goes in.
@@ -35,8 +41,10 @@ pub fn split<E>(
   require few > 0
 
   if listings.size <= few { return finish(edit listings, edit scratch) }
+  if scratch.tables is none { scratch.prepare(listings[0]) }
+  edit tables = scratch.tables else panic("they were just prepared")
   digit =
-    spread(edit listings, edit scratch, few, number) else return finish(edit listings, edit scratch)
+    spread(edit listings, edit tables, few, number) else return finish(edit listings, edit scratch)
 
   var start = 0
   while listings.size - start > few {
@@ -64,7 +72,7 @@ pub fn split<E>(
 // Puts the listings in order of a digit, and returns it. Returns none if they all have one number.
 inline fn spread(
   edit listings: [Listing],
-  edit scratch: Scratch,
+  edit tables: Tables,
   few: Size,
   number: fn(Listing) -> Int,
 ) -> Digit? {
@@ -73,7 +81,7 @@ inline fn spread(
   if is_short {
     for at, listing in listings {
       each = number(listing)
-      (scratch.ends[at], scratch.spare[at]) = (each, listing)
+      (tables.ends[at], tables.spare[at]) = (each, listing)
       (lowest, highest) = (min(lowest, each), max(highest, each))
     }
   } else {
@@ -85,11 +93,11 @@ inline fn spread(
 
   if lowest == highest { return none }
   digit = choose_digit(lowest, highest - lowest, listings.size, few)
-  scratch.heads[..digit.buckets].fill(0)
+  tables.heads[..digit.buckets].fill(0)
   if is_short {
-    copy_back(edit listings, edit scratch, digit)
+    copy_back(edit listings, edit tables, digit)
   } else {
-    swap_into_buckets(edit listings, edit scratch, digit.buckets, each => digit.of(number(each)))
+    swap_into_buckets(edit listings, edit tables, digit.buckets, each => digit.of(number(each)))
   }
 
   digit
@@ -103,35 +111,35 @@ fn choose_digit(lowest: Int, range: Int, size: Size, few: Size) -> Digit {
 }
 
 // The listings are in `spare`, and their numbers in `ends`.
-fn copy_back(edit listings: [Listing], edit scratch: Scratch, digit: Digit) {
+fn copy_back(edit listings: [Listing], edit tables: Tables, digit: Digit) {
   require listings.size <= spare_size
 
   for at in 0..listings.size {
-    bucket = digit.of(scratch.ends[at])
-    scratch.ends[at] = bucket
-    scratch.heads[bucket] += 1
+    bucket = digit.of(tables.ends[at])
+    tables.ends[at] = bucket
+    tables.heads[bucket] += 1
   }
 
   var start = 0
-  for edit head in scratch.heads[..digit.buckets] { (head, start) = (start, start + head) }
+  for edit head in tables.heads[..digit.buckets] { (head, start) = (start, start + head) }
   for at in 0..listings.size {
-    edit head = scratch.heads[scratch.ends[at]]
-    listings[head] = scratch.spare[at]
+    edit head = tables.heads[tables.ends[at]]
+    listings[head] = tables.spare[at]
     head += 1
   }
 }
 
 inline fn swap_into_buckets(
   edit listings: [Listing],
-  edit scratch: Scratch,
+  edit tables: Tables,
   buckets: Size,
   bucket_of: fn(Listing) -> Int,
 ) {
-  for listing in listings { scratch.heads[bucket_of(listing)] += 1 }
+  for listing in listings { tables.heads[bucket_of(listing)] += 1 }
   var start = 0
   for bucket in 0..buckets {
-    (scratch.heads[bucket], start) = (start, start + scratch.heads[bucket])
-    scratch.ends[bucket] = start
+    (tables.heads[bucket], start) = (start, start + tables.heads[bucket])
+    tables.ends[bucket] = start
   }
 
   // Each swap sends one listing home. The one that comes back waits for the next sweep, so that no
@@ -139,10 +147,10 @@ inline fn swap_into_buckets(
   var left = listings.size
   while left > 0 {
     for bucket in 0..buckets {
-      (from, to) = (scratch.heads[bucket], scratch.ends[bucket])
+      (from, to) = (tables.heads[bucket], tables.ends[bucket])
       left -= to - from
       for at in from..to {
-        edit head = scratch.heads[bucket_of(listings[at])]
+        edit head = tables.heads[bucket_of(listings[at])]
         listings.prefetch(head + 8)
         listings.swap(at, head)
         head += 1

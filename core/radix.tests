@@ -16,7 +16,7 @@ test "the pieces are in order, share no number, and keep every listing" {
   (shape, size, few) = (each(Shape.all), each(1, 17, 300, spare_size, spare_size + 1), each(1, 16))
   var rng = random.new(size)
   given = List.filled_by(size, at => Listing(u32(draw(shape, edit rng)), u32(at), 1h, 0, :hour))
-  var listings = copy given, scratch = Scratch(given[0]), seen = List<Listing>()
+  var listings = copy given, scratch = Scratch(), seen = List<Listing>()
   split(
     edit listings,
     edit scratch,
