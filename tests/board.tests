@@ -1,4 +1,5 @@
 import bestpay { Board, ConflictingListings, Listing }
+import ./model
 
 test "each occupation gets a stretch of its own, with its best pay first" {
   board = Board([
@@ -33,3 +34,13 @@ test "a job's listings may quote one rate in different ways" {
   board = Board([Listing(5, 1, 20h, 24_00, :hour), Listing(5, 2, 20h, 480_00, :week)])
   expect board.listings.size == 2
 }
+
+test "arranging keeps every listing as it was given" (seed: u32, size: u8) {
+  listings = model.random_listings(seed, 2 * Int(size), each(1, 12, 160))
+  var counts = Map<Text, Int>()
+  for listing in listings { counts.increment(describe(listing)) }
+  for listing in Board(listings).listings { counts.get_or_insert(describe(listing), 0) -= 1 }
+  expect counts.all((_, count) => count == 0)
+}
+
+fn describe(x: Listing) -> Text { "{x.job} {x.occupation} {x.minutes} {x.pay} {x.per}" }

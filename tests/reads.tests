@@ -29,8 +29,8 @@ fn board_of(shape: Shape, step: Duration) -> Board {
   }))
 }
 
-// Passing a node reads it and its two children. On each level of a tree, the range's ends cost at
-// most 14 more reads, and finding the tree costs 2.
+// A listing in range is read for its key and again to be returned. The rest of the reads find the
+// trees, and pass over the listings just outside the range.
 test "until its room runs out, a search reads three listings for each job, and a few for each level" {
   board = board_of(each(Shape.all), each(1m, 1h))
   occupations: List<u32> = [0, 1]
@@ -43,10 +43,17 @@ test "until its room runs out, a search reads three listings for each job, and a
   }
 }
 
-// This runs out of room. It only passes if a refill skips the subtrees that are used up.
 test "with whole hours, a search of the whole board reads under four listings for each job" {
   board = board_of(each(Shape.all), 1h)
   var search = board.search([0, 1], 0h, 168h), returned = 0
   while search.next() is not none { returned += 1 }
   expect returned == 2 * size and search.reads() < 4 * returned
+}
+
+// This runs out of room. It only passes if a refill skips the subtrees that are used up.
+test "with a few usual contracts and little room, it still reads under three for each job" {
+  board = board_of(each(Shape.all), 11h)
+  var search = board.search_with_room<32>([0, 1], 0h, 168h), returned = 0
+  while search.next() is not none { returned += 1 }
+  expect returned == 2 * size and search.reads() < 3 * returned
 }

@@ -107,3 +107,16 @@ test "a search finds its trees among many, in any order" {
   occupations = List.filled_by(each(31, 32, 33, 150), i => u32(i * 37 % 211))
   expect_the_models_jobs(listings, occupations, 0h, 40h)
 }
+
+test "deep trees agree with the model too, whatever the room" (seed: u32) {
+  set_time_limit(120s)
+  variety = each(2, 12, 160)
+  least = Int(seed) % variety
+  most = least + Int(seed) / 256 % variety
+  listings = model.random_listings(seed, 700 + Int(seed) % 64, variety)
+  board = Board(listings)
+  occupations: List<u32> = [seed % 4, seed / 4 % 4]
+  expected = model.search(listings, occupations, least * 1h, most * 1h)
+  expect board.search(occupations, least * 1h, most * 1h).map(x => x.job) == expected
+  expect board.search_with_room<5>(occupations, least * 1h, most * 1h).map(x => x.job) == expected
+}
