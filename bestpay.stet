@@ -91,7 +91,7 @@ pub fn Board.more_hours_for(
   most: Duration,
 ) -> MoreHours? {
   claim never allocates
-  tested claim if result is some(more) {
+  claim if result is some(more) {
     more.listing.rate().compare(wage) >= 0
       and more.listing.hours() >= least
       and more.extra >= 0s

@@ -12,7 +12,7 @@ pub fn shortest_paying(
   occupations: [u32],
   least: Int,
 ) -> Listing? {
-  tested claim if result is some(found) {
+  claim if result is some(found) {
     found.minutes >= least and found.rate().compare(wage) >= 0
   }
 

@@ -53,8 +53,8 @@ pub Search<room> is Iterator {
   // Returns the best job that hasn't been returned yet, or none if there are no more.
   fn next(edit self) -> Listing? {
     claim never allocates
-    tested claim @window == old @window
-    tested claim if result is some(found) {
+    claim @window == old @window
+    claim if result is some(found) {
       @window.has(found) and @passed == rank_of(found) and not has_passed(old @passed, found)
     }
 
