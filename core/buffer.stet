@@ -1,6 +1,5 @@
 // An array that's cleared in stages, so that using a little of it doesn't cost as much as all of
 // it.
-import hint
 
 // The cases share their memory.
 pub type Buffer<T: Plain, size> =
@@ -29,7 +28,6 @@ pub inline fn Buffer.grow_to<T: Plain, size>(edit self, count: Size, blank: T) {
 }
 
 fn Buffer.enlarge<T: Plain, size>(edit self, blank: T) {
-  hint.no_inline()  // This keeps its large temporaries out of its callers' frames.
   match self {
     :small(_) => enlarge_from<T, size, size / 64>(edit self, blank)
     :medium(_) => enlarge_from<T, size, size / 16>(edit self, blank)

@@ -3,7 +3,6 @@
 //
 // It's a tournament. An entry stays in one slot, and a change replays the matches from that slot
 // to the final, which takes no branch that depends on the keys.
-import hint
 import sorted
 import ./buffer { Buffer }
 import ./key { Key, after_all, spare_bits, spare_of }
@@ -61,7 +60,6 @@ pub inline fn Queue.load<T: Plain, room>(edit self, key: Key, value: T) {
 }
 
 pub fn Queue.play_all<T: Plain, room>(edit self) {
-  hint.no_inline()
   if @width > 0 { @best = play_all(edit @keys.items()[..2 * @width]) }
 }
 
@@ -118,7 +116,6 @@ inline fn replay(edit keys: [Key], start: Size, key: Key) -> Key {
 
 // Frees some slots of a full queue, by growing if it can. The matches then have to be played again.
 fn Queue.make_room<T: Plain, room>(edit self) {
-  hint.no_inline()
   var kept = @width
   width = min(max(2 * @width, first_width), min(room, most_slots))
   @keys.grow_to(2 * width, 0)

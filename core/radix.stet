@@ -1,5 +1,4 @@
 // Puts listings in order of a number, in place, by the leading digits of its range.
-import hint
 import ./listing { Listing }
 
 const most_buckets = 4096
@@ -14,7 +13,6 @@ pub inline fn Scratch.new() -> Scratch { Scratch {} }
 type Tables { heads: [Int; most_buckets], ends: [Int; most_buckets], spare: [Listing; spare_size] }
 
 fn Scratch.prepare(edit self, filler: Listing) {
-  hint.no_inline()  // This keeps its large temporaries out of the frames of `split`.
   @tables = Tables {
     heads: [0; most_buckets],
     ends: [0; most_buckets],

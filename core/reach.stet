@@ -12,9 +12,7 @@ pub fn shortest_paying(
   occupations: [u32],
   least: Int,
 ) -> Listing? {
-  claim if result is some(found) {
-    found.minutes >= least and found.rate().compare(wage) >= 0
-  }
+  claim if result is some(found) { found.minutes >= least and found.rate().compare(wage) >= 0 }
 
   window = Window { least, most: minutes_in_week }
   var shortest: Listing? = none

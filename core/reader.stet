@@ -1,6 +1,5 @@
 // Finds the way through a board's trees. Every query reads its listings here, where they're
 // counted.
-import hint
 import ./listing { Listing }
 import ./tree { Node, node_size, offset_of }
 
@@ -28,8 +27,6 @@ pub const batch_size = 32
 // that their waits for memory overlap.
 pub fn Reader.starts_of(edit self, occupations: [u32]) -> [Size; batch_size] {
   require occupations.size <= batch_size
-
-  hint.no_inline()  // Where it's inlined, it's turned into vector code that's slower.
 
   // Each start is at most `span` past the place that's been reached.
   var starts = [Size(0); batch_size], span = @listings.size

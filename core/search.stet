@@ -3,7 +3,6 @@
 // One queue holds the next listing of each node whose parent has been passed, from all the trees.
 // Taking the best of them, and adding the one after it or else the node's children, gives the
 // listings in order of rank.
-import hint
 import ./listing { Listing, Rank, rank_of, ranks_are_in_one_order }
 import ./key { Key, after_all, key_of, spare_of }
 import ./queue { Queue }
@@ -117,7 +116,6 @@ inline fn Search.look_ahead<room>(edit self, tree: Tree, offset: Size) -> Key {
 
 // This follows the rule of `may_reach`, but reads each child only once.
 fn Search.descend<room>(edit self, tree: Tree, parent: Node) {
-  hint.no_inline()
   (left, right) = (2 * parent, 2 * parent + 1)
   left_best = @reader.at(tree, offset_of(left)) else return @waiting.remove_best()
   right_best = if left_best.minutes > @window.most {
