@@ -18,8 +18,8 @@ fn report(title: Str, step: Duration) {
 
   for count in [20, 200, 2000, board.listings.size] {
     (found, reads) = read(board.search(occupations, 18h, 26h), count)
-    (_, roomy_reads) = read(board.search_with_room<4096>(occupations, 18h, 26h), count)
-    Console.print("{found} jobs take {reads} reads, or {roomy_reads} with room for 4096")
+    (_, cramped_reads) = read(board.search_with_room<512>(occupations, 18h, 26h), count)
+    Console.print("{found} jobs take {reads} reads, or {cramped_reads} with room for 512")
   }
 
   starts = timing.inputs(List.filled_by(40, i => (i + 1) * 1h))
@@ -32,8 +32,8 @@ fn report(title: Str, step: Duration) {
       )
     }
 
-    bench.time("all, with room for 4096", starts, least => {
-      read(board.search_with_room<4096>(occupations, least, least + 8h), board.listings.size)
+    bench.time("all, with room for 512", starts, least => {
+      read(board.search_with_room<512>(occupations, least, least + 8h), board.listings.size)
     })
 
     bench.time("more hours", starts, least => {

@@ -7,6 +7,8 @@ import sorted
 import ./buffer { Buffer }
 import ./key { Key, after_all, spare_bits, spare_of }
 
+// A slot's number has to fit in a key's spare bits. A queue with more room, which would be over
+// 8 MB, works as if it had this much.
 const most_slots = 1 << spare_bits
 const first_width = 16
 

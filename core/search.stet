@@ -103,6 +103,7 @@ inline fn Search.advance<room>(edit self, tree: Tree, place: Place) {
   })
 }
 
+// The `ahead` of the listing at this offset.
 inline fn Search.look_ahead<room>(edit self, tree: Tree, offset: Size) -> Key {
   var next = offset + 1
   while next % node_size != 0 {
