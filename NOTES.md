@@ -1,7 +1,7 @@
 # Notes
 
 ## Open questions about the spec
-- **Does "no memory beyond the packed records" cover a search too?** We take it to. A search keeps its place in a queue of fixed size and never allocates. The price is that one which outgrows its queue has to read some listings again.
+- **Does "no memory beyond the packed records" cover a search too?** We take it to, but allow working space of a fixed size on the stack while a search or an arrangement runs. Nothing is allocated, and a board holds only its listings. The price is that a search which outgrows its queue has to read some listings again, that each query finds its trees by binary search, and that arranging uses one core.
 - **Is "a desired wage" hourly, or a weekly income?** We take it as an hourly rate, like all other pay here. "More hours" is how far the seeker's upper limit has to rise before some job in range pays that rate.
 - **How long is a month or a year?** We count 52 weeks, 26 fortnights, 24 half months and 12 months to the year, as payrolls do.
 - **What if two filings of one job disagree on its hours or its hourly rate?** We refuse the listings and name the job, since showing either filing would be a guess.
@@ -21,4 +21,6 @@
 - An occupation with no listings, or a range whose `least` is above its `most`, finds nothing and isn't an error.
 - A wage is reached by pay that equals it. The job that's named is the best paid of the shortest that do, even when the range already has one.
 - Jobs with fewer hours than `least` never count toward reaching a wage.
+- If several jobs have listings that disagree, the one with the lowest number is named.
+- `Board.listings` is in order of occupation, with each one's best pay first. The rest of its order may change between versions.
 - All of a board's pay is taken to be in one currency.

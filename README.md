@@ -41,28 +41,38 @@ demo/main.stet is a longer example. Build it with `stet build demo/main.stet -o 
 | `board.into_listings()` | Gives the list back. To add or remove a job, change it and make a new board. |
 
 ## How it works, and what it costs
-Each occupation's stretch of the list is a complete binary tree, stored level by level. No child pays more than its parent, and each level is sorted by hours. So a node's neighbors in the array bound the hours below it, and the tree needs no links or split keys (core/tree.stet).
+Each occupation's stretch of the list is a complete binary tree, stored level by level, with eight listings in each node. Nothing in a child pays more than anything in its parent, and each level's nodes are in order of hours. So a node's neighbors in the array bound the hours below it, and the tree needs no links or split keys (core/tree.stet). Arranging is a radix sort in place, on one core, with about 170 KB of stack.
 
-A search keeps its place in a fixed queue of 512 entries, which is 20 KB inside the iterator. While that has room, the search makes at most three reads for each listing in range that it passes, and a few for each level of each tree. If the queue overflows, the answers are the same, but the search rereads listings to recover what it dropped. That hardly shows in the first few hundred jobs from a few dozen occupations. **To read thousands of jobs from many occupations, or with hundreds of different hours in range, give the search more room,** or the rereading will take most of its time.
+A search keeps its place in a fixed queue of 4,096 entries. That's 256 KB inside the iterator, so pass a search by `edit` and don't copy it. Most searches only touch the first 4 or 16 KB. While the queue has room, the search makes at most three reads for each listing in range that it passes, and reads a few nodes on each level of each tree. If the queue overflows, the answers are the same, but the search rereads listings to recover what it dropped. **To read hundreds of thousands of jobs with thousands of different hours or occupations, give the search more room.** Where the stack is small, give it less. Each entry takes 64 bytes.
 
-bench/main.stet measured these on one core, with a million listings and a range of eight hours in three of ten occupations.
+bench/busy.stet times a busy job board, with two million listings in 800 occupations. These are its times on one core.
+
+| | Before tuning | Now |
+|-|-|-|
+| Arranging, each time | 0.67 s | 0.11 s |
+| 300,000 seekers, who read 20 to 2,000 jobs and ask about more hours | 4.6 s | 1.1 s |
+| Ten exports of 18 to 26 hours, from 30 large occupations | 0.59 s | 0.04 s |
+| One such export from all 800 | 3.7 s | 0.06 s |
+| Peak memory, nearly all of it the listings | 31.7 MB | 31.9 MB |
+
+bench/main.stet measured these, with a million listings and a range of eight hours in three of ten occupations. bench/odd.stet times tiny and unusual boards.
 
 | | Hours in half hours | Hours to the minute |
 |-|-|-|
-| Arranging | 0.4 s | 0.3 s |
-| The best 20 | 3 µs, 331 reads | 5 µs, 345 reads |
-| The best 200 | 35 µs, 1,022 reads | 45 µs, 1,017 reads |
-| All 40,000 or so | 6 ms, 95,000 reads | 92 ms, 4,500,000 reads |
-| All, with room for 4,096 | 6 ms, 86,000 reads | 14 ms, 310,000 reads |
-| More hours for a wage | 0.5 µs | 0.7 µs |
+| Arranging | 0.04 s | 0.07 s |
+| The best 20 | 1.1 µs, 201 reads | 1.2 µs, 243 reads |
+| The best 200 | 6 µs, 857 reads | 7 µs, 852 reads |
+| All 40,000 or so | 1.3 ms, 89,000 reads | 1.6 ms, 85,000 reads |
+| All, with room for only 512 | 1.3 ms, 89,000 reads | 10 ms, 1,100,000 reads |
+| More hours for a wage | 0.3 µs | 0.3 µs |
 
 ## What's proved
-- Any two quotes, or a quote and an hourly wage, compare exactly as their hourly rates do.
+- `Rate.compare` orders any two quotes, or a quote and an hourly wage, exactly as their hourly rates are ordered.
 - `Listing` accepts exactly the hours described above, and keeps what it was given.
 - Arranging, searching and asking for more hours never allocate.
 - A search returns only jobs within its hours.
 - The job that `more_hours_for` names pays the wage, has at least `least` hours, and fits once `extra` is added to a `most` that isn't negative.
 
-That pay never rises is checked at each step of a search, which would panic before it returned a job out of order. It's proved that no result gets past that check.
+That pay never rises is checked with `Rate.compare` at each step of a search, which would panic before it returned a job out of order. It's proved that no result gets past that check.
 
-The rest is only tested, against a plain model (tests/model.tests) and against a scan of two million listings: that a search finds every job in its occupations and no other, that it gives each once, that no fewer hours would reach the wage, and that arranging loses no listing. The limits on reads are tested too. Some indexes and sums are checked at run time.
+The rest is only tested, against a plain model (tests/model.tests) and against scans of two million listings (test/): that a search finds every job in its occupations and no other, that it gives each once, that no fewer hours would reach the wage, and that arranging loses no listing. Arranging and searching order rates by a quicker key, and it's only tested that the key agrees with `Rate.compare`, down to the closest rates (core/pay.stet says why it does). The limits on reads are tested too. Some indexes and sums are checked at run time.
