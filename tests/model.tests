@@ -83,3 +83,52 @@ pub fn random_listings(seed: Int, jobs: Int, variety: Int) -> List<Listing> {
   rng.shuffle(edit listings)
   listings
 }
+
+// Pairs of jobs whose rates differ by the least that their quotes allow. The better of a pair never
+// has fewer hours or a lower number, so taking the two for a tie puts them in the wrong order.
+pub fn closest_pairs(seed: Int, pairs: Int) -> List<Listing> {
+  var rng = random.new(seed), listings = List<Listing>()
+  while listings.size < 2 * pairs {
+    // Long weeks give the closest rates, and weeks of a few minutes give the highest.
+    (shortest, longest) = rng.choice([(10_000, 10_080), (1, 10_080), (1, 50)]) else never
+    minutes = rng.between(shortest, longest)
+    more_minutes = if rng.below(4) == 0 { minutes } else { rng.between(minutes, longest) }
+    worse = Listing(0, 0, minutes * 1m, 1, any_period(edit rng))
+    better = Listing(0, 0, more_minutes * 1m, 1, any_period(edit rng))
+    most_pay = Int(u32.max_value()) >> (4 * rng.below(2) * rng.below(5))
+    (worse_pay, better_pay) = closest_pay(worse, better, rng.between(most_pay / 2, most_pay))
+    if not (0 <= worse_pay <= most_pay and 0 <= better_pay <= most_pay) { continue }
+    for (like, pay) in [(worse, worse_pay), (better, better_pay)] {
+      listings.push(Listing(u32(listings.size), 0, like.hours(), u32(pay), like.per))
+    }
+  }
+
+  rng.shuffle(edit listings)
+  listings
+}
+
+fn any_period(edit rng: random.Rng) -> Period {
+  match rng.below(4) {
+    0 => :year
+    1 => :day(u8(rng.between(1, 7)))
+    else => periods[rng.below(periods.size)]
+  }
+}
+
+// Given two listings that each pay 1, finds amounts near `about` that put the second just ahead.
+fn closest_pay(worse: Listing, better: Listing, about: Int) -> (Int, Int) {
+  (worse_pay, worse_minutes) = pay_and_minutes(worse)
+  (better_pay, better_minutes) = pay_and_minutes(better)
+  (a, b) = (Int(worse_pay * better_minutes), Int(better_pay * worse_minutes))
+  (x, y) = bezout(a, b)
+  (a_step, b_step) = (b / a.gcd(b), a / a.gcd(b))
+  steps = about / max(a_step, b_step) - 1
+  (steps * a_step - x, steps * b_step + y)
+}
+
+// The x and y for which a * x + b * y is the gcd of a and b.
+fn bezout(a: Int, b: Int) -> (Int, Int) {
+  if b == 0 { return (1, 0) }
+  (x, y) = bezout(b, a % b)
+  (y, x - a / b * y)
+}
