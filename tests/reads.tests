@@ -8,8 +8,8 @@ type Shape = scattered | rising | falling | flat | best_just_outside
 const size = 8000
 const levels = 13
 
-// Occupation 0 and occupation 1 each get `size` listings.
-fn board_of(shape: Shape, step: Duration) -> Board {
+// The occupations are numbered from 0, and get equal shares of `2 * size` listings.
+fn board_of(shape: Shape, step: Duration, occupations: Int = 2) -> Board {
   var rng = random.new(7)
   Board(List.filled_by(2 * size, job => {
     hours = rng.between(1, 44h / step) * step
@@ -25,7 +25,7 @@ fn board_of(shape: Shape, step: Duration) -> Board {
       }
     }
 
-    Listing(u32(job), u32(job % 2), hours, u32(pay), :hour)
+    Listing(u32(job), u32(job % occupations), hours, u32(pay), :hour)
   }))
 }
 
@@ -56,4 +56,25 @@ test "with a few usual contracts and little room, it still reads under three for
   var search = board.search_with_room<32>([0, 1], 0h, 168h), returned = 0
   while search.next() is not none { returned += 1 }
   expect returned == 2 * size and search.reads() < 3 * returned
+}
+
+test "each further occupation costs only the reads that find its tree and its ends" {
+  count = each(10, 33, 400)
+  board = board_of(each(Shape.all), 1m, count)
+  occupations = List.filled_by(count, at => u32(at))
+  depth = (2 * size / count / 8).bit_width()
+  var search = board.search(occupations, 18h, 26h)
+  for returned in 1..=400 {
+    _ = search.next()
+    expect search.reads() <= 3 * returned + (14 + 22 * depth) * count
+  }
+}
+
+// There are more trees than the queue has places, so it overflows before the first job.
+test "an ordinary search that outgrows its room refills it only a few times" {
+  occupations = List.filled_by(5000, at => u32(at))
+  board = board_of(each(Shape.all), 1m, occupations.size)
+  var search = board.search(occupations, 0h, 168h), returned = 0
+  while search.next() is not none { returned += 1 }
+  expect returned == 2 * size and search.reads() < 19 * returned
 }
