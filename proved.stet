@@ -34,6 +34,22 @@ pub proof fn a_wage_compares_exactly(listing: Listing, wage: u32) {
   claim (listing.rate().compare(Rate.hourly(wage)) >= 0) == (pay * 60 >= wage * minutes)
 }
 
+// The figure that a seeker is shown is never above the pay for an hour, or a whole unit below it.
+pub proof fn shown_pay_is_rounded_down(listing: Listing) {
+  (pay, minutes) = (pay_per_minute(listing).0, pay_per_minute(listing).1)
+  shown = listing.rate().per_hour_rounded_down()
+
+  claim shown * minutes <= pay * 60 < (shown + 1) * minutes
+}
+
+pub proof fn a_wage_is_shown_as_it_was_given(wage: u32) {
+  claim Rate.hourly(wage).per_hour_rounded_down() == wage
+}
+
+pub proof fn shown_pay_never_rises_as_pay_falls(a: Rate, b: Rate) {
+  claim if a.compare(b) >= 0 { a.per_hour_rounded_down() >= b.per_hour_rounded_down() }
+}
+
 pub proof fn better_pay_ranks_first(a: Listing, b: Listing) {
   claim if pays_more(a, b) { rank_of(a).is_before(rank_of(b)) }
   claim if rank_of(a).is_before(rank_of(b)) { not pays_more(b, a) }

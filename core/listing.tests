@@ -21,6 +21,10 @@ test "a cent a year decides between two rates" {
   expect rate(40h, 49_919_99, :year).per_hour_rounded_down() == 23_99
 }
 
+test "a rate that's just short of a whole unit is shown without it" {
+  expect rate(1m, 6, :year).per_hour_rounded_down() == 6  // 6.92
+}
+
 test "the highest and lowest rates can be compared" {
   most = u32.max_value()
   expect rate(1m, most, :day(7)).compare(rate(168h, most, :day(7))) > 0
