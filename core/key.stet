@@ -1,6 +1,6 @@
 // A rank as one number, for the loops that compare the same listing many times.
-import ./listing { Listing, Rank, rank_of }
-import ./pay { order_of }
+import ./listing { Listing, rank_of }
+import ./pay { fixed_point, fixed_point_is_exact, order_of }
 
 // A lower key ranks first. The upper half is the rate, and the lower has the minutes and the job.
 pub type Key = i128
@@ -11,11 +11,45 @@ pub const spare_bits = 17
 // No rate is negative, so no key is this high.
 pub const after_all: Key = i128(Int.max_value()) << 64
 
-pub inline fn key_of(listing: Listing) -> Key { key_of_rank(rank_of(listing)) }
+// The least by which two ranks' keys differ.
+pub const key_step = 1 << spare_bits
 
-pub inline fn key_of_rank(rank: Rank) -> Key {
-  (i128(~order_of(rank.rate)) << 64) | i128(u64(rank.tie_break() << spare_bits))
+// A listing's key, as proofs know it.
+pub spec fn standing(listing: Listing) -> Int {
+  opaque
+
+  claim -(1 << 127) <= result < 0 and result % key_step == 0
+
+  ((-1 - fixed_point(listing.rate())) << 64) + (rank_of(listing).tie_break() << spare_bits)
+}
+
+pub proof fn keys_are_in_order_of_rank(a: Listing, b: Listing) {
+  claim (standing(a) < standing(b)) == rank_of(a).is_before(rank_of(b))
+  claim (standing(a) == standing(b))
+    == (a.job == b.job and a.minutes == b.minutes and a.rate().compare(b.rate()) == 0)
+
+  fixed_point_is_exact(a.rate(), b.rate())
+  unfold standing(a)
+  unfold standing(b)
+}
+
+pub inline fn key_of(listing: Listing) -> Key {
+  claim result == standing(listing)
+
+  proof unfold standing(listing)
+  rank = rank_of(listing)
+  join_halves(~order_of(rank.rate), u64(rank.tie_break() << spare_bits))
+}
+
+inline fn join_halves(high: Int, low: u64) -> Key {
+  claim result == (high << 64) + low
+
+  (i128(high) << 64) | i128(low)
 }
 
 // The number that's been put in a key's spare bits.
-pub inline fn spare_of(key: Key) -> Size { Int(u64.wrap(key) % (1 << spare_bits)) }
+pub inline fn spare_of(key: Key) -> Size {
+  claim result == key.floor_mod(key_step)
+
+  Int(u64.wrap(key) % key_step)
+}

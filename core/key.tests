@@ -37,3 +37,13 @@ test "keys tell apart the closest rates that there are" {
   expect key_of(a) < key_of(b)
   expect_keys_in_order_of_rank(a, b)
 }
+
+// Rates are worked out in three ways, which change where a year's pay or the rate reaches 2^35.
+test "keys stay in order where their arithmetic changes" {
+  (a_pay, b_pay) = (each(-1, 0, 1), each(-1, 0, 1))
+  (a_minutes, b_minutes) = (each(1, 2, 45), each(1, 2, 45))
+  expect_keys_in_order_of_rank(
+    Listing(1, 1, a_minutes * 1m, u32((a_minutes << 35) / 364 + a_pay), :day(7)),
+    Listing(2, 1, b_minutes * 1m, u32((each(1, b_minutes) << 35) / 364 + b_pay), :day(7)),
+  )
+}

@@ -43,14 +43,80 @@ pub fn Rate.compare(self, other: Rate) -> Int {
   @yearly * Int(other.minutes) - other.yearly * Int(@minutes)
 }
 
+// A rate from this up pays so much for each weekly minute that it has to be for under 46 minutes.
+const huge_rate = 1 << 35
+
 // A number that's higher for a higher rate, and the same for an equal one.
 //
-// The division rounds, but never enough to join two rates. If they differ, their cross products
-// differ by a multiple of the gcd of their periods in a year, and the smaller of those periods is
-// at most 12 times that gcd. So they're apart by one part in 12 * 2^32 * 10,080 or more, which is
-// eight times what an F64 can tell apart.
+// It's the rate in fixed point, with 27 bits after the point. The division rounds, but never enough
+// to join two rates, which are at least one part in 10,080 * 10,080 apart. A huge rate has no room
+// for so many bits, and doesn't need them.
 pub inline fn order_of(rate: Rate) -> Int {
-  Int.wrap((F64(rate.yearly) / F64(rate.minutes)).bits())
+  claim result == fixed_point(rate)
+
+  if rate.yearly >= huge_rate { return order_of_large_pay(rate) }
+  Int((u64(rate.yearly) << 27) / u64(rate.minutes))
+}
+
+// This divides in two steps, since the pay would overflow if it were shifted first.
+fn order_of_large_pay(rate: Rate) -> Int {
+  claim result == fixed_point(rate)
+
+  (whole, rest) = (rate.yearly / rate.minutes, rate.yearly % rate.minutes)
+  if whole >= huge_rate {
+    return (huge_rate << 27) + (rate.yearly << 14) / rate.minutes
+  }
+
+  (whole << 27) + (rest << 27) / rate.minutes
+}
+
+pub spec fn fixed_point(rate: Rate) -> Int {
+  opaque
+
+  claim 0 <= result < 3 << 61
+
+  if rate.yearly < huge_rate * rate.minutes {
+    (rate.yearly << 27) / rate.minutes
+  } else {
+    (huge_rate << 27) + (rate.yearly << 14) / rate.minutes
+  }
+}
+
+pub proof fn fixed_point_is_exact(a: Rate, b: Rate) {
+  claim (fixed_point(a) > fixed_point(b)) == (a.compare(b) > 0)
+  claim (fixed_point(a) == fixed_point(b)) == (a.compare(b) == 0)
+
+  fixed_point_keeps_order(a, b)
+  fixed_point_keeps_order(b, a)
+}
+
+proof fn fixed_point_keeps_order(a: Rate, b: Rate) {
+  claim if a.compare(b) >= 0 { fixed_point(a) >= fixed_point(b) }
+  claim if a.compare(b) > 0 { fixed_point(a) > fixed_point(b) }
+
+  unfold fixed_point(a)
+  unfold fixed_point(b)
+  if a.compare(b) < 0 { return }
+  if b.yearly >= huge_rate * b.minutes {
+    prove a.yearly >= huge_rate * a.minutes
+    prove a.minutes < 46 and b.minutes < 46
+    prove a.minutes * b.minutes <= 1 << 14
+    quotients_keep_order(a.yearly << 14, a.minutes, b.yearly << 14, b.minutes)
+  } else if a.yearly < huge_rate * a.minutes {
+    prove a.minutes * b.minutes <= 1 << 27
+    quotients_keep_order(a.yearly << 27, a.minutes, b.yearly << 27, b.minutes)
+  } else {
+    prove fixed_point(b) < huge_rate << 27 <= fixed_point(a)
+  }
+}
+
+proof fn quotients_keep_order(a: Int, m: Int, b: Int, n: Int) {
+  require a >= 0, b >= 0, m > 0, n > 0
+  claim if a * n >= b * m { a / m >= b / n }
+  claim if a * n >= b * m + m * n { a / m > b / n }
+
+  prove b / n * n * m <= b * m
+  prove a * n < (a / m + 1) * m * n
 }
 
 // The pay for an hour, rounded down to the currency's smallest unit. This is for showing a rate,
