@@ -23,11 +23,23 @@ pub inline fn Buffer.items<T: Plain, size>(self) -> edit [T] {
 // Keeps the items, and adds blanks until there are at least this many.
 pub inline fn Buffer.grow_to<T: Plain, size>(edit self, count: Size, blank: T) {
   require count <= size
+  claim @items().size >= count and @has_kept(old self)
 
-  while @items().size < count { @enlarge(blank) }
+  while @items().size < count {
+    invariant @has_kept(old self)
+
+    @enlarge(blank)
+  }
+}
+
+pub spec fn Buffer.has_kept<T: Plain, size>(self, before: Buffer<T, size>) -> Bool {
+  before.items().size <= @items().size
+    and every at in 0..before.items().size { identical(@items()[at], before.items()[at]) }
 }
 
 fn Buffer.enlarge<T: Plain, size>(edit self, blank: T) {
+  claim @has_kept(old self)
+
   match self {
     :small(_) => enlarge_from<T, size, size / 64>(edit self, blank)
     :medium(_) => enlarge_from<T, size, size / 16>(edit self, blank)
@@ -38,6 +50,8 @@ fn Buffer.enlarge<T: Plain, size>(edit self, blank: T) {
 
 // Setting the items aside lets the next case be built in place, and not on the stack.
 fn enlarge_from<T: Plain, size, count>(edit buffer: Buffer<T, size>, blank: T) {
+  claim buffer.has_kept(old buffer)
+
   var kept = [blank; count]
   kept.copy_from(buffer.items())
   match buffer {

@@ -53,3 +53,6 @@ pub inline fn spare_of(key: Key) -> Size {
 
   Int(u64.wrap(key) % key_step)
 }
+
+// Whether this could be a key whose spare bits are unused.
+pub spec fn is_key(key: Int) -> Bool { key <= after_all and key.floor_mod(key_step) == 0 }

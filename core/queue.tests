@@ -1,12 +1,12 @@
 // A lower number ranks first.
-fn key_for(number: u8) -> Key { i128(number) << spare_bits }
+fn entry_for(number: u8) -> Entry<u8> { Entry { key: i128(number) * key_step, value: number } }
 
-fn offer<room>(edit queue: Queue<u8, room>, number: u8) { queue.offer(key_for(number), number) }
+fn offer<room>(edit queue: Queue<u8, room>, number: u8) { queue.offer(entry_for(number)) }
 
 fn pop<room>(edit queue: Queue<u8, room>) -> u8? {
   best = try queue.peek()
   queue.remove_best()
-  best
+  best.value
 }
 
 fn drain<room>(edit queue: Queue<u8, room>) -> List<u8> {
@@ -27,7 +27,7 @@ test "with enough room, it behaves like a sorted list" (steps: Steps) {
         model = (model + [number]).sorted()
       }
       :replace(number) => if not model.is_empty() {
-        queue.replace_best(key_for(number), number)
+        queue.replace_best(entry_for(number))
         model = (model[1..] + [number]).sorted()
       }
       :pop => {
@@ -44,7 +44,8 @@ test "with too little room, it keeps the best few and says so" (numbers: List<u8
   var queue = Queue<u8, 6>(0)
   for number in numbers { offer(edit queue, number) }
   kept = drain(edit queue)
-  expect numbers.sorted().starts_with(kept) and kept.size >= min(numbers.size, 3)
+  expect numbers.sorted().starts_with(kept) and min(numbers.size, 4) <= kept.size <= 6
+  expect queue.has_forgotten() == (numbers.size > 6)
   expect queue.has_forgotten() == (kept.size < numbers.size)
 }
 
@@ -71,7 +72,7 @@ test "it keeps its entries as it grows through each size of storage" {
 test "entries that are loaded come out as those that are offered do" (numbers: List<u8>) {
   var loaded = Queue<u8, 20>(0), offered = Queue<u8, 20>(0)
   for number in numbers {
-    loaded.load(key_for(number), number)
+    loaded.load(entry_for(number))
     offer(edit offered, number)
   }
 

@@ -6,6 +6,7 @@
 import ./listing { Listing, Rank, rank_of, ranks_are_in_one_order }
 import ./key { Key, after_all, key_of, spare_of }
 import ./queue { Queue }
+import ./slots { Entry }
 import ./reader { Reader, Tree, Window, batch_size, walk }
 import ./tree { Node, node_size, offset_of }
 
@@ -68,8 +69,9 @@ pub Search<room> is Iterator {
         continue
       }
 
-      listing = @reader.listing(best.start + best.offset)
-      @advance(Tree { start: best.start, occupation: listing.occupation }, best)
+      place = best.value
+      listing = @reader.listing(place.start + place.offset)
+      @advance(Tree { start: place.start, occupation: listing.occupation }, place)
 
       rank = rank_of(listing)
       if @passed is some(last) and not last.is_before(rank) {
@@ -96,11 +98,8 @@ inline fn Search.advance<room>(edit self, tree: Tree, place: Place) {
   if ahead == end_of_node { return @descend(tree, place.offset / node_size + 1) }
   distance = spare_of(ahead)
   offset = place.offset + distance
-  @waiting.replace_best(ahead ^ i128(distance), Place {
-    ..place,
-    offset,
-    ahead: @look_ahead(tree, offset),
-  })
+  next = Place { ..place, offset, ahead: @look_ahead(tree, offset) }
+  @waiting.replace_best(Entry { key: ahead - distance, value: next })
 }
 
 // The `ahead` of the listing at this offset.
@@ -108,7 +107,7 @@ inline fn Search.look_ahead<room>(edit self, tree: Tree, offset: Size) -> Key {
   var next = offset + 1
   while next % node_size != 0 {
     listing = @reader.at(tree, next) else break
-    if @window.has(listing) { return key_of(listing) | i128(u64(next - offset)) }
+    if @window.has(listing) { return key_of(listing) + (next - offset) }
     next += 1
   }
 
@@ -129,20 +128,17 @@ fn Search.descend<room>(edit self, tree: Tree, parent: Node) {
   if right_best is some(best) and best.minutes < @window.least {
     (first, first_best) = (right, best)
   } else if right_best is some(best) {
-    (key, place) = @enter(tree, left, left_best)
-    @waiting.replace_best(key, place)
-    (right_key, right_place) = @enter(tree, right, best)
-    return @waiting.offer(right_key, right_place)
+    @waiting.replace_best(@enter(tree, left, left_best))
+    return @waiting.offer(@enter(tree, right, best))
   }
 
   if not @reader.may_reach(@window, tree, first, first_best) { return @waiting.remove_best() }
-  (key, place) = @enter(tree, first, first_best)
-  @waiting.replace_best(key, place)
+  @waiting.replace_best(@enter(tree, first, first_best))
 }
 
 // The entry for a node's first listing in the window. If it has none, its last listing stands in
 // for its children, which are only read if the search gets that far.
-inline fn Search.enter<room>(edit self, tree: Tree, node: Node, best: Listing) -> (Key, Place) {
+inline fn Search.enter<room>(edit self, tree: Tree, node: Node, best: Listing) -> Entry<Place> {
   @reader.prefetch_node(tree, node)
   @reader.prefetch(tree, offset_of(2 * node))
   @reader.prefetch(tree, offset_of(2 * node + 1))
@@ -153,7 +149,8 @@ inline fn Search.enter<room>(edit self, tree: Tree, node: Node, best: Listing) -
     offset += 1
   }
 
-  (key_of(listing), Place { start: tree.start, offset, ahead: @look_ahead(tree, offset) })
+  place = Place { start: tree.start, offset, ahead: @look_ahead(tree, offset) }
+  Entry { key: key_of(listing), value: place }
 }
 
 // Queues the topmost listings that haven't been passed. At first those are the roots. Later this
@@ -194,7 +191,7 @@ inline fn Search.fill_from<room>(edit self, tree: Tree) {
       }
     }
 
-    @waiting.load(key_of(listing), Place { start: tree.start, offset })
+    @waiting.load(Entry { key: key_of(listing), value: Place { start: tree.start, offset } })
     false
   })
 }

@@ -1,0 +1,341 @@
+// The slots of a queue, which are the players of a tournament.
+//
+// Of `width` slots, slot s has its value at s, and its key at `width + s`, with s in the spare
+// bits. A vacant slot's key is past all others, and holds the number of the next vacant slot.
+import sorted
+import ./key { Key, after_all, is_key, key_step, spare_bits, spare_of }
+import ./tournament { has_same_players, is_played, is_played_but_for }
+
+pub data Entry<T: Plain> { key: Key, value: T }
+
+pub spec fn holds<T: Plain>(keys: [Key], values: [T], width: Int, entry: Entry<T>) -> Bool {
+  opaque
+
+  entry.key < after_all
+    and 2 * width <= keys.size
+    and width <= values.size
+    and any slot in 0..width { is_in_slot(keys, values, width, entry, slot) }
+}
+
+pub spec fn is_in_slot<T: Plain>(
+  keys: [Key],
+  values: [T],
+  width: Int,
+  entry: Entry<T>,
+  slot: Int,
+) -> Bool {
+  0 <= slot < width <= values.size
+    and 2 * width <= keys.size
+    and keys[width + slot] == entry.key + slot
+    and identical(values[slot], entry.value)
+}
+
+pub spec fn are_sound(keys: [Key], width: Int, vacancies: [Int]) -> Bool {
+  opaque
+
+  claim if result { 0 <= width <= key_step and 2 * width <= keys.size }
+
+  are_numbered(keys, width)
+    and (every at, slot in vacancies {
+      0 <= slot < width
+        and keys[width + slot] == after_all + (vacancies.get(at + 1) else width) * key_step + slot
+    })
+    and every j in 0..vacancies.size {
+      every i in 0..j { vacancies[i] != vacancies[j] }
+    }
+}
+
+pub spec fn are_numbered(keys: [Key], width: Int) -> Bool {
+  0 <= width <= key_step
+    and 2 * width <= keys.size
+    and every at in width..2 * width { keys[at].floor_mod(key_step) == at - width }
+}
+
+// Puts an entry in the first vacant slot, and returns the next.
+pub inline fn fill<T: Plain>(
+  edit keys: [Key],
+  edit values: [T],
+  width: Size,
+  slot: Size,
+  entry: Entry<T>,
+  _vacancies: ProofOnly<List<Int>>,
+) -> Size {
+  proved require are_sound(keys, width, _vacancies) and _vacancies.first() == slot
+  proved require is_key(entry.key) and entry.key < after_all
+  claim slot < width and keys == (old keys).with_item_at(width + slot, entry.key + slot)
+  claim are_sound(keys, width, _vacancies[1..]) and result == (_vacancies.get(1) else width)
+  claim if width <= values.size {
+    every other: Entry<T> {
+      holds(keys, values, width, other)
+        == (holds(old keys, old values, width, other) or identical(other, entry))
+    }
+  }
+
+  proof unfold are_sound(keys, width, _vacancies)
+  next = Int(u64.wrap(keys[width + slot]) >> spare_bits)
+  (keys[width + slot], values[slot]) = (entry.key + slot, entry.value)
+  proof unfold are_sound(keys, width, _vacancies[1..])
+  prove if width <= values.size { is_in_slot(keys, values, width, entry, slot) }
+  next
+}
+
+// Puts an entry in place of the winner, and returns the new winner.
+pub inline fn replace_winner<T: Plain>(
+  edit keys: [Key],
+  edit values: [T],
+  width: Size,
+  winner: Key,
+  entry: Entry<T>,
+  _vacancies: ProofOnly<List<Int>>,
+) -> Key {
+  proved require are_sound(keys, width, _vacancies) and is_played(keys, width, winner)
+  proved require winner < after_all
+    and is_key(entry.key)
+    and entry.key < after_all
+    and width <= values.size
+  claim are_sound(keys, width, _vacancies) and is_played(keys, width, result)
+  claim holds(keys, values, width, entry)
+  claim every other: Entry<T> {
+    if holds(keys, values, width, other) {
+      holds(old keys, old values, width, other) or identical(other, entry)
+    }
+  }
+
+  claim every other: Entry<T> {
+    if holds(old keys, old values, width, other) {
+      holds(keys, values, width, other) or is_winner(old values, winner, other)
+    }
+  }
+
+  slot = spare_of(winner)
+  proof winners_slot(keys, values, width, winner, _vacancies)
+  proof tournament.changing_a_player(keys, width, winner, width + slot, entry.key + slot)
+  proof unfold are_sound(keys, width, _vacancies)
+  (keys[width + slot], values[slot]) = (entry.key + slot, entry.value)
+  best = tournament.replay(edit keys, width, width + slot)
+  proof unfold are_sound(keys, width, _vacancies)
+  prove is_in_slot(keys, values, width, entry, slot)
+  best
+}
+
+// Makes the winner's slot the first vacant one, and returns the new winner.
+pub inline fn remove_winner<T: Plain>(
+  edit keys: [Key],
+  values: [T],
+  width: Size,
+  winner: Key,
+  vacant: Size,
+  _vacancies: ProofOnly<List<Int>>,
+) -> Key {
+  spec vacancies = [winner.floor_mod(key_step)] + _vacancies
+
+  proved require are_sound(keys, width, _vacancies) and is_played(keys, width, winner)
+  proved require winner < after_all
+    and vacant == (_vacancies.first() else width)
+    and width <= values.size
+  claim are_sound(keys, width, vacancies) and is_played(keys, width, result)
+  claim every other: Entry<T> {
+    if holds(keys, values, width, other) { holds(old keys, values, width, other) }
+  }
+
+  claim every other: Entry<T> {
+    if holds(old keys, values, width, other) {
+      holds(keys, values, width, other) or is_winner(values, winner, other)
+    }
+  }
+
+  slot = spare_of(winner)
+  proof winners_slot(keys, values, width, winner, _vacancies)
+  proof unfold are_sound(keys, width, _vacancies)
+  proof tournament.changing_a_player(keys, width, winner, width + slot, vacancy(slot, vacant))
+  keys[width + slot] = vacancy(slot, vacant)
+  best = tournament.replay(edit keys, width, width + slot)
+  proof unfold are_sound(keys, width, vacancies)
+  best
+}
+
+inline fn vacancy(slot: Size, next: Size) -> Key { after_all + i128(next * key_step + slot) }
+
+// Moves the slots to where a wider tournament has them. The new ones are vacant.
+pub fn widen<T: Plain>(edit keys: [Key], values: [T], narrow: Size, width: Size) {
+  require narrow < width <= key_step and 2 * width <= keys.size and width <= values.size
+  proved require are_numbered(keys, narrow)
+  claim are_sound(keys, width, range_list(narrow, width))
+  claim every entry: Entry<T> {
+    holds(keys, values, width, entry) == holds(old keys, values, narrow, entry)
+  }
+
+  keys.copy_items(narrow, width, narrow)
+  vacate(edit keys, width, narrow)
+  prove every slot in 0..narrow { keys[width + slot] == (old keys)[narrow + slot] }
+  prove every entry: Entry<T> {
+    every slot in 0..narrow {
+      is_in_slot(keys, values, width, entry, slot)
+        == is_in_slot(old keys, values, narrow, entry, slot)
+    }
+  }
+}
+
+fn vacate(edit keys: [Key], width: Size, first: Size) {
+  require first <= width <= key_step and 2 * width <= keys.size
+  proved require every at in width..width + first { keys[at].floor_mod(key_step) == at - width }
+  claim are_sound(keys, width, range_list(first, width))
+  claim every at in width..width + first { keys[at] == (old keys)[at] }
+  claim every at in width + first..2 * width { keys[at] >= after_all + (at - width) }
+
+  for slot in first..width {
+    invariant every at in width..width + first { keys[at] == (old keys)[at] }
+    invariant every at in width + first..width + slot {
+      keys[at] == after_all + (at - width + 1) * key_step + (at - width)
+    }
+
+    keys[width + slot] = vacancy(slot, slot + 1)
+  }
+
+  proof unfold are_sound(keys, width, range_list(first, width))
+}
+
+// Moves the best entries to the first slots, and vacates the rest. Returns the worst key that's
+// kept.
+pub fn keep_best<T: Plain>(edit keys: [Key], edit values: [T], width: Size, count: Size) -> Key {
+  require 0 < count < width and 2 * width <= keys.size and width <= values.size
+  proved require are_numbered(keys, width)
+  claim are_sound(keys, width, range_list(count, width)) and result.floor_mod(key_step) == 0
+  claim every entry: Entry<T> {
+    if holds(keys, values, width, entry) { holds(old keys, old values, width, entry) }
+  }
+
+  claim every entry: Entry<T> {
+    if holds(old keys, old values, width, entry) and entry.key < result {
+      holds(keys, values, width, entry)
+    }
+  }
+
+  claim result >= after_all
+    or any entry: Entry<T> { entry.key == result and holds(keys, values, width, entry) }
+
+  worst = nth_key(edit keys, width, count - 1)
+
+  // An entry never moves to a later slot, so each is read before its slot is used again.
+  var kept = 0
+  spec var origins = List<Int>()
+  for slot in 0..width {
+    invariant kept <= slot and origins.size == kept
+    invariant every at in width + slot..2 * width { keys[at] == (old keys)[at] }
+    invariant every at in slot..width { identical(values[at], (old values)[at]) }
+    invariant every at, origin in origins {
+      0 <= origin < slot
+        and keys[width + at] - at == (old keys)[width + origin] - origin
+        and identical(values[at], (old values)[origin])
+    }
+
+    invariant every origin in 0..slot {
+      if (old keys)[width + origin] <= worst { origins.has(origin) }
+    }
+
+    key = keys[width + slot]
+    (keys[width + kept], values[kept]) = (key - slot + kept, values[slot])
+    kept += Int(key <= worst)
+    spec origins = if key <= worst { origins + [slot] } else { origins }
+  }
+
+  if kept != count { panic("select_nth finds the key that has `count` up to it") }
+  prove every at in width..width + count { keys[at].floor_mod(key_step) == at - width } by {
+    prove keys[width + (at - width)] - (at - width)
+      == (old keys)[width + origins[at - width]] - origins[at - width]
+  }
+
+  vacate(edit keys, width, count)
+  prove every at, origin in origins {
+    every entry: Entry<T> {
+      is_in_slot(keys, values, width, entry, at)
+        == is_in_slot(old keys, old values, width, entry, origin)
+    }
+  }
+
+  spec last = Entry { key: worst - spare_of(worst), value: (old values)[spare_of(worst)] }
+  prove is_in_slot(old keys, old values, width, last, spare_of(worst))
+  prove origins.has(spare_of(worst))
+  prove last.key >= after_all or holds(keys, values, width, last)
+  worst - spare_of(worst)
+}
+
+// This uses the matches as working space.
+fn nth_key(edit keys: [Key], width: Size, n: Size) -> Key {
+  require n < width and 2 * width <= keys.size
+  claim has_same_players(keys, old keys, width)
+  claim keys.get(width + result.floor_mod(key_step)) == result
+    and result.floor_mod(key_step) < width
+
+  keys.copy_items(width, 0, width)
+  sorted.select_nth(edit keys[..width], n, (a, b) => a < b)
+  slot = spare_of(keys[n])
+  if slot >= width or keys[width + slot] != keys[n] { panic("select_nth only moves the keys") }
+  keys[n]
+}
+
+// The entry whose key won the tournament.
+pub spec fn is_winner<T: Plain>(values: [T], winner: Key, entry: Entry<T>) -> Bool {
+  spec slot = winner.floor_mod(key_step)
+  entry.key == winner - slot and slot < values.size and identical(entry.value, values[slot])
+}
+
+pub proof fn winners_slot<T: Plain>(
+  keys: [Key],
+  values: [T],
+  width: Int,
+  winner: Key,
+  vacancies: [Int],
+) {
+  slot = winner.floor_mod(key_step)
+
+  require are_sound(keys, width, vacancies), is_played(keys, width, winner), width <= values.size
+
+  claim slot < width and keys[width + slot] == winner
+  claim if winner < after_all { not vacancies.has(slot) }
+  claim every entry: Entry<T> {
+    if winner < after_all and is_winner(values, winner, entry) { holds(keys, values, width, entry) }
+  }
+
+  claim every entry: Entry<T> {
+    if holds(keys, values, width, entry) { entry.key >= winner - slot }
+  }
+
+  unfold are_sound(keys, width, vacancies)
+  tournament.winner_is_best(keys, width, winner)
+  prove every entry: Entry<T> {
+    if is_winner(values, winner, entry) { is_in_slot(keys, values, width, entry, slot) }
+  }
+}
+
+// Matches and unused space make no difference to the slots.
+pub proof fn same_slots<T: Plain>(
+  keys: [Key],
+  values: [T],
+  keys_before: [Key],
+  values_before: [T],
+  width: Int,
+  vacancies: [Int],
+) {
+  require has_same_players(keys, keys_before, width), width <= min(values.size, values_before.size)
+  require every slot in 0..width { identical(values[slot], values_before[slot]) }
+  require are_sound(keys_before, width, vacancies)
+  claim are_sound(keys, width, vacancies) and are_numbered(keys, width)
+  claim every entry: Entry<T> {
+    holds(keys, values, width, entry) == holds(keys_before, values_before, width, entry)
+  }
+
+  unfold are_sound(keys, width, vacancies)
+  unfold are_sound(keys_before, width, vacancies)
+  prove every entry: Entry<T> {
+    every slot in 0..width {
+      is_in_slot(keys, values, width, entry, slot)
+        == is_in_slot(keys_before, values_before, width, entry, slot)
+    }
+  }
+}
+
+pub proof fn no_slots<T: Plain>(keys: [Key], values: [T]) {
+  claim are_sound(keys, 0, [])
+  claim every entry: Entry<T> { not holds(keys, values, 0, entry) }
+}
