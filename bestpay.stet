@@ -11,6 +11,7 @@ import ./core/radix { Scratch }
 import ./core/reach
 import ./core/reader { Reader, Window }
 import ./core/search
+import ./core/shape
 import ./core/tree
 
 pub type Listing = listing.Listing
@@ -27,6 +28,7 @@ pub const default_room = 4096
 // The listings, and nothing else. They're in order of occupation, and each occupation's stretch of
 // them is a priority search tree.
 pub type Board { pub readonly listings: List<Listing> }
+  claim shape.is_arranged(@listings)
 
 // Two listings of this job differ in their hours or their hourly rate.
 pub data ConflictingListings { job: u32 }
@@ -91,16 +93,43 @@ pub fn Board.more_hours_for(
   most: Duration,
 ) -> MoreHours? {
   claim never allocates
+
+  // The job that's named is on the board, counts toward the wage, and is brought into range.
   claim if result is some(more) {
-    more.listing.rate().compare(wage) >= 0
-      and more.listing.hours() >= least
+    @listings.has(more.listing)
+      and counts_toward(wage, occupations, least, more.listing)
       and more.extra >= 0s
       and (most < 0s or more.listing.hours() <= most + more.extra)
+  }
+
+  // If any job counts, there's an answer, and fewer extra hours wouldn't reach that job.
+  claim every listing in @listings {
+    if counts_toward(wage, occupations, least, listing) {
+      result is some(more) and (more.extra == 0s or most + more.extra <= listing.hours())
+    }
+  }
+
+  // It's the best paid of the shortest.
+  claim every listing in @listings {
+    if counts_toward(wage, occupations, least, listing) and result is some(more) {
+      not tree.is_left_of(listing, more.listing)
+    }
   }
 
   var reader = Reader(@listings)
   listing = try reach.shortest_paying(edit reader, wage, occupations, Window(least, most).least)
   MoreHours { extra: max(listing.hours() - most, 0s), listing }
+}
+
+pub spec fn counts_toward(
+  wage: Rate,
+  occupations: [u32],
+  least: Duration,
+  listing: Listing,
+) -> Bool {
+  occupations.has(listing.occupation)
+    and listing.hours() >= least
+    and listing.rate().compare(wage) >= 0
 }
 
 // Gives the list back, to be changed and arranged again.

@@ -11,6 +11,9 @@ pub const spare_bits = 17
 // No rate is negative, so no key is this high.
 pub const after_all: Key = i128(Int.max_value()) << 64
 
+// And none is this low.
+pub const before_all: Key = i128(Int.min_value()) << 64
+
 // The least by which two ranks' keys differ.
 pub const key_step = 1 << spare_bits
 
@@ -18,7 +21,7 @@ pub const key_step = 1 << spare_bits
 pub spec fn standing(listing: Listing) -> Int {
   opaque
 
-  claim -(1 << 127) <= result < 0 and result % key_step == 0
+  claim before_all < result < 0 and result % key_step == 0
 
   ((-1 - fixed_point(listing.rate())) << 64) + (rank_of(listing).tie_break() << spare_bits)
 }

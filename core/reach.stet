@@ -1,8 +1,11 @@
 // Finds the job that pays a wage for the fewest hours.
+import ./key { keys_are_in_order_of_rank, standing }
 import ./listing { Listing }
-import ./pay { Rate, minutes_in_week }
-import ./reader { Reader, Tree, Window, batch_size, walk }
-import ./tree { is_left_of, offset_of }
+import ./pay { Rate, minutes_in_week, rates_are_in_one_order }
+import ./reader { Reader, Tree, Window, batch_size }
+import ./shape { across, is_below, is_in_subtree, is_left_in, is_tree, is_under }
+import ./tree { Node, is_left_of, offset_of }
+import ./walk { is_ahead, node_after }
 
 // Of the listings with at least these minutes that pay the wage or more, returns the one with the
 // fewest. If several tie, it's the one that a search would give first.
@@ -12,18 +15,80 @@ pub fn shortest_paying(
   occupations: [u32],
   least: Int,
 ) -> Listing? {
-  claim if result is some(found) { found.minutes >= least and found.rate().compare(wage) >= 0 }
+  claim if result is some(found) {
+    counts(found, wage, least) and reader.listings.has(found) and occupations.has(found.occupation)
+  }
 
-  window = Window { least, most: minutes_in_week }
-  var shortest: Listing? = none
-  for batch in occupations.chunks(batch_size) {
+  claim every x in reader.listings {
+    if occupations.has(x.occupation) { is_settled(x, result, wage, least) }
+  }
+
+  var shortest: Listing? = none, done = 0
+  while done < occupations.size {
+    invariant 0 <= done <= occupations.size
+    invariant if shortest is some(found) {
+      counts(found, wage, least)
+        and reader.listings.has(found)
+        and occupations.has(found.occupation)
+    }
+
+    invariant every x in reader.listings {
+      if occupations[..done].has(x.occupation) { is_settled(x, shortest, wage, least) }
+    }
+
+    batch = occupations[done..].first_items(batch_size)
     starts = reader.starts_of(batch)
     for at, occupation in batch {
-      improve(edit shortest, edit reader, Tree { start: starts[at], occupation }, wage, window)
+      invariant if shortest is some(found) {
+        counts(found, wage, least)
+          and reader.listings.has(found)
+          and occupations.has(found.occupation)
+      }
+
+      invariant every x in reader.listings {
+        if occupations[..done + at].has(x.occupation) { is_settled(x, shortest, wage, least) }
+      }
+
+      prove occupations[done + at] == occupation
+      improve(edit shortest, edit reader, Tree { start: starts[at], occupation }, wage, least)
     }
+
+    done += batch.size
   }
 
   shortest
+}
+
+pub spec fn counts(x: Listing, wage: Rate, least: Int) -> Bool {
+  x.minutes >= least and pays(x, wage)
+}
+
+pub spec fn pays(x: Listing, wage: Rate) -> Bool {
+  opaque
+
+  x.rate().compare(wage) >= 0
+}
+
+// Whether x is known not to improve on the shortest so far.
+pub spec fn is_settled(x: Listing, shortest: Listing?, wage: Rate, least: Int) -> Bool {
+  not counts(x, wage, least) or (shortest is some(found) and across(found) <= across(x))
+}
+
+// The shortest is as it was, or is a better one from this tree.
+spec fn is_improved(
+  shortest: Listing?,
+  before: Listing?,
+  listings: [Listing],
+  tree: Tree,
+  wage: Rate,
+  least: Int,
+) -> Bool {
+  shortest == before
+    or (shortest is some(found)
+      and counts(found, wage, least)
+      and listings.has(found)
+      and found.occupation == tree.occupation
+      and if before is some(other) { across(found) <= across(other) })
 }
 
 // This goes below at most two nodes on a level: the last with too few hours, and the first after it
@@ -33,33 +98,99 @@ inline fn improve(
   edit reader: Reader,
   tree: Tree,
   wage: Rate,
-  window: Window,
+  least: Int,
 ) {
-  walk(node => {
-    best = reader.at(tree, offset_of(node)) else return false
-    if best.rate().compare(wage) < 0 or not reader.may_reach(window, tree, node, best) {
-      return false
-    }
+  proved require tree.is_in(reader.listings)
+  claim is_improved(shortest, old shortest, reader.listings, tree, wage, least)
+  claim every x in reader.listings {
+    if x.occupation == tree.occupation { is_settled(x, shortest, wage, least) }
+  }
 
-    if window.has(best) {
-      if would_improve(shortest, best) {
-        shortest = best
-      } else if reader.left_bound(tree, node) is some(bound)
-          and not would_improve(shortest, bound) {
-        return false
+  spec items = reader.items(tree)
+  proof shape.a_root_leads_to_its_occupation(reader.listings, tree.occupation)
+  var node: Node = 1
+  loop {
+    invariant is_improved(shortest, old shortest, reader.listings, tree, wage, least)
+    invariant every x: Listing {
+      if is_in_subtree(items, 1, x) {
+        is_settled(x, shortest, wage, least) or is_ahead(items, node, x)
       }
     }
 
-    for offset in offset_of(node) + 1..offset_of(node + 1) {
-      listing = reader.at(tree, offset) else return false
-      if listing.rate().compare(wage) < 0 { return false }
-      if window.has(listing) and would_improve(shortest, listing) { shortest = listing }
+    proof walk.a_step_misses_nothing(items, node)
+    goes_below = improve_at(edit shortest, edit reader, tree, node, wage, least)
+    node = if goes_below { 2 * node } else { node_after(node) else return }
+  }
+}
+
+// Returns whether something under the node might improve on it further.
+inline fn improve_at(
+  edit shortest: Listing?,
+  edit reader: Reader,
+  tree: Tree,
+  node: Node,
+  wage: Rate,
+  least: Int,
+) -> Bool {
+  proved require tree.is_in(reader.listings)
+  claim is_improved(shortest, old shortest, reader.listings, tree, wage, least)
+  claim every x: Listing {
+    if is_in_subtree(reader.items(tree), node, x) {
+      is_settled(x, shortest, wage, least) or (result and is_under(reader.items(tree), node, x))
+    }
+  }
+
+  spec items = reader.items(tree)
+  window = Window { least, most: minutes_in_week }
+  best = reader.at(tree, offset_of(node)) else return false
+  proof pay_falls_below(items, offset_of(node), wage)
+  proof shape.one_step_down(items, offset_of(node))
+  if best.rate().compare(wage) < 0 or not reader.may_reach(window, tree, node, best) {
+    return false
+  }
+
+  if window.has(best) {
+    if would_improve(shortest, best) {
+      shortest = best
+    } else if reader.left_bound(tree, node) is some(bound) and not would_improve(shortest, bound) {
+      return false
+    }
+  }
+
+  for offset in offset_of(node) + 1..offset_of(node + 1) {
+    invariant is_improved(shortest, old shortest, reader.listings, tree, wage, least)
+    invariant every x: Listing {
+      if is_in_subtree(items, node, x) {
+        is_settled(x, shortest, wage, least) or is_left_in(items, node, offset, x)
+      }
     }
 
-    true
-  })
+    listing = reader.at(tree, offset) else return false
+    proof pay_falls_below(items, offset, wage)
+    proof shape.one_step_down(items, offset)
+    if listing.rate().compare(wage) < 0 { return false }
+    if window.has(listing) and would_improve(shortest, listing) { shortest = listing }
+  }
+
+  true
 }
 
 inline fn would_improve(shortest: Listing?, listing: Listing) -> Bool {
   is_left_of(listing, shortest else return true)
+}
+
+proof fn pay_falls_below(tree: [Listing], offset: Int, wage: Rate) {
+  require is_tree(tree), 0 <= offset < tree.size
+  claim pays(tree[offset], wage) == (tree[offset].rate().compare(wage) >= 0)
+  claim every x: Listing {
+    if is_below(tree, offset, x) and pays(x, wage) { pays(tree[offset], wage) }
+  }
+
+  shape.best_is_on_top(tree, offset)
+  prove every x: Listing {
+    if standing(tree[offset]) <= standing(x) and pays(x, wage) { pays(tree[offset], wage) }
+  } by {
+    keys_are_in_order_of_rank(x, tree[offset])
+    rates_are_in_one_order(tree[offset].rate(), x.rate(), wage)
+  }
 }

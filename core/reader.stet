@@ -1,25 +1,40 @@
 // Finds the way through a board's trees. Every query reads its listings here, where they're
 // counted.
 import ./listing { Listing }
+import ./shape { across, is_arranged, is_in_subtree, is_tree, start_of, tree_of }
 import ./tree { Node, node_size, offset_of }
 
-pub type Reader { listings: [Listing], pub readonly reads: Int = 0 }
+pub type Reader { pub readonly listings: [Listing], pub readonly reads: Int = 0 }
+  claim is_arranged(@listings)
 
 // Where one occupation's tree starts among the listings. It ends where the occupation changes,
 // which saves a second search to find its size.
 pub data Tree { start: Size, occupation: u32 }
 
+pub spec fn Tree.is_in(self, listings: [Listing]) -> Bool {
+  @start == start_of(listings, @occupation)
+}
+
+pub spec fn Reader.items(self, tree: Tree) -> [Listing] { tree_of(@listings, tree.occupation) }
+
 // A range of weekly minutes, including both ends.
 pub data Window { least: Int, most: Int }
 
 pub fn Window.new(least: Duration, most: Duration) -> Window {
+  claim every x: Listing { result.has(x) == (least <= x.hours() <= most) }
+  claim every x: Listing { (x.minutes >= result.least) == (x.hours() >= least) }
+
   minute = 1m.micros()
   Window { least: least.micros().ceil_div(minute), most: most.micros().floor_div(minute) }
 }
 
 pub fn Window.has(self, listing: Listing) -> Bool { @least <= listing.minutes <= @most }
 
-pub fn Reader.new(listings: [Listing]) -> Reader { Reader { listings } }
+pub fn Reader.new(listings: [Listing]) -> Reader {
+  proved require is_arranged(listings)
+
+  Reader { listings }
+}
 
 pub const batch_size = 32
 
@@ -27,14 +42,27 @@ pub const batch_size = 32
 // that their waits for memory overlap.
 pub fn Reader.starts_of(edit self, occupations: [u32]) -> [Size; batch_size] {
   require occupations.size <= batch_size
+  claim every at, occupation in occupations { result[at] == start_of(@listings, occupation) }
+
+  proof unfold is_arranged(@listings)
 
   // Each start is at most `span` past the place that's been reached.
   var starts = [Size(0); batch_size], span = @listings.size
   while span > 0 {
+    invariant every at, occupation in occupations {
+      is_near_start(@listings, occupation, starts[at], span)
+    }
+
+    spec wider = span
     step = (span + 1) / 2
     span -= step
     next_step = (span + 1) / 2
     for at, occupation in occupations {
+      invariant every other, each in occupations {
+        is_near_start(@listings, each, starts[other], if other < at { span } else { wider })
+      }
+
+      proof shape.trees_are_stretches(@listings, occupation)
       (stay, move) = (starts[at], starts[at] + step)
       @listings.prefetch(stay + next_step - 1)
       @listings.prefetch(move + next_step - 1)
@@ -47,6 +75,10 @@ pub fn Reader.starts_of(edit self, occupations: [u32]) -> [Size; batch_size] {
   starts
 }
 
+spec fn is_near_start(listings: [Listing], occupation: u32, from: Int, span: Int) -> Bool {
+  from <= start_of(listings, occupation) <= from + span <= listings.size
+}
+
 pub inline fn Reader.listing(edit self, position: Size) -> Listing {
   @reads += 1
   @listings[position]
@@ -54,6 +86,14 @@ pub inline fn Reader.listing(edit self, position: Size) -> Listing {
 
 // Returns none if the tree ends before this offset.
 pub inline fn Reader.at(edit self, tree: Tree, offset: Size) -> Listing? {
+  proved require tree.is_in(@listings)
+  claim result == @items(tree).get(offset) and is_tree(@items(tree))
+  claim if result is some(found) {
+    found.occupation == tree.occupation and @listings.get(tree.start + offset) == found
+  }
+
+  proof unfold is_arranged(@listings)
+  proof shape.trees_are_stretches(@listings, tree.occupation)
   listing = try @listings.get(tree.start + offset)
   @reads += 1
   if listing.occupation == tree.occupation { listing } else { none }
@@ -71,11 +111,31 @@ pub inline fn Reader.prefetch_node(self, tree: Tree, node: Node) {
 
 // The best of the node before this one on its level. This one's subtree has nothing to its left.
 pub inline fn Reader.left_bound(edit self, tree: Tree, node: Node) -> Listing? {
+  proved require tree.is_in(@listings)
+  claim if result is some(bound) {
+    every x: Listing {
+      if is_in_subtree(@items(tree), node, x) { across(bound) <= across(x) }
+    }
+  }
+
+  proof unfold is_arranged(@listings)
+  proof shape.neighbors_are_bounds(@items(tree), node)
+  proof shape.first_nodes_are_powers_of_two(node)
   if node.is_power_of_two() { none } else { @at(tree, offset_of(node - 1)) }
 }
 
 // The best of the node after this one on its level. This one's subtree has nothing to its right.
 pub inline fn Reader.right_bound(edit self, tree: Tree, node: Node) -> Listing? {
+  proved require tree.is_in(@listings)
+  claim if result is some(bound) {
+    every x: Listing {
+      if is_in_subtree(@items(tree), node, x) { across(x) <= across(bound) }
+    }
+  }
+
+  proof unfold is_arranged(@listings)
+  proof shape.neighbors_are_bounds(@items(tree), node)
+  proof shape.first_nodes_are_powers_of_two(node + 1)
   if (node + 1).is_power_of_two() { none } else { @at(tree, offset_of(node + 1)) }
 }
 
@@ -88,27 +148,16 @@ pub inline fn Reader.may_reach(
   node: Node,
   listing: Listing,
 ) -> Bool {
+  proved require tree.is_in(@listings)
+  claim every x: Listing {
+    if is_in_subtree(@items(tree), node, x) and window.has(x) { result }
+  }
+
   if listing.minutes < window.least {
     not (@right_bound(tree, node) is some(bound) and bound.minutes < window.least)
   } else if listing.minutes > window.most {
     not (@left_bound(tree, node) is some(bound) and bound.minutes > window.most)
   } else {
     true
-  }
-}
-
-// Walks a tree depth first, from the left, and only goes below a node if `enter` returns true for
-// it, which it mustn't for a node that's missing. A node's number spells out the path to it, so
-// this needs no stack.
-pub inline fn walk(enter: fn(Node) -> Bool) {
-  var node = 1
-  loop {
-    if enter(node) {
-      node *= 2
-    } else {
-      // Climb out of every subtree that ends here, and step to the right.
-      node = (node + 1) >> (node + 1).trailing_zeros()
-      if node == 1 { return }
-    }
   }
 }

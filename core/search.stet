@@ -7,8 +7,9 @@ import ./listing { Listing, Rank, rank_of, ranks_are_in_one_order }
 import ./key { Key, after_all, key_of, spare_of }
 import ./queue { Queue }
 import ./slots { Entry }
-import ./reader { Reader, Tree, Window, batch_size, walk }
+import ./reader { Reader, Tree, Window, batch_size }
 import ./tree { Node, node_size, offset_of }
+import ./walk { node_after }
 
 // A listing in the queue, by the start of its tree and its offset from there.
 data Place {
@@ -168,32 +169,37 @@ fn Search.fill_queue<room>(edit self) {
 
 inline fn Search.fill_from<room>(edit self, tree: Tree) {
   // Once a node is found missing, later ones aren't looked for.
-  var missing = Int.max_value()
-  walk(node => {
-    if node >= missing { return false }
-    var offset = offset_of(node)
-    var listing = @reader.at(tree, offset) else {
-      missing = node
-      return false
+  var missing = Int.max_value(), node: Node = 1
+  loop {
+    node = if @fill_at(tree, node, edit missing) { 2 * node } else { node_after(node) else return }
+  }
+}
+
+// Returns whether the walk has to go below this node.
+inline fn Search.fill_at<room>(edit self, tree: Tree, node: Node, edit missing: Int) -> Bool {
+  if node >= missing { return false }
+  var offset = offset_of(node)
+  var listing = @reader.at(tree, offset) else {
+    missing = node
+    return false
+  }
+
+  if not @reader.may_reach(@window, tree, node, listing) { return false }
+  if has_passed(@passed, listing) {
+    @reader.prefetch_node(tree, 2 * node)
+    @reader.prefetch_node(tree, 2 * node + 1)
+    if @reader.at(tree, offset + node_size - 1) is some(last) and has_passed(@passed, last) {
+      return last.minutes != listing.minutes or not @has_passed_subtree(tree, node)
     }
 
-    if not @reader.may_reach(@window, tree, node, listing) { return false }
-    if has_passed(@passed, listing) {
-      @reader.prefetch_node(tree, 2 * node)
-      @reader.prefetch_node(tree, 2 * node + 1)
-      if @reader.at(tree, offset + node_size - 1) is some(last) and has_passed(@passed, last) {
-        return last.minutes != listing.minutes or not @has_passed_subtree(tree, node)
-      }
-
-      while has_passed(@passed, listing) {
-        offset += 1
-        listing = @reader.at(tree, offset) else return false
-      }
+    while has_passed(@passed, listing) {
+      offset += 1
+      listing = @reader.at(tree, offset) else return false
     }
+  }
 
-    @waiting.load(Entry { key: key_of(listing), value: Place { start: tree.start, offset } })
-    false
-  })
+  @waiting.load(Entry { key: key_of(listing), value: Place { start: tree.start, offset } })
+  false
 }
 
 // Listings with equal hours are in order of rank across the tree. So if a subtree lies between two

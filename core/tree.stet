@@ -6,10 +6,12 @@
 // - Nothing in a child ranks before anything in its parent, so the tree is a heap by pay.
 // - On each level, a node's whole subtree comes before the next node's in `is_left_of`. So any
 //   listings of a node's two neighbors bound the hours of all that's under it.
+import ./key
 import ./listing { Listing, rank_of, toggle_mark }
 import ./pay { order_of }
 import ./places { Keys, most_keys, places_of }
 import ./radix { end_of_run }
+import ./shape
 
 // Larger nodes make fewer entries in a search's queue, but more reads at the ends of its range.
 pub const node_size = 8
@@ -21,6 +23,9 @@ pub inline fn offset_of(node: Node) -> Size { (node - 1) * node_size }
 
 // The order across the tree: by hours, and then by rank.
 pub inline fn is_left_of(a: Listing, b: Listing) -> Bool {
+  claim result == (shape.across(a) < shape.across(b))
+
+  proof key.keys_are_in_order_of_rank(a, b)
   if a.minutes != b.minutes { a.minutes < b.minutes } else { rank_of(a).is_before(rank_of(b)) }
 }
 

@@ -1,0 +1,189 @@
+// What it means for listings to be arranged. Arranging proves this, and queries rely on it.
+import ./key { standing }
+import ./listing { Listing }
+import ./tree { node_size }
+
+// The listings are in order of occupation, and each occupation's are a tree.
+pub spec fn is_arranged(listings: [Listing]) -> Bool {
+  opaque
+
+  is_in_occupation_order(listings)
+    and every occupation: u32 { is_tree(tree_of(listings, occupation)) }
+}
+
+pub spec fn is_in_occupation_order(listings: [Listing]) -> Bool {
+  every j in 0..listings.size {
+    every i in 0..j { listings[i].occupation <= listings[j].occupation }
+  }
+}
+
+pub spec fn start_of(listings: [Listing], occupation: Int) -> Int {
+  opaque
+
+  claim 0 <= result <= listings.size
+
+  listings.find_where(each => each.occupation >= occupation) else listings.size
+}
+
+pub spec fn tree_of(listings: [Listing], occupation: u32) -> [Listing] {
+  opaque
+
+  start = start_of(listings, occupation)
+  listings[start..max(start, start_of(listings, occupation + 1))]
+}
+
+// These are the two rules at the top of tree.stet.
+pub spec fn is_tree(tree: [Listing]) -> Bool {
+  opaque
+
+  (every offset in 0..tree.size { is_best_below(tree, offset) })
+    and every node in 1..tree.size + 1 { is_between_neighbors(tree, node) }
+}
+
+pub spec fn is_best_below(tree: [Listing], offset: Int) -> Bool {
+  every x: Listing {
+    if is_below(tree, offset, x) { standing(tree[offset]) <= standing(x) }
+  }
+}
+
+pub spec fn is_between_neighbors(tree: [Listing], node: Int) -> Bool {
+  every x: Listing {
+    if is_in_subtree(tree, node, x) {
+      (if not is_first_on_level(node) and tree.get(first_of(node - 1)) is some(left) {
+        across(left) <= across(x)
+      })
+        and if not is_first_on_level(node + 1) and tree.get(first_of(node + 1)) is some(right) {
+          across(x) <= across(right)
+        }
+    }
+  }
+}
+
+pub spec fn is_first_on_level(node: Int) -> Bool {
+  opaque
+
+  node == 1 or (node > 1 and node % 2 == 0 and is_first_on_level(node / 2))
+}
+
+// A number that's lower for a listing that's further left: by hours, and then by rank.
+pub spec fn across(listing: Listing) -> Int { (Int(listing.minutes) << 128) + standing(listing) }
+
+// The offset of a node's best listing.
+pub spec fn first_of(node: Int) -> Int { (node - 1) * node_size }
+
+pub spec fn node_at(offset: Int) -> Int { offset / node_size + 1 }
+
+// Whether x is at this offset, later in its node, or anywhere under the node.
+pub spec fn is_below(tree: [Listing], offset: Int, x: Listing) -> Bool {
+  opaque
+
+  decreases tree.size - offset
+  claim if result { 0 <= offset < tree.size }
+
+  if offset < 0 or offset >= tree.size { return false }
+  if tree[offset] == x { return true }
+  if (offset + 1) % node_size != 0 { return is_below(tree, offset + 1, x) }
+  is_below(tree, first_of(2 * node_at(offset)), x)
+    or is_below(tree, first_of(2 * node_at(offset) + 1), x)
+}
+
+pub spec fn is_in_subtree(tree: [Listing], node: Int, x: Listing) -> Bool {
+  is_below(tree, first_of(node), x)
+}
+
+pub spec fn is_under(tree: [Listing], node: Int, x: Listing) -> Bool {
+  is_in_subtree(tree, 2 * node, x) or is_in_subtree(tree, 2 * node + 1, x)
+}
+
+// Whether x is still ahead of someone who has read a node up to this offset, which may be its end.
+pub spec fn is_left_in(tree: [Listing], node: Int, offset: Int, x: Listing) -> Bool {
+  if offset == first_of(node + 1) { is_under(tree, node, x) } else { is_below(tree, offset, x) }
+}
+
+pub proof fn one_step_down(tree: [Listing], offset: Int) {
+  require 0 <= offset < tree.size
+  claim every x: Listing {
+    is_below(tree, offset, x)
+      == (tree[offset] == x or is_left_in(tree, node_at(offset), offset + 1, x))
+  }
+
+  prove every x: Listing {
+    is_below(tree, offset, x)
+      == (tree[offset] == x or is_left_in(tree, node_at(offset), offset + 1, x))
+  } by {
+    unfold is_below(tree, offset, x)
+  }
+}
+
+pub proof fn best_is_on_top(tree: [Listing], offset: Int) {
+  require is_tree(tree)
+  claim is_best_below(tree, offset)
+
+  unfold is_tree(tree)
+}
+
+pub proof fn neighbors_are_bounds(tree: [Listing], node: Int) {
+  require is_tree(tree)
+  claim is_between_neighbors(tree, node)
+
+  unfold is_tree(tree)
+}
+
+pub proof fn first_nodes_are_powers_of_two(node: Int) {
+  require 0 <= node <= 1 << 60
+  decreases node
+  claim is_first_on_level(node) == node.is_power_of_two()
+
+  unfold is_first_on_level(node)
+  if node > 1 {
+    first_nodes_are_powers_of_two(node / 2)
+    prove node.is_power_of_two() == (node % 2 == 0 and (node / 2).is_power_of_two())
+  }
+}
+
+proof fn is_below_the_root(tree: [Listing], offset: Int, x: Listing) {
+  require is_below(tree, offset, x)
+  decreases offset
+  claim is_below(tree, 0, x)
+
+  if offset > 0 {
+    above = if offset % node_size != 0 { offset - 1 } else { first_of(node_at(offset) / 2 + 1) - 1 }
+    one_step_down(tree, above)
+    is_below_the_root(tree, above, x)
+  }
+}
+
+pub proof fn trees_are_stretches(listings: [Listing], occupation: u32) {
+  start = start_of(listings, occupation)
+  tree = tree_of(listings, occupation)
+
+  require is_in_occupation_order(listings)
+
+  claim start + tree.size <= listings.size and tree == listings[start..start + tree.size]
+  claim every at, listing in listings {
+    (listing.occupation < occupation) == (at < start)
+      and (listing.occupation > occupation) == (at >= start + tree.size)
+  }
+
+  unfold tree_of(listings, occupation)
+  unfold start_of(listings, occupation)
+  unfold start_of(listings, occupation + 1)
+}
+
+pub proof fn a_root_leads_to_its_occupation(listings: [Listing], occupation: u32) {
+  start = start_of(listings, occupation)
+  tree = tree_of(listings, occupation)
+
+  require is_arranged(listings)
+
+  claim every x: Listing {
+    if listings.has(x) and x.occupation == occupation { is_in_subtree(tree, 1, x) }
+  }
+
+  unfold is_arranged(listings)
+  trees_are_stretches(listings, occupation)
+  prove every at in start..start + tree.size { is_below(tree, 0, listings[at]) } by {
+    one_step_down(tree, at - start)
+    is_below_the_root(tree, at - start, listings[at])
+  }
+}

@@ -1,0 +1,78 @@
+// Walks a tree depth first, from the left. A node's number spells out the path to it, so this needs
+// no stack: a walk goes on to node `2 * node`, or else skips that subtree with `node_after`.
+import ./listing { Listing }
+import ./shape { is_in_subtree, is_under }
+import ./tree { Node }
+
+// Climbs out of every subtree that ends with this one, and steps to the right.
+pub inline fn node_after(node: Node) -> Node? {
+  claim (result else 1) == after(node) and result != 1
+
+  proof climbing_drops_zeros(node)
+  next = (node + 1) >> (node + 1).trailing_zeros()
+  if next == 1 { none } else { next }
+}
+
+pub spec fn after(node: Int) -> Int {
+  opaque
+
+  if node <= 1 { 1 } else if node % 2 == 0 { node + 1 } else { after(node / 2) }
+}
+
+proof fn climbing_drops_zeros(node: Node) {
+  decreases node
+  claim after(node) == (node + 1) >> (node + 1).trailing_zeros()
+
+  unfold after(node)
+  if node > 1 and node % 2 == 1 {
+    climbing_drops_zeros(node / 2)
+    prove (node + 1) >> (node + 1).trailing_zeros()
+      == (node / 2 + 1) >> (node / 2 + 1).trailing_zeros()
+  }
+}
+
+// Whether a walk that has come to this node has yet to meet x.
+pub spec fn is_ahead(tree: [Listing], node: Int, x: Listing) -> Bool {
+  is_in_subtree(tree, node, x) or is_to_the_right(tree, node, x)
+}
+
+pub spec fn is_to_the_right(tree: [Listing], node: Int, x: Listing) -> Bool {
+  opaque
+
+  node > 1
+    and ((node % 2 == 0 and is_in_subtree(tree, node + 1, x)) or is_to_the_right(tree, node / 2, x))
+}
+
+pub proof fn a_step_misses_nothing(tree: [Listing], node: Int) {
+  require node >= 1
+  claim every x: Listing {
+    if is_under(tree, node, x) or is_to_the_right(tree, node, x) { is_ahead(tree, 2 * node, x) }
+  }
+
+  claim every x: Listing {
+    if is_to_the_right(tree, node, x) { after(node) != 1 and is_ahead(tree, after(node), x) }
+  }
+
+  prove every x: Listing {
+    if is_under(tree, node, x) or is_to_the_right(tree, node, x) { is_ahead(tree, 2 * node, x) }
+  } by {
+    unfold is_to_the_right(tree, 2 * node, x)
+  }
+
+  prove every x: Listing {
+    if is_to_the_right(tree, node, x) { after(node) != 1 and is_ahead(tree, after(node), x) }
+  } by {
+    climbing_misses_nothing(tree, node, x)
+  }
+}
+
+proof fn climbing_misses_nothing(tree: [Listing], node: Int, x: Listing) {
+  require is_to_the_right(tree, node, x)
+  decreases node
+  claim after(node) != 1 and is_ahead(tree, after(node), x)
+
+  unfold after(node)
+  unfold is_to_the_right(tree, node, x)
+  unfold is_to_the_right(tree, node + 1, x)
+  if node % 2 == 1 { climbing_misses_nothing(tree, node / 2, x) }
+}
