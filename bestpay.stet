@@ -28,7 +28,7 @@ pub const default_room = 4096
 // The listings, and nothing else. They're in order of occupation, and each occupation's stretch of
 // them is a priority search tree.
 pub type Board { pub readonly listings: List<Listing> }
-  claim shape.is_arranged(@listings)
+  claim shape.is_arranged(@listings) and conflicts.are_none_in(@listings)
 
 // Two listings of this job differ in their hours or their hourly rate.
 pub data ConflictingListings { job: u32 }
@@ -62,6 +62,7 @@ pub fn Board.search(
   most: Duration,
 ) -> Search<default_room> {
   claim never allocates
+  claim every x: Listing { result.is_to_come(x) == @offers(x, occupations, least, most) }
 
   @search_with_room<default_room>(occupations, least, most)
 }
@@ -75,8 +76,21 @@ pub fn Board.search_with_room<room>(
 ) -> Search<room> {
   require room >= 2
   claim never allocates
+  claim every x: Listing { result.is_to_come(x) == @offers(x, occupations, least, most) }
 
   search.start<room>(@listings, occupations, Window(least, most))
+}
+
+pub spec fn Board.offers(
+  self,
+  listing: Listing,
+  occupations: [u32],
+  least: Duration,
+  most: Duration,
+) -> Bool {
+  @listings.has(listing)
+    and occupations.has(listing.occupation)
+    and least <= listing.hours() <= most
 }
 
 // Working `extra` more each week brings this listing into range.

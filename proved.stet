@@ -1,6 +1,6 @@
 // Laws that span several calls. This file is only here for its proofs, and users can't import it.
-import ./bestpay { Board }
-import ./core/listing { Listing, rank_of }
+import ./bestpay { Board, Search, default_room }
+import ./core/listing { Listing, is_same_job, rank_of }
 import ./core/pay { Rate }
 
 // A listing's pay for one minute, as a fraction: the pay for some stretch of time, over the minutes
@@ -55,19 +55,99 @@ pub proof fn better_pay_ranks_first(a: Listing, b: Listing) {
   claim if rank_of(a).is_before(rank_of(b)) { not pays_more(b, a) }
 }
 
-// Whatever the board, a search keeps to its hours, and each job ranks after the one before it.
-pub fn search_to_the_end(
+// A size is only proved where it's used. These are the least room, one that isn't a power of two,
+// the default, and more than a queue can use.
+pub fn search_with_any_room(board: Board, occupations: [u32], least: Duration, most: Duration) {
+  _ = search_to_the_end<2>(board, occupations, least, most)
+  _ = search_to_the_end<100>(board, occupations, least, most)
+  _ = search_to_the_end<default_room>(board, occupations, least, most)
+  _ = search_to_the_end<140_000>(board, occupations, least, most)
+}
+
+pub fn search_to_the_end<room>(
   board: Board,
   occupations: [u32],
   least: Duration,
   most: Duration,
 ) -> List<Listing> {
-  claim every listing in result { least <= listing.hours() <= most }
-  claim every at in 1..result.size { rank_of(result[at - 1]).is_before(rank_of(result[at])) }
+  require room >= 2
 
-  var search = board.search(occupations, least, most), found = List<Listing>()
+  // I'm shown every job in my occupations that fits my hours, and no other.
+  claim every shown in result {
+    board.listings.has(shown)
+      and occupations.has(shown.occupation)
+      and least <= shown.hours() <= most
+  }
+
+  claim every listing in board.listings {
+    if occupations.has(listing.occupation) and least <= listing.hours() <= most {
+      any shown in result { shown.job == listing.job }
+    }
+  }
+
+  // Pay never rises as my list goes on, and I never see a job twice.
+  claim every later in 0..result.size {
+    every earlier in 0..later { may_follow(result[later], result[earlier]) }
+  }
+
+  var search = board.search_with_room<room>(occupations, least, most)
+  found = read_all(edit search)
+  prove every later in 0..found.size {
+    every earlier in 0..later { may_follow(found[later], found[earlier]) }
+  } by {
+    ranks_may_follow(found[later], found[earlier])
+  }
+
+  found
+}
+
+// Of two jobs that pay alike, the one with fewer hours comes first, and then the lower number.
+spec fn may_follow(later: Listing, earlier: Listing) -> Bool {
+  opaque
+
+  later.job != earlier.job
+    and not pays_more(later, earlier)
+    and (pays_more(earlier, later) or (earlier.minutes, earlier.job) < (later.minutes, later.job))
+}
+
+proof fn ranks_may_follow(later: Listing, earlier: Listing) {
+  require rank_of(earlier).is_before(rank_of(later))
+  require later.job != earlier.job or is_same_job(later, earlier)
+  claim may_follow(later, earlier)
+
+  rates_compare_exactly(earlier, later)
+}
+
+fn read_all<room>(edit search: Search<room>) -> List<Listing> {
+  claim every found in result { (old search).is_to_come(found) }
+  claim every x: Listing {
+    if (old search).is_to_come(x) {
+      any found in result { is_same_job(found, x) }
+    }
+  }
+
+  claim every later in 0..result.size {
+    every earlier in 0..later { rank_of(result[earlier]).is_before(rank_of(result[later])) }
+  }
+
+  var found = List<Listing>()
   loop {
-    invariant if found.last() is some(last) { search.has_just_passed(last) }
+    invariant every each in found { (old search).is_to_come(each) }
+    invariant every x: Listing {
+      if search.is_to_come(x) {
+        (old search).is_to_come(x) and every each in found { rank_of(each).is_before(rank_of(x)) }
+      }
+    }
+
+    invariant every x: Listing {
+      if (old search).is_to_come(x) {
+        search.is_to_come(x) or any each in found { is_same_job(each, x) }
+      }
+    }
+
+    invariant every later in 0..found.size {
+      every earlier in 0..later { rank_of(found[earlier]).is_before(rank_of(found[later])) }
+    }
 
     found.push(search.next() else return found)
   }

@@ -1,10 +1,16 @@
 // Finds a job whose listings disagree on its hours or its hourly rate.
 import sorted
-import ./listing { Listing }
+import ./listing { Listing, is_same_job }
 import ./radix { Scratch, split }
 
 const piece_size = 4096
 const fewest_to_hash = 64
+
+pub spec fn are_none_in(listings: [Listing]) -> Bool {
+  every a in listings {
+    every b in listings { a.job != b.job or is_same_job(a, b) }
+  }
+}
 
 // Returns the lowest such job, and leaves the listings in no useful order.
 pub fn lowest(edit listings: [Listing], edit scratch: Scratch) -> u32? {

@@ -47,6 +47,11 @@ pub inline fn Listing.rate(self) -> Rate { quoted_rate(@pay, @per, @minutes) }
 // listing twice restores it.
 pub inline fn toggle_mark(edit listing: Listing) { listing.occupation ^= 1 }
 
+// Whether two listings could be filings of one job: they agree on its number, hours and rate.
+pub spec fn is_same_job(a: Listing, b: Listing) -> Bool {
+  a.job == b.job and a.minutes == b.minutes and a.rate().compare(b.rate()) == 0
+}
+
 // A listing's place in a list of results. All the filings of one job have the same rank.
 pub data Rank { rate: Rate, minutes: WeeklyMinutes, job: u32 }
 

@@ -99,6 +99,16 @@ pub inline fn Reader.at(edit self, tree: Tree, offset: Size) -> Listing? {
   if listing.occupation == tree.occupation { listing } else { none }
 }
 
+pub proof fn Reader.shows_its_tree(self, tree: Tree, offset: Int) {
+  require tree.is_in(@listings)
+  claim if @items(tree).get(offset) is some(found) {
+    found.occupation == tree.occupation and @listings.get(tree.start + offset) == found
+  }
+
+  unfold is_arranged(@listings)
+  shape.trees_are_stretches(@listings, tree.occupation)
+}
+
 // Starts to fetch a listing that may soon be read.
 pub inline fn Reader.prefetch(self, tree: Tree, offset: Size) {
   @listings.prefetch(tree.start + offset)

@@ -122,6 +122,24 @@ pub proof fn best_is_on_top(tree: [Listing], offset: Int) {
   unfold is_tree(tree)
 }
 
+pub proof fn a_nodes_last_is_its_worst(tree: [Listing], node: Int, offset: Int) {
+  last = first_of(node + 1) - 1
+
+  require is_tree(tree), node >= 1, first_of(node) <= offset <= last < tree.size
+  decreases last - offset
+
+  claim is_below(tree, offset, tree[last])
+  claim every x: Listing {
+    if is_below(tree, offset, x) {
+      standing(x) <= standing(tree[last]) or is_under(tree, node, x)
+    }
+  }
+
+  one_step_down(tree, offset)
+  best_is_on_top(tree, offset)
+  if offset < last { a_nodes_last_is_its_worst(tree, node, offset + 1) }
+}
+
 pub proof fn neighbors_are_bounds(tree: [Listing], node: Int) {
   require is_tree(tree)
   claim is_between_neighbors(tree, node)
