@@ -2,10 +2,9 @@
 
 pub module
 
-import sorted
-import ./core/across
 import ./core/conflicts
 import ./core/listing
+import ./core/occupations as by_occupation
 import ./core/pay
 import ./core/radix { Scratch }
 import ./core/reach
@@ -42,6 +41,9 @@ ConflictingListings is Shown {
 // Arranges the listings where they are, in n log n time.
 pub fn Board.new(take listings: List<Listing>) -> Board fails ConflictingListings {
   claim never allocates
+  claim if succeeds { is_permutation(result.listings, listings) }
+  claim succeeds == conflicts.are_none_in(listings)
+  claim if fails ConflictingListings { job } { conflicts.is_lowest(job, listings) }
 
   var scratch = Scratch()
 
@@ -49,7 +51,9 @@ pub fn Board.new(take listings: List<Listing>) -> Board fails ConflictingListing
   // listings all rank alike, and so come up one after another.
   if conflicts.lowest(edit listings, edit scratch) is some(job) { fail ConflictingListings { job } }
 
-  radix.split(edit listings, edit scratch, few, each => each.occupation, arrange_trees)
+  spec checked = listings
+  by_occupation.arrange(edit listings, edit scratch)
+  prove every x in listings { checked.has(x) }
   Board { listings }
 }
 
@@ -148,21 +152,3 @@ pub spec fn counts_toward(
 
 // Gives the list back, to be changed and arranged again.
 pub fn Board.into_listings(take self) -> List<Listing> { take @listings }
-
-const few = 16
-
-// A piece that's more than a few listings has one occupation.
-fn arrange_trees(edit piece: [Listing], edit scratch: Scratch) {
-  if piece.size <= few {
-    sorted.sort_unstable(edit piece, (a, b) => a.occupation < b.occupation)
-  }
-
-  var start = 0
-  while start < piece.size {
-    occupation = piece[start].occupation
-    end = radix.end_of_run(piece, start, each => each.occupation == occupation)
-    across.sort(edit piece[start..end], edit scratch)
-    tree.arrange(edit piece[start..end])
-    start = end
-  }
-}

@@ -1,39 +1,98 @@
 // Sorts listings in the order that runs across a tree: by hours, and then by rank.
+import ./key { standing }
 import ./listing { Listing }
 import ./pay { order_of }
 import ./places { Keys, places_of }
-import ./radix { Scratch, split }
+import ./radix { Field, Scratch, all_come_before, are_alike, number_of }
+import ./reorder
+import ./shape { across }
 
 const few = 32
 
+pub spec fn is_sorted(listings: [Listing]) -> Bool {
+  every j in 0..listings.size {
+    every i in 0..j { across(listings[i]) <= across(listings[j]) }
+  }
+}
+
 pub fn sort(edit listings: [Listing], edit scratch: Scratch) {
-  split(edit listings, edit scratch, few, each => each.minutes, sort_by_pay)
+  claim is_permutation(listings, old listings) and is_sorted(listings)
+
+  sort_by(edit listings, edit scratch, :hours)
 }
 
-// A piece that's more than a few listings has the same hours throughout.
-fn sort_by_pay(edit piece: [Listing], edit scratch: Scratch) {
-  split(edit piece, edit scratch, few, each => -order_of(each.rate()), sort_by_job)
+// The listings are alike in the fields that count for more than this one.
+spec fn is_next_field(listings: [Listing], field: Field) -> Bool {
+  match field {
+    :hours => true
+    :pay => are_alike(listings, :hours)
+    :job => are_alike(listings, :hours) and are_alike(listings, :pay)
+    :occupation => false
+  }
 }
 
-// And here it has the same pay too.
-fn sort_by_job(edit piece: [Listing], edit scratch: Scratch) {
-  split(
-    edit piece,
-    edit scratch,
-    few,
-    each => each.job,
-    (edit rest, edit _) => {
-      if rest.size <= few { sort_few(edit rest) }
-    },
-  )
+// allow(may-not-terminate): each call has a later field, or at most half its caller's range.
+fn sort_by(edit listings: [Listing], edit scratch: Scratch, field: Field) {
+  proved require is_next_field(listings, field)
+  claim is_permutation(listings, old listings) and is_sorted(listings)
+
+  digit = radix.spread(edit listings, edit scratch, few, field)
+    else return finish(edit listings, edit scratch, field)
+  var start = 0
+  while start < listings.size {
+    invariant 0 <= start <= listings.size and is_permutation(listings, old listings)
+    invariant is_sorted(listings[..start]) and digit.has_spread(listings[start..])
+    invariant all_come_before(listings[..start], listings[start..], field)
+
+    spec before = listings
+    piece = digit.next_piece(listings[start..], few)
+    end = start + piece.size
+    proof radix.taking_a_piece(listings, old listings, start, end)
+    if piece.needs_spreading {
+      sort_by(edit listings[start..end], edit scratch, field)
+    } else {
+      finish(edit listings[start..end], edit scratch, field)
+    }
+
+    proof radix.finishing_a_piece(listings, before, old listings, start, end, field)
+    proof sorted_pieces_join(listings, start, end, field)
+    start = end
+  }
+}
+
+// allow(may-not-terminate): see `sort_by`.
+fn finish(edit piece: [Listing], edit scratch: Scratch, field: Field) {
+  proved require is_next_field(piece, field) and (piece.size <= few or are_alike(piece, field))
+  claim is_permutation(piece, old piece) and is_sorted(piece)
+
+  if piece.size <= few { return sort_few(edit piece) }
+  prove every a in piece {
+    every b in piece {
+      if field is :job { across(a) == across(b) }
+    }
+  } by {
+    fields_make_the_order(a)
+    fields_make_the_order(b)
+  }
+
+  if field is not :job {
+    sort_by(edit piece, edit scratch, if field is :hours { :pay } else { :job })
+  }
 }
 
 fn sort_few(edit piece: [Listing]) {
   require piece.size <= few
+  claim is_permutation(piece, old piece) and is_sorted(piece)
 
   if piece.size < 2 { return }
   var keys = Keys {}, given = [piece[0]; few]
   for at, listing in piece {
+    invariant every i in 0..at {
+      given[i] == piece[i]
+        and keys.high[i] < Int.max_value()
+        and keys.at(i) == sort_key(piece[i], i)
+    }
+
     given[at] = listing
 
     // The key is the minutes, the pay, the job and the position, so the pay spans both halves.
@@ -42,6 +101,70 @@ fn sort_few(edit piece: [Listing]) {
     keys.low[at] = ((pay & 0x7fff) << 48) + (Int(listing.job) << 16) + at
   }
 
+  prove every j in 0..piece.size {
+    every i in 0..j { keys.at(i) != keys.at(j) }
+  }
+
   places = places_of(keys, piece.size)
-  for at in 0..piece.size { piece[places[at]] = given[at] }
+  for at in 0..piece.size {
+    invariant every i in 0..at { piece[places[i]] == given[i] }
+
+    piece[places[at]] = given[at]
+  }
+
+  proof reorder.moving_loses_nothing(old piece, piece, places[..piece.size])
+  prove every j in 0..piece.size {
+    every i in 0..piece.size {
+      if places[i] < places[j] { across(given[i]) <= across(given[j]) }
+    }
+  } by {
+    sort_keys_keep_order(given[i], i, given[j], j)
+  }
+
+  prove every j in 0..piece.size {
+    every i in 0..j { across(piece[i]) <= across(piece[j]) }
+  } by {
+    prove places[..piece.size].has(i) and places[..piece.size].has(j)
+  }
+}
+
+spec fn sort_key(listing: Listing, at: Int) -> Int {
+  pay = Int.max_value() + number_of(listing, :pay)
+  (((Int(listing.minutes) << 48) + pay / 0x8000) << 64)
+    + ((pay % 0x8000) << 48)
+    + (Int(listing.job) << 16)
+    + at
+}
+
+proof fn sort_keys_keep_order(a: Listing, a_at: Int, b: Listing, b_at: Int) {
+  require 0 <= a_at < few, 0 <= b_at < few
+  claim if sort_key(a, a_at) < sort_key(b, b_at) { across(a) <= across(b) }
+
+  fields_make_the_order(a)
+  fields_make_the_order(b)
+  if a.minutes == b.minutes {
+    cases number_of(a, :pay) < number_of(b, :pay), number_of(a, :pay) > number_of(b, :pay)
+  }
+}
+
+proof fn fields_make_the_order(x: Listing) {
+  claim standing(x)
+    == ((number_of(x, :pay) - 1) << 64) + (Int(x.minutes) << 49) + (Int(x.job) << 17)
+
+  unfold standing(x)
+}
+
+proof fn sorted_pieces_join(listings: [Listing], start: Int, end: Int, field: Field) {
+  require 0 <= start <= end <= listings.size, is_next_field(listings, field)
+  require is_sorted(listings[..start]), is_sorted(listings[start..end])
+  require all_come_before(listings[..start], listings[start..end], field)
+  claim is_sorted(listings[..end])
+
+  prove every j in start..end {
+    every i in 0..start { across(listings[i]) <= across(listings[j]) }
+  } by {
+    prove listings[..start].has(listings[i]) and listings[start..end].has(listings[j])
+    fields_make_the_order(listings[i])
+    fields_make_the_order(listings[j])
+  }
 }

@@ -1,70 +1,203 @@
 // Finds a job whose listings disagree on its hours or its hourly rate.
-import sorted
+import ./key
 import ./listing { Listing, is_same_job }
-import ./radix { Scratch, split }
+import ./radix { Scratch, all_come_before }
 
 const piece_size = 4096
 const fewest_to_hash = 64
 
+pub spec fn conflict(a: Listing, b: Listing) -> Bool {
+  opaque
+
+  claim if result { a.job == b.job }
+
+  a.job == b.job and not is_same_job(a, b)
+}
+
 pub spec fn are_none_in(listings: [Listing]) -> Bool {
   every a in listings {
-    every b in listings { a.job != b.job or is_same_job(a, b) }
+    every b in listings { not conflict(a, b) }
   }
 }
 
-// Returns the lowest such job, and leaves the listings in no useful order.
-pub fn lowest(edit listings: [Listing], edit scratch: Scratch) -> u32? {
-  var found: u32? = none
-  split(
-    edit listings,
-    edit scratch,
-    piece_size,
-    each => each.job,
-    (edit piece, edit _) => {
-      if found is none { found = lowest_in_piece(edit piece) }
-    },
-  )
-
-  found
+// Whether this is the lowest job whose listings conflict, or none if there's no such job.
+pub spec fn is_lowest(job: u32?, listings: [Listing]) -> Bool {
+  (if job is some(found) {
+    any a in listings {
+      any b in listings { a.job == found and conflict(a, b) }
+    }
+  })
+    and every a in listings {
+      every b in listings {
+        if conflict(a, b) { job is some(found) and found <= a.job }
+      }
+    }
 }
 
-fn lowest_in_piece(edit piece: [Listing]) -> u32? {
-  if fewest_to_hash <= piece.size <= piece_size and is_cleared_by_hashing(piece) { return none }
-  sorted.sort_unstable(edit piece, (a, b) => a.job < b.job)
-  for at in 1..piece.size {
-    (a, b) = (piece[at - 1], piece[at])
-    if a.job == b.job and not agree(a, b) { return a.job }
+// Returns the lowest such job, and leaves the listings in no useful order.
+// allow(may-not-terminate): each call has fewer listings than its caller.
+pub fn lowest(edit listings: [Listing], edit scratch: Scratch) -> u32? {
+  claim is_permutation(listings, old listings) and is_lowest(result, listings)
+
+  can_hash = fewest_to_hash <= listings.size <= piece_size
+  if can_hash and is_cleared_by_hashing(listings) { return none }
+  few = if listings.size > piece_size { piece_size } else { fewest_to_hash - 1 }
+  digit =
+    radix.spread(edit listings, edit scratch, few, :job) else return lowest_in_piece(edit listings)
+  var start = 0
+  while start < listings.size {
+    invariant 0 <= start <= listings.size and is_permutation(listings, old listings)
+    invariant are_none_in(listings[..start]) and digit.has_spread(listings[start..])
+    invariant all_come_before(listings[..start], listings[start..], :job)
+
+    spec before = listings
+    end = start + digit.next_piece(listings[start..], few).size
+    proof radix.taking_a_piece(listings, old listings, start, end)
+    found = lowest(edit listings[start..end], edit scratch)
+    proof radix.finishing_a_piece(listings, before, old listings, start, end, :job)
+    proof pieces_share_no_job(listings, start, end, found)
+    if found is not none { return found }
+    start = end
   }
 
   none
 }
 
+proof fn pieces_share_no_job(listings: [Listing], start: Int, end: Int, found: u32?) {
+  require 0 <= start <= end <= listings.size
+  require are_none_in(listings[..start]), is_lowest(found, listings[start..end])
+  require all_come_before(listings[..start], listings[start..end], :job)
+  require all_come_before(listings[..end], listings[end..], :job)
+  claim if found is none { are_none_in(listings[..end]) } else { is_lowest(found, listings) }
+
+  prove listings[..end] == listings[..start] + listings[start..end]
+  prove listings == listings[..end] + listings[end..]
+  prove is_lowest(found, listings[..end])
+}
+
+fn lowest_in_piece(edit piece: [Listing]) -> u32? {
+  claim is_permutation(piece, old piece) and is_lowest(result, piece)
+
+  radix.sort_piece(edit piece, :job)
+  var found: u32? = none
+  for at in 1..piece.size {
+    invariant is_lowest(found, piece[..min(at, piece.size)])
+
+    (a, b) = (piece[at - 1], piece[at])
+    proof one_more_listing(piece[..at], b, found)
+    prove piece[..at + 1] == piece[..at] + [b]
+    if found is none and a.job == b.job and not agree(a, b) { found = a.job }
+  }
+
+  found
+}
+
+proof fn one_more_listing(listings: [Listing], next: Listing, found: u32?) {
+  last = listings[listings.size - 1]
+
+  require listings.size > 0,
+    is_lowest(found, listings),
+    every x in listings { x.job <= last.job <= next.job }
+
+  claim is_lowest(
+    if found is none and conflict(last, next) { some(next.job) } else { found },
+    listings + [next],
+  )
+
+  prove every x in listings {
+    if conflict(x, next) or conflict(next, x) { conflict(x, last) or conflict(last, next) }
+  } by {
+    agreement_is_shared(x, next, last)
+    agreement_is_shared(last, next, x)
+  }
+
+  agreement_is_shared(next, next, next)
+}
+
+proof fn agreement_is_shared(a: Listing, b: Listing, c: Listing) {
+  claim not conflict(a, a) and conflict(a, b) == conflict(b, a) and conflict(b, c) == conflict(c, b)
+  claim if conflict(a, b) and c.job == a.job { conflict(a, c) or conflict(b, c) }
+
+  key.keys_are_in_order_of_rank(a, b)
+  key.keys_are_in_order_of_rank(a, c)
+  key.keys_are_in_order_of_rank(b, c)
+}
+
 const table_bits = 14
+const table_size = 1 << table_bits
 
 // Compares each listing with the first of its job, which it finds in a hash table. Returns false if
 // they differ, or if the jobs' numbers collide so often that a sort would be quicker.
 fn is_cleared_by_hashing(piece: [Listing]) -> Bool {
   require piece.size <= piece_size
+  claim if result { are_none_in(piece) }
 
   // An entry is a position in the piece, or `piece_size` if it's free.
-  var table = [u16(piece_size); 1 << table_bits], collisions = 0
+  var table = [u16(piece_size); table_size], collisions = 0
+  spec var last_probes = List<Int>()
   for at, listing in piece {
-    var entry = Int((listing.job *% 0x9e37_79b1) >> (32 - table_bits))
-    var first = min(Int(table[entry]), at)
+    invariant every entry in table { entry < at or entry == piece_size }
+    invariant last_probes.size == at
+    invariant every i, probe in last_probes { is_found_at(table, piece, piece[i], probe) }
+
+    var probe = hash(listing.job)
+    var first = min(Int(table[probe % table_size]), at)
     while piece[first].job != listing.job {
+      invariant probe >= hash(listing.job) and first == min(Int(table[probe % table_size]), at)
+      invariant has_passed_other_jobs(table, piece, listing.job, probe)
+
       collisions += 1
       if collisions > 4 * piece.size { return false }
-      entry = (entry + 1) % table.size
-      first = min(Int(table[entry]), at)
+      probe += 1
+      first = min(Int(table[probe % table_size]), at)
     }
 
-    table[entry] = u16(first)
+    spec before = table
+    table[probe % table_size] = u16(first)
     if not agree(listing, piece[first]) { return false }
+    prove every entry in 0..table_size {
+      before[entry] == piece_size or table[entry] == before[entry]
+    }
+
+    prove is_found_at(table, piece, listing, probe)
+    spec last_probes = last_probes + [probe]
+  }
+
+  prove every j in 0..piece.size {
+    every i in 0..piece.size { not conflict(piece[i], piece[j]) }
+  } by {
+    prove if piece[i].job == piece[j].job { last_probes[i] == last_probes[j] }
+    if probed(table, piece, last_probes[i]) is some(first) {
+      agreement_is_shared(piece[i], piece[j], first)
+    }
   }
 
   true
 }
 
+inline fn hash(job: u32) -> Int { Int((job *% 0x9e37_79b1) >> (32 - table_bits)) }
+
+spec fn probed(table: [u16], piece: [Listing], probe: Int) -> Listing? {
+  piece.get(try table.get(probe % table_size))
+}
+
+spec fn has_passed_other_jobs(table: [u16], piece: [Listing], job: u32, end: Int) -> Bool {
+  every probe in hash(job)..end {
+    probed(table, piece, probe) is some(other) and other.job != job
+  }
+}
+
+// Looking up the listing's job ends at this probe, which finds a listing that agrees with it.
+spec fn is_found_at(table: [u16], piece: [Listing], listing: Listing, probe: Int) -> Bool {
+  probe >= hash(listing.job)
+    and has_passed_other_jobs(table, piece, listing.job, probe)
+    and probed(table, piece, probe) is some(first)
+    and first.job == listing.job
+    and not conflict(listing, first)
+}
+
 inline fn agree(a: Listing, b: Listing) -> Bool {
+  claim if a.job == b.job { result == not conflict(a, b) }
+
   a.minutes == b.minutes and a.rate().compare(b.rate()) == 0
 }

@@ -32,9 +32,10 @@ test "the lowest job in conflict is named, whether jobs are one, dense or far ap
 test "jobs that all hash alike are left to the sort, which still finds a conflict" {
   // Multiplying by this undoes the hash.
   var listings = List.filled_by(500, at => Listing(u32(at) *% 0xe8b_2f51, 0, 20h, 10, :hour))
-  expect not is_cleared_by_hashing(listings) and lowest_in_piece(edit listings) is none
+  var scratch = Scratch()
+  expect not is_cleared_by_hashing(listings) and lowest(edit listings, edit scratch) is none
 
   job = listings[7].job
   listings.push(Listing(job, 1, 20h, 11, :hour))
-  expect lowest_in_piece(edit listings) == job
+  expect lowest(edit listings, edit scratch) == job
 }

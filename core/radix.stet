@@ -1,8 +1,51 @@
-// Puts listings in order of a number, in place, by the leading digits of its range.
+// Puts listings in order of a field, in place, by the leading digits of its range.
+//
+// A sort calls `spread` to order them by one digit, and then `next_piece` to cut them into pieces
+// that share no number. It finishes each piece in its own way, or else spreads that one again.
 import ./listing { Listing }
+import ./pay { fixed_point, order_of }
+import ./reorder
 
 const most_buckets = 4096
 const spare_size = 4096
+
+pub type Field = job | occupation | hours | pay
+
+// Any two of these can be subtracted.
+type Number = Int where -(3 << 61) < it < 1 << 32
+
+// Better pay has a lower number.
+pub spec fn number_of(listing: Listing, field: Field) -> Int {
+  match field {
+    :job => listing.job
+    :occupation => listing.occupation
+    :hours => listing.minutes
+    :pay => -fixed_point(listing.rate())
+  }
+}
+
+inline fn Field.of(self, listing: Listing) -> Number {
+  claim result == number_of(listing, self)
+
+  match self {
+    :job => listing.job
+    :occupation => listing.occupation
+    :hours => listing.minutes
+    :pay => -order_of(listing.rate())
+  }
+}
+
+pub spec fn are_alike(listings: [Listing], field: Field) -> Bool {
+  every a in listings {
+    every b in listings { number_of(a, field) == number_of(b, field) }
+  }
+}
+
+pub spec fn all_come_before(first: [Listing], second: [Listing], field: Field) -> Bool {
+  every a in first {
+    every b in second { number_of(a, field) < number_of(b, field) }
+  }
+}
 
 // Working space of a fixed size, which one arrangement uses for all of its passes. A board that
 // needs no pass doesn't clear it.
@@ -20,156 +63,481 @@ fn Scratch.prepare(edit self, filler: Listing) {
   }
 }
 
-// Says which bucket a number goes in.
-data Digit { lowest: Int, shift: Int where 0 <= it < 64, buckets: Size }
+// Says which bucket a listing goes in.
+pub type Digit {
+  pub readonly field: Field,
+  lowest: Number,
+  shift: Int where 0 <= it < 64,
+  buckets: Size,
+}
 
-inline fn Digit.of(self, number: Int) -> Int { (number - @lowest) >> @shift }
+inline fn Digit.of(self, listing: Listing) -> Int {
+  claim result == @bucket(listing)
 
-// Splits the listings into pieces that are in order of `number`, and passes each to `finish` in
-// turn. A piece has all the listings of its numbers, and is only longer than `few` if it has just
-// one number.
-// allow(may-not-terminate): each call's numbers span at most half the range of its caller's.
-pub fn split<E>(
+  (@field.of(listing) - @lowest) >> @shift
+}
+
+spec fn Digit.bucket(self, listing: Listing) -> Int {
+  opaque
+
+  (number_of(listing, @field) - @lowest) >> @shift
+}
+
+pub spec fn Digit.has_spread(self, listings: [Listing]) -> Bool {
+  every j in 0..listings.size {
+    every i in 0..j { @bucket(listings[i]) <= @bucket(listings[j]) }
+  }
+}
+
+// Puts the listings in order of a digit, and returns it. Returns none, and leaves them alone, if
+// they make one piece: they're no more than `few`, or they all have one number.
+pub inline fn spread(
   edit listings: [Listing],
   edit scratch: Scratch,
   few: Size,
-  number: fn(Listing) -> Int,
-  finish: fn(edit [Listing], edit Scratch) fails E,
-) fails E {
+  field: Field,
+) -> Digit? {
   require few > 0
-
-  if listings.size <= few { return finish(edit listings, edit scratch) }
-  if scratch.tables is none { scratch.prepare(listings[0]) }
-  edit tables = scratch.tables else panic("they were just prepared")
-  digit =
-    spread(edit listings, edit tables, few, number) else return finish(edit listings, edit scratch)
-
-  var start = 0
-  while listings.size - start > few {
-    // Short buckets are finished together, so this looks for the first that doesn't fit.
-    bucket = digit.of(number(listings[start + few]))
-    var end = start + few
-    while end > start and digit.of(number(listings[end - 1])) == bucket { end -= 1 }
-    if end > start {
-      finish(edit listings[start..end], edit scratch)
-    } else {
-      end = end_of_run(listings, start + few, each => digit.of(number(each)) == bucket)
-      if digit.shift == 0 {
-        finish(edit listings[start..end], edit scratch)
-      } else {
-        split(edit listings[start..end], edit scratch, few, number, finish)
-      }
-    }
-
-    start = end
+  claim is_permutation(listings, old listings)
+  claim if result is some(digit) {
+    digit.field == field and digit.has_spread(listings)
+  } else {
+    listings.size <= few or are_alike(listings, field)
   }
 
-  if start < listings.size { finish(edit listings[start..], edit scratch) }
-}
-
-// Puts the listings in order of a digit, and returns it. Returns none if they all have one number.
-inline fn spread(
-  edit listings: [Listing],
-  edit tables: Tables,
-  few: Size,
-  number: fn(Listing) -> Int,
-) -> Digit? {
+  if listings.size <= few { return none }
+  if scratch.tables is none { scratch.prepare(listings[0]) }
+  edit tables = scratch.tables else panic("they were just prepared")
   is_short = listings.size <= spare_size
   var lowest = Int.max_value(), highest = Int.min_value()
   if is_short {
     for at, listing in listings {
-      each = number(listing)
+      invariant every i in 0..at {
+        tables.spare[i] == listings[i] and tables.ends[i] == number_of(listings[i], field)
+      }
+
+      invariant every x in listings[..at] { lowest <= number_of(x, field) <= highest }
+
+      each = field.of(listing)
       (tables.ends[at], tables.spare[at]) = (each, listing)
       (lowest, highest) = (min(lowest, each), max(highest, each))
     }
   } else {
-    for listing in listings {
-      each = number(listing)
+    for at, listing in listings {
+      invariant every x in listings[..at] { lowest <= number_of(x, field) <= highest }
+
+      each = field.of(listing)
       (lowest, highest) = (min(lowest, each), max(highest, each))
     }
   }
 
   if lowest == highest { return none }
-  digit = choose_digit(lowest, highest - lowest, listings.size, few)
-  tables.heads[..digit.buckets].fill(0)
+  digit = choose_digit(field, lowest, highest - lowest, listings.size, few)
+  prove every x in listings { 0 <= digit.bucket(x) < digit.buckets } by {
+    digits_keep_order(digit, x, x, highest)
+  }
+
   if is_short {
     copy_back(edit listings, edit tables, digit)
   } else {
-    swap_into_buckets(edit listings, edit tables, digit.buckets, each => digit.of(number(each)))
+    swap_into_buckets(edit listings, edit tables, digit)
   }
 
   digit
 }
 
+// The start of some spread listings. If it's longer than `few`, it's one bucket.
+pub data Piece { size: Size, needs_spreading: Bool }
+
+pub inline fn Digit.next_piece(self, listings: [Listing], few: Size) -> Piece {
+  require few > 0 and listings.size > 0
+  proved require @has_spread(listings)
+  claim 0 < result.size <= listings.size and @has_spread(listings[result.size..])
+  claim all_come_before(listings[..result.size], listings[result.size..], @field)
+  claim result.needs_spreading or result.size <= few or are_alike(listings[..result.size], @field)
+
+  if listings.size <= few { return Piece { size: listings.size, needs_spreading: false } }
+
+  // Short buckets are finished together, so this looks for the first that doesn't fit.
+  bucket = @of(listings[few])
+  var size = few
+  while size > 0 and @of(listings[size - 1]) == bucket {
+    invariant 0 <= size <= few and @bucket(listings[size]) == bucket
+
+    size -= 1
+  }
+
+  is_one_bucket = size == 0
+  if is_one_bucket {
+    size = end_of_run(listings, few, each => @of(each) == bucket)
+  }
+
+  prove every a in listings[..size] {
+    every b in listings[size..] { number_of(a, @field) < number_of(b, @field) }
+  } by {
+    prove @bucket(a) < @bucket(b)
+    digits_keep_order(self, b, a, 0)
+  }
+
+  prove every a in listings[..size] {
+    if is_one_bucket and @shift == 0 { number_of(a, @field) == @lowest + bucket }
+  } by {
+    prove @bucket(a) == bucket
+    unfold @bucket(a)
+  }
+
+  Piece { size, needs_spreading: is_one_bucket and @shift > 0 }
+}
+
+proof fn digits_keep_order(digit: Digit, a: Listing, b: Listing, highest: Int) {
+  number = number_of(a, digit.field)
+
+  claim if number <= number_of(b, digit.field) { digit.bucket(a) <= digit.bucket(b) }
+  claim if digit.lowest <= number <= highest {
+    0 <= digit.bucket(a) <= (highest - digit.lowest) >> digit.shift
+  }
+
+  unfold digit.bucket(a)
+  unfold digit.bucket(b)
+}
+
 // Gives each number a bucket if that's cheap, and otherwise aims for a few buckets to a piece.
-fn choose_digit(lowest: Int, range: Int, size: Size, few: Size) -> Digit {
+inline fn choose_digit(field: Field, lowest: Int, range: Int, size: Size, few: Size) -> Digit {
   wanted = if range / 8 < size and range < most_buckets { most_buckets } else { 4 * (size / few) }
   shift = max(range.bit_width() - min(wanted, most_buckets - 1).bit_width(), 0)
-  Digit { lowest, shift, buckets: (range >> shift) + 1 }
+  Digit { field, lowest, shift, buckets: (range >> shift) + 1 }
 }
+
+// Where a bucket starts once these buckets are in order.
+spec fn start_of(buckets: [Int], bucket: Int) -> Int { reorder.place_in(buckets, bucket) }
 
 // The listings are in `spare`, and their numbers in `ends`.
 fn copy_back(edit listings: [Listing], edit tables: Tables, digit: Digit) {
-  require listings.size <= spare_size
+  require listings.size <= spare_size and digit.buckets <= most_buckets
+  proved require every i, x in listings {
+    tables.spare[i] == x
+      and tables.ends[i] == number_of(x, digit.field)
+      and 0 <= digit.bucket(x) < digit.buckets
+  }
 
+  claim is_permutation(listings, old listings) and digit.has_spread(listings)
+
+  spec buckets = listings.map(x => digit.bucket(x))
+  tables.heads[..digit.buckets].fill(0)
   for at in 0..listings.size {
-    bucket = digit.of(tables.ends[at])
+    invariant every i in 0..listings.size {
+      tables.ends[i] == if i < at { buckets[i] } else { number_of(listings[i], digit.field) }
+    }
+
+    invariant every b in 0..digit.buckets { tables.heads[b] == buckets[..at].count_of(b) }
+
+    bucket = (tables.ends[at] - digit.lowest) >> digit.shift
+    proof unfold digit.bucket(listings[at])
     tables.ends[at] = bucket
     tables.heads[bucket] += 1
   }
 
-  var start = 0
-  for edit head in tables.heads[..digit.buckets] { (head, start) = (start, start + head) }
+  turn_counts_into_starts(edit tables.heads[..digit.buckets], proof_only(buckets))
+  spec var places = List<Int>()
   for at in 0..listings.size {
+    invariant every b in 0..digit.buckets {
+      tables.heads[b] == start_of(buckets, b) + buckets[..at].count_of(b)
+    }
+
+    invariant places.size == at
+    invariant every i, place in places {
+      start_of(buckets, buckets[i]) <= place < tables.heads[buckets[i]]
+        and place < start_of(buckets, buckets[i] + 1) <= listings.size
+        and listings[place] == (old listings)[i]
+    }
+
+    invariant every j in 0..at {
+      every i in 0..j { places[i] != places[j] }
+    }
+
+    proof buckets_adjoin(buckets, buckets[at])
+    prove buckets == buckets[..at] + [buckets[at]] + buckets[at + 1..]
+    prove buckets[..at].count_of(buckets[at]) < buckets.count_of(buckets[at])
     edit head = tables.heads[tables.ends[at]]
+    prove every i in 0..at { places[i] != head }
+    spec places = places + [head]
     listings[head] = tables.spare[at]
     head += 1
   }
+
+  proof reorder.moving_loses_nothing(old listings, listings, places)
+  prove every at, x in listings { is_in_its_bucket(buckets, digit.bucket(x), at) } by {
+    prove places.has(at)
+  }
+
+  proof buckets_are_in_order(listings, buckets, digit)
 }
 
-inline fn swap_into_buckets(
-  edit listings: [Listing],
-  edit tables: Tables,
-  buckets: Size,
-  bucket_of: fn(Listing) -> Int,
-) {
-  for listing in listings { tables.heads[bucket_of(listing)] += 1 }
+spec fn is_in_its_bucket(buckets: [Int], bucket: Int, at: Int) -> Bool {
+  start_of(buckets, bucket) <= at < start_of(buckets, bucket + 1)
+}
+
+inline fn turn_counts_into_starts(edit heads: [Int], _buckets: ProofOnly<List<Int>>) {
+  proved require every bucket in _buckets { bucket >= 0 }
+  proved require every bucket, count in heads { count == _buckets.count_of(bucket) }
+  claim every bucket, start in heads { start == start_of(_buckets, bucket) }
+
   var start = 0
-  for bucket in 0..buckets {
-    (tables.heads[bucket], start) = (start, start + tables.heads[bucket])
-    tables.ends[bucket] = start
+  for bucket in 0..heads.size {
+    invariant start == start_of(_buckets, bucket)
+    invariant every b, head in heads {
+      head == if b < bucket { start_of(_buckets, b) } else { _buckets.count_of(b) }
+    }
+
+    proof buckets_adjoin(_buckets, bucket)
+    (heads[bucket], start) = (start, start + heads[bucket])
+  }
+}
+
+proof fn buckets_adjoin(buckets: [Int], bucket: Int) {
+  claim start_of(buckets, bucket + 1) == start_of(buckets, bucket) + buckets.count_of(bucket)
+  claim every other: Int {
+    if other < bucket {
+      start_of(buckets, other + 1) <= start_of(buckets, bucket)
+    } else if other > bucket {
+      start_of(buckets, bucket + 1) <= start_of(buckets, other)
+    } else {
+      true
+    }
+  }
+}
+
+proof fn buckets_are_in_order(listings: [Listing], buckets: [Int], digit: Digit) {
+  require every at, x in listings { is_in_its_bucket(buckets, digit.bucket(x), at) }
+  claim digit.has_spread(listings)
+
+  prove every j in 0..listings.size {
+    every i in 0..j { digit.bucket(listings[i]) <= digit.bucket(listings[j]) }
+  } by {
+    reorder.counting_keeps_order(buckets, digit.bucket(listings[j]) + 1, digit.bucket(listings[i]))
+  }
+}
+
+inline fn swap_into_buckets(edit listings: [Listing], edit tables: Tables, digit: Digit) {
+  require digit.buckets <= most_buckets
+  proved require every x in listings { 0 <= digit.bucket(x) < digit.buckets }
+  claim is_permutation(listings, old listings) and digit.has_spread(listings)
+
+  spec buckets = listings.map(x => digit.bucket(x))
+  edit heads = tables.heads[..digit.buckets]
+  edit ends = tables.ends[..digit.buckets]
+  heads.fill(0)
+  for at, listing in listings {
+    invariant every b, count in heads { count == buckets[..at].count_of(b) }
+
+    heads[digit.of(listing)] += 1
+  }
+
+  turn_counts_into_starts(edit heads, proof_only(buckets))
+  for bucket in 0..ends.size {
+    invariant every b in 0..bucket { ends[b] == start_of(buckets, b + 1) }
+
+    ends[bucket] = heads.get(bucket + 1) else listings.size
   }
 
   // Each swap sends one listing home. The one that comes back waits for the next sweep, so that no
   // swap has to wait for the one before it. A sweep places at least half of those that are left.
-  var left = listings.size
-  while left > 0 {
-    for bucket in 0..buckets {
-      (from, to) = (tables.heads[bucket], tables.ends[bucket])
-      left -= to - from
-      for at in from..to {
-        edit head = tables.heads[bucket_of(listings[at])]
-        listings.prefetch(head + 8)
-        listings.swap(at, head)
-        head += 1
+  prove is_sent_home(listings, old listings, heads, digit)
+  var is_done = false
+  while not is_done {
+    invariant is_sent_home(listings, old listings, heads, digit)
+    invariant if is_done {
+      every b, head in heads { head == ends[b] }
+    }
+
+    is_done = true
+    for bucket in 0..heads.size {
+      invariant is_sent_home(listings, old listings, heads, digit)
+      invariant if is_done {
+        every b in 0..bucket { heads[b] == ends[b] }
       }
+
+      (from, to) = (heads[bucket], ends[bucket])
+      for at in from..to {
+        invariant is_sent_home(listings, old listings, heads, digit) and heads[bucket] <= at
+        invariant if is_done {
+          every b in 0..bucket { heads[b] == ends[b] }
+        }
+
+        home = digit.of(listings[at])
+        proof sending_one_home(listings, old listings, heads, digit, bucket, at)
+        listings.prefetch(heads[home] + 8)
+        listings.swap(at, heads[home])
+        heads[home] += 1
+      }
+
+      is_done = is_done and heads[bucket] == to
+    }
+  }
+
+  proof all_are_home(listings, old listings, heads, digit)
+}
+
+// Each bucket has only its own listings, up to its head.
+spec fn is_sent_home(listings: [Listing], given: [Listing], heads: [Int], digit: Digit) -> Bool {
+  buckets = given.map(x => digit.bucket(x))
+  is_permutation(listings, given) and listings.size == given.size and every bucket, head in heads {
+    start_of(buckets, bucket) <= head <= start_of(buckets, bucket + 1)
+      and every at in start_of(buckets, bucket)..head { digit.bucket(listings[at]) == bucket }
+  }
+}
+
+proof fn sending_one_home(
+  listings: [Listing],
+  given: [Listing],
+  heads: [Int],
+  digit: Digit,
+  bucket: Int,
+  at: Int,
+) {
+  buckets = given.map(x => digit.bucket(x))
+  home = digit.bucket(listings[at])
+
+  require is_sent_home(listings, given, heads, digit),
+    every x in given { 0 <= digit.bucket(x) < heads.size }
+  require 0 <= bucket < heads.size, heads[bucket] <= at < start_of(buckets, bucket + 1)
+
+  claim 0 <= home < heads.size and 0 <= heads[home] < start_of(buckets, home + 1)
+  claim is_sent_home(
+    listings.swapped(at, heads[home]),
+    given,
+    heads.with_item_at(home, heads[home] + 1),
+    digit,
+  )
+
+  prove given.has(listings[at])
+  buckets_adjoin(buckets, home)
+  buckets_adjoin(buckets, bucket)
+  now = listings.map(x => digit.bucket(x))
+  permutation_map(listings, given, x => digit.bucket(x))
+  permutation_count_of(now, buckets, home)
+  one_more_than_a_run(now, start_of(buckets, home), heads[home], at)
+  permutation_swapped(listings, at, heads[home])
+}
+
+proof fn one_more_than_a_run(numbers: [Int], from: Int, to: Int, at: Int) {
+  require 0 <= from <= to <= numbers.size, 0 <= at < numbers.size, not (from <= at < to)
+  require every i in from..to { numbers[i] == numbers[at] }
+  claim numbers.count_of(numbers[at]) > to - from
+
+  prove numbers == numbers[..from] + numbers[from..to] + numbers[to..]
+  prove numbers[from..to].count_of(numbers[at]) == to - from
+  prove numbers[..from].has(numbers[at]) or numbers[to..].has(numbers[at])
+}
+
+proof fn all_are_home(listings: [Listing], given: [Listing], heads: [Int], digit: Digit) {
+  buckets = given.map(x => digit.bucket(x))
+
+  require is_sent_home(listings, given, heads, digit),
+    every x in given { 0 <= digit.bucket(x) < heads.size }
+  require every bucket, head in heads { head == start_of(buckets, bucket + 1) }
+
+  claim digit.has_spread(listings)
+
+  prove every end in 0..heads.size + 1 {
+    every at in 0..start_of(buckets, end) {
+      is_in_its_bucket(buckets, digit.bucket(listings[at]), at)
+    }
+  }
+
+  prove start_of(buckets, heads.size) == listings.size
+  buckets_are_in_order(listings, buckets, digit)
+}
+
+// An insertion sort, for a piece that's short or has one number.
+pub inline fn sort_piece(edit piece: [Listing], field: Field) {
+  claim is_permutation(piece, old piece) and is_sorted_by(piece, field)
+
+  for next in 0..piece.size {
+    invariant is_permutation(piece, old piece) and is_sorted_by(piece[..next], field)
+
+    var at = next
+    while at > 0 and field.of(piece[at - 1]) > field.of(piece[at]) {
+      invariant 0 <= at <= next and is_permutation(piece, old piece)
+      invariant every j in 0..next + 1 {
+        every i in 0..j {
+          j == at or number_of(piece[i], field) <= number_of(piece[j], field)
+        }
+      }
+
+      piece.swap(at - 1, at)
+      at -= 1
+    }
+  }
+}
+
+pub spec fn is_sorted_by(listings: [Listing], field: Field) -> Bool {
+  every j in 0..listings.size {
+    every i in 0..j {
+      number_of(listings[i], field) <= number_of(listings[j], field)
     }
   }
 }
 
 // Returns where a run of listings ends, given one of them, in time that's the log of its length.
 pub inline fn end_of_run(listings: [Listing], inside: Size, belongs: fn(Listing) -> Bool) -> Size {
+  require inside < listings.size
+  claim inside < result <= listings.size
+  claim result - 1 == inside or belongs(listings[result - 1])
+  claim result == listings.size or not belongs(listings[result])
+
   var last = inside, step = 1
   while last + step < listings.size and belongs(listings[last + step]) {
+    invariant inside <= last < listings.size and (last == inside or belongs(listings[last]))
+    invariant step.is_power_of_two()
+
     last += step
     step *= 2
   }
 
   while step > 1 {
+    invariant inside <= last < listings.size and (last == inside or belongs(listings[last]))
+    invariant step.is_power_of_two()
+      and (last + step >= listings.size or not belongs(listings[last + step]))
+
     step /= 2
     probe = min(last + step, listings.size - 1)
     last = if belongs(listings[probe]) { probe } else { last }
   }
 
   last + 1
+}
+
+// These two lemmas are the steps of a loop over pieces.
+pub proof fn taking_a_piece(listings: [Listing], given: [Listing], start: Int, end: Int) {
+  require is_permutation(listings, given), 0 <= start <= end <= listings.size
+  claim listings[start..][..end - start] == listings[start..end]
+  claim listings[start..][end - start..] == listings[end..]
+  claim every x in listings[start..end] { given.has(x) }
+}
+
+pub proof fn finishing_a_piece(
+  listings: [Listing],
+  before: [Listing],
+  given: [Listing],
+  start: Int,
+  end: Int,
+  field: Field,
+) {
+  require 0 <= start <= end <= before.size,
+    listings.size == before.size,
+    is_permutation(before, given)
+  require listings[..start] == before[..start], listings[end..] == before[end..]
+  require is_permutation(listings[start..end], before[start..end])
+  require all_come_before(before[..start], before[start..], field)
+  require all_come_before(before[start..end], before[end..], field)
+  claim is_permutation(listings, given)
+  claim all_come_before(listings[..start], listings[start..end], field)
+  claim all_come_before(listings[..end], listings[end..], field)
+
+  prove before == before[..start] + before[start..end] + before[end..]
+  prove listings == listings[..start] + listings[start..end] + listings[end..]
+  prove before[start..] == before[start..end] + before[end..]
+  prove listings[..end] == listings[..start] + listings[start..end]
+  prove every x in listings[start..end] { before[start..end].has(x) }
 }

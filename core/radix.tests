@@ -12,24 +12,36 @@ fn draw(shape: Shape, edit rng: random.Rng) -> Int {
   }
 }
 
+fn split(edit listings: [Listing], edit scratch: Scratch, few: Size, edit seen: List<Listing>) {
+  digit =
+    spread(edit listings, edit scratch, few, :job) else return finish(edit listings, few, edit seen)
+  var start = 0
+  while start < listings.size {
+    piece = digit.next_piece(listings[start..], few)
+    edit part = listings[start..start + piece.size]
+    if piece.needs_spreading {
+      split(edit part, edit scratch, few, edit seen)
+    } else {
+      finish(edit part, few, edit seen)
+    }
+
+    start += piece.size
+  }
+}
+
+fn finish(edit piece: [Listing], few: Size, edit seen: List<Listing>) {
+  piece.sort_by(x => x.job)
+  expect piece.size <= few or piece[0].job == piece[piece.size - 1].job
+  expect seen.is_empty() or seen[seen.size - 1].job < piece[0].job
+  seen.extend(piece)
+}
+
 test "the pieces are in order, share no number, and keep every listing" {
   (shape, size, few) = (each(Shape.all), each(1, 17, 300, spare_size, spare_size + 1), each(1, 16))
   var rng = random.new(size)
   given = List.filled_by(size, at => Listing(u32(draw(shape, edit rng)), u32(at), 1h, 0, :hour))
   var listings = copy given, scratch = Scratch(), seen = List<Listing>()
-  split(
-    edit listings,
-    edit scratch,
-    few,
-    x => x.job,
-    (edit piece, edit _) => {
-      piece.sort_by(x => x.job)
-      expect piece.size <= few or piece[0].job == piece[piece.size - 1].job
-      expect seen.is_empty() or seen[seen.size - 1].job < piece[0].job
-      seen.extend(piece)
-    },
-  )
-
+  split(edit listings, edit scratch, few, edit seen)
   expect seen == listings and seen.sorted_by(x => x.occupation) == given
 }
 

@@ -205,3 +205,18 @@ pub proof fn a_root_leads_to_its_occupation(listings: [Listing], occupation: u32
     is_below_the_root(tree, at - start, listings[at])
   }
 }
+
+pub proof fn trees_are_filters(listings: [Listing], occupation: u32) {
+  start = start_of(listings, occupation)
+  tree = tree_of(listings, occupation)
+
+  require is_in_occupation_order(listings)
+
+  claim tree == listings.filter(x => x.occupation == occupation)
+
+  trees_are_stretches(listings, occupation)
+  prove listings == listings[..start] + tree + listings[start + tree.size..]
+  prove listings[..start].filter(x => x.occupation == occupation) == []
+  prove listings[start + tree.size..].filter(x => x.occupation == occupation) == []
+  prove tree.filter(x => x.occupation == occupation) == tree
+}

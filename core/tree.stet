@@ -6,6 +6,7 @@
 // - Nothing in a child ranks before anything in its parent, so the tree is a heap by pay.
 // - On each level, a node's whole subtree comes before the next node's in `is_left_of`. So any
 //   listings of a node's two neighbors bound the hours of all that's under it.
+import ./across
 import ./key
 import ./listing { Listing, rank_of, toggle_mark }
 import ./pay { order_of }
@@ -31,7 +32,9 @@ pub inline fn is_left_of(a: Listing, b: Listing) -> Bool {
 
 // Turns one occupation's listings, sorted by `is_left_of`, into a tree in n log n time.
 pub fn arrange(edit tree: [Listing]) {
+  proved require across.is_sorted(tree) and radix.are_alike(tree, :occupation)
   claim never allocates
+  claim is_permutation(tree, old tree) and shape.is_tree(tree)
 
   arrange_depth_first(edit tree)
 

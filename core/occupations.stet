@@ -1,0 +1,120 @@
+// Gives each occupation a stretch of the listings, and makes that a tree.
+import ./across
+import ./listing { Listing }
+import ./radix { Scratch, all_come_before, are_alike }
+import ./shape { is_arranged, is_in_occupation_order, is_tree, start_of, tree_of }
+import ./tree
+
+const few = 16
+
+// allow(may-not-terminate): each call's occupations span at most half the range of its caller's.
+pub fn arrange(edit listings: [Listing], edit scratch: Scratch) {
+  claim is_permutation(listings, old listings) and is_arranged(listings)
+
+  digit = radix.spread(edit listings, edit scratch, few, :occupation)
+    else return arrange_piece(edit listings, edit scratch)
+  var start = 0
+  proof one_tree_is_arranged(listings[..0])
+  while start < listings.size {
+    invariant 0 <= start <= listings.size and is_permutation(listings, old listings)
+    invariant is_arranged(listings[..start]) and digit.has_spread(listings[start..])
+    invariant all_come_before(listings[..start], listings[start..], :occupation)
+
+    spec before = listings
+    piece = digit.next_piece(listings[start..], few)
+    end = start + piece.size
+    proof radix.taking_a_piece(listings, old listings, start, end)
+    if piece.needs_spreading {
+      arrange(edit listings[start..end], edit scratch)
+    } else {
+      arrange_piece(edit listings[start..end], edit scratch)
+    }
+
+    proof radix.finishing_a_piece(listings, before, old listings, start, end, :occupation)
+    proof arranged_pieces_join(listings, start, end)
+    start = end
+  }
+}
+
+fn arrange_piece(edit piece: [Listing], edit scratch: Scratch) {
+  proved require piece.size <= few or are_alike(piece, :occupation)
+  claim is_permutation(piece, old piece) and is_arranged(piece)
+
+  if piece.size <= few { radix.sort_piece(edit piece, :occupation) }
+  var start = 0
+  proof one_tree_is_arranged(piece[..0])
+  while start < piece.size {
+    invariant 0 <= start <= piece.size and is_permutation(piece, old piece)
+    invariant is_arranged(piece[..start]) and is_in_occupation_order(piece[start..])
+    invariant all_come_before(piece[..start], piece[start..], :occupation)
+
+    spec before = piece
+    occupation = piece[start].occupation
+    end = radix.end_of_run(piece, start, each => each.occupation == occupation)
+    proof a_run_is_a_piece(piece, start, end)
+    arrange_occupation(edit piece[start..end], edit scratch)
+    proof radix.finishing_a_piece(piece, before, old piece, start, end, :occupation)
+    proof arranged_pieces_join(piece, start, end)
+    start = end
+  }
+}
+
+inline fn arrange_occupation(edit listings: [Listing], edit scratch: Scratch) {
+  proved require are_alike(listings, :occupation)
+  claim is_permutation(listings, old listings) and is_arranged(listings)
+
+  across.sort(edit listings, edit scratch)
+  tree.arrange(edit listings)
+  proof one_tree_is_arranged(listings)
+}
+
+proof fn a_run_is_a_piece(listings: [Listing], start: Int, end: Int) {
+  require 0 <= start < end <= listings.size, is_in_occupation_order(listings[start..])
+  require listings[end - 1].occupation == listings[start].occupation
+  require end == listings.size or listings[end].occupation != listings[start].occupation
+  claim are_alike(listings[start..end], :occupation) and is_in_occupation_order(listings[end..])
+  claim all_come_before(listings[start..end], listings[end..], :occupation)
+
+  prove every j in start..listings.size {
+    every i in start..j { listings[i].occupation <= listings[j].occupation }
+  } by {
+    prove listings[start..][i - start].occupation <= listings[start..][j - start].occupation
+  }
+}
+
+proof fn one_tree_is_arranged(listings: [Listing]) {
+  require listings.size == 0 or (is_tree(listings) and are_alike(listings, :occupation))
+  claim is_arranged(listings)
+
+  prove is_in_occupation_order(listings)
+  prove every occupation: u32 { is_tree(tree_of(listings, occupation)) } by {
+    shape.trees_are_stretches(listings, occupation)
+    prove tree_of(listings, occupation) == listings or tree_of(listings, occupation).size == 0
+    if tree_of(listings, occupation).size == 0 { unfold is_tree(tree_of(listings, occupation)) }
+  }
+
+  unfold is_arranged(listings)
+}
+
+proof fn arranged_pieces_join(listings: [Listing], start: Int, end: Int) {
+  (first, second, both) = (listings[..start], listings[start..end], listings[..end])
+
+  require 0 <= start <= end <= listings.size, is_arranged(first), is_arranged(second)
+  require all_come_before(first, second, :occupation)
+
+  claim is_arranged(both)
+
+  unfold is_arranged(first)
+  unfold is_arranged(second)
+  prove both == first + second
+  prove is_in_occupation_order(both)
+  prove every occupation: u32 { is_tree(tree_of(both, occupation)) } by {
+    shape.trees_are_filters(first, occupation)
+    shape.trees_are_filters(second, occupation)
+    shape.trees_are_filters(both, occupation)
+    prove tree_of(both, occupation) == tree_of(first, occupation) + tree_of(second, occupation)
+    prove tree_of(first, occupation).size == 0 or tree_of(second, occupation).size == 0
+  }
+
+  unfold is_arranged(both)
+}
