@@ -5,13 +5,13 @@ import ./pay { order_of }
 import ./places { Keys, places_of }
 import ./radix { Field, Scratch, all_come_before, are_alike, number_of }
 import ./reorder
-import ./shape { across }
+import ./shape { place_across }
 
 const few = 32
 
 pub spec fn is_sorted(listings: [Listing]) -> Bool {
   every j in 0..listings.size {
-    every i in 0..j { across(listings[i]) <= across(listings[j]) }
+    every i in 0..j { place_across(listings[i]) <= place_across(listings[j]) }
   }
 }
 
@@ -68,7 +68,7 @@ fn finish(edit piece: [Listing], edit scratch: Scratch, field: Field) {
   if piece.size <= few { return sort_few(edit piece) }
   prove every a in piece {
     every b in piece {
-      if field is :job { across(a) == across(b) }
+      if field is :job { place_across(a) == place_across(b) }
     }
   } by {
     fields_make_the_order(a)
@@ -115,14 +115,14 @@ fn sort_few(edit piece: [Listing]) {
   proof reorder.moving_loses_nothing(old piece, piece, places[..piece.size])
   prove every j in 0..piece.size {
     every i in 0..piece.size {
-      if places[i] < places[j] { across(given[i]) <= across(given[j]) }
+      if places[i] < places[j] { place_across(given[i]) <= place_across(given[j]) }
     }
   } by {
     sort_keys_keep_order(given[i], i, given[j], j)
   }
 
   prove every j in 0..piece.size {
-    every i in 0..j { across(piece[i]) <= across(piece[j]) }
+    every i in 0..j { place_across(piece[i]) <= place_across(piece[j]) }
   } by {
     prove places[..piece.size].has(i) and places[..piece.size].has(j)
   }
@@ -138,7 +138,7 @@ spec fn sort_key(listing: Listing, at: Int) -> Int {
 
 proof fn sort_keys_keep_order(a: Listing, a_at: Int, b: Listing, b_at: Int) {
   require 0 <= a_at < few, 0 <= b_at < few
-  claim if sort_key(a, a_at) < sort_key(b, b_at) { across(a) <= across(b) }
+  claim if sort_key(a, a_at) < sort_key(b, b_at) { place_across(a) <= place_across(b) }
 
   fields_make_the_order(a)
   fields_make_the_order(b)
@@ -161,7 +161,7 @@ proof fn sorted_pieces_join(listings: [Listing], start: Int, end: Int, field: Fi
   claim is_sorted(listings[..end])
 
   prove every j in start..end {
-    every i in 0..start { across(listings[i]) <= across(listings[j]) }
+    every i in 0..start { place_across(listings[i]) <= place_across(listings[j]) }
   } by {
     prove listings[..start].has(listings[i]) and listings[start..end].has(listings[j])
     fields_make_the_order(listings[i])

@@ -45,7 +45,21 @@ pub inline fn Listing.rate(self) -> Rate { quoted_rate(@pay, @per, @minutes) }
 
 // Among listings that are known to share an occupation, its last bit can serve as a mark. Marking a
 // listing twice restores it.
-pub inline fn toggle_mark(edit listing: Listing) { listing.occupation ^= 1 }
+pub inline fn toggle_mark(edit listing: Listing) {
+  claim listing == marked(old listing)
+
+  listing.occupation ^= 1
+}
+
+pub spec fn marked(listing: Listing) -> Listing {
+  opaque
+
+  claim result.occupation != listing.occupation
+
+  Listing { ..listing, occupation: listing.occupation ^ 1 }
+}
+
+pub proof fn marking_twice_restores(listing: Listing) { claim marked(marked(listing)) == listing }
 
 // Whether two listings could be filings of one job: they agree on its number, hours and rate.
 pub spec fn is_same_job(a: Listing, b: Listing) -> Bool {

@@ -3,7 +3,7 @@ import ./key { keys_are_in_order_of_rank, standing }
 import ./listing { Listing }
 import ./pay { Rate, minutes_in_week, rates_are_in_one_order }
 import ./reader { Reader, Tree, Window, batch_size }
-import ./shape { across, is_below, is_in_subtree, is_left_in, is_tree, is_under }
+import ./shape { place_across, is_below, is_in_subtree, is_left_in, is_tree, is_under }
 import ./tree { Node, is_left_of, offset_of }
 import ./walk { is_ahead, node_after }
 
@@ -71,7 +71,7 @@ pub spec fn pays(x: Listing, wage: Rate) -> Bool {
 
 // Whether x is known not to improve on the shortest so far.
 pub spec fn is_settled(x: Listing, shortest: Listing?, wage: Rate, least: Int) -> Bool {
-  not counts(x, wage, least) or (shortest is some(found) and across(found) <= across(x))
+  not counts(x, wage, least) or (shortest is some(found) and place_across(found) <= place_across(x))
 }
 
 // The shortest is as it was, or is a better one from this tree.
@@ -88,7 +88,7 @@ spec fn is_improved(
       and counts(found, wage, least)
       and listings.has(found)
       and found.occupation == tree.occupation
-      and if before is some(other) { across(found) <= across(other) })
+      and if before is some(other) { place_across(found) <= place_across(other) })
 }
 
 // This goes below at most two nodes on a level: the last with too few hours, and the first after it

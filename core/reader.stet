@@ -1,7 +1,7 @@
 // Finds the way through a board's trees. Every query reads its listings here, where they're
 // counted.
 import ./listing { Listing }
-import ./shape { across, is_arranged, is_in_subtree, is_tree, start_of, tree_of }
+import ./shape { place_across, is_arranged, is_in_subtree, is_tree, start_of, tree_of }
 import ./tree { Node, node_size, offset_of }
 
 pub type Reader { pub readonly listings: [Listing], pub readonly reads: Int = 0 }
@@ -124,7 +124,7 @@ pub inline fn Reader.left_bound(edit self, tree: Tree, node: Node) -> Listing? {
   proved require tree.is_in(@listings)
   claim if result is some(bound) {
     every x: Listing {
-      if is_in_subtree(@items(tree), node, x) { across(bound) <= across(x) }
+      if is_in_subtree(@items(tree), node, x) { place_across(bound) <= place_across(x) }
     }
   }
 
@@ -139,7 +139,7 @@ pub inline fn Reader.right_bound(edit self, tree: Tree, node: Node) -> Listing? 
   proved require tree.is_in(@listings)
   claim if result is some(bound) {
     every x: Listing {
-      if is_in_subtree(@items(tree), node, x) { across(x) <= across(bound) }
+      if is_in_subtree(@items(tree), node, x) { place_across(x) <= place_across(bound) }
     }
   }
 

@@ -50,10 +50,10 @@ pub spec fn is_between_neighbors(tree: [Listing], node: Int) -> Bool {
   every x: Listing {
     if is_in_subtree(tree, node, x) {
       (if not is_first_on_level(node) and tree.get(first_of(node - 1)) is some(left) {
-        across(left) <= across(x)
+        place_across(left) <= place_across(x)
       })
         and if not is_first_on_level(node + 1) and tree.get(first_of(node + 1)) is some(right) {
-          across(x) <= across(right)
+          place_across(x) <= place_across(right)
         }
     }
   }
@@ -66,7 +66,9 @@ pub spec fn is_first_on_level(node: Int) -> Bool {
 }
 
 // A number that's lower for a listing that's further left: by hours, and then by rank.
-pub spec fn across(listing: Listing) -> Int { (Int(listing.minutes) << 128) + standing(listing) }
+pub spec fn place_across(listing: Listing) -> Int {
+  (Int(listing.minutes) << 128) + standing(listing)
+}
 
 // The offset of a node's best listing.
 pub spec fn first_of(node: Int) -> Int { (node - 1) * node_size }

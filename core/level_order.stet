@@ -1,0 +1,358 @@
+// Moves the nodes of a tree that's stored depth first, so that it's stored level by level.
+import ./depth_first { has_best_first, is_all_left_of, is_depth_first }
+import ./key { standing }
+import ./listing { Listing, marked, marking_twice_restores, toggle_mark }
+import ./positions { depth_first_position, left_share, source, start, weight }
+import ./radix { are_alike }
+import ./reorder
+import ./shape { first_of, is_below, is_first_on_level, is_in_subtree, is_tree, node_at }
+import ./tree { Node, node_size, offset_of }
+
+pub fn arrange(edit tree: [Listing]) {
+  proved require is_depth_first(tree) and are_alike(tree, :occupation)
+  claim is_permutation(tree, old tree) and is_tree(tree)
+
+  // Only full nodes can trade places, so a short one goes to the end first.
+  (nodes, left_over) = (tree.size / node_size, tree.size % node_size)
+  if left_over > 0 {
+    proof positions.nodes_before_is_a_start(tree.size, nodes + 1, nodes + 1)
+    tree[depth_first_position(nodes + 1, nodes + 1) * node_size..].rotate_left(left_over)
+  }
+
+  spec rotated = tree
+  prove is_rotated(rotated, old tree)
+  prove every x in rotated { (old tree).has(x) }
+  move_full_nodes(edit tree[..nodes * node_size])
+  prove every offset in 0..tree.size {
+    (old tree).get(source(tree.size, offset)) == tree[offset]
+  } by {
+    rotating_leaves_room(rotated, old tree, offset)
+  }
+
+  proof level_order_loses_nothing(tree, old tree)
+  proof level_order_is_a_tree(tree, old tree)
+}
+
+spec fn is_in_level_order(tree: [Listing], given: [Listing]) -> Bool {
+  tree.size == given.size
+    and every offset in 0..tree.size { given.get(source(given.size, offset)) == tree[offset] }
+}
+
+spec fn is_rotated(rotated: [Listing], given: [Listing]) -> Bool {
+  (short, left_over) = (start(given.size, node_at(given.size)), given.size % node_size)
+  if left_over == 0 { return rotated == given }
+  short + left_over <= given.size
+    and rotated == given[..short] + given[short + left_over..] + given[short..short + left_over]
+}
+
+proof fn rotating_leaves_room(rotated: [Listing], given: [Listing], offset: Int) {
+  full = given.size - given.size % node_size
+
+  require is_rotated(rotated, given), 0 <= offset < given.size <= 1 << 56
+
+  claim given.get(source(given.size, offset))
+    == rotated.get(if offset < full { source(full, offset) } else { offset })
+
+  positions.sources_differ(given.size, offset, offset)
+  if offset < full < given.size {
+    positions.starts_without_the_short_node(given.size, node_at(offset))
+  }
+}
+
+// Follows each cycle of the change from depth-first order, and marks the nodes that it fills so
+// that no cycle is followed twice.
+fn move_full_nodes(edit tree: [Listing]) {
+  proved require tree.size % node_size == 0 and are_alike(tree, :occupation)
+  claim is_in_level_order(tree, old tree)
+
+  nodes = tree.size / node_size
+  if nodes <= 3 {
+    proof three_nodes_stay_put(tree.size)
+    return
+  }
+
+  proof origins_differ(tree.size)
+  occupation = tree[0].occupation
+  var held = [tree[0]; node_size]
+  spec var filled = SpecSet<Int>().with_key(1)
+  for first in 2..nodes + 1 {
+    invariant has_filled(tree, old tree, filled, first)
+      and every node in 1..first { filled.has(node) }
+    invariant every node in 1..nodes + 1 {
+      if filled.has(origin(tree.size, node)) { filled.has(node) }
+    }
+
+    prove (tree[offset_of(first)].occupation == occupation) == not filled.has(first)
+    if tree[offset_of(first)].occupation == occupation {
+      held.copy_from(tree[offset_of(first)..offset_of(first + 1)])
+      var node = first
+      loop {
+        invariant 1 <= node <= nodes
+          and not filled.has(node)
+          and (node == first or filled.has(first))
+        invariant has_filled(tree, old tree, filled, first)
+          and every other in 1..first { filled.has(other) }
+        invariant every other in 1..nodes + 1 {
+          from = origin(tree.size, other)
+          if from != first and (from == node or filled.has(from)) { filled.has(other) }
+        }
+
+        proof positions.nodes_before_is_a_start(tree.size, nodes, node)
+        from = 1 + depth_first_position(node, nodes)
+        if from == first { break }
+        spec before = tree
+        tree.copy_items(offset_of(from), offset_of(node), node_size)
+        toggle_mark(edit tree[offset_of(node)])
+        proof filling_a_node(tree, before, old tree, filled, first, node)
+        spec filled = filled.with_key(node)
+        node = from
+      }
+
+      spec before = tree
+      tree[offset_of(node)..offset_of(node + 1)].copy_from(held)
+      toggle_mark(edit tree[offset_of(node)])
+      proof filling_a_node(tree, before, old tree, filled, first, node)
+      spec filled = filled.with_key(node)
+    }
+
+    proof marking_twice_restores((old tree)[source(tree.size, offset_of(first))])
+    toggle_mark(edit tree[offset_of(first)])
+  }
+}
+
+// The node of the depth-first tree that has to move to this one.
+spec fn origin(size: Int, node: Int) -> Int { node_at(start(size, node)) }
+
+// A node that's been filled has its new listings, and is marked until `first` has passed it.
+spec fn has_filled(tree: [Listing], given: [Listing], filled: SpecSet<Int>, first: Int) -> Bool {
+  tree.size == given.size and every offset in 0..tree.size {
+    if not filled.has(node_at(offset)) {
+      tree[offset] == given[offset]
+    } else {
+      given.get(source(given.size, offset)) is some(x)
+        and tree[offset]
+          == if offset % node_size == 0 and node_at(offset) >= first { marked(x) } else { x }
+    }
+  }
+}
+
+proof fn filling_a_node(
+  tree: [Listing],
+  before: [Listing],
+  given: [Listing],
+  filled: SpecSet<Int>,
+  first: Int,
+  node: Int,
+) {
+  require has_filled(before, given, filled, first), tree.size == before.size, node >= first
+  require every offset in 0..tree.size {
+    if node_at(offset) != node {
+      tree[offset] == before[offset]
+    } else {
+      given.get(source(given.size, offset)) is some(x)
+        and tree[offset] == if offset % node_size == 0 { marked(x) } else { x }
+    }
+  }
+
+  claim has_filled(tree, given, filled.with_key(node), first)
+}
+
+proof fn origins_differ(size: Size) {
+  nodes = size / node_size
+
+  require size % node_size == 0
+
+  claim start(size, 1) == 0
+  claim every node in 1..nodes + 1 {
+    start(size, node) % node_size == 0 and start(size, node) < size
+  }
+
+  claim every a in 1..nodes + 1 {
+    every b in 1..nodes + 1 { origin(size, a) != origin(size, b) or a == b }
+  }
+
+  unfold start(size, 1)
+  prove every node in 1..nodes + 1 {
+    start(size, node) % node_size == 0 and start(size, node) < size
+  } by {
+    positions.nodes_before_is_a_start(size, nodes, node)
+    positions.a_subtree_fits(size, node)
+  }
+
+  prove every a in 1..nodes + 1 {
+    every b in 1..nodes + 1 { origin(size, a) != origin(size, b) or a == b }
+  } by {
+    positions.sources_differ(size, first_of(a), first_of(b))
+  }
+}
+
+proof fn three_nodes_stay_put(size: Size) {
+  require size <= 3 * node_size
+  claim every offset in 0..size { source(size, offset) == offset }
+
+  unfold start(size, 1)
+  positions.a_subtrees_parts(size, 1)
+  positions.a_subtrees_parts(size, 2)
+  positions.a_nodes_own_listings(size, 4)
+  positions.a_nodes_own_listings(size, 5)
+}
+
+proof fn level_order_loses_nothing(tree: [Listing], given: [Listing]) {
+  require is_in_level_order(tree, given), given.size <= 1 << 56
+  claim is_permutation(tree, given)
+
+  places = range_list(0, tree.size).map(offset => source(given.size, offset))
+  prove every j in 0..tree.size {
+    every i in 0..j { places[i] != places[j] }
+  } by {
+    positions.sources_differ(given.size, i, j)
+  }
+
+  reorder.moving_loses_nothing(tree, given, places)
+}
+
+// A node's subtree in the depth-first tree.
+spec fn subtree(given: [Listing], node: Int) -> [Listing] {
+  opaque
+
+  from = start(given.size, node)
+  end = from + weight(given.size, node)
+  if end <= given.size { given[from..end] } else { [] }
+}
+
+proof fn a_subtree_is_a_stretch(given: [Listing], node: Int) {
+  (from, size) = (start(given.size, node), weight(given.size, node))
+
+  require node >= 1, given.size <= 1 << 56
+
+  claim subtree(given, node).size == size and (size > 0) == (first_of(node) < given.size)
+  claim size == 0
+    or (from + size <= given.size and subtree(given, node) == given[from..from + size])
+
+  unfold subtree(given, node)
+  positions.a_nodes_own_listings(given.size, node)
+  if size > 0 { positions.a_subtree_fits(given.size, node) }
+}
+
+proof fn a_subtree_splits(given: [Listing], node: Int) {
+  whole = subtree(given, node)
+  root = min(whole.size, node_size)
+  middle = root + left_share(whole.size)
+
+  require node >= 1, given.size <= 1 << 56
+
+  claim subtree(given, 2 * node) == whole[root..middle]
+    and subtree(given, 2 * node + 1) == whole[middle..]
+
+  positions.a_subtrees_parts(given.size, node)
+  a_subtree_is_a_stretch(given, node)
+  a_subtree_is_a_stretch(given, 2 * node)
+  a_subtree_is_a_stretch(given, 2 * node + 1)
+}
+
+proof fn subtrees_are_depth_first(given: [Listing], node: Int) {
+  require is_depth_first(given), node >= 1, given.size <= 1 << 56
+  decreases node
+  claim is_depth_first(subtree(given, node))
+
+  if node == 1 {
+    a_subtree_is_a_stretch(given, 1)
+    unfold start(given.size, 1)
+    unfold weight(given.size, 1)
+    prove subtree(given, 1) == given
+  } else {
+    subtrees_are_depth_first(given, node / 2)
+    a_subtree_splits(given, node / 2)
+    unfold is_depth_first(subtree(given, node / 2))
+    if subtree(given, node / 2).size <= node_size { unfold is_depth_first(subtree(given, node)) }
+  }
+}
+
+// What's below an offset in level order is in the rest of its node's subtree.
+proof fn below_is_in_the_subtree(tree: [Listing], given: [Listing], offset: Int, x: Listing) {
+  (node, at) = (node_at(offset), offset % node_size)
+  whole = subtree(given, node)
+
+  require is_in_level_order(tree, given), given.size <= 1 << 56, is_below(tree, offset, x)
+  decreases tree.size - offset
+
+  claim at < whole.size and whole[at] == tree[offset] and whole[at..].has(x)
+
+  a_subtree_is_a_stretch(given, node)
+  positions.a_nodes_own_listings(given.size, node)
+  unfold is_below(tree, offset, x)
+  prove whole[at..][0] == tree[offset]
+  if tree[offset] == x { return }
+  if at + 1 < node_size {
+    below_is_in_the_subtree(tree, given, offset + 1, x)
+  } else {
+    a_subtree_splits(given, node)
+    child = if is_in_subtree(tree, 2 * node, x) { 2 * node } else { 2 * node + 1 }
+    below_is_in_the_subtree(tree, given, first_of(child), x)
+    prove subtree(given, child).has(x)
+  }
+}
+
+proof fn neighbors_are_in_order(given: [Listing], node: Int) {
+  require is_depth_first(given), node >= 1, given.size <= 1 << 56, not is_first_on_level(node + 1)
+  decreases node
+  claim is_all_left_of(subtree(given, node), subtree(given, node + 1))
+
+  unfold is_first_on_level(node + 1)
+  if node == 1 {
+    unfold is_first_on_level(1)
+    return
+  }
+
+  a_subtree_splits(given, node / 2)
+  if node % 2 == 0 {
+    subtrees_are_depth_first(given, node / 2)
+    unfold is_depth_first(subtree(given, node / 2))
+  } else {
+    neighbors_are_in_order(given, node / 2)
+    a_subtree_splits(given, node / 2 + 1)
+    prove every x in subtree(given, node) { subtree(given, node / 2).has(x) }
+    prove every x in subtree(given, node + 1) { subtree(given, node / 2 + 1).has(x) }
+  }
+}
+
+proof fn a_node_heads_its_subtree(tree: [Listing], given: [Listing], node: Int) {
+  require is_in_level_order(tree, given), given.size <= 1 << 56
+  claim if tree.get(first_of(node)) is some(best) { subtree(given, node).has(best) }
+
+  if tree.get(first_of(node)) is some(best) {
+    unfold is_below(tree, first_of(node), best)
+    below_is_in_the_subtree(tree, given, first_of(node), best)
+  }
+}
+
+proof fn level_order_is_a_tree(tree: [Listing], given: [Listing]) {
+  require is_in_level_order(tree, given), is_depth_first(given), given.size <= 1 << 56
+  claim is_tree(tree)
+
+  prove every offset in 0..tree.size {
+    every x: Listing {
+      if is_below(tree, offset, x) { standing(tree[offset]) <= standing(x) }
+    }
+  } by {
+    below_is_in_the_subtree(tree, given, offset, x)
+    subtrees_are_depth_first(given, node_at(offset))
+    unfold is_depth_first(subtree(given, node_at(offset)))
+    prove has_best_first(subtree(given, node_at(offset)))
+  }
+
+  prove every node in 1..tree.size + 1 { shape.is_between_neighbors(tree, node) } by {
+    prove every x: Listing {
+      if is_in_subtree(tree, node, x) { subtree(given, node).has(x) }
+    } by {
+      below_is_in_the_subtree(tree, given, first_of(node), x)
+    }
+
+    a_node_heads_its_subtree(tree, given, node - 1)
+    a_node_heads_its_subtree(tree, given, node + 1)
+    if node > 1 and not is_first_on_level(node) { neighbors_are_in_order(given, node - 1) }
+    if not is_first_on_level(node + 1) { neighbors_are_in_order(given, node) }
+  }
+
+  unfold is_tree(tree)
+}
