@@ -1,5 +1,5 @@
 // Moves through the nodes of a tree, stopping only at the listings that a search has to queue.
-import ./key { Key, after_all, key_of, key_step, spare_of, standing }
+import ./key { Key, after_all, key_of, key_step, spare, spare_of, standing }
 import ./listing { Listing }
 import ./reader { Reader, Tree, Window }
 import ./shape { is_below, is_in_subtree, is_left_in, is_under, node_at, start_of, tree_of }
@@ -41,7 +41,7 @@ pub spec fn points_into(
 pub spec fn is_ahead(items: [Listing], window: Window, offset: Int, ahead: Int) -> Bool {
   opaque
 
-  distance = ahead.floor_mod(key_step)
+  distance = spare(ahead)
   (ahead == end_of_node
       or (items.get(offset + distance) is some(next) and ahead - distance == standing(next)))
     and every x: Listing {

@@ -51,10 +51,12 @@ inline fn join_halves(high: Int, low: u64) -> Key {
 
 // The number that's been put in a key's spare bits.
 pub inline fn spare_of(key: Key) -> Size {
-  claim result == key.floor_mod(key_step)
+  claim result == spare(key)
 
   Int(u64.wrap(key) % key_step)
 }
 
+pub spec fn spare(key: Int) -> Int { (key % key_step + key_step) % key_step }
+
 // Whether this could be a key whose spare bits are unused.
-pub spec fn is_key(key: Int) -> Bool { key <= after_all and key.floor_mod(key_step) == 0 }
+pub spec fn is_key(key: Int) -> Bool { key <= after_all and spare(key) == 0 }

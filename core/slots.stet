@@ -3,7 +3,7 @@
 // Of `width` slots, slot s has its value at s, and its key at `width + s`, with s in the spare
 // bits. A vacant slot's key is past all others, and holds the number of the next vacant slot.
 import sorted
-import ./key { Key, after_all, is_key, key_step, spare_bits, spare_of }
+import ./key { Key, after_all, is_key, key_step, spare, spare_bits, spare_of }
 import ./tournament { has_same_players, is_played, is_played_but_for }
 
 pub data Entry<T: Plain> { key: Key, value: T }
@@ -48,7 +48,7 @@ pub spec fn are_sound(keys: [Key], width: Int, vacancies: [Int]) -> Bool {
 pub spec fn are_numbered(keys: [Key], width: Int) -> Bool {
   0 <= width <= key_step
     and 2 * width <= keys.size
-    and every at in width..2 * width { keys[at].floor_mod(key_step) == at - width }
+    and every at in width..2 * width { spare(keys[at]) == at - width }
 }
 
 // Puts an entry in the first vacant slot, and returns the next.
@@ -127,7 +127,7 @@ pub inline fn remove_winner<T: Plain>(
   vacant: Size,
   _vacancies: ProofOnly<List<Int>>,
 ) -> Key {
-  spec vacancies = [winner.floor_mod(key_step)] + _vacancies
+  spec vacancies = [spare(winner)] + _vacancies
 
   proved require are_sound(keys, width, _vacancies) and is_played(keys, width, winner)
   proved require winner < after_all
@@ -178,7 +178,7 @@ pub fn widen<T: Plain>(edit keys: [Key], values: [T], narrow: Size, width: Size)
 
 fn vacate(edit keys: [Key], width: Size, first: Size) {
   require first <= width <= key_step and 2 * width <= keys.size
-  proved require every at in width..width + first { keys[at].floor_mod(key_step) == at - width }
+  proved require every at in width..width + first { spare(keys[at]) == at - width }
   claim are_sound(keys, width, range_list(first, width))
   claim every at in width..width + first { keys[at] == (old keys)[at] }
   claim every at in width + first..2 * width { keys[at] >= after_all + (at - width) }
@@ -200,7 +200,7 @@ fn vacate(edit keys: [Key], width: Size, first: Size) {
 pub fn keep_best<T: Plain>(edit keys: [Key], edit values: [T], width: Size, count: Size) -> Key {
   require 0 < count < width and 2 * width <= keys.size and width <= values.size
   proved require are_numbered(keys, width)
-  claim are_sound(keys, width, range_list(count, width)) and result.floor_mod(key_step) == 0
+  claim are_sound(keys, width, range_list(count, width)) and spare(result) == 0
   claim every entry: Entry<T> {
     if holds(keys, values, width, entry) { holds(old keys, old values, width, entry) }
   }
@@ -240,7 +240,7 @@ pub fn keep_best<T: Plain>(edit keys: [Key], edit values: [T], width: Size, coun
   }
 
   if kept != count { panic("select_nth finds the key that has `count` up to it") }
-  prove every at in width..width + count { keys[at].floor_mod(key_step) == at - width } by {
+  prove every at in width..width + count { spare(keys[at]) == at - width } by {
     prove keys[width + (at - width)] - (at - width)
       == (old keys)[width + origins[at - width]] - origins[at - width]
   }
@@ -264,8 +264,7 @@ pub fn keep_best<T: Plain>(edit keys: [Key], edit values: [T], width: Size, coun
 fn nth_key(edit keys: [Key], width: Size, n: Size) -> Key {
   require n < width and 2 * width <= keys.size
   claim has_same_players(keys, old keys, width)
-  claim keys.get(width + result.floor_mod(key_step)) == result
-    and result.floor_mod(key_step) < width
+  claim keys.get(width + spare(result)) == result and spare(result) < width
 
   keys.copy_items(width, 0, width)
   sorted.select_nth(edit keys[..width], n, (a, b) => a < b)
@@ -276,7 +275,7 @@ fn nth_key(edit keys: [Key], width: Size, n: Size) -> Key {
 
 // The entry whose key won the tournament.
 pub spec fn is_winner<T: Plain>(values: [T], winner: Key, entry: Entry<T>) -> Bool {
-  spec slot = winner.floor_mod(key_step)
+  spec slot = spare(winner)
   entry.key == winner - slot and slot < values.size and identical(entry.value, values[slot])
 }
 
@@ -287,7 +286,7 @@ pub proof fn winners_slot<T: Plain>(
   winner: Key,
   vacancies: [Int],
 ) {
-  slot = winner.floor_mod(key_step)
+  slot = spare(winner)
 
   require are_sound(keys, width, vacancies), is_played(keys, width, winner), width <= values.size
 
