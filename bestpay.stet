@@ -41,6 +41,7 @@ ConflictingListings is Shown {
 // Arranges the listings where they are, in n log n time.
 pub fn Board.new(take listings: List<Listing>) -> Board fails ConflictingListings {
   claim never allocates
+  claim never panics except ["deep recursion"]
   claim if succeeds { is_permutation(result.listings, listings) }
   claim succeeds == conflicts.are_none_in(listings)
   claim if fails ConflictingListings { job } { conflicts.is_lowest(job, listings) }
@@ -111,6 +112,7 @@ pub fn Board.more_hours_for(
   most: Duration,
 ) -> MoreHours? {
   claim never allocates
+  claim never panics except [Reader.count]
 
   // The job that's named is on the board, counts toward the wage, and is brought into range.
   claim if result is some(more) {

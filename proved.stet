@@ -2,6 +2,8 @@
 import ./bestpay { Board, Search, default_room }
 import ./core/listing { Listing, is_same_job, rank_of }
 import ./core/pay { Rate }
+import ./core/reader { Reader }
+import ./core/slots { select_nth_is_wrong }
 
 // A listing's pay for one minute, as a fraction: the pay for some stretch of time, over the minutes
 // that are worked in it.
@@ -58,10 +60,31 @@ pub proof fn better_pay_ranks_first(a: Listing, b: Listing) {
 // A size is only proved where it's used. These are the least room, one that isn't a power of two,
 // the default, and more than a queue can use.
 pub fn search_with_any_room(board: Board, occupations: [u32], least: Duration, most: Duration) {
-  _ = search_to_the_end<2>(board, occupations, least, most)
-  _ = search_to_the_end<100>(board, occupations, least, most)
-  _ = search_to_the_end<default_room>(board, occupations, least, most)
-  _ = search_to_the_end<140_000>(board, occupations, least, most)
+  try_room<2>(board, occupations, least, most)
+  try_room<100>(board, occupations, least, most)
+  try_room<default_room>(board, occupations, least, most)
+  try_room<140_000>(board, occupations, least, most)
+}
+
+fn try_room<room>(board: Board, occupations: [u32], least: Duration, most: Duration) {
+  require room >= 2
+
+  _ = search_to_the_end<room>(board, occupations, least, most)
+  search_for_a_while<room>(board, occupations, least, most, board.listings.size)
+}
+
+pub fn search_for_a_while<room>(
+  board: Board,
+  occupations: [u32],
+  least: Duration,
+  most: Duration,
+  calls: Size,
+) {
+  require room >= 2
+  claim never panics except [Reader.count, select_nth_is_wrong]
+
+  var search = board.search_with_room<room>(occupations, least, most)
+  for _ in 0..calls { _ = search.next() }
 }
 
 pub fn search_to_the_end<room>(

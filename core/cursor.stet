@@ -203,7 +203,7 @@ pub inline fn progress_in(
   spec items = (old reader).items(tree)
 
   proved require tree.is_in(reader.listings)
-  claim if result is :missing { shape.first_of(node) >= items.size }
+  claim (result is :missing) == (shape.first_of(node) >= items.size)
   claim if result is :stops_at(entry) { points_into(entry, reader.listings, window, tree) }
   claim every x: Listing {
     if is_in_subtree(items, node, x) and window.has(x) and standing(x) > passed {

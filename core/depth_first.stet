@@ -213,6 +213,7 @@ fn deal(
   ranks: [Int; most_keys],
   _given: ProofOnly<List<Listing>>,
 ) {
+  proved require by_rank.size <= most_keys
   proved require are_ranks_of(ranks, _given) and are_two_orders(by_rank, by_hours, ranks, _given)
   claim is_permutation(by_rank, old by_rank) and is_depth_first(at_positions(_given, by_rank))
 
@@ -246,6 +247,7 @@ inline fn drop_the_root(edit by_hours: [u8], by_rank: [u8], ranks: [Int; most_ke
 
   proved require by_rank.size > node_size and is_permutation(by_rank, by_hours)
   proved require rises_in_rank(by_rank, ranks) and rises(by_hours)
+  proved require every position in by_rank { position < most_keys }
   claim kept <= by_hours.size
     and is_permutation(by_rank[node_size..], by_hours[..kept])
     and rises(by_hours[..kept])
@@ -270,6 +272,7 @@ inline fn drop_the_root(edit by_hours: [u8], by_rank: [u8], ranks: [Int; most_ke
 }
 
 inline fn deal_to_two_sides(edit positions: [u8], left: Size, first_on_right: u8) {
+  proved require positions.size <= most_keys
   proved require positions.filter(each => each < first_on_right).size == left
   claim left <= positions.size
   claim positions[..left] == (old positions).filter(each => each < first_on_right)

@@ -9,7 +9,7 @@ import ./listing { Listing }
 import ./queue { Queue }
 import ./reader { Reader, Tree, Window, batch_size }
 import ./shape { is_arranged, is_below, is_in_subtree, is_left_in, is_under, node_at, tree_of }
-import ./slots { Entry }
+import ./slots { Entry, select_nth_is_wrong }
 import ./tree { Node, node_size, offset_of }
 import ./walk { is_ahead, node_after }
 
@@ -98,6 +98,7 @@ pub inline fn Frontier.new<room>(
 // Returns the best listing that's to come, and passes it.
 pub inline fn Frontier.next<room>(edit self) -> Listing? {
   proved require @is_sound()
+  claim never panics except [Reader.count, select_nth_is_wrong]
   claim @is_sound()
   claim if result is some(found) { (old self).is_to_come(found) and @passed == standing(found) }
   claim @passed >= old @passed
@@ -165,13 +166,14 @@ inline fn Frontier.advance<room>(edit self, tree: Tree, best: Entry<Cursor>) {
 fn Frontier.descend<room>(edit self, tree: Tree, parent: Node, _best: ProofOnly<Entry<Cursor>>) {
   spec items = (old @reader).items(tree)
 
-  proved require @starts_with(_best, tree)
+  proved require @starts_with(_best, tree) and shape.first_of(parent) < items.size
   proved require every x: Listing {
     if is_below(items, _best.value.offset, x) and @window.has(x) and standing(x) != _best.key {
       is_under(items, parent, x)
     }
   }
 
+  claim never panics except [Reader.count, select_nth_is_wrong]
   claim @has_moved_on(old self, _best)
 
   (left, right) = cursor.children_in_reach(edit @reader, @window, tree, parent)
@@ -232,6 +234,7 @@ inline fn Frontier.offer<room>(edit self, entry: Entry<Cursor>, tree: Tree) {
 // Queues the topmost listings that haven't been passed. At first those are the roots. Later this
 // recovers what a full queue had to forget.
 pub fn Frontier.fill_queue<room>(edit self) {
+  claim never panics except [Reader.count, select_nth_is_wrong]
   claim @is_sound()
 
   @waiting.clear()
@@ -282,6 +285,7 @@ inline fn Frontier.fill_from<room>(edit self, tree: Tree) {
     invariant @waiting.is_loaded()
       and @has_sound_entries()
       and shape.first_of(missing) >= items.size
+    invariant shape.first_of(node / 2) <= items.size
     invariant every x: Listing {
       if (old self).covers(x) { @covers(x) }
     }

@@ -16,6 +16,8 @@ pub fn arrange(edit tree: [Listing]) {
   (nodes, left_over) = (tree.size / node_size, tree.size % node_size)
   if left_over > 0 {
     proof positions.nodes_before_is_a_start(tree.size, nodes + 1, nodes + 1)
+    proof positions.a_subtree_fits(tree.size, nodes + 1)
+    proof positions.a_nodes_own_listings(tree.size, nodes + 1)
     tree[depth_first_position(nodes + 1, nodes + 1) * node_size..].rotate_left(left_over)
   }
 

@@ -203,6 +203,7 @@ pub fn Queue.clear<T: Plain, room>(edit self) {
 // Frees some slots of a full queue, by growing if it can. The matches then have to be played again.
 fn Queue.make_room<T: Plain, room>(edit self) {
   proved require @is_loaded()
+  claim never panics except [slots.select_nth_is_wrong]
   claim @is_loaded() and @vacant != @width and @horizon <= old @horizon
   claim every entry: Entry<T> {
     if (old self).holds(entry) { @accounts_for(entry) }
@@ -232,7 +233,7 @@ fn Queue.make_room<T: Plain, room>(edit self) {
   } else {
     kept = width * 3 / 4
     worst = slots.keep_best(edit @keys.items(), edit @values.items(), width, kept)
-    @horizon = min(@horizon, worst + key_step)
+    if worst < @horizon { @horizon = worst + key_step }
   }
 
   (@width, @vacant, @vacancies) = (width, kept, proof_only(range_list(kept, width)))

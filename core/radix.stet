@@ -278,7 +278,7 @@ spec fn is_in_its_bucket(buckets: [Int], bucket: Int, at: Int) -> Bool {
 }
 
 inline fn turn_counts_into_starts(edit heads: [Int], _buckets: ProofOnly<List<Int>>) {
-  proved require every bucket in _buckets { bucket >= 0 }
+  proved require _buckets.size <= 1 << 56 and every bucket in _buckets { bucket >= 0 }
   proved require every bucket, count in heads { count == _buckets.count_of(bucket) }
   claim every bucket, start in heads { start == start_of(_buckets, bucket) }
 

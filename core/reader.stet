@@ -36,6 +36,9 @@ pub fn Reader.new(listings: [Listing]) -> Reader {
   Reader { listings }
 }
 
+// This has a name so that a claim can allow for the count's overflow, after 2^63 reads.
+pub inline fn Reader.count(edit self, reads: Size) { @reads += reads }
+
 pub const batch_size = 32
 
 // Finds where the trees of a batch of occupations start. The binary searches go side by side, so
@@ -69,7 +72,7 @@ pub fn Reader.starts_of(edit self, occupations: [u32]) -> [Size; batch_size] {
       starts[at] = if @listings[move - 1].occupation < occupation { move } else { stay }
     }
 
-    @reads += occupations.size
+    @count(occupations.size)
   }
 
   starts
@@ -80,7 +83,7 @@ spec fn is_near_start(listings: [Listing], occupation: u32, from: Int, span: Int
 }
 
 pub inline fn Reader.listing(edit self, position: Size) -> Listing {
-  @reads += 1
+  @count(1)
   @listings[position]
 }
 
@@ -95,7 +98,7 @@ pub inline fn Reader.at(edit self, tree: Tree, offset: Size) -> Listing? {
   proof unfold is_arranged(@listings)
   proof shape.trees_are_stretches(@listings, tree.occupation)
   listing = try @listings.get(tree.start + offset)
-  @reads += 1
+  @count(1)
   if listing.occupation == tree.occupation { listing } else { none }
 }
 

@@ -239,7 +239,7 @@ pub fn keep_best<T: Plain>(edit keys: [Key], edit values: [T], width: Size, coun
     spec origins = if key <= worst { origins + [slot] } else { origins }
   }
 
-  if kept != count { panic("select_nth finds the key that has `count` up to it") }
+  if kept != count { select_nth_is_wrong() }
   prove every at in width..width + count { spare(keys[at]) == at - width } by {
     prove keys[width + (at - width)] - (at - width)
       == (old keys)[width + origins[at - width]] - origins[at - width]
@@ -269,9 +269,12 @@ fn nth_key(edit keys: [Key], width: Size, n: Size) -> Key {
   keys.copy_items(width, 0, width)
   sorted.select_nth(edit keys[..width], n, (a, b) => a < b)
   slot = spare_of(keys[n])
-  if slot >= width or keys[width + slot] != keys[n] { panic("select_nth only moves the keys") }
+  if slot >= width or keys[width + slot] != keys[n] { select_nth_is_wrong() }
   keys[n]
 }
+
+// It makes no claim about which key it finds, so that's checked.
+pub fn select_nth_is_wrong() -> never { panic("select_nth finds the nth lowest key") }
 
 // The entry whose key won the tournament.
 pub spec fn is_winner<T: Plain>(values: [T], winner: Key, entry: Entry<T>) -> Bool {

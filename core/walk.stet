@@ -16,6 +16,8 @@ pub inline fn node_after(node: Node) -> Node? {
 pub spec fn after(node: Int) -> Int {
   opaque
 
+  claim 1 <= result <= max(node + 1, 1) and (node % 2 == 0 or result <= max(node, 1))
+
   if node <= 1 { 1 } else if node % 2 == 0 { node + 1 } else { after(node / 2) }
 }
 
