@@ -52,9 +52,7 @@ pub fn Board.new(take listings: List<Listing>) -> Board fails ConflictingListing
   // listings all rank alike, and so come up one after another.
   if conflicts.lowest(edit listings, edit scratch) is some(job) { fail ConflictingListings { job } }
 
-  spec checked = listings
   by_occupation.arrange(edit listings, edit scratch)
-  prove every x in listings { checked.has(x) }
   Board { listings }
 }
 

@@ -66,7 +66,7 @@ pub fn search_with_any_room(board: Board, occupations: [u32], least: Duration, m
   try_room<140_000>(board, occupations, least, most)
 }
 
-fn try_room<room>(board: Board, occupations: [u32], least: Duration, most: Duration) {
+pub fn try_room<room>(board: Board, occupations: [u32], least: Duration, most: Duration) {
   require room >= 2
 
   _ = search_to_the_end<room>(board, occupations, least, most)
@@ -155,7 +155,6 @@ fn read_all<room>(edit search: Search<room>) -> List<Listing> {
 
   var found = List<Listing>()
   loop {
-    invariant every each in found { (old search).is_to_come(each) }
     invariant every x: Listing {
       if search.is_to_come(x) {
         (old search).is_to_come(x) and every each in found { rank_of(each).is_before(rank_of(x)) }
@@ -166,10 +165,6 @@ fn read_all<room>(edit search: Search<room>) -> List<Listing> {
       if (old search).is_to_come(x) {
         search.is_to_come(x) or any each in found { is_same_job(each, x) }
       }
-    }
-
-    invariant every later in 0..found.size {
-      every earlier in 0..later { rank_of(found[earlier]).is_before(rank_of(found[later])) }
     }
 
     found.push(search.next() else return found)

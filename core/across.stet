@@ -66,14 +66,6 @@ fn finish(edit piece: [Listing], edit scratch: Scratch, field: Field) {
   claim is_permutation(piece, old piece) and is_sorted(piece)
 
   if piece.size <= few { return sort_few(edit piece) }
-  prove every a in piece {
-    every b in piece {
-      if field is :job { place_across(a) == place_across(b) }
-    }
-  } by {
-    fields_make_the_order(a)
-    fields_make_the_order(b)
-  }
 
   if field is not :job {
     sort_by(edit piece, edit scratch, if field is :hours { :pay } else { :job })
@@ -99,10 +91,6 @@ fn sort_few(edit piece: [Listing]) {
     pay = Int.max_value() - order_of(listing.rate())
     keys.high[at] = (Int(listing.minutes) << 48) + (pay >> 15)
     keys.low[at] = ((pay & 0x7fff) << 48) + (Int(listing.job) << 16) + at
-  }
-
-  prove every j in 0..piece.size {
-    every i in 0..j { keys.at(i) != keys.at(j) }
   }
 
   places = places_of(keys, piece.size)
@@ -142,6 +130,8 @@ proof fn sort_keys_keep_order(a: Listing, a_at: Int, b: Listing, b_at: Int) {
 
   fields_make_the_order(a)
   fields_make_the_order(b)
+
+  // Without these cases, the proof takes a long search.
   if a.minutes == b.minutes {
     cases number_of(a, :pay) < number_of(b, :pay), number_of(a, :pay) > number_of(b, :pay)
   }
@@ -150,8 +140,6 @@ proof fn sort_keys_keep_order(a: Listing, a_at: Int, b: Listing, b_at: Int) {
 proof fn fields_make_the_order(x: Listing) {
   claim standing(x)
     == ((number_of(x, :pay) - 1) << 64) + (Int(x.minutes) << 49) + (Int(x.job) << 17)
-
-  unfold standing(x)
 }
 
 proof fn sorted_pieces_join(listings: [Listing], start: Int, end: Int, field: Field) {
@@ -159,12 +147,4 @@ proof fn sorted_pieces_join(listings: [Listing], start: Int, end: Int, field: Fi
   require is_sorted(listings[..start]), is_sorted(listings[start..end])
   require all_come_before(listings[..start], listings[start..end], field)
   claim is_sorted(listings[..end])
-
-  prove every j in start..end {
-    every i in 0..start { place_across(listings[i]) <= place_across(listings[j]) }
-  } by {
-    prove listings[..start].has(listings[i]) and listings[start..end].has(listings[j])
-    fields_make_the_order(listings[i])
-    fields_make_the_order(listings[j])
-  }
 }

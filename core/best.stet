@@ -54,22 +54,14 @@ inline fn sort_positions(edit positions: [Int; node_size]) {
   }
 
   for at in 1..node_size {
-    invariant is_permutation(positions[..], (old positions)[..]) and are_distinct(positions)
-    invariant every j in 0..at {
-      every i in 0..j { positions[i] < positions[j] }
-    }
-
     for to in reverse 0..at {
       invariant is_permutation(positions[..], (old positions)[..]) and are_distinct(positions)
       invariant every j in 0..at + 1 {
         every i in 0..j { j == to or positions[i] < positions[j] }
       }
 
-      spec before = positions[..]
       (positions[to], positions[to + 1]) =
         (min(positions[to], positions[to + 1]), max(positions[to], positions[to + 1]))
-      prove positions[..] == before or positions[..] == before.swapped(to, to + 1)
-      proof permutation_swapped(before, to, to + 1)
     }
   }
 }
@@ -91,17 +83,12 @@ inline fn close_gaps(
   claim is_sorted(stretch[node_size..])
     and every x in stretch[node_size..] { standing(x) >= _worst }
 
-  proof starting_with_no_gap(stretch, positions, _worst)
   for at in reverse 0..node_size {
-    invariant has_closed_gaps(stretch, old stretch, positions, at, _worst)
-
     spec before = stretch
     start = if at == 0 { 0 } else { positions[at - 1] + 1 }
     stretch.copy_items(start, start + node_size - at, positions[at] - start)
     proof closing_a_gap(stretch, before, old stretch, positions, at, _worst)
   }
-
-  proof unfold has_closed_gaps(stretch, old stretch, positions, 0, _worst)
 }
 
 spec fn gap_start(positions: [Int], at: Int) -> Int { (positions.get(at - 1) else -1) + 1 }
@@ -137,14 +124,6 @@ spec fn are_gaps(given: [Listing], positions: [Int], worst: Int) -> Bool {
     and every at, x in given { positions.has(at) or standing(x) >= worst }
 }
 
-proof fn starting_with_no_gap(given: [Listing], positions: [Int], worst: Int) {
-  require are_gaps(given, positions, worst)
-  claim has_closed_gaps(given, given, positions, node_size, worst)
-
-  unfold has_closed_gaps(given, given, positions, node_size, worst)
-  prove every at in gap_start(positions, node_size)..given.size { not positions.has(at) }
-}
-
 proof fn closing_a_gap(
   stretch: [Listing],
   before: [Listing],
@@ -165,20 +144,15 @@ proof fn closing_a_gap(
   claim has_closed_gaps(stretch, given, positions, at, worst)
 
   unfold has_closed_gaps(before, given, positions, at + 1, worst)
-  unfold has_closed_gaps(stretch, given, positions, at, worst)
   (gap, tail) = (given[start..end], before[end + node_size - at..])
   prove stretch[..start] == given[..start]
   prove stretch[moved..] == gap + tail
-  prove given[start..] == gap + [given[end]] + given[end + 1..]
   prove picked(given, positions[at..]) == [given[end]] + picked(given, positions[at + 1..])
   prove is_permutation(picked(given, positions[at..]) + stretch[moved..], given[start..])
   prove every x in tail { given[end + 1..].has(x) }
   prove every a in gap {
     every b in tail { place_across(a) <= place_across(b) }
   }
-
-  prove is_sorted(gap + tail)
-  prove every i in start..end { not positions.has(i) }
 }
 
 // The positions of a sorted stretch's best listings, in order of rank. Of two that pay alike, the
@@ -196,6 +170,7 @@ fn find_best(stretch: [Listing]) -> [Int; node_size] {
 
   var positions = [0; node_size], rates = [-1; node_size], at = 0
   while at < stretch.size {
+    // The positions are the best of those before `at`, and a rate of -1 marks one that's unused.
     invariant are_best_so_far(stretch, at, positions, rates)
 
     rate = order_of(stretch[at].rate())
@@ -211,12 +186,6 @@ fn find_best(stretch: [Listing]) -> [Int; node_size] {
     spec (old_positions, old_rates) = (positions, rates)
     var place = node_size - 1
     while place > 0 and rates[place - 1] < rate {
-      invariant 0 <= place < node_size and old_rates[place] < rate
-      invariant every i in 0..node_size {
-        rates[i] == old_rates[if i > place { i - 1 } else { i }]
-          and positions[i] == old_positions[if i > place { i - 1 } else { i }]
-      }
-
       (rates[place], positions[place]) = (rates[place - 1], positions[place - 1])
       place -= 1
     }
@@ -269,9 +238,6 @@ proof fn skipping_a_run(stretch: [Listing], at: Int, end: Int, positions: [Int],
 
   prove every later in at..end { pay_at(stretch, later) <= pay_at(stretch, at) } by {
     prove stretch[later].minutes == stretch[at].minutes
-    earlier_wins_a_tie(stretch, later, at)
-    unfold standing(stretch[at])
-    unfold standing(stretch[later])
   }
 }
 
@@ -301,14 +267,6 @@ proof fn adding_a_better_one(
 
   prove place <= at
   prove every i in 0..min(at, node_size) { (i < place) == beats(stretch, old_positions[i], at) }
-  prove every i in place..node_size - 1 { old_positions[i] == positions[i + 1] }
-  prove every j in 0..min(at + 1, node_size) {
-    every i in 0..j { beats(stretch, positions[i], positions[j]) }
-  }
-
-  prove if at >= node_size {
-    beats(stretch, positions[node_size - 1], old_positions[node_size - 1])
-  }
 }
 
 proof fn the_best_of_all(stretch: [Listing], positions: [Int], rates: [Int]) {
@@ -342,7 +300,4 @@ pub proof fn earlier_wins_a_tie(stretch: [Listing], a: Int, b: Int) {
   claim if a_pay > b_pay or (a_pay == b_pay and a < b) {
     standing(stretch[a]) <= standing(stretch[b])
   }
-
-  unfold standing(stretch[a])
-  unfold standing(stretch[b])
 }

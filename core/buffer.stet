@@ -25,11 +25,7 @@ pub inline fn Buffer.grow_to<T: Plain, size>(edit self, count: Size, blank: T) {
   require count <= size
   claim @items().size >= count and @has_kept(old self)
 
-  while @items().size < count {
-    invariant @has_kept(old self)
-
-    @enlarge(blank)
-  }
+  while @items().size < count { @enlarge(blank) }
 }
 
 pub spec fn Buffer.has_kept<T: Plain, size>(self, before: Buffer<T, size>) -> Bool {

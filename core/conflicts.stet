@@ -69,10 +69,6 @@ proof fn pieces_share_no_job(listings: [Listing], start: Int, end: Int, found: u
   require all_come_before(listings[..start], listings[start..end], :job)
   require all_come_before(listings[..end], listings[end..], :job)
   claim if found is none { are_none_in(listings[..end]) } else { is_lowest(found, listings) }
-
-  prove listings[..end] == listings[..start] + listings[start..end]
-  prove listings == listings[..end] + listings[end..]
-  prove is_lowest(found, listings[..end])
 }
 
 fn lowest_in_piece(edit piece: [Listing]) -> u32? {
@@ -81,11 +77,8 @@ fn lowest_in_piece(edit piece: [Listing]) -> u32? {
   radix.sort_piece(edit piece, :job)
   var found: u32? = none
   for at in 1..piece.size {
-    invariant is_lowest(found, piece[..min(at, piece.size)])
-
     (a, b) = (piece[at - 1], piece[at])
     proof one_more_listing(piece[..at], b, found)
-    prove piece[..at + 1] == piece[..at] + [b]
     if found is none and a.job == b.job and not agree(a, b) { found = a.job }
   }
 
@@ -106,21 +99,7 @@ proof fn one_more_listing(listings: [Listing], next: Listing, found: u32?) {
 
   prove every x in listings {
     if conflict(x, next) or conflict(next, x) { conflict(x, last) or conflict(last, next) }
-  } by {
-    agreement_is_shared(x, next, last)
-    agreement_is_shared(last, next, x)
   }
-
-  agreement_is_shared(next, next, next)
-}
-
-proof fn agreement_is_shared(a: Listing, b: Listing, c: Listing) {
-  claim not conflict(a, a) and conflict(a, b) == conflict(b, a) and conflict(b, c) == conflict(c, b)
-  claim if conflict(a, b) and c.job == a.job { conflict(a, c) or conflict(b, c) }
-
-  key.keys_are_in_order_of_rank(a, b)
-  key.keys_are_in_order_of_rank(a, c)
-  key.keys_are_in_order_of_rank(b, c)
 }
 
 const table_bits = 14
@@ -152,24 +131,10 @@ fn is_cleared_by_hashing(piece: [Listing]) -> Bool {
       first = min(Int(table[probe % table_size]), at)
     }
 
-    spec before = table
     table[probe % table_size] = u16(first)
     if not agree(listing, piece[first]) { return false }
-    prove every entry in 0..table_size {
-      before[entry] == piece_size or table[entry] == before[entry]
-    }
 
-    prove is_found_at(table, piece, listing, probe)
     spec last_probes = last_probes + [probe]
-  }
-
-  prove every j in 0..piece.size {
-    every i in 0..piece.size { not conflict(piece[i], piece[j]) }
-  } by {
-    prove if piece[i].job == piece[j].job { last_probes[i] == last_probes[j] }
-    if probed(table, piece, last_probes[i]) is some(first) {
-      agreement_is_shared(piece[i], piece[j], first)
-    }
   }
 
   true

@@ -84,7 +84,6 @@ pub inline fn step(
     cursor.ahead
   }
 
-  proof unfold is_ahead(items, window, cursor.offset, ahead)
   if ahead == end_of_node { return none }
   distance = spare_of(ahead)
   offset = cursor.offset + distance
@@ -119,12 +118,8 @@ pub inline fn enter(
   var offset = offset_of(node), listing = best
   while not window.has(listing) and (offset + 1) % node_size != 0 {
     invariant items.get(offset) == listing
-    invariant every x: Listing {
-      if is_in_subtree(items, node, x) and window.has(x) { is_below(items, offset, x) }
-    }
 
     listing = reader.at(tree, offset + 1) else break
-    proof shape.one_step_down(items, offset)
     offset += 1
   }
 
@@ -140,7 +135,6 @@ inline fn look_ahead(edit reader: Reader, window: Window, tree: Tree, offset: Si
   proved require tree.is_in(reader.listings) and offset < items.size
   claim is_ahead(items, window, offset, result)
 
-  proof shape.one_step_down(items, offset)
   var next = offset + 1
   while next % node_size != 0 {
     invariant offset < next <= shape.first_of(node_at(offset) + 1)
@@ -181,7 +175,6 @@ pub inline fn children_in_reach(
   left_best = reader.at(tree, offset_of(left)) else return (none, none)
   proof shape.neighbors_are_bounds(items, left)
   proof shape.neighbors_are_bounds(items, right)
-  proof unfold shape.is_first_on_level(right)
   if left_best.minutes <= window.most and reader.at(tree, offset_of(right)) is some(right_best) {
     if right_best.minutes >= window.least { return (left_best, right_best) }
     return (none, if reader.may_reach(window, tree, right, right_best) { right_best } else { none })

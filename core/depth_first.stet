@@ -44,7 +44,6 @@ pub fn arrange(edit stretch: [Listing]) {
 
   // If the hours are all the same, it's in order of rank, and that's such a tree already.
   if stretch.is_empty() or stretch[0].minutes == stretch[stretch.size - 1].minutes {
-    prove every x in stretch { x.minutes == stretch[0].minutes }
     proof equal_hours_make_a_tree(stretch)
     return
   }
@@ -54,8 +53,6 @@ pub fn arrange(edit stretch: [Listing]) {
   spec split = stretch
   middle = node_size + left_size(stretch.size)
   proof halves_are_sorted(stretch[node_size..], middle - node_size)
-  prove stretch[node_size..][..middle - node_size] == stretch[node_size..middle]
-  prove stretch[node_size..][middle - node_size..] == stretch[middle..]
   arrange(edit stretch[node_size..middle])
   arrange(edit stretch[middle..])
   proof subtrees_make_a_tree(stretch, split)
@@ -72,13 +69,10 @@ proof fn equal_hours_make_a_tree(stretch: [Listing]) {
   decreases stretch.size
   claim is_depth_first(stretch)
 
-  unfold is_depth_first(stretch)
-  prove has_best_first(stretch)
   if stretch.size > node_size {
     middle = node_size + left_share(stretch.size)
     equal_hours_make_a_tree(stretch[node_size..middle])
     equal_hours_make_a_tree(stretch[middle..])
-    prove is_all_left_of(stretch[node_size..middle], stretch[middle..])
   }
 }
 
@@ -95,15 +89,7 @@ proof fn subtrees_make_a_tree(stretch: [Listing], split: [Listing]) {
 
   claim is_permutation(stretch, split) and is_depth_first(stretch)
 
-  prove split == split[..node_size] + split[node_size..middle] + split[middle..]
-  prove stretch == stretch[..node_size] + stretch[node_size..middle] + stretch[middle..]
-  prove every j in node_size..stretch.size { split[node_size..].has(stretch[j]) } by {
-    prove split[node_size..middle].has(stretch[j]) or split[middle..].has(stretch[j])
-  }
-
   prove has_best_first(stretch)
-  prove is_all_left_of(stretch[node_size..middle], stretch[middle..])
-  unfold is_depth_first(stretch)
 }
 
 // Ranks a short stretch once, and then only has to move positions, which are bytes.
@@ -114,12 +100,6 @@ fn arrange_short(edit stretch: [Listing]) {
 
   var keys = Keys {}, given = [stretch[0]; most_keys]
   for at, listing in stretch {
-    invariant every i in 0..at {
-      given[i] == stretch[i]
-        and keys.high[i] == -fixed_point(stretch[i].rate())
-        and keys.low[i] == i
-    }
-
     given[at] = listing
     (keys.high[at], keys.low[at]) = (-order_of(listing.rate()), at)
   }
@@ -142,20 +122,14 @@ fn arrange_short(edit stretch: [Listing]) {
 
   spec size = stretch.size
   proof reorder.moving_loses_nothing(by_hours[..size], by_rank[..size], ranks[..size])
-  prove every rank in 0..size { by_rank[rank] < size and ranks[by_rank[rank]] == rank } by {
-    prove ranks[..size].has(rank)
-  }
+  prove every rank in 0..size { by_rank[rank] < size and ranks[by_rank[rank]] == rank }
 
   prove at_positions(stretch, by_hours[..size]) == stretch
   spec in_order = by_hours[..size]
   deal(edit by_rank[..stretch.size], edit by_hours[..stretch.size], ranks, proof_only(stretch))
   proof same_positions_have_same_listings(stretch, by_rank[..size], in_order)
   prove every position in by_rank[..size] { position < size }
-  for at in 0..stretch.size {
-    invariant every i in 0..at { stretch[i] == given[by_rank[i]] }
-
-    stretch[at] = given[by_rank[at]]
-  }
+  for at in 0..stretch.size { stretch[at] = given[by_rank[at]] }
 
   prove stretch == at_positions(old stretch, by_rank[..size])
 }
@@ -169,8 +143,6 @@ spec fn at_positions(given: [Listing], positions: [u8]) -> [Listing] {
 proof fn same_positions_have_same_listings(given: [Listing], a: [u8], b: [u8]) {
   require given.size > 0, is_permutation(a, b)
   claim is_permutation(at_positions(given, a), at_positions(given, b))
-
-  permutation_map(a, b, position => given.get(position) else given[0])
 }
 
 spec fn are_ranks_of(ranks: [Int], given: [Listing]) -> Bool {
@@ -286,9 +258,7 @@ inline fn deal_to_two_sides(edit positions: [u8], left: Size, first_on_right: u8
     invariant positions[left..to_right]
       == (old positions)[..at].filter(each => each >= first_on_right)
 
-    prove old positions == (old positions)[..at] + [position] + (old positions)[at + 1..]
     is_left = position < first_on_right
-    prove not is_left or to_left < left
     positions[if is_left { to_left } else { to_right }] = position
     to_left += Int(is_left)
     to_right += Int(not is_left)
@@ -311,12 +281,6 @@ spec fn is_in_rank_order(stretch: [Listing]) -> Bool {
 proof fn two_nodes_make_a_tree(stretch: [Listing]) {
   require stretch.size <= 2 * node_size, is_in_rank_order(stretch)
   claim is_depth_first(stretch)
-
-  unfold is_depth_first(stretch)
-  if stretch.size > node_size {
-    unfold is_depth_first(stretch[node_size..node_size + left_share(stretch.size)])
-    unfold is_depth_first(stretch[node_size + left_share(stretch.size)..])
-  }
 }
 
 proof fn dealing_keeps_both_orders(
@@ -352,9 +316,6 @@ proof fn cutting_at(positions: [u8], left: Int) {
   claim positions.filter(each => each < positions[left]) == positions[..left]
   claim positions.filter(each => each >= positions[left]) == positions[left..]
 
-  prove positions == positions[..left] + positions[left..]
-
-  all_on_one_side(positions[..left], positions[left])
   all_on_one_side(positions[left..], positions[left])
 }
 
@@ -374,8 +335,6 @@ proof fn filters_keep_order(by_rank: [u8], first: u8, ranks: [Int]) {
   if by_rank.last() is some(last) {
     rest = by_rank[..by_rank.size - 1]
     filters_keep_order(rest, first, ranks)
-    prove by_rank == rest + [last]
-    prove every each in rest { rank_at(ranks, each) < rank_at(ranks, last) }
   }
 }
 
@@ -403,30 +362,20 @@ proof fn dealt_subtrees_make_a_tree(
 
   claim is_permutation(done, by_rank) and is_depth_first(at_positions(given, done))
 
-  prove by_rank == by_rank[..node_size] + rest
-  prove done == done[..node_size] + done[node_size..middle] + done[middle..]
   prove is_permutation(dealt[node_size..middle] + dealt[middle..], rest)
-  prove is_permutation(done, by_rank)
   stretch = at_positions(given, done)
   prove stretch[node_size..middle] == at_positions(given, done[node_size..middle])
   prove stretch[middle..] == at_positions(given, done[middle..])
-  prove every j in node_size..middle { done[j] < first_on_right and rest.has(done[j]) } by {
-    prove dealt[node_size..middle].has(done[j])
-  }
+  prove every j in node_size..middle { done[j] < first_on_right and rest.has(done[j]) }
 
-  prove every j in middle..done.size { done[j] >= first_on_right and rest.has(done[j]) } by {
-    prove dealt[middle..].has(done[j])
-  }
+  prove every j in middle..done.size { done[j] >= first_on_right and rest.has(done[j]) }
 
   prove every j in node_size..done.size {
     at_positions(given, by_rank)[node_size..].has(stretch[j])
   }
 
   prove stretch[..node_size] == at_positions(given, by_rank)[..node_size]
-  prove has_best_first(stretch)
   prove every j in middle..done.size {
     every i in node_size..middle { place_across(stretch[i]) <= place_across(stretch[j]) }
   }
-
-  unfold is_depth_first(stretch)
 }

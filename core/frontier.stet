@@ -122,7 +122,6 @@ pub inline fn Frontier.next<room>(edit self) -> Listing? {
       if @covers(x) { best.key <= standing(x) }
     }
 
-    proof unfold is_sound_entry(best, @reader.listings, @occupations, @window)
     listing = @reader.listing(best.value.start + best.value.offset)
     @advance(Tree { start: best.value.start, occupation: listing.occupation }, best)
 
@@ -187,7 +186,6 @@ fn Frontier.descend<room>(edit self, tree: Tree, parent: Node, _best: ProofOnly<
   } else {
     proof about_an_entry(_best, @reader.listings, @occupations, @window, tree)
     @waiting.remove_best()
-    proof losing_the_best(@waiting, old @waiting, @reader.listings, _best)
   }
 }
 
@@ -211,7 +209,6 @@ inline fn Frontier.replace_best<room>(
     }
   }
 
-  proof about_an_entry(_best, @reader.listings, @occupations, @window, tree)
   proof about_an_entry(entry, @reader.listings, @occupations, @window, tree)
   @waiting.replace_best(entry)
   proof losing_the_best(@waiting, old @waiting, @reader.listings, _best)
@@ -226,7 +223,6 @@ inline fn Frontier.offer<room>(edit self, entry: Entry<Cursor>, tree: Tree) {
     if (old self).covers(x) or is_below(@reader.items(tree), entry.value.offset, x) { @covers(x) }
   }
 
-  proof about_an_entry(entry, @reader.listings, @occupations, @window, tree)
   @waiting.offer(entry)
   proof adding_an_entry(@waiting, old @waiting, @reader.listings, entry)
 }
@@ -241,6 +237,7 @@ pub fn Frontier.fill_queue<room>(edit self) {
   occupations = @occupations
   var done = 0
   while done < occupations.size {
+    // The queue leads to all that's to come from the occupations so far.
     invariant 0 <= done <= occupations.size and @is_filled_from(occupations[..done])
 
     batch = occupations[done..].first_items(batch_size)
@@ -248,18 +245,13 @@ pub fn Frontier.fill_queue<room>(edit self) {
     for at, occupation in batch {
       invariant @is_filled_from(occupations[..done + at])
 
-      prove occupations[done + at] == occupation
       @fill_from(Tree { start: starts[at], occupation })
     }
 
     done += batch.size
   }
 
-  spec loaded = @waiting
   @waiting.play_all()
-  prove every x: Listing {
-    if covers(loaded, @reader.listings, x) { @covers(x) }
-  }
 }
 
 spec fn Frontier.is_filled_from<room>(self, occupations: [u32]) -> Bool {
@@ -336,10 +328,6 @@ proof fn about_an_entry(
     leads_to(entry, listings, x)
       == (entry.key == standing(x) or is_below(items, entry.value.offset, x))
   }
-
-  unfold is_arranged(listings)
-  unfold is_sound_entry(entry, listings, occupations, window)
-  shape.best_is_on_top(items, entry.value.offset)
 }
 
 proof fn losing_the_best<room>(
@@ -352,10 +340,6 @@ proof fn losing_the_best<room>(
   claim every x: Listing {
     if covers(before, listings, x) { covers(queue, listings, x) or leads_to(best, listings, x) }
   }
-
-  prove every entry: Entry<Cursor> {
-    if before.is_best(entry) { entry == best }
-  }
 }
 
 proof fn adding_an_entry<room>(
@@ -367,11 +351,5 @@ proof fn adding_an_entry<room>(
   require queue.has_added(before, added), key.is_key(queue.horizon)
   claim every x: Listing {
     if covers(before, listings, x) or leads_to(added, listings, x) { covers(queue, listings, x) }
-  }
-
-  prove every entry: Entry<Cursor> {
-    every x: Listing {
-      if queue.accounts_for(entry) and leads_to(entry, listings, x) { covers(queue, listings, x) }
-    }
   }
 }

@@ -31,14 +31,11 @@ pub proof fn keys_are_in_order_of_rank(a: Listing, b: Listing) {
   claim (standing(a) == standing(b)) == is_same_job(a, b)
 
   fixed_point_is_exact(a.rate(), b.rate())
-  unfold standing(a)
-  unfold standing(b)
 }
 
 pub inline fn key_of(listing: Listing) -> Key {
   claim result == standing(listing)
 
-  proof unfold standing(listing)
   rank = rank_of(listing)
   join_halves(~order_of(rank.rate), u64(rank.tie_break() << spare_bits))
 }

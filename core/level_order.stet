@@ -17,13 +17,10 @@ pub fn arrange(edit tree: [Listing]) {
   if left_over > 0 {
     proof positions.nodes_before_is_a_start(tree.size, nodes + 1, nodes + 1)
     proof positions.a_subtree_fits(tree.size, nodes + 1)
-    proof positions.a_nodes_own_listings(tree.size, nodes + 1)
     tree[depth_first_position(nodes + 1, nodes + 1) * node_size..].rotate_left(left_over)
   }
 
   spec rotated = tree
-  prove is_rotated(rotated, old tree)
-  prove every x in rotated { (old tree).has(x) }
   move_full_nodes(edit tree[..nodes * node_size])
   prove every offset in 0..tree.size {
     (old tree).get(source(tree.size, offset)) == tree[offset]
@@ -173,7 +170,6 @@ proof fn origins_differ(size: Size) {
     every b in 1..nodes + 1 { origin(size, a) != origin(size, b) or a == b }
   }
 
-  unfold start(size, 1)
   prove every node in 1..nodes + 1 {
     start(size, node) % node_size == 0 and start(size, node) < size
   } by {
@@ -191,12 +187,6 @@ proof fn origins_differ(size: Size) {
 proof fn three_nodes_stay_put(size: Size) {
   require size <= 3 * node_size
   claim every offset in 0..size { source(size, offset) == offset }
-
-  unfold start(size, 1)
-  positions.a_subtrees_parts(size, 1)
-  positions.a_subtrees_parts(size, 2)
-  positions.a_nodes_own_listings(size, 4)
-  positions.a_nodes_own_listings(size, 5)
 }
 
 proof fn level_order_loses_nothing(tree: [Listing], given: [Listing]) {
@@ -231,9 +221,7 @@ proof fn a_subtree_is_a_stretch(given: [Listing], node: Int) {
   claim size == 0
     or (from + size <= given.size and subtree(given, node) == given[from..from + size])
 
-  unfold subtree(given, node)
   positions.a_nodes_own_listings(given.size, node)
-  if size > 0 { positions.a_subtree_fits(given.size, node) }
 }
 
 proof fn a_subtree_splits(given: [Listing], node: Int) {
@@ -246,10 +234,7 @@ proof fn a_subtree_splits(given: [Listing], node: Int) {
   claim subtree(given, 2 * node) == whole[root..middle]
     and subtree(given, 2 * node + 1) == whole[middle..]
 
-  positions.a_subtrees_parts(given.size, node)
   a_subtree_is_a_stretch(given, node)
-  a_subtree_is_a_stretch(given, 2 * node)
-  a_subtree_is_a_stretch(given, 2 * node + 1)
 }
 
 proof fn subtrees_are_depth_first(given: [Listing], node: Int) {
@@ -282,16 +267,12 @@ proof fn below_is_in_the_subtree(tree: [Listing], given: [Listing], offset: Int,
 
   a_subtree_is_a_stretch(given, node)
   positions.a_nodes_own_listings(given.size, node)
-  unfold is_below(tree, offset, x)
-  prove whole[at..][0] == tree[offset]
   if tree[offset] == x { return }
   if at + 1 < node_size {
     below_is_in_the_subtree(tree, given, offset + 1, x)
   } else {
-    a_subtree_splits(given, node)
     child = if is_in_subtree(tree, 2 * node, x) { 2 * node } else { 2 * node + 1 }
     below_is_in_the_subtree(tree, given, first_of(child), x)
-    prove subtree(given, child).has(x)
   }
 }
 
@@ -300,21 +281,14 @@ proof fn neighbors_are_in_order(given: [Listing], node: Int) {
   decreases node
   claim is_all_left_of(subtree(given, node), subtree(given, node + 1))
 
-  unfold is_first_on_level(node + 1)
-  if node == 1 {
-    unfold is_first_on_level(1)
-    return
-  }
+  if node == 1 { return }
 
   a_subtree_splits(given, node / 2)
   if node % 2 == 0 {
     subtrees_are_depth_first(given, node / 2)
-    unfold is_depth_first(subtree(given, node / 2))
   } else {
     neighbors_are_in_order(given, node / 2)
     a_subtree_splits(given, node / 2 + 1)
-    prove every x in subtree(given, node) { subtree(given, node / 2).has(x) }
-    prove every x in subtree(given, node + 1) { subtree(given, node / 2 + 1).has(x) }
   }
 }
 
@@ -323,7 +297,6 @@ proof fn a_node_heads_its_subtree(tree: [Listing], given: [Listing], node: Int) 
   claim if tree.get(first_of(node)) is some(best) { subtree(given, node).has(best) }
 
   if tree.get(first_of(node)) is some(best) {
-    unfold is_below(tree, first_of(node), best)
     below_is_in_the_subtree(tree, given, first_of(node), best)
   }
 }

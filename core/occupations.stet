@@ -42,16 +42,12 @@ fn arrange_piece(edit piece: [Listing], edit scratch: Scratch) {
 
   if piece.size <= few { radix.sort_piece(edit piece, :occupation) }
   var start = 0
-  proof one_tree_is_arranged(piece[..0])
   while start < piece.size {
-    invariant 0 <= start <= piece.size and is_permutation(piece, old piece)
     invariant is_arranged(piece[..start]) and is_in_occupation_order(piece[start..])
-    invariant all_come_before(piece[..start], piece[start..], :occupation)
 
     spec before = piece
     occupation = piece[start].occupation
     end = radix.end_of_run(piece, start, each => each.occupation == occupation)
-    proof a_run_is_a_piece(piece, start, end)
     arrange_occupation(edit piece[start..end], edit scratch)
     proof radix.finishing_a_piece(piece, before, old piece, start, end, :occupation)
     proof arranged_pieces_join(piece, start, end)
@@ -68,32 +64,13 @@ inline fn arrange_occupation(edit listings: [Listing], edit scratch: Scratch) {
   proof one_tree_is_arranged(listings)
 }
 
-proof fn a_run_is_a_piece(listings: [Listing], start: Int, end: Int) {
-  require 0 <= start < end <= listings.size, is_in_occupation_order(listings[start..])
-  require listings[end - 1].occupation == listings[start].occupation
-  require end == listings.size or listings[end].occupation != listings[start].occupation
-  claim are_alike(listings[start..end], :occupation) and is_in_occupation_order(listings[end..])
-  claim all_come_before(listings[start..end], listings[end..], :occupation)
-
-  prove every j in start..listings.size {
-    every i in start..j { listings[i].occupation <= listings[j].occupation }
-  } by {
-    prove listings[start..][i - start].occupation <= listings[start..][j - start].occupation
-  }
-}
-
 proof fn one_tree_is_arranged(listings: [Listing]) {
   require listings.size == 0 or (is_tree(listings) and are_alike(listings, :occupation))
   claim is_arranged(listings)
 
-  prove is_in_occupation_order(listings)
   prove every occupation: u32 { is_tree(tree_of(listings, occupation)) } by {
-    shape.trees_are_stretches(listings, occupation)
     prove tree_of(listings, occupation) == listings or tree_of(listings, occupation).size == 0
-    if tree_of(listings, occupation).size == 0 { unfold is_tree(tree_of(listings, occupation)) }
   }
-
-  unfold is_arranged(listings)
 }
 
 proof fn arranged_pieces_join(listings: [Listing], start: Int, end: Int) {
@@ -104,17 +81,10 @@ proof fn arranged_pieces_join(listings: [Listing], start: Int, end: Int) {
 
   claim is_arranged(both)
 
-  unfold is_arranged(first)
-  unfold is_arranged(second)
-  prove both == first + second
   prove is_in_occupation_order(both)
   prove every occupation: u32 { is_tree(tree_of(both, occupation)) } by {
     shape.trees_are_filters(first, occupation)
     shape.trees_are_filters(second, occupation)
-    shape.trees_are_filters(both, occupation)
-    prove tree_of(both, occupation) == tree_of(first, occupation) + tree_of(second, occupation)
     prove tree_of(first, occupation).size == 0 or tree_of(second, occupation).size == 0
   }
-
-  unfold is_arranged(both)
 }

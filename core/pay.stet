@@ -94,16 +94,10 @@ proof fn fixed_point_keeps_order(a: Rate, b: Rate) {
   claim if a.compare(b) >= 0 { fixed_point(a) >= fixed_point(b) }
   claim if a.compare(b) > 0 { fixed_point(a) > fixed_point(b) }
 
-  unfold fixed_point(a)
-  unfold fixed_point(b)
   if a.compare(b) < 0 { return }
   if b.yearly >= huge_rate * b.minutes {
-    prove a.yearly >= huge_rate * a.minutes
-    prove a.minutes < 46 and b.minutes < 46
-    prove a.minutes * b.minutes <= 1 << 14
     quotients_keep_order(a.yearly << 14, a.minutes, b.yearly << 14, b.minutes)
   } else if a.yearly < huge_rate * a.minutes {
-    prove a.minutes * b.minutes <= 1 << 27
     quotients_keep_order(a.yearly << 27, a.minutes, b.yearly << 27, b.minutes)
   } else {
     prove fixed_point(b) < huge_rate << 27 <= fixed_point(a)
@@ -116,7 +110,6 @@ proof fn quotients_keep_order(a: Int, m: Int, b: Int, n: Int) {
   claim if a * n >= b * m + m * n { a / m > b / n }
 
   prove b / n * n * m <= b * m
-  prove a * n < (a / m + 1) * m * n
 }
 
 // The pay for an hour, rounded down to the currency's smallest unit. This is for showing a rate,

@@ -7,7 +7,6 @@ pub fn left_size(size: Size) -> Int {
   require size > node_size
   claim result == left_share(size)
 
-  proof unfold left_share(size)
   proof widest_level_is_a_power(size.ceil_div(node_size))
   half_level = node_size << (size.ceil_div(node_size).bit_width() - 2)
   on_last_level = size - (2 * half_level - node_size)
@@ -40,11 +39,7 @@ proof fn widest_level_is_a_power(nodes: Node) {
   decreases nodes
   claim widest_level(nodes) == 1 << (nodes.bit_width() - 1)
 
-  unfold widest_level(nodes)
-  if nodes > 1 {
-    widest_level_is_a_power(nodes / 2)
-    prove nodes.bit_width() == (nodes / 2).bit_width() + 1
-  }
+  if nodes > 1 { widest_level_is_a_power(nodes / 2) }
 }
 
 // The number of listings in a node's subtree, in a tree of this size.
@@ -137,8 +132,6 @@ proof fn shifting_one_less(number: Size, bit: Int, shift: Int) {
   require 0 <= bit <= 1, 0 <= shift < 62
   claim (2 * number + bit) << shift
     == (number << (shift + 1)) + if bit == 1 { 1 << shift } else { 0 }
-
-  cases shift
 }
 
 proof fn widest_level_between(bits: Int, nodes: Int) {
@@ -146,7 +139,6 @@ proof fn widest_level_between(bits: Int, nodes: Int) {
   decreases bits
   claim widest_level(nodes) == 1 << bits
 
-  unfold widest_level(nodes)
   if bits > 0 { widest_level_between(bits - 1, nodes / 2) }
 }
 
@@ -159,7 +151,6 @@ proof fn sharing_a_subtree(bits: Int, last: Int) {
   claim left_share(2 * half - node_size + last) == half - node_size + min(last, half)
 
   size = 2 * half - node_size + last
-  unfold left_share(size)
   widest_level_between(if last > 0 { bits + 1 } else { bits }, (size + node_size - 1) / node_size)
 }
 
@@ -175,7 +166,6 @@ proof fn closed_forms(size: Size, nodes: Node, node: Node) {
   claim start(size, node) == node_size * full_position(node, nodes) + min(to_spare, 0)
 
   unfold weight(size, node)
-  unfold start(size, node)
   widest_level_is_a_power(nodes)
   if node > 1 {
     one_level_down(node, nodes)
@@ -192,7 +182,6 @@ pub proof fn nodes_before_is_a_start(size: Size, nodes: Node, node: Node) {
 
   widest_level_is_a_power(nodes)
   closed_forms(size, nodes, node)
-  unfold nodes_before(node, nodes)
 }
 
 // Sharing out the listings by `left_share` makes the same nodes as filling the levels in turn.
@@ -206,11 +195,8 @@ pub proof fn a_nodes_own_listings(size: Size, node: Int) {
   widest_level_is_a_power(nodes)
   if node < 2 * widest_level(nodes) {
     closed_forms(size, nodes, node)
-    cases node.bit_width() == nodes.bit_width()
   } else {
-    unfold weight(size, node)
     if node / 2 < 2 * widest_level(nodes) {
-      prove (node / 2).bit_width() == nodes.bit_width()
       closed_forms(size, nodes, node / 2)
     } else {
       a_nodes_own_listings(size, node / 2)
@@ -231,10 +217,6 @@ pub proof fn a_subtrees_parts(size: Size, node: Int) {
   claim start(size, right) == start(size, left) + weight(size, left)
 
   a_nodes_own_listings(size, node)
-  unfold weight(size, left)
-  unfold weight(size, right)
-  unfold start(size, left)
-  unfold start(size, right)
 }
 
 spec fn is_inside(size: Int, node: Int, position: Int) -> Bool {
@@ -264,13 +246,7 @@ proof fn the_root_leads_to(size: Size, node: Int, position: Int) {
   decreases node
   claim position < size and offset_at(size, 1, position) == offset_at(size, node, position)
 
-  if node == 1 {
-    unfold start(size, node)
-  } else {
-    a_subtrees_parts(size, node / 2)
-    the_root_leads_to(size, node / 2, position)
-    unfold offset_at(size, node / 2, position)
-  }
+  if node > 1 { the_root_leads_to(size, node / 2, position) }
 }
 
 pub proof fn sources_differ(size: Size, a: Int, b: Int) {
@@ -278,7 +254,6 @@ pub proof fn sources_differ(size: Size, a: Int, b: Int) {
   claim source(size, a) < size and (source(size, a) != source(size, b) or a == b)
 
   a_source_leads_back(size, a)
-  a_source_leads_back(size, b)
 }
 
 proof fn a_source_leads_back(size: Size, offset: Int) {
@@ -287,7 +262,6 @@ proof fn a_source_leads_back(size: Size, offset: Int) {
 
   a_nodes_own_listings(size, node_at(offset))
   the_root_leads_to(size, node_at(offset), source(size, offset))
-  unfold offset_at(size, node_at(offset), source(size, offset))
 }
 
 pub proof fn a_subtree_fits(size: Size, node: Int) {
@@ -295,7 +269,6 @@ pub proof fn a_subtree_fits(size: Size, node: Int) {
   claim weight(size, node) > 0 and start(size, node) + weight(size, node) <= size
 
   a_nodes_own_listings(size, node)
-  the_root_leads_to(size, node, start(size, node) + weight(size, node) - 1)
 }
 
 // The next three are about taking away the last node, which is short.
@@ -322,8 +295,6 @@ proof fn weights_without_the_short_node(size: Size, node: Int) {
   claim weight(size, node) - weight(size - left_over, node)
     == if is_inside(size, node, start(size, node_at(size))) { left_over } else { 0 }
 
-  a_subtrees_parts(size, node)
-  a_subtrees_parts(size - left_over, node)
   if node < node_at(size) {
     the_short_node_is_apart(size, node)
     weights_without_the_short_node(size, 2 * node)
@@ -342,13 +313,8 @@ pub proof fn starts_without_the_short_node(size: Size, node: Int) {
   claim start(size - left_over, node) == if own < short { own } else { own - left_over }
 
   the_short_node_is_apart(size, node)
-  if node == 1 {
-    unfold start(size, node)
-    unfold start(size - left_over, node)
-  } else {
+  if node > 1 {
     starts_without_the_short_node(size, node / 2)
-    a_subtrees_parts(size, node / 2)
-    a_subtrees_parts(size - left_over, node / 2)
     weights_without_the_short_node(size, 2 * (node / 2))
   }
 }

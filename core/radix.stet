@@ -112,10 +112,6 @@ pub inline fn spread(
   var lowest = Int.max_value(), highest = Int.min_value()
   if is_short {
     for at, listing in listings {
-      invariant every i in 0..at {
-        tables.spare[i] == listings[i] and tables.ends[i] == number_of(listings[i], field)
-      }
-
       invariant every x in listings[..at] { lowest <= number_of(x, field) <= highest }
 
       each = field.of(listing)
@@ -172,20 +168,6 @@ pub inline fn Digit.next_piece(self, listings: [Listing], few: Size) -> Piece {
     size = end_of_run(listings, few, each => @of(each) == bucket)
   }
 
-  prove every a in listings[..size] {
-    every b in listings[size..] { number_of(a, @field) < number_of(b, @field) }
-  } by {
-    prove @bucket(a) < @bucket(b)
-    digits_keep_order(self, b, a, 0)
-  }
-
-  prove every a in listings[..size] {
-    if is_one_bucket and @shift == 0 { number_of(a, @field) == @lowest + bucket }
-  } by {
-    prove @bucket(a) == bucket
-    unfold @bucket(a)
-  }
-
   Piece { size, needs_spreading: is_one_bucket and @shift > 0 }
 }
 
@@ -196,9 +178,6 @@ proof fn digits_keep_order(digit: Digit, a: Listing, b: Listing, highest: Int) {
   claim if digit.lowest <= number <= highest {
     0 <= digit.bucket(a) <= (highest - digit.lowest) >> digit.shift
   }
-
-  unfold digit.bucket(a)
-  unfold digit.bucket(b)
 }
 
 // Gives each number a bucket if that's cheap, and otherwise aims for a few buckets to a piece.
@@ -232,7 +211,6 @@ fn copy_back(edit listings: [Listing], edit tables: Tables, digit: Digit) {
     invariant every b in 0..digit.buckets { tables.heads[b] == buckets[..at].count_of(b) }
 
     bucket = (tables.ends[at] - digit.lowest) >> digit.shift
-    proof unfold digit.bucket(listings[at])
     tables.ends[at] = bucket
     tables.heads[bucket] += 1
   }
@@ -251,13 +229,8 @@ fn copy_back(edit listings: [Listing], edit tables: Tables, digit: Digit) {
         and listings[place] == (old listings)[i]
     }
 
-    invariant every j in 0..at {
-      every i in 0..j { places[i] != places[j] }
-    }
-
     proof buckets_adjoin(buckets, buckets[at])
     prove buckets == buckets[..at] + [buckets[at]] + buckets[at + 1..]
-    prove buckets[..at].count_of(buckets[at]) < buckets.count_of(buckets[at])
     edit head = tables.heads[tables.ends[at]]
     prove every i in 0..at { places[i] != head }
     spec places = places + [head]
@@ -285,11 +258,7 @@ inline fn turn_counts_into_starts(edit heads: [Int], _buckets: ProofOnly<List<In
   var start = 0
   for bucket in 0..heads.size {
     invariant start == start_of(_buckets, bucket)
-    invariant every b, head in heads {
-      head == if b < bucket { start_of(_buckets, b) } else { _buckets.count_of(b) }
-    }
 
-    proof buckets_adjoin(_buckets, bucket)
     (heads[bucket], start) = (start, start + heads[bucket])
   }
 }
@@ -310,12 +279,6 @@ proof fn buckets_adjoin(buckets: [Int], bucket: Int) {
 proof fn buckets_are_in_order(listings: [Listing], buckets: [Int], digit: Digit) {
   require every at, x in listings { is_in_its_bucket(buckets, digit.bucket(x), at) }
   claim digit.has_spread(listings)
-
-  prove every j in 0..listings.size {
-    every i in 0..j { digit.bucket(listings[i]) <= digit.bucket(listings[j]) }
-  } by {
-    reorder.counting_keeps_order(buckets, digit.bucket(listings[j]) + 1, digit.bucket(listings[i]))
-  }
 }
 
 inline fn swap_into_buckets(edit listings: [Listing], edit tables: Tables, digit: Digit) {
@@ -334,11 +297,7 @@ inline fn swap_into_buckets(edit listings: [Listing], edit tables: Tables, digit
   }
 
   turn_counts_into_starts(edit heads, proof_only(buckets))
-  for bucket in 0..ends.size {
-    invariant every b in 0..bucket { ends[b] == start_of(buckets, b + 1) }
-
-    ends[bucket] = heads.get(bucket + 1) else listings.size
-  }
+  for bucket in 0..ends.size { ends[bucket] = heads.get(bucket + 1) else listings.size }
 
   // Each swap sends one listing home. The one that comes back waits for the next sweep, so that no
   // swap has to wait for the one before it. A sweep places at least half of those that are left.
@@ -346,20 +305,15 @@ inline fn swap_into_buckets(edit listings: [Listing], edit tables: Tables, digit
   var is_done = false
   while not is_done {
     invariant is_sent_home(listings, old listings, heads, digit)
-    invariant if is_done {
-      every b, head in heads { head == ends[b] }
-    }
 
     is_done = true
     for bucket in 0..heads.size {
-      invariant is_sent_home(listings, old listings, heads, digit)
       invariant if is_done {
         every b in 0..bucket { heads[b] == ends[b] }
       }
 
       (from, to) = (heads[bucket], ends[bucket])
       for at in from..to {
-        invariant is_sent_home(listings, old listings, heads, digit) and heads[bucket] <= at
         invariant if is_done {
           every b in 0..bucket { heads[b] == ends[b] }
         }
@@ -410,11 +364,9 @@ proof fn sending_one_home(
     digit,
   )
 
-  prove given.has(listings[at])
   buckets_adjoin(buckets, home)
   buckets_adjoin(buckets, bucket)
   now = listings.map(x => digit.bucket(x))
-  permutation_map(listings, given, x => digit.bucket(x))
   permutation_count_of(now, buckets, home)
   one_more_than_a_run(now, start_of(buckets, home), heads[home], at)
   permutation_swapped(listings, at, heads[home])
@@ -425,8 +377,6 @@ proof fn one_more_than_a_run(numbers: [Int], from: Int, to: Int, at: Int) {
   require every i in from..to { numbers[i] == numbers[at] }
   claim numbers.count_of(numbers[at]) > to - from
 
-  prove numbers == numbers[..from] + numbers[from..to] + numbers[to..]
-  prove numbers[from..to].count_of(numbers[at]) == to - from
   prove numbers[..from].has(numbers[at]) or numbers[to..].has(numbers[at])
 }
 
@@ -454,8 +404,6 @@ pub inline fn sort_piece(edit piece: [Listing], field: Field) {
   claim is_permutation(piece, old piece) and is_sorted_by(piece, field)
 
   for next in 0..piece.size {
-    invariant is_permutation(piece, old piece) and is_sorted_by(piece[..next], field)
-
     var at = next
     while at > 0 and field.of(piece[at - 1]) > field.of(piece[at]) {
       invariant 0 <= at <= next and is_permutation(piece, old piece)
@@ -488,15 +436,11 @@ pub inline fn end_of_run(listings: [Listing], inside: Size, belongs: fn(Listing)
 
   var last = inside, step = 1
   while last + step < listings.size and belongs(listings[last + step]) {
-    invariant inside <= last < listings.size and (last == inside or belongs(listings[last]))
-    invariant step.is_power_of_two()
-
     last += step
     step *= 2
   }
 
   while step > 1 {
-    invariant inside <= last < listings.size and (last == inside or belongs(listings[last]))
     invariant step.is_power_of_two()
       and (last + step >= listings.size or not belongs(listings[last + step]))
 
@@ -534,10 +478,4 @@ pub proof fn finishing_a_piece(
   claim is_permutation(listings, given)
   claim all_come_before(listings[..start], listings[start..end], field)
   claim all_come_before(listings[..end], listings[end..], field)
-
-  prove before == before[..start] + before[start..end] + before[end..]
-  prove listings == listings[..start] + listings[start..end] + listings[end..]
-  prove before[start..] == before[start..end] + before[end..]
-  prove listings[..end] == listings[..start] + listings[start..end]
-  prove every x in listings[start..end] { before[start..end].has(x) }
 }

@@ -25,31 +25,19 @@ pub fn shortest_paying(
 
   var shortest: Listing? = none, done = 0
   while done < occupations.size {
-    invariant 0 <= done <= occupations.size
     invariant if shortest is some(found) {
       counts(found, wage, least)
         and reader.listings.has(found)
         and occupations.has(found.occupation)
     }
 
-    invariant every x in reader.listings {
-      if occupations[..done].has(x.occupation) { is_settled(x, shortest, wage, least) }
-    }
-
     batch = occupations[done..].first_items(batch_size)
     starts = reader.starts_of(batch)
     for at, occupation in batch {
-      invariant if shortest is some(found) {
-        counts(found, wage, least)
-          and reader.listings.has(found)
-          and occupations.has(found.occupation)
-      }
-
       invariant every x in reader.listings {
         if occupations[..done + at].has(x.occupation) { is_settled(x, shortest, wage, least) }
       }
 
-      prove occupations[done + at] == occupation
       improve(edit shortest, edit reader, Tree { start: starts[at], occupation }, wage, least)
     }
 
@@ -144,7 +132,6 @@ inline fn improve_at(
   window = Window { least, most: minutes_in_week }
   best = reader.at(tree, offset_of(node)) else return false
   proof pay_falls_below(items, offset_of(node), wage)
-  proof shape.one_step_down(items, offset_of(node))
   if best.rate().compare(wage) < 0 or not reader.may_reach(window, tree, node, best) {
     return false
   }
@@ -158,7 +145,6 @@ inline fn improve_at(
   }
 
   for offset in offset_of(node) + 1..offset_of(node + 1) {
-    invariant is_improved(shortest, old shortest, reader.listings, tree, wage, least)
     invariant every x: Listing {
       if is_in_subtree(items, node, x) {
         is_settled(x, shortest, wage, least) or is_left_in(items, node, offset, x)
@@ -167,7 +153,6 @@ inline fn improve_at(
 
     listing = reader.at(tree, offset) else return false
     proof pay_falls_below(items, offset, wage)
-    proof shape.one_step_down(items, offset)
     if listing.rate().compare(wage) < 0 { return false }
     if window.has(listing) and would_improve(shortest, listing) { shortest = listing }
   }
@@ -186,11 +171,9 @@ proof fn pay_falls_below(tree: [Listing], offset: Int, wage: Rate) {
     if is_below(tree, offset, x) and pays(x, wage) { pays(tree[offset], wage) }
   }
 
-  shape.best_is_on_top(tree, offset)
   prove every x: Listing {
     if standing(tree[offset]) <= standing(x) and pays(x, wage) { pays(tree[offset], wage) }
   } by {
     keys_are_in_order_of_rank(x, tree[offset])
-    rates_are_in_one_order(tree[offset].rate(), x.rate(), wage)
   }
 }

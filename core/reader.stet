@@ -47,8 +47,6 @@ pub fn Reader.starts_of(edit self, occupations: [u32]) -> [Size; batch_size] {
   require occupations.size <= batch_size
   claim every at, occupation in occupations { result[at] == start_of(@listings, occupation) }
 
-  proof unfold is_arranged(@listings)
-
   // Each start is at most `span` past the place that's been reached.
   var starts = [Size(0); batch_size], span = @listings.size
   while span > 0 {
@@ -56,16 +54,10 @@ pub fn Reader.starts_of(edit self, occupations: [u32]) -> [Size; batch_size] {
       is_near_start(@listings, occupation, starts[at], span)
     }
 
-    spec wider = span
     step = (span + 1) / 2
     span -= step
     next_step = (span + 1) / 2
     for at, occupation in occupations {
-      invariant every other, each in occupations {
-        is_near_start(@listings, each, starts[other], if other < at { span } else { wider })
-      }
-
-      proof shape.trees_are_stretches(@listings, occupation)
       (stay, move) = (starts[at], starts[at] + step)
       @listings.prefetch(stay + next_step - 1)
       @listings.prefetch(move + next_step - 1)
@@ -95,8 +87,6 @@ pub inline fn Reader.at(edit self, tree: Tree, offset: Size) -> Listing? {
     found.occupation == tree.occupation and @listings.get(tree.start + offset) == found
   }
 
-  proof unfold is_arranged(@listings)
-  proof shape.trees_are_stretches(@listings, tree.occupation)
   listing = try @listings.get(tree.start + offset)
   @count(1)
   if listing.occupation == tree.occupation { listing } else { none }
@@ -107,9 +97,6 @@ pub proof fn Reader.shows_its_tree(self, tree: Tree, offset: Int) {
   claim if @items(tree).get(offset) is some(found) {
     found.occupation == tree.occupation and @listings.get(tree.start + offset) == found
   }
-
-  unfold is_arranged(@listings)
-  shape.trees_are_stretches(@listings, tree.occupation)
 }
 
 // Starts to fetch a listing that may soon be read.
@@ -131,8 +118,6 @@ pub inline fn Reader.left_bound(edit self, tree: Tree, node: Node) -> Listing? {
     }
   }
 
-  proof unfold is_arranged(@listings)
-  proof shape.neighbors_are_bounds(@items(tree), node)
   proof shape.first_nodes_are_powers_of_two(node)
   if node.is_power_of_two() { none } else { @at(tree, offset_of(node - 1)) }
 }
@@ -146,8 +131,6 @@ pub inline fn Reader.right_bound(edit self, tree: Tree, node: Node) -> Listing? 
     }
   }
 
-  proof unfold is_arranged(@listings)
-  proof shape.neighbors_are_bounds(@items(tree), node)
   proof shape.first_nodes_are_powers_of_two(node + 1)
   if (node + 1).is_power_of_two() { none } else { @at(tree, offset_of(node + 1)) }
 }

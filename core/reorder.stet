@@ -17,8 +17,6 @@ pub proof fn places_fill_the_range(places: [Int]) {
   if top < 0 { return }
   if places.find(top) is some(at) {
     places_fill_the_range(places.without(at))
-    prove places == places[..at] + [top] + places[at + 1..]
-    prove range_list(0, places.size) == range_list(0, top) + [top]
   } else {
     pigeonhole_in_range(places, place => place, 0, top)
   }
@@ -33,7 +31,6 @@ pub proof fn moving_loses_nothing<T: Exact>(items: [T], moved: [T], places: [Int
 
   places_fill_the_range(places)
   if places.size == 0 { return }
-  permutation_map(places, range_list(0, places.size), place => moved.get(place) else moved[0])
   prove identical(places.map(place => moved.get(place) else moved[0]), items)
   prove identical(range_list(0, places.size).map(place => moved.get(place) else moved[0]), moved)
 }

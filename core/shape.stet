@@ -108,20 +108,11 @@ pub proof fn one_step_down(tree: [Listing], offset: Int) {
     is_below(tree, offset, x)
       == (tree[offset] == x or is_left_in(tree, node_at(offset), offset + 1, x))
   }
-
-  prove every x: Listing {
-    is_below(tree, offset, x)
-      == (tree[offset] == x or is_left_in(tree, node_at(offset), offset + 1, x))
-  } by {
-    unfold is_below(tree, offset, x)
-  }
 }
 
 pub proof fn best_is_on_top(tree: [Listing], offset: Int) {
   require is_tree(tree)
   claim is_best_below(tree, offset)
-
-  unfold is_tree(tree)
 }
 
 pub proof fn a_nodes_last_is_its_worst(tree: [Listing], node: Int, offset: Int) {
@@ -137,16 +128,12 @@ pub proof fn a_nodes_last_is_its_worst(tree: [Listing], node: Int, offset: Int) 
     }
   }
 
-  one_step_down(tree, offset)
-  best_is_on_top(tree, offset)
   if offset < last { a_nodes_last_is_its_worst(tree, node, offset + 1) }
 }
 
 pub proof fn neighbors_are_bounds(tree: [Listing], node: Int) {
   require is_tree(tree)
   claim is_between_neighbors(tree, node)
-
-  unfold is_tree(tree)
 }
 
 pub proof fn first_nodes_are_powers_of_two(node: Int) {
@@ -155,10 +142,7 @@ pub proof fn first_nodes_are_powers_of_two(node: Int) {
   claim is_first_on_level(node) == node.is_power_of_two()
 
   unfold is_first_on_level(node)
-  if node > 1 {
-    first_nodes_are_powers_of_two(node / 2)
-    prove node.is_power_of_two() == (node % 2 == 0 and (node / 2).is_power_of_two())
-  }
+  if node > 1 { first_nodes_are_powers_of_two(node / 2) }
 }
 
 proof fn is_below_the_root(tree: [Listing], offset: Int, x: Listing) {
@@ -168,7 +152,6 @@ proof fn is_below_the_root(tree: [Listing], offset: Int, x: Listing) {
 
   if offset > 0 {
     above = if offset % node_size != 0 { offset - 1 } else { first_of(node_at(offset) / 2 + 1) - 1 }
-    one_step_down(tree, above)
     is_below_the_root(tree, above, x)
   }
 }
@@ -184,10 +167,6 @@ pub proof fn trees_are_stretches(listings: [Listing], occupation: u32) {
     (listing.occupation < occupation) == (at < start)
       and (listing.occupation > occupation) == (at >= start + tree.size)
   }
-
-  unfold tree_of(listings, occupation)
-  unfold start_of(listings, occupation)
-  unfold start_of(listings, occupation + 1)
 }
 
 pub proof fn a_root_leads_to_its_occupation(listings: [Listing], occupation: u32) {
@@ -200,25 +179,15 @@ pub proof fn a_root_leads_to_its_occupation(listings: [Listing], occupation: u32
     if listings.has(x) and x.occupation == occupation { is_in_subtree(tree, 1, x) }
   }
 
-  unfold is_arranged(listings)
-  trees_are_stretches(listings, occupation)
   prove every at in start..start + tree.size { is_below(tree, 0, listings[at]) } by {
-    one_step_down(tree, at - start)
     is_below_the_root(tree, at - start, listings[at])
   }
 }
 
 pub proof fn trees_are_filters(listings: [Listing], occupation: u32) {
-  start = start_of(listings, occupation)
   tree = tree_of(listings, occupation)
 
   require is_in_occupation_order(listings)
 
   claim tree == listings.filter(x => x.occupation == occupation)
-
-  trees_are_stretches(listings, occupation)
-  prove listings == listings[..start] + tree + listings[start + tree.size..]
-  prove listings[..start].filter(x => x.occupation == occupation) == []
-  prove listings[start + tree.size..].filter(x => x.occupation == occupation) == []
-  prove tree.filter(x => x.occupation == occupation) == tree
 }

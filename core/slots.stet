@@ -71,11 +71,8 @@ pub inline fn fill<T: Plain>(
     }
   }
 
-  proof unfold are_sound(keys, width, _vacancies)
   next = Int(u64.wrap(keys[width + slot]) >> spare_bits)
   (keys[width + slot], values[slot]) = (entry.key + slot, entry.value)
-  proof unfold are_sound(keys, width, _vacancies[1..])
-  prove if width <= values.size { is_in_slot(keys, values, width, entry, slot) }
   next
 }
 
@@ -109,12 +106,8 @@ pub inline fn replace_winner<T: Plain>(
 
   slot = spare_of(winner)
   proof winners_slot(keys, values, width, winner, _vacancies)
-  proof tournament.changing_a_player(keys, width, winner, width + slot, entry.key + slot)
-  proof unfold are_sound(keys, width, _vacancies)
   (keys[width + slot], values[slot]) = (entry.key + slot, entry.value)
   best = tournament.replay(edit keys, width, width + slot)
-  proof unfold are_sound(keys, width, _vacancies)
-  prove is_in_slot(keys, values, width, entry, slot)
   best
 }
 
@@ -146,11 +139,8 @@ pub inline fn remove_winner<T: Plain>(
 
   slot = spare_of(winner)
   proof winners_slot(keys, values, width, winner, _vacancies)
-  proof unfold are_sound(keys, width, _vacancies)
-  proof tournament.changing_a_player(keys, width, winner, width + slot, vacancy(slot, vacant))
   keys[width + slot] = vacancy(slot, vacant)
   best = tournament.replay(edit keys, width, width + slot)
-  proof unfold are_sound(keys, width, vacancies)
   best
 }
 
@@ -167,13 +157,6 @@ pub fn widen<T: Plain>(edit keys: [Key], values: [T], narrow: Size, width: Size)
 
   keys.copy_items(narrow, width, narrow)
   vacate(edit keys, width, narrow)
-  prove every slot in 0..narrow { keys[width + slot] == (old keys)[narrow + slot] }
-  prove every entry: Entry<T> {
-    every slot in 0..narrow {
-      is_in_slot(keys, values, width, entry, slot)
-        == is_in_slot(old keys, values, narrow, entry, slot)
-    }
-  }
 }
 
 fn vacate(edit keys: [Key], width: Size, first: Size) {
@@ -253,6 +236,19 @@ pub fn keep_best<T: Plain>(edit keys: [Key], edit values: [T], width: Size, coun
     }
   }
 
+  // Without this, the proof takes a long search.
+  prove every origin in 0..width {
+    every entry: Entry<T> {
+      if is_in_slot(old keys, old values, width, entry, origin)
+          and entry.key + origin <= worst
+          and entry.key < after_all {
+        holds(keys, values, width, entry)
+      }
+    }
+  } by {
+    prove origins.has(origin)
+  }
+
   spec last = Entry { key: worst - spare_of(worst), value: (old values)[spare_of(worst)] }
   prove is_in_slot(old keys, old values, width, last, spare_of(worst))
   prove origins.has(spare_of(worst))
@@ -303,11 +299,7 @@ pub proof fn winners_slot<T: Plain>(
     if holds(keys, values, width, entry) { entry.key >= winner - slot }
   }
 
-  unfold are_sound(keys, width, vacancies)
   tournament.winner_is_best(keys, width, winner)
-  prove every entry: Entry<T> {
-    if is_winner(values, winner, entry) { is_in_slot(keys, values, width, entry, slot) }
-  }
 }
 
 // Matches and unused space make no difference to the slots.
@@ -325,15 +317,6 @@ pub proof fn same_slots<T: Plain>(
   claim are_sound(keys, width, vacancies) and are_numbered(keys, width)
   claim every entry: Entry<T> {
     holds(keys, values, width, entry) == holds(keys_before, values_before, width, entry)
-  }
-
-  unfold are_sound(keys, width, vacancies)
-  unfold are_sound(keys_before, width, vacancies)
-  prove every entry: Entry<T> {
-    every slot in 0..width {
-      is_in_slot(keys, values, width, entry, slot)
-        == is_in_slot(keys_before, values_before, width, entry, slot)
-    }
   }
 }
 

@@ -34,14 +34,8 @@ pub inline fn play_all(edit keys: [Key], width: Size) -> Key {
   require 2 <= width and 2 * width <= keys.size
   claim is_played(keys, width, result) and has_same_players(keys, old keys, width)
 
-  for at in reverse 1..width {
-    invariant every done in at..width { is_match_played(keys, done) }
-    invariant has_same_players(keys, old keys, width)
+  for at in reverse 1..width { keys[at] = min(keys[2 * at], keys[2 * at + 1]) }
 
-    keys[at] = min(keys[2 * at], keys[2 * at + 1])
-  }
-
-  prove is_match_played(keys, 1)
   keys[1]
 }
 
@@ -51,7 +45,6 @@ pub inline fn replay(edit keys: [Key], width: Size, player: Size) -> Key {
   proved require is_played_but_for(keys, width, player)
   claim is_played(keys, width, result) and has_same_players(keys, old keys, width)
 
-  proof unfold is_played_but_for(keys, width, player)
   var best = keys[player], at = player
   while at > 1 {
     invariant 1 <= at <= player and (at == player or at < width)
@@ -59,8 +52,6 @@ pub inline fn replay(edit keys: [Key], width: Size, player: Size) -> Key {
     invariant every other in 2..width {
       other == (if at == player { at / 2 } else { at }) or is_match_played(keys, other)
     }
-
-    invariant has_same_players(keys, old keys, width)
 
     keys[at] = best
     best = min(best, keys[at ^ 1])
@@ -75,9 +66,6 @@ pub proof fn changing_a_player(keys: [Key], width: Int, winner: Key, player: Int
   claim if is_played(keys, width, winner) {
     is_played_but_for(keys.with_item_at(player, key), width, player)
   }
-
-  unfold is_played(keys, width, winner)
-  unfold is_played_but_for(keys.with_item_at(player, key), width, player)
 }
 
 pub proof fn winner_is_best(keys: [Key], width: Int, winner: Key) {
@@ -85,7 +73,6 @@ pub proof fn winner_is_best(keys: [Key], width: Int, winner: Key) {
   claim every at in width..2 * width { winner <= keys[at] }
   claim any at in width..2 * width { keys[at] == winner }
 
-  unfold is_played(keys, width, winner)
   prove every at in width..2 * width { winner <= keys[at] } by {
     winner_beats(keys, width, winner, at)
   }
@@ -99,11 +86,7 @@ proof fn winner_beats(keys: [Key], width: Int, winner: Key, at: Int) {
   decreases at
   claim winner <= keys[at]
 
-  unfold is_played(keys, width, winner)
-  if at >= 4 {
-    winner_beats(keys, width, winner, at / 2)
-    prove is_match_played(keys, at / 2)
-  }
+  if at >= 4 { winner_beats(keys, width, winner, at / 2) }
 }
 
 proof fn is_a_player(keys: [Key], width: Int, winner: Key, at: Int) {
@@ -111,9 +94,7 @@ proof fn is_a_player(keys: [Key], width: Int, winner: Key, at: Int) {
   decreases 2 * width - at
   claim any player in width..2 * width { keys[player] == keys[at] }
 
-  unfold is_played(keys, width, winner)
   if at < width {
-    prove is_match_played(keys, at)
     is_a_player(keys, width, winner, 2 * at)
     is_a_player(keys, width, winner, 2 * at + 1)
   }

@@ -25,7 +25,6 @@ proof fn climbing_drops_zeros(node: Node) {
   decreases node
   claim after(node) == (node + 1) >> (node + 1).trailing_zeros()
 
-  unfold after(node)
   if node > 1 and node % 2 == 1 {
     climbing_drops_zeros(node / 2)
     prove (node + 1) >> (node + 1).trailing_zeros()
@@ -54,27 +53,4 @@ pub proof fn a_step_misses_nothing(tree: [Listing], node: Int) {
   claim every x: Listing {
     if is_to_the_right(tree, node, x) { after(node) != 1 and is_ahead(tree, after(node), x) }
   }
-
-  prove every x: Listing {
-    if is_under(tree, node, x) or is_to_the_right(tree, node, x) { is_ahead(tree, 2 * node, x) }
-  } by {
-    unfold is_to_the_right(tree, 2 * node, x)
-  }
-
-  prove every x: Listing {
-    if is_to_the_right(tree, node, x) { after(node) != 1 and is_ahead(tree, after(node), x) }
-  } by {
-    climbing_misses_nothing(tree, node, x)
-  }
-}
-
-proof fn climbing_misses_nothing(tree: [Listing], node: Int, x: Listing) {
-  require is_to_the_right(tree, node, x)
-  decreases node
-  claim after(node) != 1 and is_ahead(tree, after(node), x)
-
-  unfold after(node)
-  unfold is_to_the_right(tree, node, x)
-  unfold is_to_the_right(tree, node + 1, x)
-  if node % 2 == 1 { climbing_misses_nothing(tree, node / 2, x) }
 }
