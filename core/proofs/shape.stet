@@ -1,0 +1,91 @@
+part of shape
+
+pub proof fn one_step_down(tree: [Listing], offset: Int) {
+  require 0 <= offset < tree.size
+  claim every x: Listing {
+    is_below(tree, offset, x)
+      == (tree[offset] == x or is_left_in(tree, node_at(offset), offset + 1, x))
+  }
+}
+
+pub proof fn best_is_on_top(tree: [Listing], offset: Int) {
+  require is_tree(tree)
+  claim is_best_below(tree, offset)
+}
+
+pub proof fn a_nodes_last_is_its_worst(tree: [Listing], node: Int, offset: Int) {
+  last = first_of(node + 1) - 1
+
+  require is_tree(tree), node >= 1, first_of(node) <= offset <= last < tree.size
+  decreases last - offset
+
+  claim is_below(tree, offset, tree[last])
+  claim every x: Listing {
+    if is_below(tree, offset, x) {
+      standing(x) <= standing(tree[last]) or is_under(tree, node, x)
+    }
+  }
+
+  if offset < last { a_nodes_last_is_its_worst(tree, node, offset + 1) }
+}
+
+pub proof fn neighbors_are_bounds(tree: [Listing], node: Int) {
+  require is_tree(tree)
+  claim is_between_neighbors(tree, node)
+}
+
+pub proof fn first_nodes_are_powers_of_two(node: Int) {
+  require 0 <= node <= 1 << 60
+  decreases node
+  claim is_first_on_level(node) == node.is_power_of_two()
+
+  unfold is_first_on_level(node)
+  if node > 1 { first_nodes_are_powers_of_two(node / 2) }
+}
+
+proof fn is_below_the_root(tree: [Listing], offset: Int, x: Listing) {
+  require is_below(tree, offset, x)
+  decreases offset
+  claim is_below(tree, 0, x)
+
+  if offset > 0 {
+    above = if offset % node_size != 0 { offset - 1 } else { first_of(node_at(offset) / 2 + 1) - 1 }
+    is_below_the_root(tree, above, x)
+  }
+}
+
+pub proof fn trees_are_stretches(listings: [Listing], occupation: u32) {
+  start = start_of(listings, occupation)
+  tree = tree_of(listings, occupation)
+
+  require is_in_occupation_order(listings)
+
+  claim start + tree.size <= listings.size and tree == listings[start..start + tree.size]
+  claim every at, listing in listings {
+    (listing.occupation < occupation) == (at < start)
+      and (listing.occupation > occupation) == (at >= start + tree.size)
+  }
+}
+
+pub proof fn a_root_leads_to_its_occupation(listings: [Listing], occupation: u32) {
+  start = start_of(listings, occupation)
+  tree = tree_of(listings, occupation)
+
+  require is_arranged(listings)
+
+  claim every x: Listing {
+    if listings.has(x) and x.occupation == occupation { is_in_subtree(tree, 1, x) }
+  }
+
+  prove every at in start..start + tree.size { is_below(tree, 0, listings[at]) } by {
+    is_below_the_root(tree, at - start, listings[at])
+  }
+}
+
+pub proof fn trees_are_filters(listings: [Listing], occupation: u32) {
+  tree = tree_of(listings, occupation)
+
+  require is_in_occupation_order(listings)
+
+  claim tree == listings.filter(x => x.occupation == occupation)
+}
