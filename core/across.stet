@@ -130,11 +130,6 @@ proof fn sort_keys_keep_order(a: Listing, a_at: Int, b: Listing, b_at: Int) {
 
   fields_make_the_order(a)
   fields_make_the_order(b)
-
-  // Without these cases, the proof takes a long search.
-  if a.minutes == b.minutes {
-    cases number_of(a, :pay) < number_of(b, :pay), number_of(a, :pay) > number_of(b, :pay)
-  }
 }
 
 proof fn fields_make_the_order(x: Listing) {

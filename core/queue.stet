@@ -101,16 +101,10 @@ pub inline fn Queue.offer<T: Plain, room>(edit self, entry: Entry<T>) {
   }
 
   slot = @vacant
-  spec roomy = self
+  spec before = @keys.items()
   @vacant = slots.fill(edit @keys.items(), edit @values.items(), @width, @vacant, entry, @vacancies)
   @vacancies = proof_only(@vacancies[1..])
-  proof tournament.changing_a_player(
-    roomy.keys.items(),
-    @width,
-    @best,
-    @width + slot,
-    entry.key + slot,
-  )
+  proof tournament.changing_a_player(before, @width, @best, @width + slot, entry.key + slot)
   spec filled = @keys.items()
   @best = tournament.replay(edit @keys.items(), @width, @width + slot)
   proof slots.same_slots(
@@ -121,11 +115,6 @@ pub inline fn Queue.offer<T: Plain, room>(edit self, entry: Entry<T>) {
     @width,
     @vacancies,
   )
-
-  // Without this, the proof takes a long search for some sizes.
-  prove every other: Entry<T> {
-    if roomy.accounts_for(other) { @accounts_for(other) }
-  }
 }
 
 // A quicker way to offer many entries, which has to be followed by `play_all`.
@@ -135,14 +124,8 @@ pub inline fn Queue.load<T: Plain, room>(edit self, entry: Entry<T>) {
 
   if entry.key >= @horizon { return }
   if @vacant == @width { @make_room() }
-  spec roomy = self
   @vacant = slots.fill(edit @keys.items(), edit @values.items(), @width, @vacant, entry, @vacancies)
   @vacancies = proof_only(@vacancies[1..])
-
-  // Without this, the proof takes a long search for some sizes.
-  prove every other: Entry<T> {
-    if roomy.accounts_for(other) { @accounts_for(other) }
-  }
 }
 
 pub spec fn Queue.has_added<T: Plain, room>(self, before: Queue<T, room>, added: Entry<T>) -> Bool {
