@@ -113,11 +113,12 @@ pub fn Board.more_hours_for(
   claim never panics except [Reader.count]
 
   // The job that's named is on the board, counts toward the wage, and is brought into range.
+  // For a `most` that's far enough below zero, `extra` stops at the longest Duration.
   claim if result is some(more) {
     @listings.has(more.listing)
       and counts_toward(wage, occupations, least, more.listing)
       and more.extra >= 0s
-      and (most < 0s or more.listing.hours() <= most + more.extra)
+      and (most < -300_000_000h or more.listing.hours() <= most + more.extra)
   }
 
   // If any job counts, there's an answer, and fewer extra hours wouldn't reach that job.
