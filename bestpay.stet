@@ -152,4 +152,8 @@ pub spec fn counts_toward(
 }
 
 // Gives the list back, to be changed and arranged again.
-pub fn Board.into_listings(take self) -> List<Listing> { take @listings }
+pub fn Board.into_listings(take self) -> List<Listing> {
+  claim result == @listings
+
+  take @listings
+}
