@@ -45,9 +45,9 @@ Each occupation's stretch of the list is a complete binary tree, stored level by
 
 A search keeps its place in a fixed queue of 4,096 entries. That's 256 KB inside the iterator, so pass a search by `edit` and don't copy it. Most searches only touch the first 4 or 16 KB. While the queue has room, the search makes at most three reads for each listing in range that it passes, and reads a few nodes on each level of each tree. If the queue overflows, the answers are the same, but the search rereads listings to recover what it dropped. **To read hundreds of thousands of jobs with thousands of different hours or occupations, give the search more room.** Where the stack is small, give it less. Each entry takes 64 bytes.
 
-bench/busy.stet times a busy job board, with two million listings in 800 occupations. These are its times on one core.
+bench/busy.stet times a busy job board, with two million listings in 800 occupations. These are its times on one core. They were taken before the proofs were added, which cost about 3% here. Each rate's key now takes a 64-bit integer division, which is slower on some older processors.
 
-| | Before tuning | Now |
+| | Before tuning | After |
 |-|-|-|
 | Arranging, each time | 0.67 s | 0.11 s |
 | 300,000 seekers, who read 20 to 2,000 jobs and ask about more hours | 4.6 s | 1.1 s |
@@ -67,12 +67,24 @@ bench/main.stet measured these, with a million listings and a range of eight hou
 | More hours for a wage | 0.3 µs | 0.3 µs |
 
 ## What's proved
-- `Rate.compare` orders any two quotes, or a quote and an hourly wage, exactly as their hourly rates are ordered.
-- `Listing` accepts exactly the hours described above, and keeps what it was given.
-- Arranging, searching and asking for more hours never allocate.
-- A search returns only jobs within its hours.
-- The job that `more_hours_for` names pays the wage, has at least `least` hours, and fits once `extra` is added to a `most` that isn't negative.
+These hold for any listings and any query. The claims are in bestpay.stet, proved.stet and core/listing.stet, and the longer lemmas are in core/proofs/.
 
-That pay never rises is checked with `Rate.compare` at each step of a search, which would panic before it returned a job out of order. It's proved that no result gets past that check.
+- **Pay.** `Rate.compare` orders any two quotes, or a quote and an hourly wage, exactly as their hourly rates are ordered. So does the quicker key that arranging and searching use. `per_hour_rounded_down` is the pay for an hour, rounded down.
+- **Listings.** `Listing` accepts exactly the hours described above, and keeps what it was given.
+- **Arranging.** `Board` fails exactly when two listings of a job disagree, and names the lowest such job. Otherwise it has the listings that it was given, none lost, changed or repeated, with each occupation's in a tree. `into_listings` gives them back.
+- **Searching.** A search that's read to its end gives every job in its occupations and hours, and no other. It gives each job once. Pay never rises, and ties go by hours and then by job number. All that holds when its queue overflows too.
+- **More hours.** `more_hours_for` has an answer exactly when some job in the occupations pays the wage for at least `least` hours. It names the best paid of the shortest. Adding `extra` to `most` reaches that job, and adding less reaches none. (If `most` is millions of hours below zero, `extra` can stop short, at the longest Duration.)
+- **Memory.** Arranging, searching and asking for more hours never allocate, and a search's queue has at most `room` entries.
+- **Crashes.** None of those three panics, with the exceptions below.
 
-The rest is only tested, against a plain model (tests/model.tests) and against scans of two million listings (test/): that a search finds every job in its occupations and no other, that it gives each once, that no fewer hours would reach the wage, and that arranging loses no listing. Arranging and searching order rates by a quicker key, and it's only tested that the key agrees with `Rate.compare`, down to the closest rates (core/pay.stet says why it does). The limits on reads are tested too. Some indexes and sums are checked at run time.
+### Where the proofs stop
+- The proofs are about calls that return. That a call doesn't run forever is only tested.
+- A search is proved for rooms of 2, 100, 4,096 and 140,000. It's the same code for any other, but Stet proves each size separately.
+- When a queue overflows, it asks `sorted.select_nth` which entries to keep. That makes no claim about its answer, so the answer is checked each time, and a wrong one would panic.
+- Arranging recurses, and it isn't proved that the stack is deep enough. A count of reads would overflow after 2^63 of them.
+- The rule for a month or a year (NOTES.md) is restated in proved.stet as `pay_per_minute`, which the claims about pay take as their meaning.
+
+### What's only tested
+How much a query reads is only tested: on boards that are hard for it (tests/reads.tests, core/reach.tests), and on the two million listings of the busy board (test/reads.stet). There, reading every job from 18 to 26 hours takes about 2 reads for each job from 30 occupations, and 17 from all 800, which outgrows the default room. From 0 to 168 hours it takes 5 and 55. The times and the stack sizes above were only measured.
+
+The tests also compare the answers with a plain model (tests/model.tests), including on boards of the closest rates that there are, and with scans of two million listings (test/).

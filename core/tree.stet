@@ -6,6 +6,8 @@
 // - Nothing in a child ranks before anything in its parent, so the tree is a heap by pay.
 // - On each level, a node's whole subtree comes before the next node's in `is_left_of`. So any
 //   listings of a node's two neighbors bound the hours of all that's under it.
+//
+// shape.stet states these for the proofs, as far as the queries rely on them.
 import ./across
 import ./depth_first
 import ./key
