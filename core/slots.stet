@@ -238,6 +238,19 @@ pub fn keep_best<T: Plain>(edit keys: [Key], edit values: [T], width: Size, coun
     }
   }
 
+  // Each entry up to the worst was moved. Without this step, only the longer search finds a proof.
+  prove every origin in 0..width {
+    every entry: Entry<T> {
+      if is_in_slot(old keys, old values, width, entry, origin)
+          and entry.key + origin <= worst
+          and entry.key < after_all {
+        holds(keys, values, width, entry)
+      }
+    }
+  } by {
+    prove origins.has(origin)
+  }
+
   spec last = Entry { key: worst - spare_of(worst), value: (old values)[spare_of(worst)] }
   prove is_in_slot(old keys, old values, width, last, spare_of(worst))
   prove origins.has(spare_of(worst))
