@@ -78,3 +78,11 @@ test "an ordinary search that outgrows its room refills it only a few times" {
   while search.next() is not none { returned += 1 }
   expect returned == 2 * size and search.reads() < 19 * returned
 }
+
+test "an occupation that's requested twice is only read once" {
+  board = board_of(:scattered, 1h)
+  occupations: List<u32> = [0, 0]
+  var search = board.search(occupations, 18h, 26h), returned = 0
+  while search.next() is not none { returned += 1 }
+  expect returned > 1000 and search.reads() <= 3 * returned + 16 * levels * occupations.size
+}
