@@ -23,18 +23,19 @@ pub inline fn Buffer.items<T: Plain, size>(self) -> edit [T] {
 // Keeps the items, and adds blanks until there are at least this many.
 pub inline fn Buffer.grow_to<T: Plain, size>(edit self, count: Size, blank: T) {
   require count <= size
-  claim @items().size >= count and @has_kept(old self)
+  claim @items().size >= count and @has_grown_from(old self, blank)
 
   while @items().size < count { @enlarge(blank) }
 }
 
-pub spec fn Buffer.has_kept<T: Plain, size>(self, before: Buffer<T, size>) -> Bool {
-  before.items().size <= @items().size
-    and every at in 0..before.items().size { identical(@items()[at], before.items()[at]) }
+pub spec fn Buffer.has_grown_from<T: Plain, size>(self, before: Buffer<T, size>, blank: T) -> Bool {
+  before.items().size <= @items().size and every at in 0..@items().size {
+    identical(@items()[at], if at < before.items().size { before.items()[at] } else { blank })
+  }
 }
 
 fn Buffer.enlarge<T: Plain, size>(edit self, blank: T) {
-  claim @has_kept(old self)
+  claim @has_grown_from(old self, blank)
 
   match self {
     :small(_) => enlarge_from<T, size, size / 64>(edit self, blank)
@@ -46,7 +47,7 @@ fn Buffer.enlarge<T: Plain, size>(edit self, blank: T) {
 
 // Setting the items aside lets the next case be built in place, and not on the stack.
 fn enlarge_from<T: Plain, size, count>(edit buffer: Buffer<T, size>, blank: T) {
-  claim buffer.has_kept(old buffer)
+  claim buffer.has_grown_from(old buffer, blank)
 
   var kept = [blank; count]
   kept.copy_from(buffer.items())

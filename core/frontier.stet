@@ -8,6 +8,7 @@ import ./key { Key, before_all, key_of, standing }
 import ./listing { Listing }
 import ./queue { Queue }
 import ./reader { Reader, Tree, Window, batch_size }
+import ./seen { Seen }
 import ./shape { is_arranged, is_below, is_in_subtree, is_left_in, is_under, node_at, tree_of }
 import ./slots { Entry, select_nth_is_wrong }
 import ./tree { Node, node_size, offset_of }
@@ -235,17 +236,27 @@ pub fn Frontier.fill_queue<room>(edit self) {
 
   @waiting.clear()
   occupations = @occupations
-  var done = 0
+
+  // A tree that was queued twice would be read twice, all the way down.
+  var walked = Seen<room>(occupations.size), done = 0
   while done < occupations.size {
     // The queue leads to all that's to come from the occupations so far.
     invariant 0 <= done <= occupations.size and @is_filled_from(occupations[..done])
+    invariant every each: u32 {
+      if walked.holds(each) { occupations[..done].has(each) }
+    }
 
     batch = occupations[done..].first_items(batch_size)
     starts = @reader.starts_of(batch)
     for at, occupation in batch {
       invariant @is_filled_from(occupations[..done + at])
+      invariant every each: u32 {
+        if walked.holds(each) { occupations[..done + at].has(each) }
+      }
 
-      @fill_from(Tree { start: starts[at], occupation })
+      if walked.has(occupation) { continue }
+      has_listings = @fill_from(Tree { start: starts[at], occupation })
+      if has_listings { walked.add(occupation) }
     }
 
     done += batch.size
@@ -260,7 +271,8 @@ spec fn Frontier.is_filled_from<room>(self, occupations: [u32]) -> Bool {
   }
 }
 
-inline fn Frontier.fill_from<room>(edit self, tree: Tree) {
+// Returns whether the tree has any listings.
+inline fn Frontier.fill_from<room>(edit self, tree: Tree) -> Bool {
   proved require @waiting.is_loaded() and @has_sound_entries()
   proved require tree.is_in(@reader.listings) and @occupations.has(tree.occupation)
   claim @waiting.is_loaded() and @has_sound_entries()
@@ -306,7 +318,7 @@ inline fn Frontier.fill_from<room>(edit self, tree: Tree) {
       :finished | :goes_below => {}
     }
 
-    node = if progress is :goes_below { 2 * node } else { node_after(node) else return }
+    node = if progress is :goes_below { 2 * node } else { node_after(node) else return missing > 1 }
   }
 }
 
