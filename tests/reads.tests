@@ -106,3 +106,10 @@ test "however a request repeats its occupations, a repeat only costs the reads t
   while plain.next() is some(listing) { expect repeating.next() == listing }
   expect repeating.next() is none and repeating.reads() <= plain.reads() + allowance
 }
+
+test "a search that outgrows its room and finds nothing only looks for each tree twice" {
+  occupations = List.filled_by(2 * size, at => u32(at))
+  board = board_of(:scattered, 1h, occupations.size)
+  var search = board.search(occupations, 50h, 60h)
+  expect search.next() is none and search.reads() <= 2 * 20 * occupations.size
+}
