@@ -8,10 +8,15 @@ type Shape = scattered | rising | falling | flat | best_just_outside
 const size = 8000
 const levels = 13
 
-// The occupations are numbered from 0, and get equal shares of `2 * size` listings.
-fn board_of(shape: Shape, step: Duration, occupations: Int = 2) -> Board {
+// The occupations are numbered from 0, and get equal shares of the listings.
+fn board_of(
+  shape: Shape,
+  step: Duration,
+  occupations: Int = 2,
+  listings: Size = 2 * size,
+) -> Board {
   var rng = random.new(7)
-  Board(List.filled_by(2 * size, job => {
+  Board(List.filled_by(listings, job => {
     hours = rng.between(1, 44h / step) * step
     pay = match shape {
       :scattered => rng.below(10_000)
@@ -112,4 +117,19 @@ test "a search that outgrows its room and finds nothing only looks for each tree
   board = board_of(:scattered, 1h, occupations.size)
   var search = board.search(occupations, 50h, 60h)
   expect search.next() is none and search.reads() <= 2 * 20 * occupations.size
+}
+
+// The hours are whole, so a narrow range may have no jobs. Some ranges are backwards.
+test "however few jobs are in range, a first page walks each tree at most twice" (seed: u32) {
+  var rng = random.new(seed)
+  occupations = List.filled_by(rng.between(20, 400), at => u32(at))
+  board = board_of(rng.choice(Shape.all) else never, 1h, occupations.size, 2000)
+  least = rng.below(50 * 60) * 1m
+  var search = board.search_with_room<40>(occupations, least, least + rng.between(-60, 120) * 1m)
+  for _ in 0..10 { _ = search.next() }
+
+  // A walk finds the tree in 12 reads. On each level it reads a node at either end of the range,
+  // and the best of its children and their neighbors.
+  depth = board.listings.size.ceil_div(8 * occupations.size).bit_width()
+  expect search.reads() <= 2 * (12 + 2 * (8 + 4) * depth) * occupations.size
 }
