@@ -1,5 +1,5 @@
 // Moves through the nodes of a tree, stopping only at the listings that a search has to queue.
-import ./key { Key, after_all, key_of, key_step, spare, spare_of, standing }
+import ./key { Key, after_all, before_all, key_of, key_step, spare, spare_of, standing }
 import ./listing { Listing }
 import ./reader { Reader, Tree, Window }
 import ./shape { is_below, is_in_subtree, is_left_in, is_under, node_at, start_of, tree_of }
@@ -231,6 +231,15 @@ pub inline fn progress_in(
       listing = reader.at(tree, offset) else return :finished
       key = key_of(listing)
     }
+  }
+
+  // A refill walks every tree, so it only queues listings in the window. Otherwise it could fill
+  // the queue with others, and be needed again before any job was returned.
+  is_refill = passed != before_all
+  if is_refill and not window.has(listing) {
+    ahead = look_ahead(edit reader, window, tree, offset)
+    if ahead == end_of_node { return :goes_below }
+    (key, offset) = (ahead - spare_of(ahead), offset + spare_of(ahead))
   }
 
   proof reader.shows_its_tree(tree, offset)

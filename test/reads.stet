@@ -11,7 +11,7 @@ const limits: List<Limit> = [
   Limit { occupations: 30, least: 18h, most: 26h, first_page: 830, all: 450_000 },
   Limit { occupations: 30, least: 0h, most: 168h, first_page: 735, all: 4_800_000 },
   Limit { occupations: 800, least: 40h, most: 40h, first_page: 19_000, all: 865_000 },
-  Limit { occupations: 800, least: 18h, most: 26h, first_page: 18_900, all: 6_500_000 },
+  Limit { occupations: 800, least: 18h, most: 26h, first_page: 18_900, all: 5_600_000 },
   Limit { occupations: 800, least: 0h, most: 168h, first_page: 18_500, all: 92_000_000 },
 ]
 
