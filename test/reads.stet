@@ -21,9 +21,16 @@ fn main() {
   for limit in limits {
     var search = board.search(popularity.codes[..limit.occupations], limit.least, limit.most)
     for _ in 0..20 { _ = search.next() else panic("{limit} should fill a page") }
-    if search.reads() > limit.first_page { panic("a page took {search.reads()} reads: {limit}") }
+    if not is_near(search.reads(), limit.first_page) {
+      panic("a page took {search.reads()} reads: {limit}")
+    }
 
     while search.next() is not none {}
-    if search.reads() > limit.all { panic("all the jobs took {search.reads()} reads: {limit}") }
+    if not is_near(search.reads(), limit.all) {
+      panic("all the jobs took {search.reads()} reads: {limit}")
+    }
   }
 }
+
+// Far fewer means that some reads aren't being counted, or else that the limit should come down.
+fn is_near(reads: Int, limit: Int) -> Bool { limit * 9 / 10 <= reads <= limit }

@@ -34,6 +34,15 @@ fn board_of(
   }))
 }
 
+// The other tests set upper limits, which a count that missed some reads would meet.
+test "a listing is counted when it's read to find its tree, to be queued and to be returned" {
+  board = Board([Listing(1, 7, 20h, 10_00, :hour)])
+  occupations: List<u32> = [7]
+  var search = board.search(occupations, 18h, 26h)
+  expect search.reads() == 2
+  expect search.next()?.job == 1 and search.reads() == 3
+}
+
 // A listing in range is read for its key and again to be returned. The rest of the reads find the
 // trees, and pass over the listings just outside the range.
 test "until its room runs out, a search reads three listings for each job, and a few for each level" {
