@@ -1,4 +1,5 @@
 import bestpay { Board, ConflictingListings, Listing }
+import bytes
 import ./model
 
 test "each occupation gets a stretch of its own, with its best pay first" {
@@ -17,6 +18,12 @@ test "a board can be empty, and gives its list back for a change" {
   var listings = Board([]).into_listings()
   listings.push(Listing(1, 7, 10h, 15_00, :hour))
   expect Board(listings).into_listings() == listings
+}
+
+test "a board takes as much memory as a list with 16 bytes for each listing" {
+  listings = model.random_listings(1, each(0, 1, 500), 12)
+  packed = bytes.memory_size(List.filled(listings.size, [u8(0); 16])) else never
+  expect bytes.memory_size(Board(listings)) == packed
 }
 
 test "a job's listings have to agree on its hours and its rate" {
