@@ -11,6 +11,7 @@ import ./core/reach
 import ./core/reader { Reader, Window }
 import ./core/search
 import ./core/shape
+import ./core/slots { select_nth_is_wrong }
 import ./core/tree
 
 pub type Listing = listing.Listing
@@ -65,6 +66,7 @@ pub fn Board.search(
   most: Duration,
 ) -> Search<default_room> {
   claim never allocates
+  claim never panics except [Reader.count, select_nth_is_wrong]
   claim every x: Listing { result.is_to_come(x) == @offers(x, occupations, least, most) }
 
   @search_with_room<default_room>(occupations, least, most)
@@ -96,6 +98,8 @@ pub spec fn Board.offers(
     and least <= listing.hours() <= most
 }
 
+const longest_duration = (1 << 60) * 1us
+
 // Working `extra` more each week brings this listing into range.
 pub data MoreHours { extra: Duration, listing: Listing }
 
@@ -118,7 +122,7 @@ pub fn Board.more_hours_for(
     @listings.has(more.listing)
       and counts_toward(wage, occupations, least, more.listing)
       and more.extra >= 0s
-      and (most < -300_000_000h or more.listing.hours() <= most + more.extra)
+      and (more.listing.hours() <= most + more.extra or more.extra == longest_duration)
   }
 
   // If any job counts, there's an answer, and fewer extra hours wouldn't reach that job.
@@ -153,6 +157,7 @@ pub spec fn counts_toward(
 
 // Gives the list back, to be changed and arranged again.
 pub fn Board.into_listings(take self) -> List<Listing> {
+  claim never allocates
   claim result == @listings
 
   take @listings
