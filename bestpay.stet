@@ -115,6 +115,7 @@ pub fn Board.more_hours_for(
 ) -> MoreHours? {
   claim never allocates
   claim never panics except [Reader.count]
+  claim terminates
 
   // The job that's named is on the board, counts toward the wage, and is brought into range.
   // For a `most` that's far enough below zero, `extra` stops at the longest Duration.

@@ -98,6 +98,7 @@ inline fn improve(
   proof shape.a_root_leads_to_its_occupation(reader.listings, tree.occupation)
   var node: Node = 1
   loop {
+    decreases walk.steps_left(items, node)
     invariant is_improved(shortest, old shortest, reader.listings, tree, wage, least)
     invariant every x: Listing {
       if is_in_subtree(items, 1, x) {
@@ -106,6 +107,7 @@ inline fn improve(
     }
 
     proof walk.a_step_misses_nothing(items, node)
+    proof walk.a_step_leaves_fewer(items, node)
     goes_below = improve_at(edit shortest, edit reader, tree, node, wage, least)
     node = if goes_below { 2 * node } else { node_after(node) else return }
   }

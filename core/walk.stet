@@ -1,7 +1,7 @@
 // Walks a tree depth first, from the left. A node's number spells out the path to it, so this needs
 // no stack: a walk goes on to node `2 * node`, or else skips that subtree with `node_after`.
 import ./listing { Listing }
-import ./shape { is_in_subtree, is_under }
+import ./shape { first_of, is_in_subtree, is_under }
 import ./tree { Node }
 
 // Climbs out of every subtree that ends with this one, and steps to the right.
@@ -53,4 +53,39 @@ pub proof fn a_step_misses_nothing(tree: [Listing], node: Int) {
   claim every x: Listing {
     if is_to_the_right(tree, node, x) { after(node) != 1 and is_ahead(tree, after(node), x) }
   }
+}
+
+// The most nodes that a walk can meet from this one on, counting those that it finds missing.
+pub spec fn steps_left(tree: [Listing], node: Int) -> Int {
+  steps_in(tree, node) + steps_to_the_right(tree, node)
+}
+
+pub spec fn steps_in(tree: [Listing], node: Int) -> Int {
+  opaque
+
+  decreases max(tree.size - first_of(node), 0)
+  claim result >= 1
+
+  if node < 1 or first_of(node) >= tree.size { return 1 }
+  1 + steps_in(tree, 2 * node) + steps_in(tree, 2 * node + 1)
+}
+
+pub spec fn steps_to_the_right(tree: [Listing], node: Int) -> Int {
+  opaque
+
+  claim result >= 0
+
+  if node <= 1 { return 0 }
+  steps_to_the_right(tree, node / 2) + if node % 2 == 0 { steps_in(tree, node + 1) } else { 0 }
+}
+
+pub proof fn a_step_leaves_fewer(tree: [Listing], node: Int) {
+  require node >= 1
+  decreases node
+  claim if first_of(node) < tree.size { steps_left(tree, 2 * node) < steps_left(tree, node) }
+  claim if after(node) != 1 {
+    steps_left(tree, after(node)) == steps_to_the_right(tree, node)
+  }
+
+  if node > 1 { a_step_leaves_fewer(tree, node / 2) }
 }
