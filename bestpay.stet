@@ -67,6 +67,7 @@ pub fn Board.search(
 ) -> Search<default_room> {
   claim never allocates
   claim never panics except [Reader.count, select_nth_is_wrong]
+  claim terminates
   claim every x: Listing { result.is_to_come(x) == @offers(x, occupations, least, most) }
 
   @search_with_room<default_room>(occupations, least, most)

@@ -286,6 +286,7 @@ inline fn Frontier.fill_from<room>(edit self, tree: Tree) -> Bool {
   // Once a node is found missing, later ones aren't looked for.
   var missing = Int.max_value(), node: Node = 1
   loop {
+    decreases walk.steps_left(items, node)
     invariant @waiting.is_loaded()
       and @has_sound_entries()
       and shape.first_of(missing) >= items.size
@@ -301,6 +302,7 @@ inline fn Frontier.fill_from<room>(edit self, tree: Tree) -> Bool {
     }
 
     proof walk.a_step_misses_nothing(items, node)
+    proof walk.a_step_leaves_fewer(items, node)
     progress = if node < missing {
       cursor.progress_in(edit @reader, @window, tree, node, @passed)
     } else {
