@@ -1,0 +1,57 @@
+// It isn't proved that arranging ends, or that a search does. Their loops are likeliest to stall on
+// numbers that bunch up at one end of their range, or span many scales.
+import bestpay { Board, Listing, Period }
+import random { Rng }
+import ./model
+
+type Spread = even | lowest | highest | rare_outliers | every_scale | all_alike
+
+fn draw(edit rng: Rng, spread: Spread, top: Int) -> Int {
+  match spread {
+    :even => rng.between(0, top)
+    :lowest => rng.below(3)
+    :highest => top - rng.below(3)
+    :rare_outliers => if rng.below(50) == 0 { top >> rng.below(top.bit_width()) } else { 0 }
+    :every_scale => top >> rng.between(0, top.bit_width())
+    :all_alike => top / 2
+  }
+}
+
+fn lopsided_listings(edit rng: Rng, hours: Spread, pay: Spread, codes: Spread) -> List<Listing> {
+  (size, most_filings) = (rng.between(1, 300), rng.choice([1, 3, 100]) else never)
+  per = rng.choice([Period.hour, Period.day(7), Period.year]) else never
+  var listings = List<Listing>()
+  while listings.size < size {
+    job = u32(listings.size) *% 0x85eb_ca6b
+    minutes = max(draw(edit rng, hours, 168h / 1m), Int(per is not :hour))
+    amount = u32(draw(edit rng, pay, u32.max_value()))
+    for _ in 0..rng.between(1, most_filings) {
+      occupation = u32(draw(edit rng, codes, u32.max_value()))
+      listings.push(Listing(job, occupation, minutes * 1m, amount, per))
+    }
+  }
+
+  rng.shuffle(edit listings)
+  listings
+}
+
+test "a lopsided board agrees with the model" (
+  seed: u32,
+  hours: Spread,
+  pay: Spread,
+  codes: Spread,
+) {
+  var rng = random.new(seed)
+  listings = lopsided_listings(edit rng, hours, pay, codes)
+  board = Board(listings)
+  occupations = listings.first_items(rng.between(1, 60)).map(x => x.occupation)
+  (a, b) = (listings[0].hours(), listings[listings.size - 1].hours())
+  (least, most) = (min(a, b), max(a, b))
+  expected = model.search(listings, occupations, least, most)
+  expect board.search(occupations, least, most).map(x => x.job) == expected
+  expect board.search_with_room<2>(occupations, least, most).map(x => x.job) == expected
+
+  wanted = listings[listings.size / 2]
+  found = board.more_hours_for(wanted.rate(), occupations, least, most)
+  expect found?.listing.job == model.shortest_paying(listings, wanted, occupations, least)?.job
+}
