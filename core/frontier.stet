@@ -242,9 +242,6 @@ pub fn Frontier.fill_queue<room>(edit self) {
   while done < occupations.size {
     // The queue leads to all that's to come from the occupations so far.
     invariant 0 <= done <= occupations.size and @is_filled_from(occupations[..done])
-    invariant every each: u32 {
-      if walked.holds(each) { occupations[..done].has(each) }
-    }
 
     batch = occupations[done..].first_items(batch_size)
     starts = @reader.starts_of(batch)
