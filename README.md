@@ -34,7 +34,7 @@ demo/main.stet is a longer example. Build it with `stet build demo/main.stet -o 
 | Call | What it does |
 |-|-|
 | `Listing(job, occupation, hours, pay, per)` | Files a job under one occupation. `hours` is weekly, in whole minutes, up to 168h, and may be 0 only for hourly pay. `pay` is a u32 of the currency's smallest unit, for each `:hour`, `:day(days_per_week)`, `:week`, `:fortnight`, `:half_month`, `:month` or `:year`. |
-| `Board(listings)` | Takes the list and arranges it. It fails if two listings of one job differ in hours or hourly rate. |
+| `Board(listings)` | Takes the list and arranges it. It fails if two listings of one job differ in hours or hourly rate, and then doesn't give the list back. If you use your list after the call, even in a `catch`, Stet copies it, which doubles the memory. |
 | `board.search(occupations, least, most)` | Returns an iterator of the jobs in that range of hours, including both ends. Better pay comes first, then fewer hours, then the lower job number. Its `reads()` counts the listings read so far. |
 | `board.search_with_room<n>(…)` | The same, with a queue of another size (see below). |
 | `board.more_hours_for(wage, occupations, least, most)` | Returns how far `most` has to rise to reach the wage, and the job that it reaches. That's `0s` if the range has such a job already, and none if more hours wouldn't help. The wage is `Rate.hourly(amount)` or some listing's `rate()`. |
@@ -43,7 +43,9 @@ demo/main.stet is a longer example. Build it with `stet build demo/main.stet -o 
 ## How it works, and what it costs
 Each occupation's stretch of the list is a complete binary tree, stored level by level, with eight listings in each node. Nothing in a child pays more than anything in its parent, and each level's nodes are in order of hours. So a node's neighbors in the array bound the hours below it, and the tree needs no links or split keys (core/tree.stet). Arranging is a radix sort in place, on one core, with about 170 KB of stack.
 
-A search keeps its place in a fixed queue of 4,096 entries. That's 256 KB inside the iterator, so pass a search by `edit` and don't copy it. Most searches only touch the first 4 or 16 KB. While the queue has room, the search makes at most three reads for each listing in range that it passes, and reads a few nodes on each level of each tree. If the queue overflows, the answers are the same, but the search rereads listings to recover what it dropped. **To read hundreds of thousands of jobs with thousands of different hours or occupations, give the search more room.** Where the stack is small, give it less. Each entry takes 64 bytes.
+A search keeps its place in a fixed queue of 4,096 entries. That's 256 KB inside the iterator, so pass a search by `edit` and don't copy it. Most searches only touch the first 4 or 16 KB. Filling the queue takes another 64 KB of stack, for a table that spots an occupation that's requested twice. While the queue has room, the search makes at most three reads for each listing in range that it passes, and reads a few nodes on each level of each tree.
+
+If the queue overflows, the answers are the same, but the search walks all of its trees again to recover what it dropped, every few thousand jobs. So the time for a long export can grow as the square of its length. **To read hundreds of thousands of jobs with thousands of different hours or occupations, give the search more room.** Where the stack is small, give it less. Each entry takes 64 bytes, and 16 in that table. A queue uses no more than 131,072 entries.
 
 bench/busy.stet times a busy job board, with two million listings in 800 occupations. These are its times on one core. They were taken before the proofs were added, which cost about 3% here. Each rate's key now takes a 64-bit integer division, which is slower on some older processors.
 
@@ -73,18 +75,18 @@ These hold for any listings and any query. The claims are in bestpay.stet, prove
 - **Listings.** `Listing` accepts exactly the hours described above, and keeps what it was given.
 - **Arranging.** `Board` fails exactly when two listings of a job disagree, and names the lowest such job. Otherwise it has the listings that it was given, none lost, changed or repeated, with each occupation's in a tree. `into_listings` gives them back.
 - **Searching.** A search that's read to its end gives every job in its occupations and hours, and no other. It gives each job once. Pay never rises, and ties go by hours and then by job number. All that holds when its queue overflows too.
-- **More hours.** `more_hours_for` has an answer exactly when some job in the occupations pays the wage for at least `least` hours. It names the best paid of the shortest. Adding `extra` to `most` reaches that job, and adding less reaches none. (If `most` is millions of hours below zero, `extra` can stop short, at the longest Duration.)
-- **Memory.** Arranging, searching and asking for more hours never allocate, and a search's queue has at most `room` entries.
-- **Crashes.** None of those three panics, with the exceptions below.
+- **More hours.** `more_hours_for` has an answer exactly when some job in the occupations pays the wage for at least `least` hours. It names the best paid of the shortest. Adding `extra` to `most` reaches that job, and adding less reaches none. (If `most` is 36,000 years below zero, `extra` stops short, at the longest Duration.) It always returns.
+- **Memory.** Arranging, searching and asking for more hours never allocate, and nor does `into_listings`. A search's queue has at most `room` entries.
+- **Crashes.** Arranging, searching and asking for more hours never panic, with the exceptions below.
 
 ### Where the proofs stop
-- The proofs are about calls that return. That a call doesn't run forever is only tested.
+- The proofs are about calls that return. That's proved of `more_hours_for` and of starting a `search`. That arranging and a search's `next` don't run forever is only tested.
 - A search is proved for rooms of 2, 100, 4,096 and 140,000. It's the same code for any other, but Stet proves each size separately.
 - When a queue overflows, it asks `sorted.select_nth` which entries to keep. That makes no claim about its answer, so the answer is checked each time, and a wrong one would panic.
-- Arranging recurses, and it isn't proved that the stack is deep enough. A count of reads would overflow after 2^63 of them.
+- It isn't proved that the stack is large enough, either for arranging, which recurses, or for a search's room. `reads()` would panic after 2^56 reads, and a query after 2^63.
 - The rule for a month or a year (NOTES.md) is restated in proved.stet as `pay_per_minute`, which the claims about pay take as their meaning.
 
 ### What's only tested
-How much a query reads is only tested: on boards that are hard for it (tests/reads.tests, core/reach.tests), and on the two million listings of the busy board (test/reads.stet). There, reading every job from 18 to 26 hours takes about 2 reads for each job from 30 occupations, and 17 from all 800, which outgrows the default room. From 0 to 168 hours it takes 5 and 55. The times and the stack sizes above were only measured.
+How much a query reads is only tested: on boards that are hard for it (tests/reads.tests, core/reach.tests), and on the two million listings of the busy board (test/reads.stet). There, reading every job from 18 to 26 hours takes about 2 reads for each job from 30 occupations, and 15 from all 800, which outgrows the default room. From 0 to 168 hours it takes 5 and 55. That a board takes 16 bytes for each listing is tested too. The times and the stack sizes above were only measured.
 
-The tests also compare the answers with a plain model (tests/model.tests), including on boards of the closest rates that there are, and with scans of two million listings (test/).
+The tests also compare the answers with a plain model (tests/model.tests), including on lopsided boards and boards of the closest rates that there are, and with scans of two million listings (test/).

@@ -22,7 +22,8 @@ pub type WeeklyMinutes = pay.WeeklyMinutes
 pub type Rate = pay.Rate
 pub type Search<room> = search.Search<room>
 
-// A search sets aside 64 bytes for each place in its room, and only touches those that it needs.
+// A search sets aside 64 bytes for each place in its room, and 16 more while it fills them. It only
+// touches those that it needs.
 pub const default_room = 4096
 
 // The listings, and nothing else. They're in order of occupation, and each occupation's stretch of
