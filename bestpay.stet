@@ -32,7 +32,7 @@ pub type Board { pub readonly listings: List<Listing> }
   claim shape.is_arranged(@listings) and conflicts.are_none_in(@listings)
 
 // Two listings of this job differ in their hours or their hourly rate.
-pub data ConflictingListings { job: u32 }
+pub data ConflictingListings { job: u32, listings: List<Listing> }
 
 ConflictingListings is Shown {
   fn text(self) -> Text {
@@ -46,13 +46,15 @@ pub fn Board.new(take listings: List<Listing>) -> Board fails ConflictingListing
   claim never panics except ["deep recursion"]
   claim if succeeds { is_permutation(result.listings, listings) }
   claim succeeds == conflicts.are_none_in(listings)
-  claim if fails ConflictingListings { job } { conflicts.is_lowest(job, listings) }
+  claim if fails ConflictingListings { job, .. } { conflicts.is_lowest(job, listings) }
 
   var scratch = Scratch()
 
   // A search can drop a repeat without remembering what it has returned only because a job's
   // listings all rank alike, and so come up one after another.
-  if conflicts.lowest(edit listings, edit scratch) is some(job) { fail ConflictingListings { job } }
+  if conflicts.lowest(edit listings, edit scratch) is some(job) {
+    fail ConflictingListings { job, listings: [] }
+  }
 
   by_occupation.arrange(edit listings, edit scratch)
   Board { listings }

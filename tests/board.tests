@@ -34,7 +34,7 @@ test "a job's listings have to agree on its hours and its rate" {
     other,
   ]
 
-  expect Board(listings) fails ConflictingListings { job: 5 }
+  expect Board(listings) fails ConflictingListings { job: 5, .. }
 }
 
 test "a job's listings may quote one rate in different ways" {
