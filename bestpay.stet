@@ -46,7 +46,9 @@ pub fn Board.new(take listings: List<Listing>) -> Board fails ConflictingListing
   claim never panics except ["deep recursion"]
   claim if succeeds { is_permutation(result.listings, listings) }
   claim succeeds == conflicts.are_none_in(listings)
-  claim if fails ConflictingListings { job, .. } { conflicts.is_lowest(job, listings) }
+  claim if fails ConflictingListings { job, listings: returned } {
+    conflicts.is_lowest(job, listings) and is_permutation(returned, listings)
+  }
 
   var scratch = Scratch()
 
