@@ -1,7 +1,7 @@
 # Notes
 
 ## Open questions about the spec
-- **Should refused listings be given back?** `Board` drops the list when it finds a conflict. So a caller who adds a bad filing to a live board's listings loses them all, unless it keeps a copy at twice the memory. The alternatives are a failure that holds the list, or a call that looks for a conflict first.
+- **Is adding `..` to a pattern too much of a change for a caller that only wants a refusal's job?** The ticket asks that such a caller need no change. That holds if it reads `refusal.job`, prints the refusal or catches it by its type. But Stet makes a record pattern name every field, even a private one, so `ConflictingListings { job }` no longer compiles, and has to be `ConflictingListings { job, .. }`. The alternative is a second way to make a board, with a refusal of its own, while `Board(listings)` goes on dropping the list.
 
 ## Rules that must always hold
 1. I'm shown every job in my occupations that fits my hours, and no other.
@@ -9,7 +9,7 @@
 3. Pay is compared exactly as an hourly rate, however it was quoted.
 4. I never see a job twice, however many of my occupations it's filed under.
 5. The extra hours that I'm told of reach my hourly wage, and no fewer would.
-6. Arranging and searching take no memory beyond the records and a working space of fixed size on the stack, and lose none of the records.
+6. Arranging and searching take no memory beyond the records and a working space of fixed size on the stack, and lose none of the records. Whether my listings are accepted or refused, I can have every one of them back, and they never take twice their memory.
 7. A search with enough room reads few listings beyond those that it returns. One that outgrows its room may read listings again, but never grows its queue on the heap.
 
 ## Other rules

@@ -34,7 +34,7 @@ demo/main.stet is a longer example. Build it with `stet build demo/main.stet -o 
 | Call | What it does |
 |-|-|
 | `Listing(job, occupation, hours, pay, per)` | Files a job under one occupation. `hours` is weekly, in whole minutes, up to 168h, and may be 0 only for hourly pay. `pay` is a u32 of the currency's smallest unit, for each `:hour`, `:day(days_per_week)`, `:week`, `:fortnight`, `:half_month`, `:month` or `:year`. |
-| `Board(listings)` | Takes the list and arranges it. It fails if two listings of one job differ in hours or hourly rate, and then doesn't give the list back. If you use your list after the call, even in a `catch`, Stet copies it, which doubles the memory. |
+| `Board(listings)` | Takes the list and arranges it. If two listings of one job differ in hours or hourly rate, it fails with `ConflictingListings { job, listings }`, which gives the list back in no promised order. If you use your own list after the call, even in a `catch`, Stet copies it, which doubles the memory. |
 | `board.search(occupations, least, most)` | Returns an iterator of the jobs in that range of hours, including both ends. Better pay comes first, then fewer hours, then the lower job number. Its `reads()` counts the listings read so far. |
 | `board.search_with_room<n>(…)` | The same, with a queue of another size (see below). |
 | `board.more_hours_for(wage, occupations, least, most)` | Returns how far `most` has to rise to reach the wage, and the job that it reaches. That's `0s` if the range has such a job already, and none if more hours wouldn't help. The wage is `Rate.hourly(amount)` or some listing's `rate()`. |
@@ -73,10 +73,10 @@ These hold for any listings and any query. The claims are in bestpay.stet, prove
 
 - **Pay.** `Rate.compare` orders any two quotes, or a quote and an hourly wage, exactly as their hourly rates are ordered. So does the quicker key that arranging and searching use. `per_hour_rounded_down` is the pay for an hour, rounded down.
 - **Listings.** `Listing` accepts exactly the hours described above, and keeps what it was given.
-- **Arranging.** `Board` fails exactly when two listings of a job disagree, and names the lowest such job. Otherwise it has the listings that it was given, none lost, changed or repeated, with each occupation's in a tree. `into_listings` gives them back.
+- **Arranging.** `Board` fails exactly when two listings of a job disagree, and names the lowest such job. The board or the refusal has the listings that were given, none lost, changed or repeated. A board has each occupation's in a tree, and `into_listings` gives them back.
 - **Searching.** A search that's read to its end gives every job in its occupations and hours, and no other. It gives each job once. Pay never rises, and ties go by hours and then by job number. All that holds when its queue overflows too.
 - **More hours.** `more_hours_for` has an answer exactly when some job in the occupations pays the wage for at least `least` hours. It names the best paid of the shortest. Adding `extra` to `most` reaches that job, and adding less reaches none. (If `most` is 36,000 years below zero, `extra` stops short, at the longest Duration.) It always returns.
-- **Memory.** Arranging, searching and asking for more hours never allocate, and nor does `into_listings`. A search's queue has at most `room` entries.
+- **Memory.** Arranging, searching and asking for more hours never allocate, and nor does a refusal or `into_listings`. A search's queue has at most `room` entries.
 - **Crashes.** Arranging, searching and asking for more hours never panic, with the exceptions below.
 
 ### Where the proofs stop
@@ -87,6 +87,6 @@ These hold for any listings and any query. The claims are in bestpay.stet, prove
 - The rule for a month or a year (NOTES.md) is restated in proved.stet as `pay_per_minute`, which the claims about pay take as their meaning.
 
 ### What's only tested
-How much a query reads is only tested: on boards that are hard for it (tests/reads.tests, core/reach.tests), and on the two million listings of the busy board (test/reads.stet). There, reading every job from 18 to 26 hours takes about 2 reads for each job from 30 occupations, and 15 from all 800, which outgrows the default room. From 0 to 168 hours it takes 5 and 55. That a board takes 16 bytes for each listing is tested too. The times and the stack sizes above were only measured.
+How much a query reads is only tested: on boards that are hard for it (tests/reads.tests, core/reach.tests), and on the two million listings of the busy board (test/reads.stet). There, reading every job from 18 to 26 hours takes about 2 reads for each job from 30 occupations, and 15 from all 800, which outgrows the default room. From 0 to 168 hours it takes 5 and 55. That a board takes 16 bytes for each listing is tested too, and so is that recovering from a refusal adds under 2 MB to the peak memory of two million (test/refusal.stet). The times and the stack sizes above were only measured.
 
 The tests also compare the answers with a plain model (tests/model.tests), including on lopsided boards and boards of the closest rates that there are, and with scans of two million listings (test/).

@@ -31,7 +31,8 @@ pub const default_room = 4096
 pub type Board { pub readonly listings: List<Listing> }
   claim shape.is_arranged(@listings) and conflicts.are_none_in(@listings)
 
-// Two listings of this job differ in their hours or their hourly rate.
+// Two listings of this job differ in their hours or their hourly rate. `listings` is the list that
+// was refused, with all that it held, in no promised order.
 pub data ConflictingListings { job: u32, listings: List<Listing> }
 
 ConflictingListings is Shown {
@@ -55,7 +56,7 @@ pub fn Board.new(take listings: List<Listing>) -> Board fails ConflictingListing
   // A search can drop a repeat without remembering what it has returned only because a job's
   // listings all rank alike, and so come up one after another.
   if conflicts.lowest(edit listings, edit scratch) is some(job) {
-    fail ConflictingListings { job, listings: [] }
+    fail ConflictingListings { job, listings }
   }
 
   by_occupation.arrange(edit listings, edit scratch)
