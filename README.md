@@ -40,6 +40,40 @@ demo/main.stet is a longer example. Build it with `stet build demo/main.stet -o 
 | `board.more_hours_for(wage, occupations, least, most)` | Returns how far `most` has to rise to reach the wage, and the job that it reaches. That's `0s` if the range has such a job already, and none if more hours wouldn't help. The wage is `Rate.hourly(amount)` or some listing's `rate()`. |
 | `board.into_listings()` | Gives the list back. To add or remove a job, change it and make a new board. |
 
+## Recovering from a refusal
+Take the list from the refusal, remove the filing that's wrong, and make the board again. That all happens in the memory that the list already has. Each `take` makes it an error to use the old name again, where Stet would otherwise copy the list.
+
+```stet
+import jobs/bestpay { Board, Listing }
+
+fn main() {
+  var board = Board([
+    Listing(job: 10, occupation: 1, hours: 20h, pay: 31_00, per: :hour),
+    Listing(job: 11, occupation: 1, hours: 26h, pay: 44_616_00, per: :year),
+  ])
+
+  // Job 11 pays 33.00 an hour, so this disagrees.
+  filing = Listing(job: 11, occupation: 2, hours: 26h, pay: 34_00, per: :hour)
+  var listings = (take board).into_listings()
+  listings.push(filing)
+
+  board = Board(take listings) catch refusal {
+    // Prints that the listings of job 11 differ in their hours or hourly rate.
+    Console.print("{refusal}")
+    var returned = take refusal.listings
+    returned.retain(listing => listing != filing)
+    Board(take returned)
+  }
+
+  // Prints job 11 at 3300 cents, and then job 10 at 3100.
+  for listing in board.search([1, 2], 18h, 26h) {
+    Console.print("job {listing.job} at {listing.rate().per_hour_rounded_down()} cents an hour")
+  }
+}
+```
+
+A refusal names one job. If you've added several filings, the next board may be refused too, and gives the list back in the same way.
+
 ## How it works, and what it costs
 Each occupation's stretch of the list is a complete binary tree, stored level by level, with eight listings in each node. Nothing in a child pays more than anything in its parent, and each level's nodes are in order of hours. So a node's neighbors in the array bound the hours below it, and the tree needs no links or split keys (core/tree.stet). Arranging is a radix sort in place, on one core, with about 170 KB of stack.
 

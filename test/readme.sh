@@ -1,0 +1,27 @@
+#!/bin/sh
+# Runs each of README.md's examples as it's shown, in a program that has added the package.
+set -eu
+
+package=$PWD
+program=$(mktemp -d)
+trap 'rm -rf "$program"' EXIT
+cd "$program"
+cp "$package/package.stet" .
+stet add "$package" jobs/bestpay
+
+awk '
+  /^```stet/ { file = "example" ++count ".stet"; next }
+  /^```/ { file = "" }
+  file { print > file }
+' "$package/README.md"
+
+for example in example*.stet; do stet run "$example"; done > printed
+
+diff - printed <<END
+job 11 at 3300 cents an hour
+job 10 at 3100 cents an hour
+90 more minutes reach job 12
+the listings of job 11 differ in their hours or hourly rate
+job 11 at 3300 cents an hour
+job 10 at 3100 cents an hour
+END
