@@ -10,7 +10,7 @@
 4. I never see a job twice, however many of my occupations it's filed under.
 5. The extra hours that I'm told of reach my hourly wage, and no fewer would.
 6. Arranging and searching take no memory beyond the records and a working space of fixed size on the stack, and lose none of the records. Whether my listings are accepted or refused, I can have every one of them back, and they never take twice their memory.
-7. A search with enough room reads few listings beyond those that it returns. One that outgrows its room may read listings again, but never grows its queue on the heap.
+7. A search with enough room reads few listings beyond those that it returns, and the room that README.md tells me to give it is enough. One that outgrows its room may read listings again, but never grows its queue on the heap.
 
 ## Other rules
 - A year is 52 weeks, 26 fortnights, 24 half months or 12 months.

@@ -36,7 +36,7 @@ demo/main.stet is a longer example. Build it with `stet build demo/main.stet -o 
 | `Listing(job, occupation, hours, pay, per)` | Files a job under one occupation. `hours` is weekly, in whole minutes, up to 168h, and may be 0 only for hourly pay. `pay` is a u32 of the currency's smallest unit, for each `:hour`, `:day(days_per_week)`, `:week`, `:fortnight`, `:half_month`, `:month` or `:year`. |
 | `Board(listings)` | Takes the list and arranges it. If two listings of one job differ in hours or hourly rate, it fails with `ConflictingListings { job, listings }`, which gives the list back in no promised order. If you use your own list after the call, even in a `catch`, Stet copies it, which doubles the memory. |
 | `board.search(occupations, least, most)` | Returns an iterator of the jobs in that range of hours, including both ends. Better pay comes first, then fewer hours, then the lower job number. Its `reads()` counts the listings read so far. |
-| `board.search_with_room<n>(…)` | The same, with a queue of another size (see below). |
+| `board.search_with_room<n>(…)` | The same, with a queue of another size, for a long export (see below). |
 | `board.more_hours_for(wage, occupations, least, most)` | Returns how far `most` has to rise to reach the wage, and the job that it reaches. That's `0s` if the range has such a job already, and none if more hours wouldn't help. The wage is `Rate.hourly(amount)` or some listing's `rate()`. |
 | `board.into_listings()` | Gives the list back. To add or remove a job, change it and make a new board. |
 
@@ -74,12 +74,23 @@ fn main() {
 
 A refusal names one job. If you've added several filings, the next board may be refused too, and gives the list back in the same way.
 
+## Room for a long export
+A search never grows its queue, so tell it how much room to set aside. This much is enough:
+
+**room = jobs / 8 + 64 × occupations**
+
+`jobs` is the most that you'll read, and `occupations` is how many you ask for. If a job has several listings in those occupations, count it once for each, since the search reads them all. The room has to be a constant.
+
+For 350,000 jobs from 800 occupations, write `board.search_with_room<350_000 / 8 + 64 * 800>(occupations, 18h, 26h)`. From two million listings in equal occupations, that takes 2.4 reads a job, where the default room takes 44. The rule is generous, and a first page seldom needs more than the default.
+
+The largest room is 131,072, which takes 10 MB of stack, and a queue uses no more if it's given more. It covers a million jobs from up to 94 occupations, or 638,000 from 800, and nothing from more than 2,048. A larger export gets the same answers, but may read listings again.
+
 ## How it works, and what it costs
 Each occupation's stretch of the list is a complete binary tree, stored level by level, with eight listings in each node. Nothing in a child pays more than anything in its parent, and each level's nodes are in order of hours. So a node's neighbors in the array bound the hours below it, and the tree needs no links or split keys (core/tree.stet). Arranging is a radix sort in place, on one core, with about 170 KB of stack.
 
 A search keeps its place in a fixed queue of 4,096 entries. That's 256 KB inside the iterator, so pass a search by `edit` and don't copy it. Most searches only touch the first 4 or 16 KB. Filling the queue takes another 64 KB of stack, for a table that spots an occupation that's requested twice. While the queue has room, the search makes at most three reads for each listing in range that it passes, and reads a few nodes on each level of each tree.
 
-If the queue overflows, the answers are the same, but the search walks all of its trees again to recover what it dropped, every few thousand jobs. So the time for a long export can grow as the square of its length. **To read hundreds of thousands of jobs with thousands of different hours or occupations, give the search more room.** Where the stack is small, give it less. Each entry takes 64 bytes, and 16 in that table. A queue uses no more than 131,072 entries.
+If the queue overflows, the answers are the same, but the search walks all of its trees again to recover what it dropped, every few thousand jobs. So the time for a long export can grow as the square of its length. Where the stack is small, give a search less room. Each entry takes 64 bytes, and 16 in that table.
 
 bench/busy.stet times a busy job board, with two million listings in 800 occupations. These are its times on one core. They were taken before the proofs were added, which cost about 3% here. Each rate's key now takes a 64-bit integer division, which is slower on some older processors.
 
@@ -121,6 +132,6 @@ These hold for any listings and any query. The claims are in bestpay.stet, prove
 - The rule for a month or a year (NOTES.md) is restated in proved.stet as `pay_per_minute`, which the claims about pay take as their meaning.
 
 ### What's only tested
-How much a query reads is only tested: on boards that are hard for it (tests/reads.tests, core/reach.tests), and on the two million listings of the busy board (test/reads.stet). There, reading every job from 18 to 26 hours takes about 2 reads for each job from 30 occupations, and 15 from all 800, which outgrows the default room. From 0 to 168 hours it takes 5 and 55. That a board takes 16 bytes for each listing is tested too, and so is that recovering from a refusal adds under 2 MB to the peak memory of two million (test/refusal.stet). The times and the stack sizes above were only measured.
+How much a query reads is only tested: on boards that are hard for it (tests/reads.tests, core/reach.tests), and on the two million listings of the busy board (test/reads.stet). There, reading every job from 18 to 26 hours takes about 2 reads for each job from 30 occupations, and 15 from all 800, which outgrows the default room. From 0 to 168 hours it takes 5 and 55. The rule for a search's room is tested on the hard boards, and on two million listings up to what the largest room covers (test/export.stet). That a board takes 16 bytes for each listing is tested too, and so is that recovering from a refusal adds under 2 MB to the peak memory of two million (test/refusal.stet). The times and the stack sizes above were only measured.
 
-The tests also compare the answers with a plain model (tests/model.tests), including on lopsided boards and boards of the closest rates that there are, and with scans of two million listings (test/).
+The tests also compare the answers with a plain model (tests/model.tests), including on lopsided boards and boards of the closest rates that there are, and with scans of two million listings (test/). test/readme.sh runs the two programs on this page.

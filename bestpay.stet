@@ -80,6 +80,7 @@ pub fn Board.search(
 }
 
 // Gives the same jobs as `search`. With more room, a long search reads fewer listings twice.
+// README.md says how much is enough.
 pub fn Board.search_with_room<room>(
   self,
   occupations: [u32],

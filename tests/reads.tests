@@ -57,6 +57,31 @@ test "until its room runs out, a search reads three listings for each job, and a
   }
 }
 
+// README.md's rule, turned around to give the jobs that a room covers. A search that refilled its
+// queue would differ in its reads from one that has a place for every node of the board.
+test "with the room that the README gives it, a search never has to refill its queue" {
+  (count, filings) = each((1, 1), (3, 1), (3, 3), (7, 1))
+  var listings = List<Listing>()
+  for x in board_of(each(Shape.all), each(1m, 1h), count, 2 * size / filings).listings {
+    for other in 0..filings {
+      listings.push(Listing(x.job, u32((x.occupation + other) % count), x.hours(), x.pay, x.per))
+    }
+  }
+
+  board = Board(listings)
+  occupations = List.filled_by(count, at => u32(at))
+  depth = (board.listings.size / count / 8).bit_width()
+  jobs = (512 - 64 * count) * 8 / filings
+  for (least, most) in [(18h, 26h), (20h, 20h), (2h, 43h), (0h, 168h), (26h, 18h)] {
+    var search = board.search_with_room<512>(occupations, least, most)
+    var roomy = board.search_with_room<2 * size / 8 + 8>(occupations, least, most)
+    for returned in 1..=jobs {
+      expect search.next() == roomy.next() and search.reads() == roomy.reads()
+      expect search.reads() <= 3 * returned * filings + (14 + 22 * depth) * count
+    }
+  }
+}
+
 test "with whole hours, a search of the whole board reads under four listings for each job" {
   board = board_of(each(Shape.all), 1h)
   var search = board.search([0, 1], 0h, 168h), returned = 0
