@@ -9,8 +9,8 @@ import ./core/slots { select_nth_is_wrong }
 // that are worked in it.
 spec fn pay_per_minute(listing: Listing) -> (Int, Int) {
   pay = Int(listing.pay)
-  weekly = Int(listing.minutes)
-  match listing.per {
+  weekly = Int(listing.fewest_minutes())
+  match listing.per() {
     :hour => (pay, 60)
     :day(days) => (pay * days, weekly)
     :week => (pay, weekly)
@@ -130,7 +130,8 @@ spec fn may_follow(later: Listing, earlier: Listing) -> Bool {
 
   later.job != earlier.job
     and not pays_more(later, earlier)
-    and (pays_more(earlier, later) or (earlier.minutes, earlier.job) < (later.minutes, later.job))
+    and (pays_more(earlier, later)
+      or (earlier.fewest_minutes(), earlier.job) < (later.fewest_minutes(), later.job))
 }
 
 proof fn ranks_may_follow(later: Listing, earlier: Listing) {

@@ -89,7 +89,7 @@ fn sort_few(edit piece: [Listing]) {
 
     // The key is the minutes, the pay, the job and the position, so the pay spans both halves.
     pay = Int.max_value() - order_of(listing.rate())
-    keys.high[at] = (Int(listing.minutes) << 48) + (pay >> 15)
+    keys.high[at] = (Int(listing.fewest_minutes()) << 48) + (pay >> 15)
     keys.low[at] = ((pay & 0x7fff) << 48) + (Int(listing.job) << 16) + at
   }
 
@@ -118,7 +118,7 @@ fn sort_few(edit piece: [Listing]) {
 
 spec fn sort_key(listing: Listing, at: Int) -> Int {
   pay = Int.max_value() + number_of(listing, :pay)
-  (((Int(listing.minutes) << 48) + pay / 0x8000) << 64)
+  (((Int(listing.fewest_minutes()) << 48) + pay / 0x8000) << 64)
     + ((pay % 0x8000) << 48)
     + (Int(listing.job) << 16)
     + at
@@ -134,7 +134,7 @@ proof fn sort_keys_keep_order(a: Listing, a_at: Int, b: Listing, b_at: Int) {
 
 proof fn fields_make_the_order(x: Listing) {
   claim standing(x)
-    == ((number_of(x, :pay) - 1) << 64) + (Int(x.minutes) << 49) + (Int(x.job) << 17)
+    == ((number_of(x, :pay) - 1) << 64) + (Int(x.fewest_minutes()) << 49) + (Int(x.job) << 17)
 }
 
 proof fn sorted_pieces_join(listings: [Listing], start: Int, end: Int, field: Field) {

@@ -1,16 +1,18 @@
 import random
+import ./advert { Advert }
 import ./tree { is_left_of }
 
 fn expect_a_plain_sorts_order(given: [Listing]) {
   var listings = copy given, expected = copy given, scratch = Scratch()
   sort(edit listings, edit scratch)
   expected.sort_with(is_left_of)
-  expect listings.map(x => (x.minutes, x.job)) == expected.map(x => (x.minutes, x.job))
+  expect listings.map(x => (x.fewest_minutes(), x.job))
+    == expected.map(x => (x.fewest_minutes(), x.job))
   for at in 0..given.size { expect listings[at].rate().compare(expected[at].rate()) == 0 }
 }
 
-test "any listings are put in the order of a plain sort" (listings: List<Listing>) {
-  expect_a_plain_sorts_order(listings)
+test "any listings are put in the order of a plain sort" (adverts: List<Advert>) {
+  expect_a_plain_sorts_order(adverts.map(each => each.listing()))
 }
 
 test "so are listings that tie in their hours, their pay or their job" {

@@ -114,8 +114,8 @@ fn find_best(stretch: [Listing]) -> [Int; node_size] {
     rate = order_of(stretch[at].rate())
     if rate <= rates[node_size - 1] {
       // The rest with these hours pay no more.
-      minutes = stretch[at].minutes
-      end = end_of_run(stretch, at, each => each.minutes == minutes)
+      minutes = stretch[at].fewest_minutes()
+      end = end_of_run(stretch, at, each => each.fewest_minutes() == minutes)
       proof skipping_a_run(stretch, at, end, positions, rates)
       at = end
       continue

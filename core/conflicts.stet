@@ -164,5 +164,5 @@ spec fn is_found_at(table: [u16], piece: [Listing], listing: Listing, probe: Int
 inline fn agree(a: Listing, b: Listing) -> Bool {
   claim if a.job == b.job { result == not conflict(a, b) }
 
-  a.minutes == b.minutes and a.rate().compare(b.rate()) == 0
+  a.fewest_minutes() == b.fewest_minutes() and a.rate().compare(b.rate()) == 0
 }

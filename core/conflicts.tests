@@ -4,7 +4,8 @@ fn plain_lowest(listings: [Listing]) -> u32? {
   by_job = listings.sorted_by(x => x.job)
   for at in 1..by_job.size {
     (a, b) = (by_job[at - 1], by_job[at])
-    if a.job == b.job and (a.minutes != b.minutes or a.rate().compare(b.rate()) != 0) {
+    if a.job == b.job
+        and (a.fewest_minutes() != b.fewest_minutes() or a.rate().compare(b.rate()) != 0) {
       return a.job
     }
   }

@@ -175,8 +175,9 @@ pub inline fn children_in_reach(
   left_best = reader.at(tree, offset_of(left)) else return (none, none)
   proof shape.neighbors_are_bounds(items, left)
   proof shape.neighbors_are_bounds(items, right)
-  if left_best.minutes <= window.most and reader.at(tree, offset_of(right)) is some(right_best) {
-    if right_best.minutes >= window.least { return (left_best, right_best) }
+  if left_best.fewest_minutes() <= window.most
+      and reader.at(tree, offset_of(right)) is some(right_best) {
+    if right_best.fewest_minutes() >= window.least { return (left_best, right_best) }
     return (none, if reader.may_reach(window, tree, right, right_best) { right_best } else { none })
   }
 
@@ -214,8 +215,8 @@ pub inline fn progress_in(
     reader.prefetch_node(tree, 2 * node + 1)
     if reader.at(tree, offset + node_size - 1) is some(last) and key_of(last) <= passed {
       proof shape.a_nodes_last_is_its_worst(items, node, offset)
-      is_finished =
-        last.minutes == listing.minutes and has_passed_subtree(edit reader, tree, node, passed)
+      is_finished = last.fewest_minutes() == listing.fewest_minutes()
+        and has_passed_subtree(edit reader, tree, node, passed)
       return if is_finished { :finished } else { :goes_below }
     }
 
@@ -257,5 +258,5 @@ fn has_passed_subtree(edit reader: Reader, tree: Tree, node: Node, passed: Key) 
   right = reader.right_bound(tree, node) else return false
   key_of(right) <= passed
     and reader.left_bound(tree, node) is some(left)
-    and left.minutes == right.minutes
+    and left.fewest_minutes() == right.fewest_minutes()
 }

@@ -45,7 +45,8 @@ pub fn arrange(edit stretch: [Listing]) {
   claim is_permutation(stretch, old stretch) and is_depth_first(stretch)
 
   // If the hours are all the same, it's in order of rank, and that's such a tree already.
-  if stretch.is_empty() or stretch[0].minutes == stretch[stretch.size - 1].minutes {
+  if stretch.is_empty()
+      or stretch[0].fewest_minutes() == stretch[stretch.size - 1].fewest_minutes() {
     proof equal_hours_make_a_tree(stretch)
     return
   }

@@ -1,3 +1,4 @@
+import ./advert { Advert }
 import ./pay { Period, minutes_in_week }
 
 fn expect_keys_in_order_of_rank(a: Listing, b: Listing) {
@@ -6,7 +7,9 @@ fn expect_keys_in_order_of_rank(a: Listing, b: Listing) {
   expect key_of(a) < after_all and key_of(a) % (1 << spare_bits) == 0
 }
 
-test "keys are in order of rank" (a: Listing, b: Listing) { expect_keys_in_order_of_rank(a, b) }
+test "keys are in order of rank" (a: Advert, b: Advert) {
+  expect_keys_in_order_of_rank(a.listing(), b.listing())
+}
 
 const periods: List<(Period, Int)> = [
   (:day(7), 364),

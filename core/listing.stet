@@ -1,14 +1,25 @@
 // The packed record, and the order in which a search returns records.
-import ./pay { Period, Rate, WeeklyMinutes, minutes_in_week, quoted_rate, rates_are_in_one_order }
+import ./pay {
+  Period, PeriodCode, Rate, WeeklyMinutes, code_of, hour_code, minutes_in_week, period_count,
+  period_of, quoted_rate, rates_are_in_one_order,
+}
 
 // One job, filed under one occupation, in 16 bytes. A job with two occupations has two listings.
 pub type Listing {
   pub readonly job: u32,
   pub readonly occupation: u32,
   pub readonly pay: u32,
-  pub readonly minutes: WeeklyMinutes,
-  pub readonly per: Period,
-} where per is :hour or minutes > 0
+
+  // From the lowest bit up, this has the weekly minutes in 14 bits, and the period's code in 4.
+  terms: u32,
+} where are_sound_terms(terms)
+
+const period_unit = 1 << 14
+
+inline fn are_sound_terms(terms: u32) -> Bool {
+  (minutes, code) = (terms % period_unit, terms / period_unit)
+  minutes <= minutes_in_week and code < period_count and (code == hour_code or minutes > 0)
+}
 
 Listing is Equal
 
@@ -30,18 +41,25 @@ pub fn Listing.new(job: u32, occupation: u32, hours: Duration, pay: u32, per: Pe
   claim succeeds == (0s <= hours <= 168h and hours % 1m == 0s and (per is :hour or hours > 0s))
   claim if succeeds {
     result.hours() == hours
-      and (result.job, result.occupation, result.pay, result.per) == (job, occupation, pay, per)
+      and (result.job, result.occupation, result.pay, result.per()) == (job, occupation, pay, per)
   }
 
   if hours < 0s or hours > minutes_in_week * 1m { fail :outside_a_week }
   if hours % 1m != 0s { fail :not_whole_minutes }
   if hours == 0s and per is not :hour { fail :salary_without_hours }
-  Listing { job, occupation, pay, minutes: u16(hours / 1m), per }
+  Listing { job, occupation, pay, terms: u32(hours / 1m + Int(code_of(per)) * period_unit) }
 }
 
-pub fn Listing.hours(self) -> Duration { Int(@minutes) * 1m }
+pub fn Listing.hours(self) -> Duration { Int(@fewest_minutes()) * 1m }
 
-pub inline fn Listing.rate(self) -> Rate { quoted_rate(@pay, @per, @minutes) }
+pub inline fn Listing.fewest_minutes(self) -> WeeklyMinutes { u16(@terms % period_unit) }
+
+// The period that `pay` was quoted for.
+pub fn Listing.per(self) -> Period { period_of(@period_code()) }
+
+inline fn Listing.period_code(self) -> PeriodCode { u8(@terms / period_unit) }
+
+pub inline fn Listing.rate(self) -> Rate { quoted_rate(@pay, @period_code(), @fewest_minutes()) }
 
 // Among listings that are known to share an occupation, its last bit can serve as a mark. Marking a
 // listing twice restores it.
@@ -63,14 +81,14 @@ pub proof fn marking_twice_restores(listing: Listing) { claim marked(marked(list
 
 // Whether two listings could be filings of one job: they agree on its number, hours and rate.
 pub spec fn is_same_job(a: Listing, b: Listing) -> Bool {
-  a.job == b.job and a.minutes == b.minutes and a.rate().compare(b.rate()) == 0
+  a.job == b.job and a.fewest_minutes() == b.fewest_minutes() and a.rate().compare(b.rate()) == 0
 }
 
 // A listing's place in a list of results. All the filings of one job have the same rank.
 pub data Rank { rate: Rate, minutes: WeeklyMinutes, job: u32 }
 
 pub inline fn rank_of(listing: Listing) -> Rank {
-  Rank { rate: listing.rate(), minutes: listing.minutes, job: listing.job }
+  Rank { rate: listing.rate(), minutes: listing.fewest_minutes(), job: listing.job }
 }
 
 // Better pay comes first, then fewer hours, and then the lower job number.

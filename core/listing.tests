@@ -32,6 +32,12 @@ test "the highest and lowest rates can be compared" {
   expect rate(168h, 1, :year).compare(Rate.hourly(0)) > 0
 }
 
+test "a listing gives back its hours and its quote" (per: Period, pay: u32) {
+  hours = each(1m, 37.5h, 168h)
+  listing = Listing(1, 2, hours, pay, per)
+  expect (listing.hours(), listing.pay, listing.per()) == (hours, pay, per)
+}
+
 test "hours that no job could have are refused" {
   expect Listing(1, 1, each(-1m, 168h + 1m, 100_000h), 100, :hour) fails :outside_a_week
   expect Listing(1, 1, 20h + 1s, 100, :hour) fails :not_whole_minutes

@@ -10,6 +10,42 @@ pub type DaysPerWeek = u8 where 1 <= it <= 7
 // What one amount of pay buys. A day rate needs the number of days that are worked each week.
 pub type Period = hour | day(DaysPerWeek) | week | fortnight | half_month | month | year
 
+// A period in four bits. The code of a day rate is its number of days.
+pub type PeriodCode = u8 where it < period_count
+pub const period_count = 13
+pub const hour_code = 0
+
+pub fn code_of(per: Period) -> PeriodCode {
+  claim period_of(result) == per
+
+  match per {
+    :hour => hour_code
+    :day(days) => days
+    :week => 8
+    :fortnight => 9
+    :half_month => 10
+    :month => 11
+    :year => 12
+  }
+}
+
+pub fn period_of(code: PeriodCode) -> Period {
+  match code {
+    0 => :hour
+    1..=7 => :day(code)
+    8 => :week
+    9 => :fortnight
+    10 => :half_month
+    11 => :month
+    else => :year
+  }
+}
+
+// For each code, how many times a year the amount is paid. Hourly pay is for one hour a week.
+const periods_in_year: [u16; period_count] = [
+  52, 52, 104, 156, 208, 260, 312, 364, 52, 26, 24, 12, 1,
+]
+
 type YearlyPay = Int where 0 <= it < most_periods_in_year << 32
 
 // An hourly rate, kept as a year's pay for working some minutes each week. Nothing is divided, so
@@ -22,20 +58,13 @@ pub fn Rate.hourly(amount: u32) -> Rate {
 }
 
 // The rate of a job that pays this amount each period, for these minutes each week.
-pub inline fn quoted_rate(amount: u32, per: Period, minutes: WeeklyMinutes) -> Rate {
-  require per is :hour or minutes > 0
+pub inline fn quoted_rate(amount: u32, code: PeriodCode, minutes: WeeklyMinutes) -> Rate {
+  require code == hour_code or minutes > 0
 
-  // With only constants in its arms, the match is a lookup and not a branch.
-  days: Int = if per is :day(count) { count } else { 1 }
-  periods: Int = match per {
-    :hour | :day(_) | :week => weeks_in_year
-    :fortnight => 26
-    :half_month => 24
-    :month => 12
-    :year => 1
+  Rate {
+    yearly: Int(amount) * periods_in_year[code],
+    minutes: if code == hour_code { 60 } else { minutes },
   }
-
-  Rate { yearly: Int(amount) * days * periods, minutes: if per is :hour { 60 } else { minutes } }
 }
 
 // Positive if this rate is the higher one, negative if it's the lower, and 0 if they're equal.

@@ -21,7 +21,7 @@ pub spec fn number_of(listing: Listing, field: Field) -> Int {
   match field {
     :job => listing.job
     :occupation => listing.occupation
-    :hours => listing.minutes
+    :hours => listing.fewest_minutes()
     :pay => -fixed_point(listing.rate())
   }
 }
@@ -32,7 +32,7 @@ inline fn Field.of(self, listing: Listing) -> Number {
   match self {
     :job => listing.job
     :occupation => listing.occupation
-    :hours => listing.minutes
+    :hours => listing.fewest_minutes()
     :pay => -order_of(listing.rate())
   }
 }

@@ -48,7 +48,7 @@ pub fn shortest_paying(
 }
 
 pub spec fn counts(x: Listing, wage: Rate, least: Int) -> Bool {
-  x.minutes >= least and pays(x, wage)
+  x.fewest_minutes() >= least and pays(x, wage)
 }
 
 pub spec fn pays(x: Listing, wage: Rate) -> Bool {

@@ -22,13 +22,13 @@ pub data Window { least: Int, most: Int }
 
 pub fn Window.new(least: Duration, most: Duration) -> Window {
   claim every x: Listing { result.has(x) == (least <= x.hours() <= most) }
-  claim every x: Listing { (x.minutes >= result.least) == (x.hours() >= least) }
+  claim every x: Listing { (x.fewest_minutes() >= result.least) == (x.hours() >= least) }
 
   minute = 1m.micros()
   Window { least: least.micros().ceil_div(minute), most: most.micros().floor_div(minute) }
 }
 
-pub fn Window.has(self, listing: Listing) -> Bool { @least <= listing.minutes <= @most }
+pub fn Window.has(self, listing: Listing) -> Bool { @least <= listing.fewest_minutes() <= @most }
 
 pub fn Reader.new(listings: [Listing]) -> Reader {
   proved require is_arranged(listings)
@@ -149,10 +149,10 @@ pub inline fn Reader.may_reach(
     if is_in_subtree(@items(tree), node, x) and window.has(x) { result }
   }
 
-  if listing.minutes < window.least {
-    not (@right_bound(tree, node) is some(bound) and bound.minutes < window.least)
-  } else if listing.minutes > window.most {
-    not (@left_bound(tree, node) is some(bound) and bound.minutes > window.most)
+  if listing.fewest_minutes() < window.least {
+    not (@right_bound(tree, node) is some(bound) and bound.fewest_minutes() < window.least)
+  } else if listing.fewest_minutes() > window.most {
+    not (@left_bound(tree, node) is some(bound) and bound.fewest_minutes() > window.most)
   } else {
     true
   }

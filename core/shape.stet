@@ -69,7 +69,7 @@ pub spec fn is_first_on_level(node: Int) -> Bool {
 
 // A number that's lower for a listing that's further left: by hours, and then by rank.
 pub spec fn place_across(listing: Listing) -> Int {
-  (Int(listing.minutes) << 128) + standing(listing)
+  (Int(listing.fewest_minutes()) << 128) + standing(listing)
 }
 
 // The offset of a node's best listing.

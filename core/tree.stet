@@ -29,7 +29,11 @@ pub inline fn is_left_of(a: Listing, b: Listing) -> Bool {
   claim result == (shape.place_across(a) < shape.place_across(b))
 
   proof key.keys_are_in_order_of_rank(a, b)
-  if a.minutes != b.minutes { a.minutes < b.minutes } else { rank_of(a).is_before(rank_of(b)) }
+  if a.fewest_minutes() != b.fewest_minutes() {
+    a.fewest_minutes() < b.fewest_minutes()
+  } else {
+    rank_of(a).is_before(rank_of(b))
+  }
 }
 
 // Turns one occupation's listings, sorted by `is_left_of`, into a tree in n log n time.

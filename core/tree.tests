@@ -22,8 +22,8 @@ fn subtree(tree: [Listing], node: Int) -> List<Listing> {
 }
 
 // These listings are all paid by the hour, so the two orders can be stated without the code's.
-fn by_rank(x: Listing) -> (Int, u16, u32) { (-Int(x.pay), x.minutes, x.job) }
-fn by_hours(x: Listing) -> (u16, Int, u32) { (x.minutes, -Int(x.pay), x.job) }
+fn by_rank(x: Listing) -> (Int, u16, u32) { (-Int(x.pay), x.fewest_minutes(), x.job) }
+fn by_hours(x: Listing) -> (u16, Int, u32) { (x.fewest_minutes(), -Int(x.pay), x.job) }
 
 fn expect_a_tree_from(listings: [Listing]) {
   tree = tree_of(listings)

@@ -8,7 +8,7 @@ fn main() {
   popularity = Popularity()
   var ranked = feed.listings(2_000_000, popularity, 1)
   board = Board(ranked)
-  ranked.sort_by(x => (x.minutes, x.job))
+  ranked.sort_by(x => (x.fewest_minutes(), x.job))
   ranked.sort_with((a, b) => a.rate().compare(b.rate()) > 0)
 
   compare(board, ranked, popularity.codes, 18h, 26h)
@@ -37,7 +37,7 @@ fn compare(board: Board, ranked: [Listing], occupations: [u32], least: Duration,
 
   for cents in [u32(0), 12_00, 12_01, 30_00, 45_00, 60_00, 80_00] {
     wage = Rate.hourly(cents)
-    shortest = long_enough.filter(x => x.rate().compare(wage) >= 0).min_by(x => x.minutes)
+    shortest = long_enough.filter(x => x.rate().compare(wage) >= 0).min_by(x => x.fewest_minutes())
     if board.more_hours_for(wage, occupations, least, most)?.listing.job != shortest?.job {
       panic("the job that reaches {cents} from {least} differs from the scan's")
     }

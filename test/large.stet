@@ -11,7 +11,7 @@ fn main() {
   for (least, most) in [(18h, 26h), (1h, 1h), (59h, 168h)] {
     var expected =
       listings.filter(x => occupations.has(x.occupation) and least <= x.hours() <= most)
-    expected.sort_by(x => (x.minutes, x.job))
+    expected.sort_by(x => (x.fewest_minutes(), x.job))
     expected.sort_with(pays_more)
     expected.dedup_by(x => x.job)
     if board.search(occupations, least, most).map(x => x.job) != expected.map(x => x.job) {

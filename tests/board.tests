@@ -50,4 +50,6 @@ test "arranging keeps every listing as it was given" (seed: u32, size: u8) {
   expect counts.all((_, count) => count == 0)
 }
 
-fn describe(x: Listing) -> Text { "{x.job} {x.occupation} {x.minutes} {x.pay} {x.per}" }
+fn describe(x: Listing) -> Text {
+  "{x.job} {x.occupation} {x.fewest_minutes()} {x.pay} {x.per()}"
+}

@@ -5,8 +5,8 @@ import random
 // The pay for some stretch of time, and the minutes that are worked in it.
 fn pay_and_minutes(listing: Listing) -> (i128, i128) {
   pay = i128(listing.pay)
-  weekly = i128(listing.minutes)
-  match listing.per {
+  weekly = i128(listing.fewest_minutes())
+  match listing.per() {
     :hour => (pay, 60)
     :day(days) => (pay * i128(days), weekly)
     :week => (pay, weekly)
@@ -31,7 +31,7 @@ pub fn search(
   most: Duration,
 ) -> List<u32> {
   var found = listings.filter(x => occupations.has(x.occupation) and least <= x.hours() <= most)
-  found.sort_by(x => (x.minutes, x.job))
+  found.sort_by(x => (x.fewest_minutes(), x.job))
   found.sort_with(pays_more)
 
   var seen = Set<u32>()
@@ -51,7 +51,7 @@ pub fn shortest_paying(
   )
   found.sort_by(x => x.job)
   found.sort_with(pays_more)
-  found.sort_by(x => x.minutes)
+  found.sort_by(x => x.fewest_minutes())
   found.first()
 }
 
@@ -99,7 +99,7 @@ pub fn closest_pairs(seed: Int, pairs: Int) -> List<Listing> {
     (worse_pay, better_pay) = closest_pay(worse, better, rng.between(most_pay / 2, most_pay))
     if not (0 <= worse_pay <= most_pay and 0 <= better_pay <= most_pay) { continue }
     for (like, pay) in [(worse, worse_pay), (better, better_pay)] {
-      listings.push(Listing(u32(listings.size), 0, like.hours(), u32(pay), like.per))
+      listings.push(Listing(u32(listings.size), 0, like.hours(), u32(pay), like.per()))
     }
   }
 

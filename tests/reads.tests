@@ -64,7 +64,7 @@ test "with the room that the README gives it, a search never has to refill its q
   var listings = List<Listing>()
   for x in board_of(each(Shape.all), each(1m, 1h), count, 2 * size / filings).listings {
     for other in 0..filings {
-      listings.push(Listing(x.job, u32((x.occupation + other) % count), x.hours(), x.pay, x.per))
+      listings.push(Listing(x.job, u32((x.occupation + other) % count), x.hours(), x.pay, x.per()))
     }
   }
 

@@ -1,4 +1,5 @@
 import bestpay { Board, Listing }
+import ../core/advert { Advert }
 import ./model
 
 const nurse: u32 = 1
@@ -94,9 +95,9 @@ test "every range of a small board agrees with the model" {
   expect_the_models_jobs(listings, [0, 2], each(0..10) * 1h, each(0..10) * 1h)
 }
 
-test "any pay and any hours agree with the model" (drawn: List<Listing>, least: u16, most: u16) {
+test "any pay and any hours agree with the model" (drawn: List<Advert>, least: u16, most: u16) {
   listings = List.filled_by(drawn.size, i => {
-    Listing(u32(i), drawn[i].occupation % 2, drawn[i].hours(), drawn[i].pay, drawn[i].per)
+    Advert { ..drawn[i], job: u32(i), occupation: drawn[i].occupation % 2 }.listing()
   })
 
   expect_the_models_jobs(listings, [0, 1], Int(least) * 1m, Int(most) * 1m)

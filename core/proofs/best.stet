@@ -69,11 +69,11 @@ proof fn skipping_a_run(stretch: [Listing], at: Int, end: Int, positions: [Int],
     are_best_so_far(stretch, at, positions, rates),
     at < end <= stretch.size
   require pay_at(stretch, at) <= rates[node_size - 1],
-    stretch[end - 1].minutes == stretch[at].minutes
+    stretch[end - 1].fewest_minutes() == stretch[at].fewest_minutes()
   claim are_best_so_far(stretch, end, positions, rates)
 
   prove every later in at..end { pay_at(stretch, later) <= pay_at(stretch, at) } by {
-    prove stretch[later].minutes == stretch[at].minutes
+    prove stretch[later].fewest_minutes() == stretch[at].fewest_minutes()
   }
 }
 

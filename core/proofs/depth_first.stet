@@ -7,7 +7,8 @@ proof fn halves_are_sorted(stretch: [Listing], middle: Int) {
 }
 
 proof fn equal_hours_make_a_tree(stretch: [Listing]) {
-  require is_sorted(stretch), every x in stretch { x.minutes == stretch[0].minutes }
+  require is_sorted(stretch),
+    every x in stretch { x.fewest_minutes() == stretch[0].fewest_minutes() }
   decreases stretch.size
   claim is_depth_first(stretch)
 
