@@ -6,10 +6,10 @@ import ./core/reader { Reader }
 import ./core/slots { select_nth_is_wrong }
 
 // A listing's pay for one minute, as a fraction: the pay for some stretch of time, over the minutes
-// that are worked in it.
+// that are worked in it at the job's most hours.
 spec fn pay_per_minute(listing: Listing) -> (Int, Int) {
   pay = Int(listing.pay)
-  weekly = Int(listing.fewest_minutes())
+  weekly = Int(listing.most_minutes())
   match listing.per() {
     :hour => (pay, 60)
     :day(days) => (pay * days, weekly)

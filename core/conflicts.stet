@@ -1,4 +1,4 @@
-// Finds a job whose listings disagree on its hours or its hourly rate.
+// Finds a job whose listings disagree on either end of its hours, or on its hourly rate.
 import ./key
 import ./listing { Listing, is_same_job }
 import ./radix { Scratch, all_come_before }
@@ -164,5 +164,7 @@ spec fn is_found_at(table: [u16], piece: [Listing], listing: Listing, probe: Int
 inline fn agree(a: Listing, b: Listing) -> Bool {
   claim if a.job == b.job { result == not conflict(a, b) }
 
-  a.fewest_minutes() == b.fewest_minutes() and a.rate().compare(b.rate()) == 0
+  a.fewest_minutes() == b.fewest_minutes()
+    and a.most_minutes() == b.most_minutes()
+    and a.rate().compare(b.rate()) == 0
 }

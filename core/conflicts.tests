@@ -30,6 +30,16 @@ test "the lowest job in conflict is named, whether jobs are one, dense or far ap
   expect lowest(edit listings, edit scratch) == expected and (expected is none) == (conflicts == 0)
 }
 
+test "listings that differ only in one end are in conflict, whether they're sorted or hashed" {
+  size = each(9, 500)
+  (fewest, most) = each((16h, 24h), (16h, 25h), (15h, 24h), (16h, 16h), (24h, 24h))
+  var listings = List.filled_by(size, at => Listing.flexible(u32(at), 0, 16h, 24h, 10, :hour))
+  listings.push(Listing.flexible(7, 1, fewest, most, 10, :hour))
+  var scratch = Scratch()
+  expect lowest(edit listings, edit scratch)
+    == if (fewest, most) == (16h, 24h) { none } else { some(u32(7)) }
+}
+
 test "jobs that all hash alike are left to the sort, which still finds a conflict" {
   // Multiplying by this undoes the hash.
   var listings = List.filled_by(500, at => Listing(u32(at) *% 0xe8b_2f51, 0, 20h, 10, :hour))

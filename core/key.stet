@@ -1,5 +1,5 @@
 // A rank as one number, for the loops that compare the same listing many times.
-import ./listing { Listing, is_same_job, rank_of }
+import ./listing { Listing, rank_alike, rank_of }
 import ./pay { fixed_point, fixed_point_is_exact, order_of }
 
 // A lower key ranks first. The upper half is the rate, and the lower has the minutes and the job.
@@ -28,7 +28,7 @@ pub spec fn standing(listing: Listing) -> Int {
 
 pub proof fn keys_are_in_order_of_rank(a: Listing, b: Listing) {
   claim (standing(a) < standing(b)) == rank_of(a).is_before(rank_of(b))
-  claim (standing(a) == standing(b)) == is_same_job(a, b)
+  claim (standing(a) == standing(b)) == rank_alike(a, b)
 
   fixed_point_is_exact(a.rate(), b.rate())
 }

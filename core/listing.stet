@@ -10,20 +10,22 @@ pub type Listing {
   pub readonly occupation: u32,
   pub readonly pay: u32,
 
-  // From the lowest bit up, this has the weekly minutes in 14 bits, and the period's code in 4.
+  // From the lowest bit up, this has the fewest weekly minutes in 14 bits, the period's code in 4,
+  // and in the other 14 how many more minutes the job allows.
   terms: u32,
 } where are_sound_terms(terms)
 
 const period_unit = 1 << 14
+const leeway_unit = 1 << 18
 
 inline fn are_sound_terms(terms: u32) -> Bool {
-  (minutes, code) = (terms % period_unit, terms / period_unit)
-  minutes <= minutes_in_week and code < period_count and (code == hour_code or minutes > 0)
+  (most, code) = (terms % period_unit + terms / leeway_unit, terms % leeway_unit / period_unit)
+  most <= minutes_in_week and code < period_count and (code == hour_code or most > 0)
 }
 
 Listing is Equal
 
-pub type HoursError = outside_a_week | not_whole_minutes | salary_without_hours
+pub type HoursError = outside_a_week | not_whole_minutes | salary_without_hours | fewest_above_most
 
 HoursError is Shown {
   fn text(self) -> Text {
@@ -31,6 +33,7 @@ HoursError is Shown {
       :outside_a_week => "weekly hours have to be from 0 to 168"
       :not_whole_minutes => "weekly hours have to be a whole number of minutes"
       :salary_without_hours => "a job with no weekly hours has to be paid by the hour"
+      :fewest_above_most => "a job's fewest weekly hours can't be above its most"
     }
   }
 }
@@ -40,26 +43,65 @@ pub fn Listing.new(job: u32, occupation: u32, hours: Duration, pay: u32, per: Pe
     fails HoursError {
   claim succeeds == (0s <= hours <= 168h and hours % 1m == 0s and (per is :hour or hours > 0s))
   claim if succeeds {
-    result.hours() == hours
+    (result.hours(), result.fewest_hours(), result.most_hours()) == (hours, hours, hours)
       and (result.job, result.occupation, result.pay, result.per()) == (job, occupation, pay, per)
   }
 
-  if hours < 0s or hours > minutes_in_week * 1m { fail :outside_a_week }
-  if hours % 1m != 0s { fail :not_whole_minutes }
-  if hours == 0s and per is not :hour { fail :salary_without_hours }
-  Listing { job, occupation, pay, terms: u32(hours / 1m + Int(code_of(per)) * period_unit) }
+  Listing.flexible(job, occupation, hours, hours, pay, per)
 }
 
-pub fn Listing.hours(self) -> Duration { Int(@fewest_minutes()) * 1m }
+// A job for any weekly hours from `fewest` to `most`. Pay that isn't by the hour is for the most.
+pub fn Listing.flexible(
+  job: u32,
+  occupation: u32,
+  fewest: Duration,
+  most: Duration,
+  pay: u32,
+  per: Period,
+) -> Listing fails HoursError {
+  claim succeeds
+    == (0s <= fewest <= most <= 168h
+      and fewest % 1m == 0s
+      and most % 1m == 0s
+      and (per is :hour or most > 0s))
+  claim if succeeds {
+    (result.fewest_hours(), result.most_hours()) == (fewest, most)
+      and (result.job, result.occupation, result.pay, result.per()) == (job, occupation, pay, per)
+  }
+
+  if min(fewest, most) < 0s or max(fewest, most) > minutes_in_week * 1m { fail :outside_a_week }
+  if fewest % 1m != 0s or most % 1m != 0s { fail :not_whole_minutes }
+  if fewest > most { fail :fewest_above_most }
+  if most == 0s and per is not :hour { fail :salary_without_hours }
+  (minutes, leeway) = (fewest / 1m, most / 1m - fewest / 1m)
+  terms = u32(minutes + Int(code_of(per)) * period_unit + leeway * leeway_unit)
+  Listing { job, occupation, pay, terms }
+}
+
+// The hours that jobs are ordered by, which for a flexible job are its fewest.
+pub fn Listing.hours(self) -> Duration { @fewest_hours() }
+
+pub fn Listing.fewest_hours(self) -> Duration { Int(@fewest_minutes()) * 1m }
+pub fn Listing.most_hours(self) -> Duration { Int(@most_minutes()) * 1m }
 
 pub inline fn Listing.fewest_minutes(self) -> WeeklyMinutes { u16(@terms % period_unit) }
+
+pub inline fn Listing.most_minutes(self) -> WeeklyMinutes {
+  u16(@terms % period_unit + @terms / leeway_unit)
+}
+
+pub inline fn Listing.is_flexible(self) -> Bool {
+  claim result == (@fewest_minutes() != @most_minutes())
+
+  @terms >= leeway_unit
+}
 
 // The period that `pay` was quoted for.
 pub fn Listing.per(self) -> Period { period_of(@period_code()) }
 
-inline fn Listing.period_code(self) -> PeriodCode { u8(@terms / period_unit) }
+inline fn Listing.period_code(self) -> PeriodCode { u8(@terms % leeway_unit / period_unit) }
 
-pub inline fn Listing.rate(self) -> Rate { quoted_rate(@pay, @period_code(), @fewest_minutes()) }
+pub inline fn Listing.rate(self) -> Rate { quoted_rate(@pay, @period_code(), @most_minutes()) }
 
 // Among listings that are known to share an occupation, its last bit can serve as a mark. Marking a
 // listing twice restores it.
@@ -79,8 +121,13 @@ pub spec fn marked(listing: Listing) -> Listing {
 
 pub proof fn marking_twice_restores(listing: Listing) { claim marked(marked(listing)) == listing }
 
-// Whether two listings could be filings of one job: they agree on its number, hours and rate.
+// Whether two listings could be filings of one job: they agree on its number, its rate and both
+// ends of its hours.
 pub spec fn is_same_job(a: Listing, b: Listing) -> Bool {
+  rank_alike(a, b) and a.most_minutes() == b.most_minutes()
+}
+
+pub spec fn rank_alike(a: Listing, b: Listing) -> Bool {
   a.job == b.job and a.fewest_minutes() == b.fewest_minutes() and a.rate().compare(b.rate()) == 0
 }
 
@@ -91,7 +138,7 @@ pub inline fn rank_of(listing: Listing) -> Rank {
   Rank { rate: listing.rate(), minutes: listing.fewest_minutes(), job: listing.job }
 }
 
-// Better pay comes first, then fewer hours, and then the lower job number.
+// Better pay comes first, then the lower of the fewest hours, and then the lower job number.
 pub inline fn Rank.is_before(self, other: Rank) -> Bool {
   // `compare` gives a whole number, so adding 0 or 1 only decides a tie, and needs no branch.
   wins_tie = @tie_break() < other.tie_break()

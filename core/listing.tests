@@ -44,6 +44,40 @@ test "hours that no job could have are refused" {
   expect Listing(1, 1, 0h, 100, :week) fails :salary_without_hours
 }
 
+test "a flexible listing gives back both ends and its quote" (per: Period, pay: u32) {
+  (fewest, most) = each((0h, 1m), (16h, 24h), (0h, 168h), (168h - 1m, 168h))
+  listing = Listing.flexible(1, 2, fewest, most, pay, per)
+  expect (listing.fewest_hours(), listing.most_hours()) == (fewest, most)
+  expect (listing.pay, listing.per()) == (pay, per)
+  expect listing.is_flexible() and listing.hours() == fewest
+  expect listing.rate().compare(rate(most, pay, per)) == 0
+}
+
+test "with equal ends, it's a fixed listing" {
+  listing = Listing.flexible(1, 2, 20h, 20h, 600_00, :week)
+  expect listing == Listing(1, 2, 20h, 600_00, :week) and not listing.is_flexible()
+}
+
+test "a range that no job could have is refused" {
+  expect Listing.flexible(1, 1, 24h, 16h, 100, :hour) fails :fewest_above_most
+  expect Listing.flexible(1, 1, 1m, 0h, 100, :week) fails :fewest_above_most
+  expect Listing.flexible(1, 1, 16h, 168h + 1m, 100, :hour) fails :outside_a_week
+  expect Listing.flexible(1, 1, -1m, 16h, 100, :hour) fails :outside_a_week
+  expect Listing.flexible(1, 1, 16h, 24h + 30s, 100, :hour) fails :not_whole_minutes
+  expect Listing.flexible(1, 1, 16h + 30s, 24h, 100, :hour) fails :not_whole_minutes
+  expect Listing.flexible(1, 1, 0h, 0h, 600_00, :week) fails :salary_without_hours
+  expect "{HoursError.fewest_above_most}" == "a job's fewest weekly hours can't be above its most"
+}
+
+test "the fewest hours may be 0 for any pay, and the most for hourly pay" {
+  listing = each(
+    Listing.flexible(1, 1, 0h, 0h, 20_00, :hour),
+    Listing.flexible(1, 1, 0h, 30h, 600_00, :week),
+  )
+
+  expect listing.rate().compare(Rate.hourly(20_00)) == 0
+}
+
 test "better pay ranks first, then fewer hours, then the lower job number" {
   ranks = [
     rank_of(Listing(9, 1, 30h, 25_00, :hour)),

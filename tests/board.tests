@@ -51,5 +51,5 @@ test "arranging keeps every listing as it was given" (seed: u32, size: u8) {
 }
 
 fn describe(x: Listing) -> Text {
-  "{x.job} {x.occupation} {x.fewest_minutes()} {x.pay} {x.per()}"
+  "{x.job} {x.occupation} {x.fewest_minutes()} {x.most_minutes()} {x.pay} {x.per()}"
 }

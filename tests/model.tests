@@ -2,10 +2,10 @@
 import bestpay { Listing, Period }
 import random
 
-// The pay for some stretch of time, and the minutes that are worked in it.
+// The pay for some stretch of time, and the minutes that are worked in it at the job's most hours.
 fn pay_and_minutes(listing: Listing) -> (i128, i128) {
   pay = i128(listing.pay)
-  weekly = i128(listing.fewest_minutes())
+  weekly = i128(listing.most_hours() / 1m)
   match listing.per() {
     :hour => (pay, 60)
     :day(days) => (pay * i128(days), weekly)
