@@ -27,7 +27,7 @@ pub type Search<room> = search.Search<room>
 pub const default_room = 4096
 
 // The listings, and nothing else. They're in order of occupation, and each occupation's stretch of
-// them is a priority search tree.
+// them is a priority search tree of its flexible listings, and then another of its fixed ones.
 pub type Board { pub readonly listings: List<Listing> }
   claim shape.is_arranged(@listings) and conflicts.are_none_in(@listings)
 

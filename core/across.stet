@@ -27,7 +27,7 @@ spec fn is_next_field(listings: [Listing], field: Field) -> Bool {
     :hours => true
     :pay => are_alike(listings, :hours)
     :job => are_alike(listings, :hours) and are_alike(listings, :pay)
-    :occupation => false
+    :group => false
   }
 }
 

@@ -1,6 +1,6 @@
 // Moves through the nodes of a tree, stopping only at the listings that a search has to queue.
 import ./key { Key, after_all, before_all, key_of, key_step, spare, spare_of, standing }
-import ./listing { Listing }
+import ./listing { Listing, group_of }
 import ./reader { Reader, Tree, Window }
 import ./shape { is_below, is_in_subtree, is_left_in, is_under, node_at, start_of, tree_of }
 import ./slots { Entry }
@@ -27,13 +27,13 @@ pub spec fn points_into(
   window: Window,
   tree: Tree,
 ) -> Bool {
-  items = tree_of(listings, tree.occupation)
+  items = tree_of(listings, tree.group)
   cursor = entry.value
   tree.is_in(listings)
     and cursor.start == tree.start
     and items.get(cursor.offset) is some(listing)
     and listings.get(cursor.start + cursor.offset) == listing
-    and listing.occupation == tree.occupation
+    and group_of(listing) == tree.group
     and entry.key == standing(listing)
     and (cursor.ahead == not_looked_up or is_ahead(items, window, cursor.offset, cursor.ahead))
 }

@@ -5,7 +5,7 @@
 // rank.
 import ./cursor { Cursor, enter, points_into }
 import ./key { Key, before_all, key_of, standing }
-import ./listing { Listing }
+import ./listing { Listing, group_of }
 import ./queue { Queue }
 import ./reader { Reader, Tree, Window, batch_size }
 import ./seen { Seen }
@@ -68,7 +68,7 @@ spec fn is_sound_entry(
     and occupations.has(listing.occupation)
     and points_into(entry, listings, window, Tree {
       start: entry.value.start,
-      occupation: listing.occupation,
+      group: group_of(listing),
     })
 }
 
@@ -82,7 +82,7 @@ spec fn leads_to(entry: Entry<Cursor>, listings: [Listing], x: Listing) -> Bool 
   entry.key == standing(x)
     or (entry.key < standing(x)
       and listings.get(entry.value.start + entry.value.offset) is some(listing)
-      and is_below(tree_of(listings, listing.occupation), entry.value.offset, x))
+      and is_below(tree_of(listings, group_of(listing)), entry.value.offset, x))
 }
 
 pub inline fn Frontier.new<room>(
@@ -124,7 +124,7 @@ pub inline fn Frontier.next<room>(edit self) -> Listing? {
     }
 
     listing = @reader.listing(best.value.start + best.value.offset)
-    @advance(Tree { start: best.value.start, occupation: listing.occupation }, best)
+    @advance(Tree { start: best.value.start, group: group_of(listing) }, best)
 
     // The listings of one job have the same key, so they come up one after another.
     if best.key <= @passed { continue }
@@ -145,7 +145,7 @@ spec fn Frontier.starts_with<room>(self, best: Entry<Cursor>, tree: Tree) -> Boo
     and @has_sound_entries()
     and @waiting.is_best(best)
     and points_into(best, @reader.listings, @window, tree)
-    and @occupations.has(tree.occupation)
+    and @occupations.has(tree.occupation())
 }
 
 // Replaces the queue's best entry with the next listing of its node, or else with the children.
@@ -218,7 +218,7 @@ inline fn Frontier.replace_best<room>(
 inline fn Frontier.offer<room>(edit self, entry: Entry<Cursor>, tree: Tree) {
   proved require @waiting.is_ready() and @has_sound_entries()
   proved require points_into(entry, @reader.listings, @window, tree)
-    and @occupations.has(tree.occupation)
+    and @occupations.has(tree.occupation())
   claim @waiting.is_ready() and @has_sound_entries()
   claim every x: Listing {
     if (old self).covers(x) or is_below(@reader.items(tree), entry.value.offset, x) { @covers(x) }
@@ -252,7 +252,9 @@ pub fn Frontier.fill_queue<room>(edit self) {
       }
 
       if walked.has(occupation) { continue }
-      has_listings = @fill_from(Tree { start: starts[at], occupation })
+      var has_listings = @fill_from(starts.fixed_tree(at, occupation))
+      if starts.flexible_tree(at, occupation) is some(tree) { has_listings = @fill_from(tree) }
+
       if has_listings { walked.add(occupation) }
     }
 
@@ -271,14 +273,14 @@ spec fn Frontier.is_filled_from<room>(self, occupations: [u32]) -> Bool {
 // Returns whether the tree has any listings.
 inline fn Frontier.fill_from<room>(edit self, tree: Tree) -> Bool {
   proved require @waiting.is_loaded() and @has_sound_entries()
-  proved require tree.is_in(@reader.listings) and @occupations.has(tree.occupation)
+  proved require tree.is_in(@reader.listings) and @occupations.has(tree.occupation())
   claim @waiting.is_loaded() and @has_sound_entries()
   claim every x: Listing {
-    if (old self).covers(x) or (@is_to_come(x) and x.occupation == tree.occupation) { @covers(x) }
+    if (old self).covers(x) or (@is_to_come(x) and group_of(x) == tree.group) { @covers(x) }
   }
 
   spec items = @reader.items(tree)
-  proof shape.a_root_leads_to_its_occupation(@reader.listings, tree.occupation)
+  proof shape.a_root_leads_to_its_group(@reader.listings, tree.group)
 
   // Once a node is found missing, later ones aren't looked for.
   var missing = Int.max_value(), node: Node = 1
@@ -328,11 +330,11 @@ proof fn about_an_entry(
   window: Window,
   tree: Tree,
 ) {
-  items = tree_of(listings, tree.occupation)
+  items = tree_of(listings, tree.group)
 
   require is_arranged(listings),
     points_into(entry, listings, window, tree),
-    occupations.has(tree.occupation)
+    occupations.has(tree.occupation())
 
   claim is_sound_entry(entry, listings, occupations, window)
   claim every x: Listing {

@@ -11,7 +11,7 @@ import ./shape { first_of, is_below, is_first_on_level, is_in_subtree, is_tree, 
 import ./tree { Node, node_size, offset_of }
 
 pub fn arrange(edit tree: [Listing]) {
-  proved require is_depth_first(tree) and are_alike(tree, :occupation)
+  proved require is_depth_first(tree) and are_alike(tree, :group)
   claim is_permutation(tree, old tree) and is_tree(tree)
 
   // Only full nodes can trade places, so a short one goes to the end first.
@@ -42,7 +42,7 @@ spec fn is_in_level_order(tree: [Listing], given: [Listing]) -> Bool {
 // Follows each cycle of the change from depth-first order, and marks the nodes that it fills so
 // that no cycle is followed twice.
 fn move_full_nodes(edit tree: [Listing]) {
-  proved require tree.size % node_size == 0 and are_alike(tree, :occupation)
+  proved require tree.size % node_size == 0 and are_alike(tree, :group)
   claim is_in_level_order(tree, old tree)
 
   nodes = tree.size / node_size

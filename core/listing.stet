@@ -103,6 +103,19 @@ inline fn Listing.period_code(self) -> PeriodCode { u8(@terms % leeway_unit / pe
 
 pub inline fn Listing.rate(self) -> Rate { quoted_rate(@pay, @period_code(), @most_minutes()) }
 
+// The listings that share a tree: an occupation's flexible ones, or else its fixed ones. They're
+// kept apart because a flexible job that starts far below a search's hours may still reach them.
+pub type Group = Int where 0 <= it < 1 << 33
+
+// An occupation's flexible group comes just before its fixed one.
+pub inline fn group_for(occupation: u32, is_flexible: Bool) -> Group {
+  2 * Int(occupation) + Int(not is_flexible)
+}
+
+pub inline fn group_of(listing: Listing) -> Group {
+  group_for(listing.occupation, listing.is_flexible())
+}
+
 // Among listings that are known to share an occupation, its last bit can serve as a mark. Marking a
 // listing twice restores it.
 pub inline fn toggle_mark(edit listing: Listing) {

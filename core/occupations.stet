@@ -1,24 +1,24 @@
-// Gives each occupation a stretch of the listings, and makes that a tree.
+// Gives each occupation a stretch of the listings, and makes a tree of each of its two groups.
 import ./across
-import ./listing { Listing }
+import ./listing { Group, Listing, group_of }
 import ./radix { Scratch, all_come_before, are_alike }
-import ./shape { is_arranged, is_in_occupation_order, is_tree, start_of, tree_of }
+import ./shape { is_arranged, is_in_group_order, is_tree, start_of, tree_of }
 import ./tree
 
 const few = 16
 
-// allow(may-not-terminate): each call's occupations span at most half the range of its caller's.
+// allow(may-not-terminate): each call's groups span at most half the range of its caller's.
 pub fn arrange(edit listings: [Listing], edit scratch: Scratch) {
   claim is_permutation(listings, old listings) and is_arranged(listings)
 
-  digit = radix.spread(edit listings, edit scratch, few, :occupation)
+  digit = radix.spread(edit listings, edit scratch, few, :group)
     else return arrange_piece(edit listings, edit scratch)
   var start = 0
   proof one_tree_is_arranged(listings[..0])
   while start < listings.size {
     invariant 0 <= start <= listings.size and is_permutation(listings, old listings)
     invariant is_arranged(listings[..start]) and digit.has_spread(listings[start..])
-    invariant all_come_before(listings[..start], listings[start..], :occupation)
+    invariant all_come_before(listings[..start], listings[start..], :group)
 
     spec before = listings
     piece = digit.next_piece(listings[start..], few)
@@ -30,33 +30,33 @@ pub fn arrange(edit listings: [Listing], edit scratch: Scratch) {
       arrange_piece(edit listings[start..end], edit scratch)
     }
 
-    proof radix.finishing_a_piece(listings, before, old listings, start, end, :occupation)
+    proof radix.finishing_a_piece(listings, before, old listings, start, end, :group)
     proof arranged_pieces_join(listings, start, end)
     start = end
   }
 }
 
 fn arrange_piece(edit piece: [Listing], edit scratch: Scratch) {
-  proved require piece.size <= few or are_alike(piece, :occupation)
+  proved require piece.size <= few or are_alike(piece, :group)
   claim is_permutation(piece, old piece) and is_arranged(piece)
 
-  if piece.size <= few { radix.sort_piece(edit piece, :occupation) }
+  if piece.size <= few { radix.sort_piece(edit piece, :group) }
   var start = 0
   while start < piece.size {
-    invariant is_arranged(piece[..start]) and is_in_occupation_order(piece[start..])
+    invariant is_arranged(piece[..start]) and is_in_group_order(piece[start..])
 
     spec before = piece
-    occupation = piece[start].occupation
-    end = radix.end_of_run(piece, start, each => each.occupation == occupation)
-    arrange_occupation(edit piece[start..end], edit scratch)
-    proof radix.finishing_a_piece(piece, before, old piece, start, end, :occupation)
+    group = group_of(piece[start])
+    end = radix.end_of_run(piece, start, each => group_of(each) == group)
+    arrange_group(edit piece[start..end], edit scratch)
+    proof radix.finishing_a_piece(piece, before, old piece, start, end, :group)
     proof arranged_pieces_join(piece, start, end)
     start = end
   }
 }
 
-inline fn arrange_occupation(edit listings: [Listing], edit scratch: Scratch) {
-  proved require are_alike(listings, :occupation)
+inline fn arrange_group(edit listings: [Listing], edit scratch: Scratch) {
+  proved require are_alike(listings, :group)
   claim is_permutation(listings, old listings) and is_arranged(listings)
 
   across.sort(edit listings, edit scratch)
@@ -65,11 +65,11 @@ inline fn arrange_occupation(edit listings: [Listing], edit scratch: Scratch) {
 }
 
 proof fn one_tree_is_arranged(listings: [Listing]) {
-  require listings.size == 0 or (is_tree(listings) and are_alike(listings, :occupation))
+  require listings.size == 0 or (is_tree(listings) and are_alike(listings, :group))
   claim is_arranged(listings)
 
-  prove every occupation: u32 { is_tree(tree_of(listings, occupation)) } by {
-    prove tree_of(listings, occupation) == listings or tree_of(listings, occupation).size == 0
+  prove every group: Group { is_tree(tree_of(listings, group)) } by {
+    prove tree_of(listings, group) == listings or tree_of(listings, group).size == 0
   }
 }
 
@@ -77,14 +77,14 @@ proof fn arranged_pieces_join(listings: [Listing], start: Int, end: Int) {
   (first, second, both) = (listings[..start], listings[start..end], listings[..end])
 
   require 0 <= start <= end <= listings.size, is_arranged(first), is_arranged(second)
-  require all_come_before(first, second, :occupation)
+  require all_come_before(first, second, :group)
 
   claim is_arranged(both)
 
-  prove is_in_occupation_order(both)
-  prove every occupation: u32 { is_tree(tree_of(both, occupation)) } by {
-    shape.trees_are_filters(first, occupation)
-    shape.trees_are_filters(second, occupation)
-    prove tree_of(first, occupation).size == 0 or tree_of(second, occupation).size == 0
+  prove is_in_group_order(both)
+  prove every group: Group { is_tree(tree_of(both, group)) } by {
+    shape.trees_are_filters(first, group)
+    shape.trees_are_filters(second, group)
+    prove tree_of(first, group).size == 0 or tree_of(second, group).size == 0
   }
 }

@@ -4,23 +4,23 @@
 // that share no number. It finishes each piece in its own way, or else spreads that one again.
 part proofs/radix
 
-import ./listing { Listing }
+import ./listing { Listing, group_of }
 import ./pay { fixed_point, order_of }
 import ./reorder
 
 const most_buckets = 4096
 const spare_size = 4096
 
-pub type Field = job | occupation | hours | pay
+pub type Field = job | group | hours | pay
 
 // Any two of these can be subtracted.
-type Number = Int where -(3 << 61) < it < 1 << 32
+type Number = Int where -(3 << 61) < it < 1 << 33
 
 // Better pay has a lower number.
 pub spec fn number_of(listing: Listing, field: Field) -> Int {
   match field {
     :job => listing.job
-    :occupation => listing.occupation
+    :group => group_of(listing)
     :hours => listing.fewest_minutes()
     :pay => -fixed_point(listing.rate())
   }
@@ -31,7 +31,7 @@ inline fn Field.of(self, listing: Listing) -> Number {
 
   match self {
     :job => listing.job
-    :occupation => listing.occupation
+    :group => group_of(listing)
     :hours => listing.fewest_minutes()
     :pay => -order_of(listing.rate())
   }

@@ -1,6 +1,6 @@
 // Finds the job that pays a wage for the fewest hours.
 import ./key { keys_are_in_order_of_rank, standing }
-import ./listing { Listing }
+import ./listing { Listing, group_of }
 import ./pay { Rate, minutes_in_week, rates_are_in_one_order }
 import ./reader { Reader, Tree, Window, batch_size }
 import ./shape { place_across, is_below, is_in_subtree, is_left_in, is_tree, is_under }
@@ -38,7 +38,10 @@ pub fn shortest_paying(
         if occupations[..done + at].has(x.occupation) { is_settled(x, shortest, wage, least) }
       }
 
-      improve(edit shortest, edit reader, Tree { start: starts[at], occupation }, wage, least)
+      improve(edit shortest, edit reader, starts.fixed_tree(at, occupation), wage, least)
+      if starts.flexible_tree(at, occupation) is some(tree) {
+        improve(edit shortest, edit reader, tree, wage, least)
+      }
     }
 
     done += batch.size
@@ -75,7 +78,7 @@ spec fn is_improved(
     or (shortest is some(found)
       and counts(found, wage, least)
       and listings.has(found)
-      and found.occupation == tree.occupation
+      and group_of(found) == tree.group
       and if before is some(other) { place_across(found) <= place_across(other) })
 }
 
@@ -91,11 +94,11 @@ inline fn improve(
   proved require tree.is_in(reader.listings)
   claim is_improved(shortest, old shortest, reader.listings, tree, wage, least)
   claim every x in reader.listings {
-    if x.occupation == tree.occupation { is_settled(x, shortest, wage, least) }
+    if group_of(x) == tree.group { is_settled(x, shortest, wage, least) }
   }
 
   spec items = reader.items(tree)
-  proof shape.a_root_leads_to_its_occupation(reader.listings, tree.occupation)
+  proof shape.a_root_leads_to_its_group(reader.listings, tree.group)
   var node: Node = 1
   loop {
     decreases walk.steps_left(items, node)

@@ -1,21 +1,21 @@
 // Finds the way through a board's trees. Every query reads its listings here, where they're
 // counted.
-import ./listing { Listing }
+import ./listing { Group, Listing, group_for, group_of }
 import ./shape { place_across, is_arranged, is_in_subtree, is_tree, start_of, tree_of }
 import ./tree { Node, node_size, offset_of }
 
 pub type Reader { pub readonly listings: [Listing], pub readonly reads: Int = 0 }
   claim is_arranged(@listings)
 
-// Where one occupation's tree starts among the listings. It ends where the occupation changes,
-// which saves a second search to find its size.
-pub data Tree { start: Size, occupation: u32 }
+// Where one group's tree starts among the listings. It ends where the group changes, which saves a
+// second search to find its size.
+pub data Tree { start: Size, group: Group }
 
-pub spec fn Tree.is_in(self, listings: [Listing]) -> Bool {
-  @start == start_of(listings, @occupation)
-}
+pub spec fn Tree.occupation(self) -> u32 { u32(@group / 2) }
 
-pub spec fn Reader.items(self, tree: Tree) -> [Listing] { tree_of(@listings, tree.occupation) }
+pub spec fn Tree.is_in(self, listings: [Listing]) -> Bool { @start == start_of(listings, @group) }
+
+pub spec fn Reader.items(self, tree: Tree) -> [Listing] { tree_of(@listings, tree.group) }
 
 // A range of weekly minutes, including both ends.
 pub data Window { least: Int, most: Int }
@@ -41,17 +41,64 @@ pub inline fn Reader.count(edit self, reads: Size) { @reads += reads }
 
 pub const batch_size = 32
 
-// Finds where the trees of a batch of occupations start. The binary searches go side by side, so
-// that their waits for memory overlap.
-pub fn Reader.starts_of(edit self, occupations: [u32]) -> [Size; batch_size] {
+// Where the two trees of each of a batch of occupations start.
+pub data Starts { flexible: [Size; batch_size], fixed: [Size; batch_size] }
+
+pub inline fn Starts.fixed_tree(self, at: Size, occupation: u32) -> Tree {
+  require at < batch_size
+
+  Tree { start: @fixed[at], group: group_for(occupation, is_flexible: false) }
+}
+
+// Returns none if the occupation has no flexible listings.
+pub inline fn Starts.flexible_tree(self, at: Size, occupation: u32) -> Tree? {
+  require at < batch_size
+
+  if @flexible[at] == @fixed[at] { return none }
+  Tree { start: @flexible[at], group: group_for(occupation, is_flexible: true) }
+}
+
+pub inline fn Reader.starts_of(edit self, occupations: [u32]) -> Starts {
   require occupations.size <= batch_size
-  claim every at, occupation in occupations { result[at] == start_of(@listings, occupation) }
+  claim are_starts(result.flexible, @listings, occupations, is_flexible: true)
+  claim are_starts(result.fixed, @listings, occupations, is_flexible: false)
+
+  // A binary search reads the listing just before the place that it finds, and that's where a
+  // flexible tree would end. So a board that has none needs no reads to show it.
+  (fixed, has_met_flexible) = @find_groups(occupations, is_flexible: false)
+  if not has_met_flexible { return Starts { flexible: fixed, fixed } }
+  Starts { flexible: @find_groups(occupations, is_flexible: true).0, fixed }
+}
+
+pub spec fn are_starts(
+  starts: [Size; batch_size],
+  listings: [Listing],
+  occupations: [u32],
+  is_flexible: Bool,
+) -> Bool {
+  occupations.size <= batch_size and every at, occupation in occupations {
+    starts[at] == start_of(listings, group_for(occupation, is_flexible))
+  }
+}
+
+// Finds where one group of each occupation starts, and says whether it read any flexible listing.
+// The binary searches go side by side, so that their waits for memory overlap.
+fn Reader.find_groups(
+  edit self,
+  occupations: [u32],
+  is_flexible: Bool,
+) -> ([Size; batch_size], Bool) {
+  require occupations.size <= batch_size
+  claim are_starts(result.0, @listings, occupations, is_flexible)
+  claim result.1
+    or every at in 0..occupations.size { not follows_flexible(@listings, result.0[at]) }
 
   // Each start is at most `span` past the place that's been reached.
-  var starts = [Size(0); batch_size], span = @listings.size
+  var starts = [Size(0); batch_size], span = @listings.size, has_met_flexible = false
   while span > 0 {
     invariant every at, occupation in occupations {
-      is_near_start(@listings, occupation, starts[at], span)
+      is_near_start(@listings, group_for(occupation, is_flexible), starts[at], span)
+        and (has_met_flexible or not follows_flexible(@listings, starts[at]))
     }
 
     step = (span + 1) / 2
@@ -61,17 +108,23 @@ pub fn Reader.starts_of(edit self, occupations: [u32]) -> [Size; batch_size] {
       (stay, move) = (starts[at], starts[at] + step)
       @listings.prefetch(stay + next_step - 1)
       @listings.prefetch(move + next_step - 1)
-      starts[at] = if @listings[move - 1].occupation < occupation { move } else { stay }
+      listing = @listings[move - 1]
+      starts[at] = if group_of(listing) < group_for(occupation, is_flexible) { move } else { stay }
+      if listing.is_flexible() { has_met_flexible = true }
     }
 
     @count(occupations.size)
   }
 
-  starts
+  (starts, has_met_flexible)
 }
 
-spec fn is_near_start(listings: [Listing], occupation: u32, from: Int, span: Int) -> Bool {
-  from <= start_of(listings, occupation) <= from + span <= listings.size
+spec fn is_near_start(listings: [Listing], group: Group, from: Int, span: Int) -> Bool {
+  from <= start_of(listings, group) <= from + span <= listings.size
+}
+
+spec fn follows_flexible(listings: [Listing], position: Int) -> Bool {
+  listings.get(position - 1) is some(before) and before.is_flexible()
 }
 
 pub inline fn Reader.listing(edit self, position: Size) -> Listing {
@@ -84,18 +137,18 @@ pub inline fn Reader.at(edit self, tree: Tree, offset: Size) -> Listing? {
   proved require tree.is_in(@listings)
   claim result == @items(tree).get(offset) and is_tree(@items(tree))
   claim if result is some(found) {
-    found.occupation == tree.occupation and @listings.get(tree.start + offset) == found
+    group_of(found) == tree.group and @listings.get(tree.start + offset) == found
   }
 
   listing = try @listings.get(tree.start + offset)
   @count(1)
-  if listing.occupation == tree.occupation { listing } else { none }
+  if group_of(listing) == tree.group { listing } else { none }
 }
 
 pub proof fn Reader.shows_its_tree(self, tree: Tree, offset: Int) {
   require tree.is_in(@listings)
   claim if @items(tree).get(offset) is some(found) {
-    found.occupation == tree.occupation and @listings.get(tree.start + offset) == found
+    group_of(found) == tree.group and @listings.get(tree.start + offset) == found
   }
 }
 

@@ -2,36 +2,35 @@
 part proofs/shape
 
 import ./key { standing }
-import ./listing { Listing }
+import ./listing { Group, Listing, group_of }
 import ./tree { node_size }
 
-// The listings are in order of occupation, and each occupation's are a tree.
+// The listings are in order of group, and each group's are a tree.
 pub spec fn is_arranged(listings: [Listing]) -> Bool {
   opaque
 
-  is_in_occupation_order(listings)
-    and every occupation: u32 { is_tree(tree_of(listings, occupation)) }
+  is_in_group_order(listings) and every group: Group { is_tree(tree_of(listings, group)) }
 }
 
-pub spec fn is_in_occupation_order(listings: [Listing]) -> Bool {
+pub spec fn is_in_group_order(listings: [Listing]) -> Bool {
   every j in 0..listings.size {
-    every i in 0..j { listings[i].occupation <= listings[j].occupation }
+    every i in 0..j { group_of(listings[i]) <= group_of(listings[j]) }
   }
 }
 
-pub spec fn start_of(listings: [Listing], occupation: Int) -> Int {
+pub spec fn start_of(listings: [Listing], group: Int) -> Int {
   opaque
 
   claim 0 <= result <= listings.size
 
-  listings.find_where(each => each.occupation >= occupation) else listings.size
+  listings.find_where(each => group_of(each) >= group) else listings.size
 }
 
-pub spec fn tree_of(listings: [Listing], occupation: u32) -> [Listing] {
+pub spec fn tree_of(listings: [Listing], group: Group) -> [Listing] {
   opaque
 
-  start = start_of(listings, occupation)
-  listings[start..max(start, start_of(listings, occupation + 1))]
+  start = start_of(listings, group)
+  listings[start..max(start, start_of(listings, group + 1))]
 }
 
 // These are the two rules at the top of tree.stet.

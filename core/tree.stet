@@ -1,11 +1,11 @@
-// An implicit priority search tree: one occupation's listings, with no links and no split keys.
+// An implicit priority search tree: one group's listings, with no links and no split keys.
 //
 // A node is `node_size` listings in order of rank, and only the last node may have fewer. Nodes are
 // numbered from 1 and stored level by level, and the children of node n are 2n and 2n + 1. Two
 // rules give the positions their meaning:
 // - Nothing in a child ranks before anything in its parent, so the tree is a heap by pay.
 // - On each level, a node's whole subtree comes before the next node's in `is_left_of`. So any
-//   listings of a node's two neighbors bound the hours of all that's under it.
+//   listings of a node's two neighbors bound the fewest hours of all that's under it.
 //
 // shape.stet states these for the proofs, as far as the queries rely on them.
 import ./across
@@ -24,7 +24,7 @@ pub type Node = Size where it >= 1
 // The position of a node's best listing.
 pub inline fn offset_of(node: Node) -> Size { (node - 1) * node_size }
 
-// The order across the tree: by hours, and then by rank.
+// The order across the tree: by fewest hours, and then by rank.
 pub inline fn is_left_of(a: Listing, b: Listing) -> Bool {
   claim result == (shape.place_across(a) < shape.place_across(b))
 
@@ -36,9 +36,9 @@ pub inline fn is_left_of(a: Listing, b: Listing) -> Bool {
   }
 }
 
-// Turns one occupation's listings, sorted by `is_left_of`, into a tree in n log n time.
+// Turns one group's listings, sorted by `is_left_of`, into a tree in n log n time.
 pub fn arrange(edit tree: [Listing]) {
-  proved require across.is_sorted(tree) and radix.are_alike(tree, :occupation)
+  proved require across.is_sorted(tree) and radix.are_alike(tree, :group)
   claim never allocates
   claim is_permutation(tree, old tree) and shape.is_tree(tree)
 

@@ -84,6 +84,17 @@ pub fn random_listings(seed: Int, jobs: Int, variety: Int) -> List<Listing> {
   listings
 }
 
+// The same jobs at the same rates, with about `percent` of them made flexible. Such a job keeps its
+// hours as its most, and its fewest are whole hours too.
+pub fn with_flexible_jobs(listings: [Listing], percent: Int) -> List<Listing> {
+  listings.map(x => {
+    var rng = random.new(x.job)
+    if rng.below(100) >= percent { return x }
+    fewest = rng.between(0, x.hours() / 1h) * 1h
+    Listing.flexible(x.job, x.occupation, fewest, x.hours(), x.pay, x.per())
+  })
+}
+
 // Pairs of jobs whose rates differ by the least that their quotes allow. The better of a pair never
 // has fewer hours or a lower number, so taking the two for a tie puts them in the wrong order.
 pub fn closest_pairs(seed: Int, pairs: Int) -> List<Listing> {

@@ -54,27 +54,27 @@ proof fn is_below_the_root(tree: [Listing], offset: Int, x: Listing) {
   }
 }
 
-pub proof fn trees_are_stretches(listings: [Listing], occupation: u32) {
-  start = start_of(listings, occupation)
-  tree = tree_of(listings, occupation)
+pub proof fn trees_are_stretches(listings: [Listing], group: Group) {
+  start = start_of(listings, group)
+  tree = tree_of(listings, group)
 
-  require is_in_occupation_order(listings)
+  require is_in_group_order(listings)
 
   claim start + tree.size <= listings.size and tree == listings[start..start + tree.size]
   claim every at, listing in listings {
-    (listing.occupation < occupation) == (at < start)
-      and (listing.occupation > occupation) == (at >= start + tree.size)
+    (group_of(listing) < group) == (at < start)
+      and (group_of(listing) > group) == (at >= start + tree.size)
   }
 }
 
-pub proof fn a_root_leads_to_its_occupation(listings: [Listing], occupation: u32) {
-  start = start_of(listings, occupation)
-  tree = tree_of(listings, occupation)
+pub proof fn a_root_leads_to_its_group(listings: [Listing], group: Group) {
+  start = start_of(listings, group)
+  tree = tree_of(listings, group)
 
   require is_arranged(listings)
 
   claim every x: Listing {
-    if listings.has(x) and x.occupation == occupation { is_in_subtree(tree, 1, x) }
+    if listings.has(x) and group_of(x) == group { is_in_subtree(tree, 1, x) }
   }
 
   prove every at in start..start + tree.size { is_below(tree, 0, listings[at]) } by {
@@ -82,10 +82,10 @@ pub proof fn a_root_leads_to_its_occupation(listings: [Listing], occupation: u32
   }
 }
 
-pub proof fn trees_are_filters(listings: [Listing], occupation: u32) {
-  tree = tree_of(listings, occupation)
+pub proof fn trees_are_filters(listings: [Listing], group: Group) {
+  tree = tree_of(listings, group)
 
-  require is_in_occupation_order(listings)
+  require is_in_group_order(listings)
 
-  claim tree == listings.filter(x => x.occupation == occupation)
+  claim tree == listings.filter(x => group_of(x) == group)
 }
