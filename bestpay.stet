@@ -3,12 +3,12 @@
 pub module
 
 import ./core/conflicts
-import ./core/listing
+import ./core/listing { fits }
 import ./core/occupations as by_occupation
 import ./core/pay
 import ./core/radix { Scratch }
 import ./core/reach
-import ./core/reader { Reader, Window }
+import ./core/reader { Reader, Window, minutes_rounded_up }
 import ./core/search
 import ./core/shape
 import ./core/slots { select_nth_is_wrong }
@@ -63,8 +63,9 @@ pub fn Board.new(take listings: List<Listing>) -> Board fails ConflictingListing
   Board { listings }
 }
 
-// Streams the jobs of these occupations whose weekly hours are from `least` to `most`, including
-// both. Better pay comes first, then fewer hours, and then the lower job number.
+// Streams the jobs of these occupations that allow some whole number of weekly minutes from `least`
+// to `most`, including both. Better pay comes first, then fewer hours, and then the lower job
+// number. A flexible job is ordered by its fewest hours.
 pub fn Board.search(
   self,
   occupations: [u32],
@@ -101,9 +102,7 @@ pub spec fn Board.offers(
   least: Duration,
   most: Duration,
 ) -> Bool {
-  @listings.has(listing)
-    and occupations.has(listing.occupation)
-    and least <= listing.hours() <= most
+  @listings.has(listing) and occupations.has(listing.occupation) and fits(listing, least, most)
 }
 
 const longest_duration = (1 << 60) * 1us
@@ -149,7 +148,7 @@ pub fn Board.more_hours_for(
   }
 
   var reader = Reader(@listings)
-  listing = try reach.shortest_paying(edit reader, wage, occupations, Window(least, most).least)
+  listing = try reach.shortest_paying(edit reader, wage, occupations, minutes_rounded_up(least))
   MoreHours { extra: max(listing.hours() - most, 0s), listing }
 }
 

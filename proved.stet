@@ -1,6 +1,6 @@
 // Laws that span several calls. This file is only here for its proofs, and users can't import it.
 import ./bestpay { Board, Search, default_room }
-import ./core/listing { Listing, is_same_job, rank_of }
+import ./core/listing { Listing, fits, is_same_job, rank_of }
 import ./core/pay { Rate }
 import ./core/reader { Reader }
 import ./core/slots { select_nth_is_wrong }
@@ -97,13 +97,11 @@ pub fn search_to_the_end<room>(
 
   // I'm shown every job in my occupations that fits my hours, and no other.
   claim every shown in result {
-    board.listings.has(shown)
-      and occupations.has(shown.occupation)
-      and least <= shown.hours() <= most
+    board.listings.has(shown) and occupations.has(shown.occupation) and fits(shown, least, most)
   }
 
   claim every listing in board.listings {
-    if occupations.has(listing.occupation) and least <= listing.hours() <= most {
+    if occupations.has(listing.occupation) and fits(listing, least, most) {
       any shown in result { shown.job == listing.job }
     }
   }

@@ -177,7 +177,7 @@ pub inline fn children_in_reach(
   proof shape.neighbors_are_bounds(items, right)
   if left_best.fewest_minutes() <= window.most
       and reader.at(tree, offset_of(right)) is some(right_best) {
-    if right_best.fewest_minutes() >= window.least { return (left_best, right_best) }
+    if right_best.fewest_minutes() >= window.left_edge(tree) { return (left_best, right_best) }
     return (none, if reader.may_reach(window, tree, right, right_best) { right_best } else { none })
   }
 
@@ -247,8 +247,8 @@ pub inline fn progress_in(
   :stops_at(Entry { key, value: Cursor { start: tree.start, offset } })
 }
 
-// Listings with equal hours are in order of rank across the tree. So if a subtree lies between two
-// of those, and the second has been passed, all of it has.
+// Listings with equal fewest hours are in order of rank across the tree. So if a subtree lies
+// between two of those, and the second has been passed, all of it has.
 fn has_passed_subtree(edit reader: Reader, tree: Tree, node: Node, passed: Key) -> Bool {
   proved require tree.is_in(reader.listings)
   claim every x: Listing {

@@ -103,6 +103,15 @@ inline fn Listing.period_code(self) -> PeriodCode { u8(@terms % leeway_unit / pe
 
 pub inline fn Listing.rate(self) -> Rate { quoted_rate(@pay, @period_code(), @most_minutes()) }
 
+// Whether there's a whole number of weekly minutes that both the job and the seeker allow.
+pub spec fn fits(listing: Listing, least: Duration, most: Duration) -> Bool {
+  opaque
+
+  any minutes in 0..minutes_in_week + 1 {
+    listing.fewest_hours() <= minutes * 1m <= listing.most_hours() and least <= minutes * 1m <= most
+  }
+}
+
 // The listings that share a tree: an occupation's flexible ones, or else its fixed ones. They're
 // kept apart because a flexible job that starts far below a search's hours may still reach them.
 pub type Group = Int where 0 <= it < 1 << 33

@@ -1,6 +1,6 @@
 // Finds the way through a board's trees. Every query reads its listings here, where they're
 // counted.
-import ./listing { Group, Listing, group_for, group_of }
+import ./listing { Group, Listing, fits, group_for, group_of }
 import ./shape { place_across, is_arranged, is_in_subtree, is_tree, start_of, tree_of }
 import ./tree { Node, node_size, offset_of }
 
@@ -12,6 +12,7 @@ pub type Reader { pub readonly listings: [Listing], pub readonly reads: Int = 0 
 pub data Tree { start: Size, group: Group }
 
 pub spec fn Tree.occupation(self) -> u32 { u32(@group / 2) }
+pub inline fn Tree.is_flexible(self) -> Bool { @group % 2 == 0 }
 
 pub spec fn Tree.is_in(self, listings: [Listing]) -> Bool { @start == start_of(listings, @group) }
 
@@ -21,14 +22,24 @@ pub spec fn Reader.items(self, tree: Tree) -> [Listing] { tree_of(@listings, tre
 pub data Window { least: Int, most: Int }
 
 pub fn Window.new(least: Duration, most: Duration) -> Window {
-  claim every x: Listing { result.has(x) == (least <= x.hours() <= most) }
-  claim every x: Listing { (x.fewest_minutes() >= result.least) == (x.hours() >= least) }
+  claim every x: Listing { result.has(x) == fits(x, least, most) }
 
-  minute = 1m.micros()
-  Window { least: least.micros().ceil_div(minute), most: most.micros().floor_div(minute) }
+  (first, last) = (minutes_rounded_up(least), most.micros().floor_div(1m.micros()))
+
+  // A flexible job could span both ends of an empty range, so that's moved below every job.
+  if first > last { Window { least: 0, most: -1 } } else { Window { least: first, most: last } }
 }
 
-pub fn Window.has(self, listing: Listing) -> Bool { @least <= listing.fewest_minutes() <= @most }
+pub fn minutes_rounded_up(time: Duration) -> Int { time.micros().ceil_div(1m.micros()) }
+
+pub fn Window.has(self, listing: Listing) -> Bool {
+  listing.fewest_minutes() <= @most and listing.most_minutes() >= @least
+}
+
+// No listing of this tree is in the window if its fewest minutes are below this.
+pub inline fn Window.left_edge(self, tree: Tree) -> Int {
+  if tree.is_flexible() { 0 } else { @least }
+}
 
 pub fn Reader.new(listings: [Listing]) -> Reader {
   proved require is_arranged(listings)
@@ -189,7 +200,7 @@ pub inline fn Reader.right_bound(edit self, tree: Tree, node: Node) -> Listing? 
 }
 
 // Whether a node's subtree might have something in the window, given the node's best listing. Of
-// the nodes whose best is outside the window, only the nearest on each side passes.
+// the nodes whose best starts outside the window's edges, only the nearest on each side passes.
 pub inline fn Reader.may_reach(
   edit self,
   window: Window,
@@ -202,8 +213,9 @@ pub inline fn Reader.may_reach(
     if is_in_subtree(@items(tree), node, x) and window.has(x) { result }
   }
 
-  if listing.fewest_minutes() < window.least {
-    not (@right_bound(tree, node) is some(bound) and bound.fewest_minutes() < window.least)
+  left_edge = window.left_edge(tree)
+  if listing.fewest_minutes() < left_edge {
+    not (@right_bound(tree, node) is some(bound) and bound.fewest_minutes() < left_edge)
   } else if listing.fewest_minutes() > window.most {
     not (@left_bound(tree, node) is some(bound) and bound.fewest_minutes() > window.most)
   } else {

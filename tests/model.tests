@@ -23,6 +23,13 @@ pub fn pays_more(a: Listing, b: Listing) -> Bool {
   a_pay * b_minutes > b_pay * a_minutes
 }
 
+// If any whole minute suits both the job and the seeker, the first one that they both reach does.
+pub fn fits(listing: Listing, least: Duration, most: Duration) -> Bool {
+  var hours = max(listing.fewest_hours(), least)
+  if hours % 1m != 0s { hours += 1m - hours % 1m }
+  hours <= listing.most_hours() and hours <= most
+}
+
 // The job numbers that a search should give.
 pub fn search(
   listings: [Listing],
@@ -30,7 +37,7 @@ pub fn search(
   least: Duration,
   most: Duration,
 ) -> List<u32> {
-  var found = listings.filter(x => occupations.has(x.occupation) and least <= x.hours() <= most)
+  var found = listings.filter(x => occupations.has(x.occupation) and fits(x, least, most))
   found.sort_by(x => (x.fewest_minutes(), x.job))
   found.sort_with(pays_more)
 

@@ -83,7 +83,7 @@ test "a search agrees with the model, whatever its room" (seed: u32, size: u8) {
   most = least + Int(seed) / 256 % (variety + 1)
   occupations: List<u32> = [seed % 5, seed / 5 % 5, seed / 25 % 5]
   expect_the_models_jobs(
-    model.random_listings(seed, size, variety),
+    model.with_flexible_jobs(model.random_listings(seed, size, variety), each(0, 50)),
     occupations,
     least * 1h,
     most * 1h,
@@ -91,7 +91,7 @@ test "a search agrees with the model, whatever its room" (seed: u32, size: u8) {
 }
 
 test "every range of a small board agrees with the model" {
-  listings = model.random_listings(1, 120, 8)
+  listings = model.with_flexible_jobs(model.random_listings(1, 120, 8), each(0, 50, 100))
   expect_the_models_jobs(listings, [0, 2], each(0..10) * 1h, each(0..10) * 1h)
 }
 
@@ -101,6 +101,15 @@ test "any pay and any hours agree with the model" (drawn: List<Advert>, least: u
   })
 
   expect_the_models_jobs(listings, [0, 1], Int(least) * 1m, Int(most) * 1m)
+}
+
+test "so does a range that ends between minutes" {
+  listings = List.filled_by(16, i => {
+    Listing.flexible(u32(i), 0, min(i / 4, i % 4) * 1m, max(i / 4, i % 4) * 1m, 10_00, :hour)
+  })
+
+  (least, most) = (each(-1..5) * 1m + each(0s, 1us), each(-1..5) * 1m - each(0s, 1us))
+  expect_the_models_jobs(listings, [0], least, most)
 }
 
 test "a search finds its trees among many, in any order" {
@@ -114,7 +123,8 @@ test "deep trees agree with the model too, whatever the room" (seed: u32) {
   variety = each(2, 12, 160)
   least = Int(seed) % variety
   most = least + Int(seed) / 256 % variety
-  listings = model.random_listings(seed, 700 + Int(seed) % 64, variety)
+  fixed = model.random_listings(seed, 700 + Int(seed) % 64, variety)
+  listings = model.with_flexible_jobs(fixed, each(0, 70))
   board = Board(listings)
   occupations: List<u32> = [seed % 4, seed / 4 % 4]
   expected = model.search(listings, occupations, least * 1h, most * 1h)
