@@ -111,8 +111,8 @@ const longest_duration = (1 << 60) * 1us
 pub data MoreHours { extra: Duration, listing: Listing }
 
 // Says how far `most` has to rise before a search finds a job that pays the wage or more, which is
-// 0s if it already does. The listing is the best paid of the shortest such jobs. Returns none if
-// more hours wouldn't help.
+// 0s if it already does. The listing is the best paid of the shortest such jobs, going by their
+// fewest hours. Returns none if more hours wouldn't help.
 pub fn Board.more_hours_for(
   self,
   wage: Rate,
@@ -130,13 +130,15 @@ pub fn Board.more_hours_for(
     @listings.has(more.listing)
       and counts_toward(wage, occupations, least, more.listing)
       and more.extra >= 0s
-      and (more.listing.hours() <= most + more.extra or more.extra == longest_duration)
+      and (fits(more.listing, least, most + more.extra) or more.extra == longest_duration)
   }
 
   // If any job counts, there's an answer, and fewer extra hours wouldn't reach that job.
   claim every listing in @listings {
     if counts_toward(wage, occupations, least, listing) {
-      result is some(more) and (more.extra == 0s or most + more.extra <= listing.hours())
+      result is some(more) and every less: Duration {
+        if 0s <= less < more.extra { not fits(listing, least, most + less) }
+      }
     }
   }
 
@@ -148,8 +150,12 @@ pub fn Board.more_hours_for(
   }
 
   var reader = Reader(@listings)
-  listing = try reach.shortest_paying(edit reader, wage, occupations, minutes_rounded_up(least))
-  MoreHours { extra: max(listing.hours() - most, 0s), listing }
+  least_minutes = minutes_rounded_up(least)
+  listing = try reach.shortest_paying(edit reader, wage, occupations, least_minutes)
+
+  // A flexible job may start below `least`, and `most` still has to get that far.
+  needed = max(Int(listing.fewest_minutes()), least_minutes) * 1m
+  MoreHours { extra: max(needed - most, 0s), listing }
 }
 
 pub spec fn counts_toward(
@@ -159,7 +165,7 @@ pub spec fn counts_toward(
   listing: Listing,
 ) -> Bool {
   occupations.has(listing.occupation)
-    and listing.hours() >= least
+    and listing.most_hours() >= least
     and listing.rate().compare(wage) >= 0
 }
 

@@ -7,8 +7,8 @@ import ./shape { place_across, is_below, is_in_subtree, is_left_in, is_tree, is_
 import ./tree { Node, is_left_of, offset_of }
 import ./walk { is_ahead, node_after }
 
-// Of the listings with at least these minutes that pay the wage or more, returns the one with the
-// fewest. If several tie, it's the one that a search would give first.
+// Of the listings that allow at least these minutes and pay the wage or more, returns the one that
+// allows the fewest. If several tie, it's the one that a search would give first.
 pub fn shortest_paying(
   edit reader: Reader,
   wage: Rate,
@@ -51,7 +51,7 @@ pub fn shortest_paying(
 }
 
 pub spec fn counts(x: Listing, wage: Rate, least: Int) -> Bool {
-  x.fewest_minutes() >= least and pays(x, wage)
+  x.most_minutes() >= least and pays(x, wage)
 }
 
 pub spec fn pays(x: Listing, wage: Rate) -> Bool {
@@ -82,8 +82,8 @@ spec fn is_improved(
       and if before is some(other) { place_across(found) <= place_across(other) })
 }
 
-// This goes below at most two nodes on a level: the last with too few hours, and the first after it
-// that pays enough.
+// In a fixed tree, this goes below at most two nodes on a level: the last with too few hours, and
+// the first after it that pays enough. In a flexible one, it goes on past jobs that end too soon.
 inline fn improve(
   edit shortest: Listing?,
   edit reader: Reader,
@@ -141,12 +141,10 @@ inline fn improve_at(
     return false
   }
 
-  if window.has(best) {
-    if would_improve(shortest, best) {
-      shortest = best
-    } else if reader.left_bound(tree, node) is some(bound) and not would_improve(shortest, bound) {
-      return false
-    }
+  if would_improve(shortest, best) {
+    if window.has(best) { shortest = best }
+  } else if reader.left_bound(tree, node) is some(bound) and not would_improve(shortest, bound) {
+    return false
   }
 
   for offset in offset_of(node) + 1..offset_of(node + 1) {

@@ -26,3 +26,22 @@ test "finding the shortest job reads a few listings on each level" {
   expect reads.all(count => count <= 12 + 8 + 18 + 7 * (8 + 2 * 7))
   expect reads.sum() <= mean_reads * reads.size
 }
+
+test "once a job is found, the longer flexible jobs that end too soon aren't read" {
+  var listings = List.filled_by(4000, job => {
+    Listing.flexible(
+      u32(job),
+      0,
+      job / 8 * 1m,
+      if job == 0 { 168h } else { 10h },
+      u32(job % 97),
+      :hour,
+    )
+  })
+
+  listings.sort_with(is_left_of)
+  tree.arrange(edit listings)
+  var reader = Reader(listings)
+  expect shortest_paying(edit reader, Rate.hourly(0), [0], 18h / 1m)?.job == 0
+  expect reader.reads <= 2 * 12 + 9 * (8 + 2 * 7)
+}

@@ -1,4 +1,4 @@
-import bestpay { Board, ConflictingListings, Listing }
+import bestpay { Board, ConflictingListings, Listing, Rate }
 
 fn sample() -> List<Listing> {
   [
@@ -30,6 +30,23 @@ test "a range with no whole minute finds nothing, even in a job that spans it" {
   board = Board(sample())
   expect found(board, 22h, 19h) == []
   expect found(board, 18h + 10s, 18h + 50s) == []
+}
+
+// The extra hours, and the job that they reach.
+fn advice(wage: u32, least: Duration, most: Duration) -> (Duration, u32)? {
+  more = try Board(sample()).more_hours_for(Rate.hourly(wage), [1, 2], least, most)
+  (more.extra, more.listing.job)
+}
+
+test "more hours reach a flexible job at its fewest, or at the seeker's least" {
+  expect advice(33_00, 18h, 26h) == (90m, 6)
+  expect advice(30_00, 18h, 26h) == (0s, 1)
+  expect advice(29_00, 18h, 26h) == (0s, 5)
+  expect advice(45_01, 18h, 26h) is none
+  expect advice(30_00, 22h, 19h) == (3h, 1)
+  expect advice(30_00, 18h + 10s, 18h + 50s) == (10s, 1)
+  expect advice(0, 168h, 0h) == (168h, 5)
+  expect advice(0, 168h + 1us, 200h) is none
 }
 
 test "a job that's filed again with other ends is refused, and every listing comes back" {

@@ -17,17 +17,29 @@ fn draw(edit rng: Rng, spread: Spread, top: Int) -> Int {
   }
 }
 
-fn lopsided_listings(edit rng: Rng, hours: Spread, pay: Spread, codes: Spread) -> List<Listing> {
+fn lopsided_listings(
+  edit rng: Rng,
+  hours: Spread,
+  pay: Spread,
+  codes: Spread,
+  flexible_percent: Int,
+) -> List<Listing> {
   (size, most_filings) = (rng.between(1, 300), rng.choice([1, 3, 100]) else never)
   per = rng.choice([Period.hour, Period.day(7), Period.year]) else never
   var listings = List<Listing>()
   while listings.size < size {
     job = u32(listings.size) *% 0x85eb_ca6b
     minutes = max(draw(edit rng, hours, 168h / 1m), Int(per is not :hour))
+    fewest = if rng.below(100) < flexible_percent {
+      min(draw(edit rng, hours, 168h / 1m), minutes)
+    } else {
+      minutes
+    }
+
     amount = u32(draw(edit rng, pay, u32.max_value()))
     for _ in 0..rng.between(1, most_filings) {
       occupation = u32(draw(edit rng, codes, u32.max_value()))
-      listings.push(Listing(job, occupation, minutes * 1m, amount, per))
+      listings.push(Listing.flexible(job, occupation, fewest * 1m, minutes * 1m, amount, per))
     }
   }
 
@@ -42,7 +54,7 @@ test "a lopsided board agrees with the model" (
   codes: Spread,
 ) {
   var rng = random.new(seed)
-  listings = lopsided_listings(edit rng, hours, pay, codes)
+  listings = lopsided_listings(edit rng, hours, pay, codes, each(0, 60))
   board = Board(listings)
   occupations = listings.first_items(rng.between(1, 60)).map(x => x.occupation)
   (a, b) = (listings[0].hours(), listings[listings.size - 1].hours())

@@ -46,7 +46,7 @@ pub fn search(
   seen.keys()
 }
 
-// The shortest job that pays as well as `wanted` does, for `least` hours or more.
+// The shortest job that pays as well as `wanted` does, and allows `least` hours or more.
 pub fn shortest_paying(
   listings: [Listing],
   wanted: Listing,
@@ -54,7 +54,7 @@ pub fn shortest_paying(
   least: Duration,
 ) -> Listing? {
   var found = listings.filter(
-    x => occupations.has(x.occupation) and x.hours() >= least and not pays_more(wanted, x)
+    x => occupations.has(x.occupation) and x.most_hours() >= least and not pays_more(wanted, x)
   )
   found.sort_by(x => x.job)
   found.sort_with(pays_more)

@@ -1,4 +1,5 @@
 import bestpay { Board, Listing, Rate }
+import ../core/advert { Advert }
 import ./model
 
 // The extra hours and the job, for someone who can work from 18 to 26 hours in occupation 1 or 2.
@@ -32,7 +33,8 @@ test "an empty board reaches no wage" {
 
 test "the advice agrees with the model, and with a search" (seed: u32, size: u8) {
   variety = each(1, 3, 12, 160)
-  listings = model.random_listings(seed, 1 + Int(size), variety)
+  listings =
+    model.with_flexible_jobs(model.random_listings(seed, 1 + Int(size), variety), each(0, 50))
   board = Board(listings)
   occupations: List<u32> = [seed % 5, seed / 5 % 5]
   least = Int(seed) % (variety + 2) * 1h
@@ -46,6 +48,28 @@ test "the advice agrees with the model, and with a search" (seed: u32, size: u8)
     expect more.extra >= 0s and reaches(board, wanted, occupations, least, most + more.extra)
     if more.extra > 0s {
       expect not reaches(board, wanted, occupations, least, most + more.extra - 1us)
+    }
+  }
+}
+
+test "so does the advice on any jobs, for a range that may end between minutes" (
+  drawn: List<Advert>,
+  least_seconds: u16,
+  most_seconds: i16,
+) {
+  listings = List.filled_by(drawn.size, i => {
+    Advert { ..drawn[i], job: u32(i), occupation: drawn[i].occupation % 2 }.listing()
+  })
+
+  board = Board(listings)
+  (least, most) = (Int(least_seconds) * 10s, Int(most_seconds) * 10s)
+  for wanted in listings.first_items(8) {
+    found = board.more_hours_for(wanted.rate(), [0, 1], least, most)
+    expect found?.listing == model.shortest_paying(listings, wanted, [0, 1], least)
+    expect reaches(board, wanted, [0, 1], least, most + (found?.extra else 300h))
+      == (found is not none)
+    if found is some(more) and more.extra > 0s {
+      expect not reaches(board, wanted, [0, 1], least, most + more.extra - 1us)
     }
   }
 }
