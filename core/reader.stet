@@ -74,11 +74,11 @@ pub inline fn Reader.starts_of(edit self, occupations: [u32]) -> Starts {
   claim are_starts(result.flexible, @listings, occupations, is_flexible: true)
   claim are_starts(result.fixed, @listings, occupations, is_flexible: false)
 
-  // A binary search reads the listing just before the place that it finds, and that's where a
-  // flexible tree would end. So a board that has none needs no reads to show it.
-  (fixed, has_met_flexible) = @find_groups(occupations, is_flexible: false)
-  if not has_met_flexible { return Starts { flexible: fixed, fixed } }
-  Starts { flexible: @find_groups(occupations, is_flexible: true).0, fixed }
+  // A binary search reads the listing at the place that it finds, which here is an occupation's
+  // first. So it takes no further read to show that the occupation has no flexible tree.
+  (flexible, has_met_flexible) = @find_groups(occupations, is_flexible: true)
+  if not has_met_flexible { return Starts { flexible, fixed: flexible } }
+  Starts { flexible, fixed: @find_groups(occupations, is_flexible: false).0 }
 }
 
 pub spec fn are_starts(
@@ -94,22 +94,22 @@ pub spec fn are_starts(
 
 // Finds where one group of each occupation starts, and says whether it read any flexible listing.
 // The binary searches go side by side, so that their waits for memory overlap.
-fn Reader.find_groups(
+inline fn Reader.find_groups(
   edit self,
   occupations: [u32],
   is_flexible: Bool,
 ) -> ([Size; batch_size], Bool) {
   require occupations.size <= batch_size
   claim are_starts(result.0, @listings, occupations, is_flexible)
-  claim result.1
-    or every at in 0..occupations.size { not follows_flexible(@listings, result.0[at]) }
+  claim result.1 or every at in 0..occupations.size { not is_flexible_at(@listings, result.0[at]) }
 
   // Each start is at most `span` past the place that's been reached.
   var starts = [Size(0); batch_size], span = @listings.size, has_met_flexible = false
   while span > 0 {
     invariant every at, occupation in occupations {
-      is_near_start(@listings, group_for(occupation, is_flexible), starts[at], span)
-        and (has_met_flexible or not follows_flexible(@listings, starts[at]))
+      start = start_of(@listings, group_for(occupation, is_flexible))
+      starts[at] <= start <= starts[at] + span <= @listings.size
+        and (has_met_flexible or start < starts[at] + span or not is_flexible_at(@listings, start))
     }
 
     step = (span + 1) / 2
@@ -120,7 +120,7 @@ fn Reader.find_groups(
       @listings.prefetch(stay + next_step - 1)
       @listings.prefetch(move + next_step - 1)
       listing = @listings[move - 1]
-      starts[at] = if group_of(listing) < group_for(occupation, is_flexible) { move } else { stay }
+      starts[at] = if is_before_group(listing, occupation, is_flexible) { move } else { stay }
       if listing.is_flexible() { has_met_flexible = true }
     }
 
@@ -130,12 +130,16 @@ fn Reader.find_groups(
   (starts, has_met_flexible)
 }
 
-spec fn is_near_start(listings: [Listing], group: Group, from: Int, span: Int) -> Bool {
-  from <= start_of(listings, group) <= from + span <= listings.size
+// For an occupation's first group there's a quicker test, and every query starts with that one.
+inline fn is_before_group(listing: Listing, occupation: u32, is_flexible: Bool) -> Bool {
+  claim result == (group_of(listing) < group_for(occupation, is_flexible))
+
+  if is_flexible { return listing.occupation < occupation }
+  group_of(listing) < group_for(occupation, is_flexible)
 }
 
-spec fn follows_flexible(listings: [Listing], position: Int) -> Bool {
-  listings.get(position - 1) is some(before) and before.is_flexible()
+spec fn is_flexible_at(listings: [Listing], position: Int) -> Bool {
+  listings.get(position) is some(listing) and listing.is_flexible()
 }
 
 pub inline fn Reader.listing(edit self, position: Size) -> Listing {
