@@ -167,3 +167,73 @@ test "however few jobs are in range, a first page walks each tree at most twice"
   depth = board.listings.size.ceil_div(8 * occupations.size).bit_width()
   expect search.reads() <= 2 * (12 + 2 * (8 + 4) * depth) * occupations.size
 }
+
+// The board's jobs at the same rates, where one in `one_in` allows up to four hours more.
+fn with_leeway(board: Board, one_in: Int) -> Board {
+  Board(board.listings.map(x => {
+    leeway = if x.job / 7 % one_in == 0 { (1 + x.job % 240) * 1m } else { 0m }
+    Listing.flexible(x.job, x.occupation, x.hours(), x.hours() + leeway, x.pay, x.per())
+  }))
+}
+
+// As above, where README.md's rule also counts the flexible jobs that end below the range.
+fn expect_enough_room(board: Board, count: Size, least: Duration, most: Duration) {
+  occupations = List.filled_by(count, at => u32(at))
+  depth = (board.listings.size / count / 8).bit_width()
+  too_short = board.listings.count(x => x.is_flexible() and x.most_hours() < least)
+  jobs = (512 - 64 * count) * 8 - too_short
+  expect jobs > 0
+
+  var search = board.search_with_room<512>(occupations, least, most)
+  var roomy = board.search_with_room<2 * size / 8 + 16>(occupations, least, most)
+  for returned in 1..=jobs {
+    expect search.next() == roomy.next() and search.reads() == roomy.reads()
+    expect search.reads() <= 3 * (returned + too_short) + (28 + 33 * depth) * count
+  }
+}
+
+test "with flexible jobs, the room that the README gives a search is still enough" {
+  (count, one_in) = each((1, 2), (3, 4), (7, 40))
+  board = with_leeway(board_of(each(Shape.all), each(1m, 1h), count), one_in)
+  for (least, most) in [(18h, 26h), (20h, 20h), (2h, 43h), (0h, 168h)] {
+    expect_enough_room(board, count, least, most)
+  }
+}
+
+test "it's enough even if the jobs that end too soon pay best, and lie among those that fit" {
+  (count, too_short) = each((1, 1000), (1, 3500), (3, 2000))
+  var rng = random.new(7)
+  board = Board(List.filled_by(2 * size, job => {
+    (most, base_pay) = if job < too_short { (17h, 10_000) } else { (30h, 0) }
+    (fewest, pay) = (rng.below(17 * 60) * 1m, u32(base_pay + rng.below(10_000)))
+    Listing.flexible(u32(job), u32(job % count), fewest, most, pay, :hour)
+  }))
+
+  expect_enough_room(board, count, 18h, 26h)
+}
+
+test "wide jobs don't make a search read the fixed jobs outside its hours" {
+  fixed = board_of(each(Shape.all), each(1m, 1h))
+  pay = each(u32(0), 20_000)
+  wide =
+    List.filled_by(2, at => Listing.flexible(u32(2 * size + at), u32(at), 0h, 168h, pay, :hour))
+  mixed = Board(fixed.listings + wide)
+  occupations: List<u32> = [0, 1]
+  for (least, most) in [(18h, 26h), (43h, 43h), (50h, 60h)] {
+    var before = fixed.search(occupations, least, most)
+    var after = mixed.search(occupations, least, most)
+    while before.next() is not none {}
+    while after.next() is not none {}
+
+    // Each wide job takes a second binary search, and a few reads of its own.
+    expect after.reads() <= before.reads() + (levels + 1 + 4) * wide.size
+  }
+}
+
+test "flexible jobs aren't read through if they start above the range, or if it's empty" {
+  board = with_leeway(board_of(each(Shape.all), 1m), 1)
+  (least, most) = each((0h, 0h), (26h, 18h), (30h + 10s, 30h + 50s))
+  occupations: List<u32> = [0, 1]
+  var search = board.search(occupations, least, most)
+  expect search.next() is none and search.reads() <= 16 * levels * occupations.size
+}
