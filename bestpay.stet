@@ -3,7 +3,7 @@
 pub module
 
 import ./core/conflicts
-import ./core/listing { fits }
+import ./core/listing { a_minute_that_fits, fits }
 import ./core/occupations as by_occupation
 import ./core/pay
 import ./core/radix { Scratch }
@@ -155,7 +155,9 @@ pub fn Board.more_hours_for(
 
   // A flexible job may start below `least`, and `most` still has to get that far.
   needed = max(Int(listing.fewest_minutes()), least_minutes) * 1m
-  MoreHours { extra: max(needed - most, 0s), listing }
+  extra = max(needed - most, 0s)
+  proof a_minute_that_fits(listing, least, most + extra, needed / 1m)
+  MoreHours { extra, listing }
 }
 
 pub spec fn counts_toward(

@@ -1,7 +1,7 @@
 // Laws that span several calls. This file is only here for its proofs, and users can't import it.
-import ./bestpay { Board, Search, default_room }
+import ./bestpay { Board, MoreHours, Search, default_room }
 import ./core/listing { Listing, fits, is_same_job, rank_of }
-import ./core/pay { Rate }
+import ./core/pay { Rate, rates_are_in_one_order }
 import ./core/reader { Reader }
 import ./core/slots { select_nth_is_wrong }
 
@@ -120,6 +120,37 @@ pub fn search_to_the_end<room>(
   }
 
   found
+}
+
+// The extra hours that I'm told of bring a job at my wage to the top of my search, and no fewer
+// would. If I'm told of none, no rise in my most would.
+pub fn follow_the_advice(
+  board: Board,
+  wage: Rate,
+  occupations: [u32],
+  least: Duration,
+  most: Duration,
+  rise: Duration,
+) -> (MoreHours?, Listing?) {
+  require rise >= 0s
+  claim if result.0 is some(more) and rise == more.extra and rise < (1 << 60) * 1us {
+    reaches(result.1, wage)
+  }
+
+  claim if reaches(result.1, wage) { result.0 is some(more) and more.extra <= rise }
+
+  advice = board.more_hours_for(wage, occupations, least, most)
+  var search = board.search(occupations, least, most + rise)
+  best = search.next()
+  proof if advice is some(more) and best is some(found) {
+    rates_are_in_one_order(found.rate(), more.listing.rate(), wage)
+  }
+
+  (advice, best)
+}
+
+spec fn reaches(best: Listing?, wage: Rate) -> Bool {
+  best is some(found) and found.rate().compare(wage) >= 0
 }
 
 // Of two jobs that pay alike, the one with fewer hours comes first, and then the lower number.

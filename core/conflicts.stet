@@ -1,5 +1,5 @@
 // Finds a job whose listings disagree on either end of its hours, or on its hourly rate.
-import ./key
+import ./key { standing }
 import ./listing { Listing, is_same_job }
 import ./radix { Scratch, all_come_before }
 
@@ -17,6 +17,31 @@ pub spec fn conflict(a: Listing, b: Listing) -> Bool {
 pub spec fn are_none_in(listings: [Listing]) -> Bool {
   every a in listings {
     every b in listings { not conflict(a, b) }
+  }
+}
+
+// A key leaves out a job's most hours, so it only stands for one job if there are no conflicts.
+pub spec fn keys_identify_jobs(listings: [Listing]) -> Bool {
+  opaque
+
+  every a in listings {
+    every b in listings {
+      if standing(a) == standing(b) { is_same_job(a, b) }
+    }
+  }
+}
+
+pub proof fn no_conflicts_make_keys_identify_jobs(listings: [Listing]) {
+  require are_none_in(listings)
+  claim keys_identify_jobs(listings)
+
+  prove every a in listings {
+    every b in listings {
+      if standing(a) == standing(b) { is_same_job(a, b) }
+    }
+  } by {
+    key.keys_are_in_order_of_rank(a, b)
+    prove not conflict(a, b)
   }
 }
 
@@ -137,7 +162,25 @@ fn is_cleared_by_hashing(piece: [Listing]) -> Bool {
     spec last_probes = last_probes + [probe]
   }
 
+  prove every j in 0..piece.size {
+    every i in 0..piece.size { not conflict(piece[i], piece[j]) }
+  } by {
+    if piece[i].job == piece[j].job and probed(table, piece, last_probes[i]) is some(first) {
+      prove last_probes[i] == last_probes[j]
+      agreeing_with_a_third(piece[i], piece[j], first)
+    }
+  }
+
   true
+}
+
+proof fn agreeing_with_a_third(a: Listing, b: Listing, third: Listing) {
+  require a.job == third.job, not conflict(a, third), not conflict(b, third)
+  claim not conflict(a, b)
+
+  key.keys_are_in_order_of_rank(a, third)
+  key.keys_are_in_order_of_rank(b, third)
+  key.keys_are_in_order_of_rank(a, b)
 }
 
 inline fn hash(job: u32) -> Int { Int((job *% 0x9e37_79b1) >> (32 - table_bits)) }

@@ -175,6 +175,7 @@ pub inline fn children_in_reach(
   left_best = reader.at(tree, offset_of(left)) else return (none, none)
   proof shape.neighbors_are_bounds(items, left)
   proof shape.neighbors_are_bounds(items, right)
+  proof reader.has_nothing_past_the_edge(window, tree, left)
   if left_best.fewest_minutes() <= window.most
       and reader.at(tree, offset_of(right)) is some(right_best) {
     if right_best.fewest_minutes() >= window.left_edge(tree) { return (left_best, right_best) }

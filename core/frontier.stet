@@ -3,6 +3,7 @@
 // One queue holds the next listing of each node whose parent has been passed. Taking the best of
 // them, and adding the one after it or else the node's children, gives the listings in order of
 // rank.
+import ./conflicts { keys_identify_jobs }
 import ./cursor { Cursor, enter, points_into }
 import ./key { Key, before_all, key_of, standing }
 import ./listing { Listing, group_of }
@@ -23,6 +24,7 @@ pub type Frontier<room> {
   // Every job up to this key has been returned, or lies outside the window.
   pub readonly passed: Key = before_all,
 }
+  claim keys_identify_jobs(@reader.listings)
 
 pub spec fn Frontier.is_to_come<room>(self, x: Listing) -> Bool {
   is_filed(x, @reader.listings, @occupations) and @window.has(x) and standing(x) > @passed
@@ -90,8 +92,9 @@ pub inline fn Frontier.new<room>(
   occupations: [u32],
   window: Window,
 ) -> Frontier<room> {
-  proved require is_arranged(listings)
+  proved require is_arranged(listings) and conflicts.are_none_in(listings)
 
+  proof conflicts.no_conflicts_make_keys_identify_jobs(listings)
   waiting = Queue<Cursor, room>(Cursor { start: 0, offset: 0 })
   Frontier { reader: Reader(listings), occupations, window, waiting }
 }
@@ -128,6 +131,7 @@ pub inline fn Frontier.next<room>(edit self) -> Listing? {
 
     // The listings of one job have the same key, so they come up one after another.
     if best.key <= @passed { continue }
+    proof ties_fit_alike(@reader.listings, @window, listing)
     @passed = best.key
     if @window.has(listing) { return listing }
   }
@@ -320,6 +324,13 @@ inline fn Frontier.fill_from<room>(edit self, tree: Tree) -> Bool {
     }
 
     node = if progress is :goes_below { 2 * node } else { node_after(node) else return missing > 1 }
+  }
+}
+
+proof fn ties_fit_alike(listings: [Listing], window: Window, listing: Listing) {
+  require keys_identify_jobs(listings), listings.has(listing)
+  claim every x: Listing {
+    if listings.has(x) and standing(x) == standing(listing) { window.has(x) == window.has(listing) }
   }
 }
 

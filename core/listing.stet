@@ -112,6 +112,13 @@ pub spec fn fits(listing: Listing, least: Duration, most: Duration) -> Bool {
   }
 }
 
+pub proof fn a_minute_that_fits(listing: Listing, least: Duration, most: Duration, minutes: Int) {
+  claim if listing.fewest_minutes() <= minutes <= listing.most_minutes()
+      and least <= minutes * 1m <= most {
+    fits(listing, least, most)
+  }
+}
+
 // The listings that share a tree: an occupation's flexible ones, or else its fixed ones. They're
 // kept apart because a flexible job that starts far below a search's hours may still reach them.
 pub type Group = Int where 0 <= it < 1 << 33

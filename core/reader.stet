@@ -25,6 +25,11 @@ pub fn Window.new(least: Duration, most: Duration) -> Window {
   claim every x: Listing { result.has(x) == fits(x, least, most) }
 
   (first, last) = (minutes_rounded_up(least), most.micros().floor_div(1m.micros()))
+  prove every x: Listing {
+    fits(x, least, most) == (max(first, x.fewest_minutes()) <= min(last, x.most_minutes()))
+  } by {
+    listing.a_minute_that_fits(x, least, most, max(first, x.fewest_minutes()))
+  }
 
   // A flexible job could span both ends of an empty range, so that's moved below every job.
   if first > last { Window { least: 0, most: -1 } } else { Window { least: first, most: last } }
@@ -167,6 +172,22 @@ pub proof fn Reader.shows_its_tree(self, tree: Tree, offset: Int) {
   }
 }
 
+// A fixed tree has no job that starts below the window and reaches into it.
+pub proof fn Reader.has_nothing_past_the_edge(self, window: Window, tree: Tree, node: Int) {
+  claim every x: Listing {
+    if is_in_subtree(@items(tree), node, x) and window.has(x) {
+      x.fewest_minutes() >= window.left_edge(tree)
+    }
+  }
+
+  shape.trees_are_stretches(@listings, tree.group)
+  prove every x: Listing {
+    if is_in_subtree(@items(tree), node, x) { group_of(x) == tree.group }
+  } by {
+    shape.below_is_in_the_tree(@items(tree), shape.first_of(node), x)
+  }
+}
+
 // Starts to fetch a listing that may soon be read.
 pub inline fn Reader.prefetch(self, tree: Tree, offset: Size) {
   @listings.prefetch(tree.start + offset)
@@ -217,6 +238,7 @@ pub inline fn Reader.may_reach(
     if is_in_subtree(@items(tree), node, x) and window.has(x) { result }
   }
 
+  proof @has_nothing_past_the_edge(window, tree, node)
   left_edge = window.left_edge(tree)
   if listing.fewest_minutes() < left_edge {
     not (@right_bound(tree, node) is some(bound) and bound.fewest_minutes() < left_edge)

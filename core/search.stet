@@ -1,4 +1,5 @@
 // Streams the listings of several trees, best first.
+import ./conflicts
 import ./frontier { Frontier, is_filed }
 import ./key { keys_are_in_order_of_rank, standing }
 import ./listing { Listing, is_same_job, rank_of }
@@ -16,7 +17,7 @@ pub spec fn Search.is_to_come<room>(self, listing: Listing) -> Bool {
 }
 
 pub fn start<room>(listings: [Listing], occupations: [u32], window: Window) -> Search<room> {
-  proved require is_arranged(listings)
+  proved require is_arranged(listings) and conflicts.are_none_in(listings)
   claim every x: Listing {
     result.is_to_come(x) == (is_filed(x, listings, occupations) and window.has(x))
   }
@@ -50,7 +51,9 @@ pub Search<room> is Iterator {
     proof if next is some(found) {
       prove every x: Listing {
         (standing(found) < standing(x)) == rank_of(found).is_before(rank_of(x))
-          and (standing(found) == standing(x)) == is_same_job(found, x)
+          and if standing(found) == standing(x) and @frontier.reader.listings.has(x) {
+            is_same_job(found, x)
+          }
       } by {
         keys_are_in_order_of_rank(found, x)
       }

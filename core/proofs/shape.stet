@@ -54,6 +54,20 @@ proof fn is_below_the_root(tree: [Listing], offset: Int, x: Listing) {
   }
 }
 
+pub proof fn below_is_in_the_tree(tree: [Listing], offset: Int, x: Listing) {
+  require is_below(tree, offset, x)
+  decreases tree.size - offset
+  claim tree.has(x)
+
+  if tree[offset] == x { return }
+  left = first_of(2 * node_at(offset))
+  if (offset + 1) % node_size != 0 {
+    below_is_in_the_tree(tree, offset + 1, x)
+  } else {
+    below_is_in_the_tree(tree, if is_below(tree, left, x) { left } else { left + node_size }, x)
+  }
+}
+
 pub proof fn trees_are_stretches(listings: [Listing], group: Group) {
   start = start_of(listings, group)
   tree = tree_of(listings, group)
