@@ -35,13 +35,13 @@ pub proof fn no_conflicts_make_keys_identify_jobs(listings: [Listing]) {
   require are_none_in(listings)
   claim keys_identify_jobs(listings)
 
+  // Listings with one key have one job number, so they'd conflict if their most hours differed.
   prove every a in listings {
     every b in listings {
       if standing(a) == standing(b) { is_same_job(a, b) }
     }
   } by {
     key.keys_are_in_order_of_rank(a, b)
-    prove not conflict(a, b)
   }
 }
 
@@ -166,7 +166,6 @@ fn is_cleared_by_hashing(piece: [Listing]) -> Bool {
     every i in 0..piece.size { not conflict(piece[i], piece[j]) }
   } by {
     if piece[i].job == piece[j].job and probed(table, piece, last_probes[i]) is some(first) {
-      prove last_probes[i] == last_probes[j]
       agreeing_with_a_third(piece[i], piece[j], first)
     }
   }

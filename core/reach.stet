@@ -178,7 +178,6 @@ proof fn pay_falls_below(tree: [Listing], offset: Int, wage: Rate) {
     if standing(tree[offset]) <= standing(x) and pays(x, wage) { pays(tree[offset], wage) }
   } by {
     keys_are_in_order_of_rank(x, tree[offset])
-    prove tree[offset].rate().compare(x.rate()) >= 0
     rates_are_in_one_order(tree[offset].rate(), x.rate(), wage)
   }
 }

@@ -180,7 +180,6 @@ pub proof fn Reader.has_nothing_past_the_edge(self, window: Window, tree: Tree, 
     }
   }
 
-  shape.trees_are_stretches(@listings, tree.group)
   prove every x: Listing {
     if is_in_subtree(@items(tree), node, x) { group_of(x) == tree.group }
   } by {
