@@ -1,5 +1,5 @@
 # bestpay
-A Stet package that streams the best-paid jobs within a range of weekly hours, across several occupations, and says how many more hours would reach a wage. It arranges your listings where they are, at 16 bytes each, and never allocates.
+A Stet package that streams the best-paid jobs within a range of weekly hours, across several occupations, and says how many more hours would reach a wage. A job's own hours may be fixed or flexible. It arranges your listings where they are, at 16 bytes each, and never allocates.
 
 Add it to a program with `stet add PATH_TO_THIS_FOLDER jobs/bestpay`.
 
@@ -34,11 +34,58 @@ demo/main.stet is a longer example. Build it with `stet build demo/main.stet -o 
 | Call | What it does |
 |-|-|
 | `Listing(job, occupation, hours, pay, per)` | Files a job under one occupation. `hours` is weekly, in whole minutes, up to 168h, and may be 0 only for hourly pay. `pay` is a u32 of the currency's smallest unit, for each `:hour`, `:day(days_per_week)`, `:week`, `:fortnight`, `:half_month`, `:month` or `:year`. |
-| `Board(listings)` | Takes the list and arranges it. If two listings of one job differ in hours or hourly rate, it fails with `ConflictingListings { job, listings }`, which gives the list back in no promised order. If you use your own list after the call, even in a `catch`, Stet copies it, which doubles the memory. |
-| `board.search(occupations, least, most)` | Returns an iterator of the jobs in that range of hours, including both ends. Better pay comes first, then fewer hours, then the lower job number. Its `reads()` counts the listings read so far. |
+| `Listing.flexible(job, occupation, fewest, most, pay, per)` | The same, for a job that offers a range of hours (see below). `fewest` can't be above `most`, and may be 0 for any pay. With equal ends it's a fixed listing. |
+| `listing.fewest_hours()`, `listing.most_hours()` | The two ends, which differ if `listing.is_flexible()`. `listing.hours()` is the fewest. The pay as it was quoted is `listing.pay` and `listing.per()`. |
+| `Board(listings)` | Takes the list and arranges it. If two listings of one job differ in either end of their hours or in hourly rate, it fails with `ConflictingListings { job, listings }`, which gives the list back in no promised order. If you use your own list after the call, even in a `catch`, Stet copies it, which doubles the memory. |
+| `board.search(occupations, least, most)` | Returns an iterator of the jobs that allow some whole number of minutes in that range of hours, including both ends. Better pay comes first, then fewer hours, then the lower job number. Its `reads()` counts the listings read so far. |
 | `board.search_with_room<n>(…)` | The same, with a queue of another size, for a long export (see below). |
 | `board.more_hours_for(wage, occupations, least, most)` | Returns how far `most` has to rise to reach the wage, and the job that it reaches. That's `0s` if the range has such a job already, and none if more hours wouldn't help. The wage is `Rate.hourly(amount)` or some listing's `rate()`. |
 | `board.into_listings()` | Gives the list back. To add or remove a job, change it and make a new board. |
+
+## Flexible jobs
+A flexible job has one hourly rate. Pay that isn't quoted by the hour is for its most hours, and is pro rata for fewer. Wherever jobs are ordered by hours it counts as its fewest, whatever the seeker asked for. It counts toward a wage if its most hours are at least the seeker's `least`.
+
+```stet
+import jobs/bestpay { Board, Listing, Rate }
+
+fn main() {
+  board = Board([
+    Listing(job: 20, occupation: 1, hours: 20h, pay: 30_00, per: :hour),
+    Listing.flexible(job: 21, occupation: 1, fewest: 16h, most: 24h, pay: 768_00, per: :week),
+    Listing.flexible(job: 22, occupation: 1, fewest: 28h, most: 40h, pay: 45_00, per: :hour),
+  ])
+
+  // Prints job 21 at 3200 cents for 16 to 24 hours, and then job 20 at 3000 for 20 to 20.
+  for listing in board.search([1], 18h, 26h) {
+    cents = listing.rate().per_hour_rounded_down()
+    (fewest, most) = (listing.fewest_hours() / 1h, listing.most_hours() / 1h)
+    Console.print("job {listing.job} at {cents} cents an hour, for {fewest} to {most} hours")
+  }
+
+  // Prints that 120 more minutes reach job 22.
+  if board.more_hours_for(Rate.hourly(40_00), [1], 18h, 26h) is some(more) {
+    Console.print("{more.extra / 1m} more minutes reach job {more.listing.job}")
+  }
+}
+```
+
+### When they get costly
+A search passes over the flexible jobs that end too soon, which are those whose most hours are below its `least`. It reads each one that pays better than the last job that you take, and all of them if you read to the end. So it gets costly when your occupations have many well-paid flexible jobs that end too soon, and few that fit. If all of two million do, it takes 2.3 million reads and 25 ms to find nothing. `more_hours_for` may likewise read all those that pay the wage and end too soon.
+
+A job's width costs nothing. Neither query reads through the fixed jobs outside its hours, and a search doesn't read through the flexible ones that start above them. With a third of two million jobs flexible, reading every job from 18 to 26 hours in 30 of 800 occupations takes 2.6 reads a job.
+
+### Edits to a program from before flexible jobs
+Calls that make fixed listings, arrange them and query them need no change. These do:
+
+| Where it has | Write |
+|-|-|
+| `listing.minutes` | `listing.fewest_minutes()`. The other end is `listing.most_minutes()`. |
+| `listing.per` | `listing.per()` |
+| A pattern that takes a `Listing` apart | Name only `job`, `occupation` and `pay`, and end it with `..`. |
+| A `match` that names every `HoursError` | Add an arm for `:fewest_above_most`. |
+| The pattern `ConflictingListings { job }` | `ConflictingListings { job, .. }` |
+
+Once a board has flexible jobs, copy a listing with `Listing.flexible` and both ends. A copy that's made from `hours()` would be a fixed job, and its salary would be for the wrong hours. The order of `board.listings` is only promised for a board with no flexible job.
 
 ## Recovering from a refusal
 Take the list from the refusal, remove the filing that's wrong, and make the board again. That all happens in the memory that the list already has. Each `take` makes it an error to use the old name again, where Stet would otherwise copy the list.
@@ -79,20 +126,20 @@ A search never grows its queue, so tell it how much room to set aside. This much
 
 **room = jobs / 8 + 64 × occupations**
 
-`jobs` is the most that you'll read, and `occupations` is how many you ask for. If a job has several listings in those occupations, count it once for each, since the search reads them all. The room has to be a constant.
+`jobs` is the most that you'll read, and `occupations` is how many you ask for. Add to `jobs` every flexible job in those occupations whose most hours are below your `least`, since the search may pass over them all. If a job has several listings in those occupations, count it once for each, since the search reads them all. An occupation with over 16 million listings counts twice if some are flexible. The room has to be a constant.
 
 For 350,000 jobs from 800 occupations, write `board.search_with_room<350_000 / 8 + 64 * 800>(occupations, 18h, 26h)`. From two million listings in equal occupations, that takes 2.4 reads a job, where the default room takes 44. The rule is generous, and a first page seldom needs more than the default.
 
 The largest room is 131,072, which takes 10 MB of stack, and a queue uses no more if it's given more. It covers a million jobs from up to 94 occupations, or 638,000 from 800, and nothing from more than 2,048. A larger export gets the same answers, but may read listings again.
 
 ## How it works, and what it costs
-Each occupation's stretch of the list is a complete binary tree, stored level by level, with eight listings in each node. Nothing in a child pays more than anything in its parent, and each level's nodes are in order of hours. So a node's neighbors in the array bound the hours below it, and the tree needs no links or split keys (core/tree.stet). Arranging is a radix sort in place, on one core, with about 170 KB of stack.
+An occupation's fixed listings make one stretch of the list, and its flexible ones another. Each stretch is a complete binary tree, stored level by level, with eight listings in each node. Nothing in a child pays more than anything in its parent, and each level's nodes are in order of fewest hours. So a node's neighbors in the array bound those hours below it, and the tree needs no links or split keys (core/tree.stet). A search takes in a fixed tree from its `least` to its `most`, and a flexible one from 0 to its `most`. Arranging is a radix sort in place, on one core, with about 170 KB of stack.
 
-A search keeps its place in a fixed queue of 4,096 entries. That's 256 KB inside the iterator, so pass a search by `edit` and don't copy it. Most searches only touch the first 4 or 16 KB. Filling the queue takes another 64 KB of stack, for a table that spots an occupation that's requested twice. While the queue has room, the search makes at most three reads for each listing in range that it passes, and reads a few nodes on each level of each tree.
+A search keeps its place in a fixed queue of 4,096 entries. That's 256 KB inside the iterator, so pass a search by `edit` and don't copy it. Most searches only touch the first 4 or 16 KB. Filling the queue takes another 64 KB of stack, for a table that spots an occupation that's requested twice. While the queue has room, the search makes at most three reads for each listing that it passes, whether that's in range or a flexible one that ends too soon, and reads a few nodes on each level of each tree.
 
 If the queue overflows, the answers are the same, but the search walks all of its trees again to recover what it dropped, every few thousand jobs. So the time for a long export can grow as the square of its length. Where the stack is small, give a search less room. Each entry takes 64 bytes, and 16 in that table.
 
-bench/busy.stet times a busy job board, with two million listings in 800 occupations. These are its times on one core. They were taken before the proofs were added, which cost about 3% here. Each rate's key now takes a 64-bit integer division, which is slower on some older processors.
+bench/busy.stet times a busy job board, with two million listings in 800 occupations. These are its times on one core. They were taken before the proofs were added, which cost about 3% here, and before flexible jobs, which cost the seekers about 6% more on this board of fixed ones. Each rate's key now takes a 64-bit integer division, which is slower on some older processors.
 
 | | Before tuning | After |
 |-|-|-|
@@ -116,11 +163,11 @@ bench/main.stet measured these, with a million listings and a range of eight hou
 ## What's proved
 These hold for any listings and any query. The claims are in bestpay.stet, proved.stet and core/listing.stet, and the longer lemmas are in core/proofs/.
 
-- **Pay.** `Rate.compare` orders any two quotes, or a quote and an hourly wage, exactly as their hourly rates are ordered. So does the quicker key that arranging and searching use. `per_hour_rounded_down` is the pay for an hour, rounded down.
-- **Listings.** `Listing` accepts exactly the hours described above, and keeps what it was given.
-- **Arranging.** `Board` fails exactly when two listings of a job disagree, and names the lowest such job. The board or the refusal has the listings that were given, none lost, changed or repeated. A board has each occupation's in a tree, and `into_listings` gives them back.
-- **Searching.** A search that's read to its end gives every job in its occupations and hours, and no other. It gives each job once. Pay never rises, and ties go by hours and then by job number. All that holds when its queue overflows too.
-- **More hours.** `more_hours_for` has an answer exactly when some job in the occupations pays the wage for at least `least` hours. It names the best paid of the shortest. Adding `extra` to `most` reaches that job, and adding less reaches none. (If `most` is 36,000 years below zero, `extra` stops short, at the longest Duration.) It always returns.
+- **Pay.** `Rate.compare` orders any two quotes, fixed or flexible, or a quote and an hourly wage, exactly as their hourly rates are ordered. So does the quicker key that arranging and searching use. `per_hour_rounded_down` is the pay for an hour, rounded down.
+- **Listings.** `Listing` and `Listing.flexible` accept exactly the hours described above, and keep what they were given. Which error a refused listing gets is only tested.
+- **Arranging.** `Board` fails exactly when two listings of a job disagree on either end or on the rate, and names the lowest such job. The board or the refusal has the listings that were given, none lost, changed or repeated. A board has each occupation's fixed listings in one tree and its flexible ones in another, and `into_listings` gives them back.
+- **Searching.** A search that's read to its end gives every job in its occupations that has a whole number of minutes in common with its hours, and no other. It gives each job once. Pay never rises, and ties go by fewest hours and then by job number. All that holds when its queue overflows too.
+- **More hours.** `more_hours_for` has an answer exactly when some job in the occupations pays the wage and allows at least `least` hours. It names the best paid of the shortest. With `extra` added to `most`, that job fits, and a search's first job pays the wage. With any less, none that it finds does. (If `most` is 36,000 years below zero, `extra` stops short, at the longest Duration.) It always returns.
 - **Memory.** Arranging, searching and asking for more hours never allocate, and nor does a refusal or `into_listings`. A search's queue has at most `room` entries.
 - **Crashes.** Arranging, searching and asking for more hours never panic, with the exceptions below.
 
@@ -132,6 +179,6 @@ These hold for any listings and any query. The claims are in bestpay.stet, prove
 - The rule for a month or a year (NOTES.md) is restated in proved.stet as `pay_per_minute`, which the claims about pay take as their meaning.
 
 ### What's only tested
-How much a query reads is only tested: on boards that are hard for it (tests/reads.tests, core/reach.tests), and on the two million listings of the busy board (test/reads.stet). There, reading every job from 18 to 26 hours takes about 2 reads for each job from 30 occupations, and 15 from all 800, which outgrows the default room. From 0 to 168 hours it takes 5 and 55. The rule for a search's room is tested on the hard boards, and on two million listings up to what the largest room covers (test/export.stet). That a board takes 16 bytes for each listing is tested too, and so is that recovering from a refusal adds under 2 MB to the peak memory of two million (test/refusal.stet). The times and the stack sizes above were only measured.
+How much a query reads is only tested: on boards that are hard for it (tests/reads.tests, core/reach.tests), and on the two million listings of the busy board (test/reads.stet). There, reading every job from 18 to 26 hours takes about 2 reads for each job from 30 occupations, and 15 from all 800, which outgrows the default room. From 0 to 168 hours it takes 5 and 55. The rule for a search's room is tested on the hard boards, and on two million listings up to what the largest room covers (test/export.stet). What flexible jobs cost in reads and in room is tested on the hard boards too, and on two million listings (test/flexible.stet). That a board takes 16 bytes for each listing is tested too, and so is that recovering from a refusal adds under 2 MB to the peak memory of two million (test/refusal.stet). The times and the stack sizes above were only measured.
 
-The tests also compare the answers with a plain model (tests/model.tests), including on lopsided boards and boards of the closest rates that there are, and with scans of two million listings (test/). test/readme.sh runs the two programs on this page.
+The tests also compare the answers with a plain model (tests/model.tests), including on lopsided boards and boards of the closest rates that there are, and with scans of two million listings (test/). test/readme.sh runs the three programs on this page.

@@ -31,8 +31,8 @@ pub const default_room = 4096
 pub type Board { pub readonly listings: List<Listing> }
   claim shape.is_arranged(@listings) and conflicts.are_none_in(@listings)
 
-// Two listings of this job differ in their hours or their hourly rate. `listings` is the list that
-// was refused, with all that it held, in no promised order.
+// Two listings of this job differ in either end of their hours, or in their hourly rate. `listings`
+// is the list that was refused, with all that it held, in no promised order.
 pub data ConflictingListings { job: u32, listings: List<Listing> }
 
 ConflictingListings is Shown {

@@ -21,6 +21,9 @@ diff - printed <<END
 job 11 at 3300 cents an hour
 job 10 at 3100 cents an hour
 90 more minutes reach job 12
+job 21 at 3200 cents an hour, for 16 to 24 hours
+job 20 at 3000 cents an hour, for 20 to 20 hours
+120 more minutes reach job 22
 the listings of job 11 differ in their hours or hourly rate
 job 11 at 3300 cents an hour
 job 10 at 3100 cents an hour
