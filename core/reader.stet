@@ -35,7 +35,11 @@ pub fn Window.new(least: Duration, most: Duration) -> Window {
   if first > last { Window { least: 0, most: -1 } } else { Window { least: first, most: last } }
 }
 
-pub fn minutes_rounded_up(time: Duration) -> Int { time.micros().ceil_div(1m.micros()) }
+pub fn minutes_rounded_up(time: Duration) -> Int {
+  claim every x: Listing { (x.most_minutes() >= result) == (x.most_hours() >= time) }
+
+  time.micros().ceil_div(1m.micros())
+}
 
 pub fn Window.has(self, listing: Listing) -> Bool {
   listing.fewest_minutes() <= @most and listing.most_minutes() >= @least
