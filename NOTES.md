@@ -1,7 +1,7 @@
 # Notes
 
 ## Open questions about the spec
-None.
+- **What should an amendment do to a job's other listings?** The ticket only speaks of the one with the same job number and occupation. But a job may be filed under several, and if they disagreed on its hours or rate, a seeker would see it twice (rule 4) or at its old pay (rule 9). So those that would disagree are amended too, and keep their occupations. Refusing would keep the rules as well, but then such a job's pay could only change with a new board.
 
 ## Rules that must always hold
 1. I'm shown a job in my occupations exactly when some whole number of weekly minutes is one that both it and I allow, and I'm shown no other.
@@ -9,9 +9,11 @@ None.
 3. Pay is compared exactly as an hourly rate, however it was quoted. Pay that isn't by the hour is for the job's most hours.
 4. I never see a job twice, however many of my occupations it's filed under.
 5. The extra hours that I'm told of bring a job at my hourly wage into my search, and no fewer would.
-6. Arranging and searching take no memory beyond the records and a working space of fixed size on the stack, and lose none of the records. Whether my listings are accepted or refused, I can have every one of them back, and they never take twice their memory. Every listing, fixed or flexible, takes 16 bytes.
+6. Arranging, amending and searching take no memory beyond the records and a working space of fixed size on the stack, and lose none of the records. Whether my listings are accepted or refused, I can have every one of them back, and they never take twice their memory. Every listing, fixed or flexible, takes 16 bytes.
 7. A search with enough room reads few listings beyond those that it returns and the flexible jobs that it passes over, and the room that README.md tells me to give it is enough. One that outgrows its room may read listings again, but never grows its queue on the heap.
 8. Flexible jobs, however wide, never make a search read through the fixed jobs outside its hours.
+9. Once a listing is amended, searches and advice on more hours go by its new hours and pay, in every occupation that its job is filed under.
+10. An amendment that fails changes nothing. One that succeeds adds no job, and every other job stays as it was.
 
 ## Other rules
 - A year is 52 weeks, 26 fortnights, 24 half months or 12 months.
@@ -22,5 +24,6 @@ None.
 - Jobs whose most hours are below `least` never count toward reaching a wage.
 - A listing with several faults is refused for the first of these: an end outside a week, an end that isn't whole minutes, fewest above most, and a salary for no hours.
 - If several jobs have listings that disagree, the one with the lowest number is named.
+- If a job is filed twice under the occupation that's amended, both listings are replaced, and either may be the one that comes back.
 - On a board with no flexible job, `Board.listings` is in order of occupation, with each one's best pay first. Nothing else about its order is promised.
 - All of a board's pay is taken to be in one currency.
