@@ -2,6 +2,7 @@
 
 pub module
 
+import ./core/amendment
 import ./core/conflicts
 import ./core/listing { a_minute_that_fits, fits }
 import ./core/occupations as by_occupation
@@ -169,6 +170,27 @@ pub spec fn counts_toward(
   occupations.has(listing.occupation)
     and listing.most_hours() >= least
     and listing.rate().compare(wage) >= 0
+}
+
+// The board has no listing of this job in this occupation.
+pub data NoSuchListing { job: u32, occupation: u32 }
+
+NoSuchListing is Shown {
+  fn text(self) -> Text {
+    "the board has no listing of job {@job} in occupation {@occupation}"
+  }
+}
+
+// Puts the corrected listing in place of the one with its job number and occupation, and returns
+// that one. Any other listing of the job that would then disagree gets the new hours and pay too.
+// It reads the whole board once, and arranges again each occupation that it changes.
+pub fn Board.amend(edit self, corrected: Listing) -> Listing fails NoSuchListing {
+  claim never allocates
+
+  replaced = amendment.find(@listings, corrected.job, corrected.occupation)
+    else fail NoSuchListing { job: corrected.job, occupation: corrected.occupation }
+  amendment.apply(edit @listings, corrected)
+  replaced
 }
 
 // Gives the list back, to be changed and arranged again.

@@ -203,7 +203,7 @@ spec fn is_found_at(table: [u16], piece: [Listing], listing: Listing, probe: Int
     and not conflict(listing, first)
 }
 
-inline fn agree(a: Listing, b: Listing) -> Bool {
+pub inline fn agree(a: Listing, b: Listing) -> Bool {
   claim if a.job == b.job { result == not conflict(a, b) }
 
   a.fewest_minutes() == b.fewest_minutes()

@@ -132,6 +132,11 @@ pub inline fn group_of(listing: Listing) -> Group {
   group_for(listing.occupation, listing.is_flexible())
 }
 
+// The same job, with the same hours and quote, under another occupation.
+pub fn filed_under(listing: Listing, occupation: u32) -> Listing {
+  Listing { ..listing, occupation }
+}
+
 // Among listings that are known to share an occupation, its last bit can serve as a mark. Marking a
 // listing twice restores it.
 pub inline fn toggle_mark(edit listing: Listing) {

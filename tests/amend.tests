@@ -1,0 +1,131 @@
+import bestpay { Board, Listing, NoSuchListing, Rate }
+
+fn sample() -> Board {
+  Board([
+    Listing(1, 1, 20h, 30_00, :hour),
+    Listing.flexible(2, 1, 16h, 24h, 768_00, :week),
+    Listing(3, 1, 30h, 40_00, :hour),
+    Listing(4, 2, 26h, 44_616_00, :year),
+    Listing(5, 2, 18h, 28_00, :hour),
+  ])
+}
+
+// Each job that's found, with its pay for an hour.
+fn found(board: Board, least: Duration = 18h, most: Duration = 26h) -> List<(u32, Int)> {
+  board.search([1, 2], least, most).map(x => (x.job, x.rate().per_hour_rounded_down()))
+}
+
+const at_first: List<(u32, Int)> = [(4, 33_00), (2, 32_00), (1, 30_00), (5, 28_00)]
+
+// The extra hours that a wage of 36.00 needs, and the job that they reach.
+fn advice(board: Board) -> (Duration, u32)? {
+  more = try board.more_hours_for(Rate.hourly(36_00), [1, 2], 18h, 26h)
+  (more.extra, more.listing.job)
+}
+
+test "a job's pay can rise and fall, and the old listing comes back as it was quoted" {
+  var board = sample()
+  expect found(board) == at_first
+
+  expect board.amend(Listing(1, 1, 20h, 700_00, :week)) == Listing(1, 1, 20h, 30_00, :hour)
+  expect found(board) == [(1, 35_00), (4, 33_00), (2, 32_00), (5, 28_00)]
+
+  expect board.amend(Listing(1, 1, 20h, 27_00, :hour)) == Listing(1, 1, 20h, 700_00, :week)
+  expect found(board) == [(4, 33_00), (2, 32_00), (5, 28_00), (1, 27_00)]
+  expect board.listings.size == 5
+}
+
+test "a fixed job can become flexible, and the advice goes by its new hours" {
+  var board = sample()
+  expect advice(board) == (4h, 3)
+
+  _ = board.amend(Listing.flexible(3, 1, 27.5h, 35h, 1_400_00, :week))
+  expect found(board) == at_first and advice(board) == (90m, 3)
+
+  _ = board.amend(Listing.flexible(3, 1, 24h, 35h, 1_400_00, :week))
+  expect found(board) == [(3, 40_00), (4, 33_00), (2, 32_00), (1, 30_00), (5, 28_00)]
+  expect advice(board) == (0s, 3)
+}
+
+test "a flexible job can become fixed, and the listing that came back undoes that" {
+  var board = sample()
+  replaced = board.amend(Listing(2, 1, 16h, 768_00, :week))
+  expect found(board) == [(4, 33_00), (1, 30_00), (5, 28_00)]
+  expect found(board, 12h, 16h) == [(2, 48_00)]
+
+  _ = board.amend(replaced)
+  expect found(board) == at_first
+}
+
+test "an amended job takes its place in a tie, and repeating an amendment changes nothing" {
+  var board = sample()
+  _ = board.amend(Listing(5, 2, 18h, 33_00, :hour))
+  expect found(board) == [(5, 33_00), (4, 33_00), (2, 32_00), (1, 30_00)]
+
+  longer = Listing(5, 2, 26h, 858_00, :week)
+  _ = board.amend(longer)
+  expect found(board) == [(4, 33_00), (5, 33_00), (2, 32_00), (1, 30_00)]
+
+  before = board.listings
+  expect board.amend(longer) == longer and board.listings == before
+}
+
+test "an amendment with no listing to replace fails, and changes nothing" {
+  var board = sample()
+  expect board.amend(Listing(6, 1, 20h, 50_00, :hour)) fails NoSuchListing { job: 6, occupation: 1 }
+  expect board.amend(Listing(1, 2, 20h, 50_00, :hour)) fails NoSuchListing { job: 1, occupation: 2 }
+  expect board.listings == sample().listings and found(board) == at_first
+
+  var empty = Board([])
+  expect empty.amend(Listing(1, 1, 20h, 50_00, :hour)) fails NoSuchListing { job: 1, occupation: 1 }
+  expect empty.listings.is_empty()
+}
+
+expect "{NoSuchListing { job: 6, occupation: 1 }}"
+  == "the board has no listing of job 6 in occupation 1"
+
+// Job 7 is also filed under the lowest and the highest occupations that there are.
+fn with_a_job_filed_widely() -> Board {
+  Board(
+    sample().listings + [
+      Listing(7, 0, 20h, 31_00, :hour),
+      Listing(7, 1, 20h, 620_00, :week),
+      Listing(7, 2, 20h, 1_240_00, :fortnight),
+      Listing(7, u32.max_value(), 20h, 32_240_00, :year),
+    ]
+  )
+}
+
+fn listings_of(board: Board, job: u32) -> List<Listing> { board.listings.filter(x => x.job == job) }
+
+test "a job's new hours and pay reach every occupation that it's filed under, so it comes once" {
+  var board = with_a_job_filed_widely()
+  before = listings_of(board, 7)
+  named = before[each(0..4)]
+  expect board.amend(Listing.flexible(7, named.occupation, 10h, 25h, 850_00, :week)) == named
+  expect listings_of(board, 7)
+    == before.map(x => Listing.flexible(7, x.occupation, 10h, 25h, 850_00, :week))
+  expect found(board) == [(7, 34_00), (4, 33_00), (2, 32_00), (1, 30_00), (5, 28_00)]
+}
+
+test "a job's other listings change even if only its most hours do" {
+  var board = with_a_job_filed_widely()
+  _ = board.amend(Listing.flexible(7, 1, 20h, 21h, 31_00, :hour))
+  expect board.search([0], 21h, 21h).map(x => x.job) == [7]
+}
+
+test "a job's other listings keep their own quotes while they still agree" {
+  var board = with_a_job_filed_widely()
+  var expected = listings_of(board, 7)
+  expected[1] = Listing(7, 1, 20h, 124_00, :day(5))
+  _ = board.amend(expected[1])
+  expect listings_of(board, 7) == expected
+}
+
+test "a job that's filed twice under one occupation has both listings replaced" {
+  twice = [Listing(7, 1, 20h, 31_00, :hour), Listing(7, 1, 20h, 620_00, :week)]
+  var board = Board(sample().listings + twice)
+  corrected = Listing(7, 1, 20h, each(1_240_00, 1_500_00), :fortnight)
+  expect twice.has(board.amend(corrected))
+  expect listings_of(board, 7) == [corrected, corrected]
+}
