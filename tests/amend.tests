@@ -1,4 +1,7 @@
 import bestpay { Board, Listing, NoSuchListing, Rate }
+import random
+import ../core/advert { Advert }
+import ./model { in_order }
 
 fn sample() -> Board {
   Board([
@@ -128,4 +131,68 @@ test "a job that's filed twice under one occupation has both listings replaced" 
   corrected = Listing(7, 1, 20h, each(1_240_00, 1_500_00), :fortnight)
   expect twice.has(board.amend(corrected))
   expect listings_of(board, 7) == [corrected, corrected]
+}
+
+test "a run of amendments matches the model, on boards with many ties or few" (
+  seed: u32,
+  size: u8,
+) {
+  (jobs, variety) = (1 + Int(size), each(2, 40))
+  var listings = model.with_flexible_jobs(model.random_listings(seed, jobs, variety), each(0, 50))
+  var board = Board(listings), rng = random.new(seed)
+
+  // These have the same job numbers and one more, but other occupations, hours and pay.
+  corrections =
+    model.with_flexible_jobs(model.random_listings(Int(seed) + 1, jobs + 1, variety), 30)
+  for corrected in corrections.first_items(8) {
+    amend_both(edit board, edit listings, corrected)
+    least = rng.below(variety + 1) * 1h
+    expect_the_models_answers(board, listings, corrected, least, least + rng.below(variety) * 1h)
+  }
+}
+
+test "so does a run with any hours and pay" (first: Advert, adverts: List<Advert>) {
+  var listings = List.filled_by(9, at => {
+    Advert { ..first, job: u32(at / 2), occupation: u32(at % 3) }.listing()
+  })
+
+  var board = Board(listings)
+  for advert in adverts {
+    corrected =
+      Advert { ..advert, job: advert.job % 5, occupation: advert.occupation % 3 }.listing()
+    amend_both(edit board, edit listings, corrected)
+    expect_the_models_answers(board, listings, corrected, corrected.most_hours(), 100h)
+  }
+}
+
+fn amend_both(edit board: Board, edit listings: List<Listing>, corrected: Listing) {
+  before = board.listings
+  expected = model.amended(listings, corrected)
+  replaced = board.amend(corrected) catch NoSuchListing { job, occupation } {
+    expect expected is none and (job, occupation) == (corrected.job, corrected.occupation)
+    expect board.listings == before
+    return
+  }
+
+  expect before.has(replaced)
+  expect (replaced.job, replaced.occupation) == (corrected.job, corrected.occupation)
+  listings = expected else panic("the amendment should have failed")
+  expect in_order(board.listings) == in_order(listings)
+}
+
+fn expect_the_models_answers(
+  board: Board,
+  listings: [Listing],
+  wanted: Listing,
+  least: Duration,
+  most: Duration,
+) {
+  occupations: List<u32> = [0, 1, 3]
+  expect board.search(occupations, least, most).map(x => x.job)
+    == model.search(listings, occupations, least, most)
+  expect board.more_hours_for(wanted.rate(), occupations, least, most)?.listing.job
+    == model.shortest_paying(listings, wanted, occupations, least)?.job
+
+  // Each job is where a new board would have it, so a search makes the same reads.
+  expect board.listings.map(x => x.job) == Board(listings).listings.map(x => x.job)
 }

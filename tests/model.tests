@@ -62,6 +62,27 @@ pub fn shortest_paying(
   found.first()
 }
 
+// The listings after an amendment, or none if it should fail. Only the job's listings in other
+// occupations that already have its new hours and rate are left as they were quoted.
+pub fn amended(listings: [Listing], corrected: Listing) -> List<Listing>? {
+  (job, fewest, most) = (corrected.job, corrected.fewest_hours(), corrected.most_hours())
+  if not listings.any(x => (x.job, x.occupation) == (job, corrected.occupation)) { return none }
+  listings.map(x => {
+    agrees = (x.fewest_hours(), x.most_hours()) == (fewest, most)
+      and not pays_more(x, corrected)
+      and not pays_more(corrected, x)
+    if x.job != job or (agrees and x.occupation != corrected.occupation) { return x }
+    Listing.flexible(job, x.occupation, fewest, most, corrected.pay, corrected.per())
+  })
+}
+
+// For comparing lists whose order isn't promised.
+pub fn in_order(listings: [Listing]) -> List<Listing> {
+  listings.sorted_by(
+    x => (x.job, x.occupation, x.fewest_minutes(), x.most_minutes(), x.pay, "{x.per()}")
+  )
+}
+
 const periods: List<Period> = [:hour, :day(3), :week, :fortnight, :half_month, :month, :year]
 
 // Each job is filed from one to three times, under occupations 0 to 3, and sometimes twice under

@@ -1,15 +1,9 @@
 import bestpay { Board, ConflictingListings, Listing }
+import ./model { in_order }
 
 fn refusal_of(take listings: List<Listing>) -> ConflictingListings {
   _ = Board(listings) catch refusal { return refusal }
   panic("the listings should be refused")
-}
-
-// A refusal promises no order, so lists are compared in this one.
-fn in_order(listings: [Listing]) -> List<Listing> {
-  listings.sorted_by(
-    x => (x.job, x.occupation, x.fewest_minutes(), x.most_minutes(), x.pay, "{x.per()}")
-  )
 }
 
 test "refused listings come back as they were quoted, and make a board without the bad one" {
