@@ -2,9 +2,9 @@
 
 pub module
 
-import ./core/amendment
+import ./core/amendment { all_amended, are_filed_alike, is_filed_alike }
 import ./core/conflicts
-import ./core/listing { a_minute_that_fits, fits }
+import ./core/listing { a_minute_that_fits, fits, is_same_job }
 import ./core/occupations as by_occupation
 import ./core/pay
 import ./core/radix { Scratch }
@@ -186,10 +186,36 @@ NoSuchListing is Shown {
 // It reads the whole board once, and arranges again each occupation that it changes.
 pub fn Board.amend(edit self, corrected: Listing) -> Listing fails NoSuchListing {
   claim never allocates
+  claim never panics except ["deep recursion"]
+  claim succeeds == any x in old @listings { is_filed_alike(x, corrected) }
+  claim if fails NoSuchListing { job, occupation } {
+    (job, occupation) == (corrected.job, corrected.occupation) and @listings == old @listings
+  }
+
+  claim if succeeds {
+    (old @listings).has(result)
+      and is_filed_alike(result, corrected)
+      and is_permutation(@listings, all_amended(old @listings, corrected))
+  }
+
+  // Nothing is left of the job's old hours and rate, and no job gains or loses an occupation.
+  claim if succeeds {
+    @listings.has(corrected) and every x in @listings {
+      if x.job == corrected.job { is_same_job(x, corrected) }
+    }
+  }
+
+  claim @listings.size == (old @listings).size and are_filed_alike(@listings, old @listings)
+
+  // Every other job stays as it was.
+  claim every x: Listing {
+    if x.job != corrected.job { @listings.count_of(x) == (old @listings).count_of(x) }
+  }
 
   replaced = amendment.find(@listings, corrected.job, corrected.occupation)
     else fail NoSuchListing { job: corrected.job, occupation: corrected.occupation }
   amendment.apply(edit @listings, corrected)
+  proof amendment.only_the_job_changes(@listings, old @listings, corrected)
   replaced
 }
 

@@ -1,5 +1,5 @@
 // Laws that span several calls. This file is only here for its proofs, and users can't import it.
-import ./bestpay { Board, MoreHours, Search, default_room }
+import ./bestpay { Board, MoreHours, NoSuchListing, Search, default_room }
 import ./core/listing { Listing, fits, is_same_job, rank_of }
 import ./core/pay { Rate, rates_are_in_one_order }
 import ./core/reader { Reader }
@@ -147,6 +147,76 @@ pub fn follow_the_advice(
   }
 
   (advice, best)
+}
+
+// Once a job is amended, I'm shown it exactly when its new hours fit mine, whichever of its
+// occupations I ask for, and only with its new hours and rate.
+pub fn search_after_amending(
+  edit board: Board,
+  corrected: Listing,
+  occupations: [u32],
+  least: Duration,
+  most: Duration,
+) -> List<Listing> fails NoSuchListing {
+  claim if succeeds {
+    (any shown in result { shown.job == corrected.job })
+      == (is_filed_under_any(old board, corrected.job, occupations)
+        and fits(corrected, least, most))
+  }
+
+  claim if succeeds {
+    every shown in result {
+      if shown.job == corrected.job { is_same_job(shown, corrected) }
+    }
+  }
+
+  _ = board.amend(corrected)
+  prove every x in board.listings {
+    if x.job == corrected.job { fits(x, least, most) == fits(corrected, least, most) }
+  }
+
+  prove is_filed_under_any(board, corrected.job, occupations)
+    == is_filed_under_any(old board, corrected.job, occupations)
+  search_to_the_end<default_room>(board, occupations, least, most)
+}
+
+// The advice names an amended job only if its new hours and rate count toward my wage. If they do,
+// there is advice, and it names no job that's longer.
+pub fn advise_after_amending(
+  edit board: Board,
+  corrected: Listing,
+  wage: Rate,
+  occupations: [u32],
+  least: Duration,
+  most: Duration,
+) -> MoreHours? fails NoSuchListing {
+  spec counts = is_filed_under_any(old board, corrected.job, occupations)
+    and corrected.most_hours() >= least
+    and corrected.rate().compare(wage) >= 0
+
+  claim if succeeds and result is some(more) and more.listing.job == corrected.job {
+    counts and is_same_job(more.listing, corrected)
+  }
+
+  claim if succeeds and counts {
+    result is some(more) and more.listing.fewest_hours() <= corrected.fewest_hours()
+  }
+
+  _ = board.amend(corrected)
+  prove every x in board.listings {
+    if x.job == corrected.job {
+      (x.rate().compare(wage) >= 0) == (corrected.rate().compare(wage) >= 0)
+    }
+  } by {
+    rates_are_in_one_order(x.rate(), corrected.rate(), wage)
+    rates_are_in_one_order(corrected.rate(), x.rate(), wage)
+  }
+
+  board.more_hours_for(wage, occupations, least, most)
+}
+
+spec fn is_filed_under_any(board: Board, job: u32, occupations: [u32]) -> Bool {
+  any x in board.listings { x.job == job and occupations.has(x.occupation) }
 }
 
 spec fn reaches(best: Listing?, wage: Rate) -> Bool {

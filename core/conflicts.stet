@@ -173,7 +173,7 @@ fn is_cleared_by_hashing(piece: [Listing]) -> Bool {
   true
 }
 
-proof fn agreeing_with_a_third(a: Listing, b: Listing, third: Listing) {
+pub proof fn agreeing_with_a_third(a: Listing, b: Listing, third: Listing) {
   require a.job == third.job, not conflict(a, third), not conflict(b, third)
   claim not conflict(a, b)
 

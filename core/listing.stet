@@ -134,6 +134,9 @@ pub inline fn group_of(listing: Listing) -> Group {
 
 // The same job, with the same hours and quote, under another occupation.
 pub fn filed_under(listing: Listing, occupation: u32) -> Listing {
+  claim result.occupation == occupation and is_same_job(result, listing)
+  claim (result.pay, result.per()) == (listing.pay, listing.per())
+
   Listing { ..listing, occupation }
 }
 

@@ -73,7 +73,7 @@ proof fn one_tree_is_arranged(listings: [Listing]) {
   }
 }
 
-proof fn arranged_pieces_join(listings: [Listing], start: Int, end: Int) {
+pub proof fn arranged_pieces_join(listings: [Listing], start: Int, end: Int) {
   (first, second, both) = (listings[..start], listings[start..end], listings[..end])
 
   require 0 <= start <= end <= listings.size, is_arranged(first), is_arranged(second)
@@ -85,6 +85,25 @@ proof fn arranged_pieces_join(listings: [Listing], start: Int, end: Int) {
   prove every group: Group { is_tree(tree_of(both, group)) } by {
     shape.trees_are_filters(first, group)
     shape.trees_are_filters(second, group)
+    prove tree_of(first, group).size == 0 or tree_of(second, group).size == 0
+  }
+}
+
+pub proof fn arranged_pieces_split(listings: [Listing], at: Int) {
+  (first, second) = (listings[..at], listings[at..])
+
+  require 0 <= at <= listings.size, is_arranged(listings), all_come_before(first, second, :group)
+
+  claim is_arranged(first) and is_arranged(second)
+
+  prove is_in_group_order(first) and is_in_group_order(second)
+  prove every group: Group {
+    is_tree(tree_of(first, group)) and is_tree(tree_of(second, group))
+  } by {
+    shape.trees_are_filters(listings, group)
+    shape.trees_are_filters(first, group)
+    shape.trees_are_filters(second, group)
+    prove tree_of(listings, group) == tree_of(first, group) + tree_of(second, group)
     prove tree_of(first, group).size == 0 or tree_of(second, group).size == 0
   }
 }
