@@ -175,8 +175,6 @@ pub fn search_after_amending(
     if x.job == corrected.job { fits(x, least, most) == fits(corrected, least, most) }
   }
 
-  prove is_filed_under_any(board, corrected.job, occupations)
-    == is_filed_under_any(old board, corrected.job, occupations)
   search_to_the_end<default_room>(board, occupations, least, most)
 }
 
@@ -209,7 +207,6 @@ pub fn advise_after_amending(
     }
   } by {
     rates_are_in_one_order(x.rate(), corrected.rate(), wage)
-    rates_are_in_one_order(corrected.rate(), x.rate(), wage)
   }
 
   board.more_hours_for(wage, occupations, least, most)

@@ -91,10 +91,6 @@ fn amend_occupation(edit stretch: [Listing], corrected: Listing, edit scratch: S
   claim is_permutation(stretch, all_amended(old stretch, corrected)) and is_arranged(stretch)
 
   for at in 0..stretch.size {
-    invariant every i, x in old stretch {
-      stretch[i] == if i < at { amended(x, corrected) } else { x }
-    }
-
     if is_replaced(stretch[at], corrected) {
       stretch[at] = filed_under(corrected, stretch[at].occupation)
     }

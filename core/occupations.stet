@@ -96,14 +96,12 @@ pub proof fn arranged_pieces_split(listings: [Listing], at: Int) {
 
   claim is_arranged(first) and is_arranged(second)
 
-  prove is_in_group_order(first) and is_in_group_order(second)
   prove every group: Group {
     is_tree(tree_of(first, group)) and is_tree(tree_of(second, group))
   } by {
     shape.trees_are_filters(listings, group)
     shape.trees_are_filters(first, group)
     shape.trees_are_filters(second, group)
-    prove tree_of(listings, group) == tree_of(first, group) + tree_of(second, group)
     prove tree_of(first, group).size == 0 or tree_of(second, group).size == 0
   }
 }

@@ -18,8 +18,6 @@ proof fn amending_an_occupation(
   require is_arranged(listings[start..end])
   claim is_amended_up_to(listings, given, corrected, end)
 
-  prove every x in listings[start..end] { x.occupation == before[start].occupation }
-
   replacing_a_stretch(listings, before, before[start].occupation, start, end)
   prove all_amended(given[done..start], corrected) == listings[done..start]
   prove given[..end] == given[..done] + given[done..start] + before[start..end]
@@ -41,8 +39,6 @@ proof fn replacing_a_stretch(
     every x in listings[start..end] { x.occupation == occupation }
   claim is_arranged(listings) and is_stretch_of(listings, occupation, start, end)
 
-  prove is_stretch_of(listings, occupation, start, end)
-
   occupations.arranged_pieces_split(before, start)
   occupations.arranged_pieces_split(before, end)
   occupations.arranged_pieces_join(listings, start, end)
@@ -55,7 +51,6 @@ proof fn the_rest_stay(listings: [Listing], given: [Listing], corrected: Listing
   claim is_permutation(listings, all_amended(given, corrected))
 
   prove all_amended(given[done..], corrected) == listings[done..]
-  prove given == given[..done] + given[done..] and listings == listings[..done] + listings[done..]
 }
 
 proof fn amending_one(listing: Listing, corrected: Listing) {
@@ -70,6 +65,7 @@ proof fn amending_makes_no_conflict(listings: [Listing], given: [Listing], corre
   require are_none_in(given), is_permutation(listings, all_amended(given, corrected))
   claim are_none_in(listings)
 
+  // The job's listings all agree with the corrected one, and so with each other.
   prove every a in given {
     every b in given { not conflict(amended(a, corrected), amended(b, corrected)) }
   } by {
@@ -93,17 +89,9 @@ pub proof fn only_the_job_changes(listings: [Listing], given: [Listing], correct
     if x.job != corrected.job { listings.count_of(x) == given.count_of(x) }
   }
 
-  prove every x in given {
-    listings.has(amended(x, corrected))
-      and if x.job == corrected.job { is_same_job(amended(x, corrected), corrected) }
-  } by {
-    amending_one(x, corrected)
-  }
-
   prove every x: Listing {
     if x.job != corrected.job { listings.count_of(x) == given.count_of(x) }
   } by {
-    permutation_count_of(listings, all_amended(given, corrected), x)
     others_keep_their_count(given, corrected, x)
   }
 }
