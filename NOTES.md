@@ -1,7 +1,7 @@
 # Notes
 
 ## Open questions about the spec
-- **What should an amendment do to a job's other listings?** The ticket only speaks of the one with the same job number and occupation. But a job may be filed under several, and if they disagreed on its hours or rate, a seeker would see it twice (rule 4) or at its old pay (rule 9). So those that would disagree are amended too, and keep their occupations. Refusing would keep the rules as well, but then such a job's pay could only change with a new board.
+- **What should an amendment do to a job's other listings?** The ticket only speaks of the one with the same job number and occupation. But a job may be filed under several, and if they disagreed on its hours or rate, a seeker would see it twice (rule 4) or at its old pay (rule 9). So those that would disagree are amended too, and keep their occupations. Refusing would keep the rules as well, but then such a job's pay could only change with a new board. Each occupation that changes adds to the time, so a job that's filed under more than about 80 of 800 misses the ticket's tenth.
 
 ## Rules that must always hold
 1. I'm shown a job in my occupations exactly when some whole number of weekly minutes is one that both it and I allow, and I'm shown no other.

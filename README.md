@@ -1,5 +1,5 @@
 # bestpay
-A Stet package that streams the best-paid jobs within a range of weekly hours, across several occupations, and says how many more hours would reach a wage. A job's own hours may be fixed or flexible. It arranges your listings where they are, at 16 bytes each, and never allocates.
+A Stet package that streams the best-paid jobs within a range of weekly hours, across several occupations, and says how many more hours would reach a wage. A job's own hours may be fixed or flexible. It arranges your listings where they are, at 16 bytes each, amends them there, and never allocates.
 
 Add it to a program with `stet add PATH_TO_THIS_FOLDER jobs/bestpay`.
 
@@ -40,6 +40,7 @@ demo/main.stet is a longer example. Build it with `stet build demo/main.stet -o 
 | `board.search(occupations, least, most)` | Returns an iterator of the jobs that allow some whole number of minutes in that range of hours, including both ends. Better pay comes first, then fewer hours, then the lower job number. Its `reads()` counts the listings read so far. |
 | `board.search_with_room<n>(…)` | The same, with a queue of another size, for a long export (see below). |
 | `board.more_hours_for(wage, occupations, least, most)` | Returns how far `most` has to rise to reach the wage, and the job that it reaches. That's `0s` if the range has such a job already, and none if more hours wouldn't help. The wage is `Rate.hourly(amount)` or some listing's `rate()`. |
+| `board.amend(corrected)` | Puts a listing in place of the one with its job number and occupation, and returns the old one. The job's other listings are kept in agreement (see below). If there's none to replace, it fails with `NoSuchListing { job, occupation }` and changes nothing. |
 | `board.into_listings()` | Gives the list back. To add or remove a job, change it and make a new board. |
 
 ## Flexible jobs
@@ -86,6 +87,53 @@ Calls that make fixed listings, arrange them and query them need no change. Thes
 | The pattern `ConflictingListings { job }` | `ConflictingListings { job, .. }` |
 
 Once a board has flexible jobs, copy a listing with `Listing.flexible` and both ends. A copy that's made from `hours()` would be a fixed job, and its salary would be for the wrong hours. The order of `board.listings` is only promised for a board with no flexible job.
+
+## Amending a listing
+An amendment may change the hours, the pay and its period, and may make a fixed job flexible or a flexible one fixed. It never adds a job, or files one under another occupation.
+
+```stet
+import jobs/bestpay { Board, Listing }
+
+fn main() {
+  var board = Board([
+    Listing(job: 30, occupation: 1, hours: 20h, pay: 30_00, per: :hour),
+    Listing(job: 30, occupation: 2, hours: 20h, pay: 30_00, per: :hour),
+    Listing(job: 31, occupation: 2, hours: 26h, pay: 44_616_00, per: :year),
+  ])
+
+  // Prints that job 30 paid 3000 cents.
+  replaced = board.amend(Listing(job: 30, occupation: 1, hours: 20h, pay: 700_00, per: :week))
+  Console.print("job {replaced.job} paid {replaced.rate().per_hour_rounded_down()} cents an hour")
+
+  // The rise shows in occupation 2 too. Prints job 30 at 3500 cents, and then job 31 at 3300.
+  for listing in board.search([2], 18h, 26h) {
+    Console.print("job {listing.job} at {listing.rate().per_hour_rounded_down()} cents an hour")
+  }
+
+  // Prints that the board has no listing of job 31 in occupation 1.
+  _ = board.amend(Listing(job: 31, occupation: 1, hours: 26h, pay: 34_00, per: :hour)) catch e {
+    Console.print("{e}")
+  }
+}
+```
+
+**One call amends a job in all of its occupations,** since a job's listings have to agree. If the hours or the hourly rate change, its other listings get the corrected hours, pay and period, and keep their occupations. Only the listing that you named comes back. The others had its hours and rate, but if they quoted that another way, those quotes aren't kept. If you only quote the same rate another way, the job's listings in other occupations are left alone.
+
+A search borrows its board, so Stet won't compile a program that goes on with a search after an amendment. Start a new one. It makes the reads that it would on a new board, however many amendments there have been.
+
+### What an amendment costs
+It looks through the whole board once for the job's listings, and arranges again each occupation that it changes. So it takes about 1 ms for two million listings, plus those occupations' share of the time that making the board takes. It uses the same working space on the stack as arranging. bench/amend.stet measured these, on two million listings in equal occupations.
+
+| Occupations | The job is filed under | An amendment | Making the board |
+|-|-|-|-|
+| 800 | 1 | 1 ms | 135 ms |
+| 800 | 3 | 1.5 ms | 135 ms |
+| 800 | 30 | 5 ms | 135 ms |
+| 800 | 800 | 120 ms | 135 ms |
+| 10 | 1 | 10 ms | 100 ms |
+| 1 | 1 | 60 ms | 70 ms |
+
+That's under a tenth of making the board until the job's occupations hold about a tenth of the listings, which is about 80 of 800. For a batch of more than a hundred or so changes, making a new board is quicker.
 
 ## Recovering from a refusal
 Take the list from the refusal, remove the filing that's wrong, and make the board again. That all happens in the memory that the list already has. Each `take` makes it an error to use the old name again, where Stet would otherwise copy the list.
@@ -168,17 +216,18 @@ These hold for any listings and any query. The claims are in bestpay.stet, prove
 - **Arranging.** `Board` fails exactly when two listings of a job disagree on either end or on the rate, and names the lowest such job. The board or the refusal has the listings that were given, none lost, changed or repeated. A board has each occupation's fixed listings in one tree and its flexible ones in another, and `into_listings` gives them back.
 - **Searching.** A search that's read to its end gives every job in its occupations that has a whole number of minutes in common with its hours, and no other. It gives each job once. Pay never rises, and ties go by fewest hours and then by job number. All that holds when its queue overflows too.
 - **More hours.** `more_hours_for` has an answer exactly when some job in the occupations pays the wage and allows at least `least` hours. It names the best paid of the shortest. With `extra` added to `most`, that job fits, and a search's first job pays the wage. With any less, none that it finds does. (If `most` is 36,000 years below zero, `extra` stops short, at the longest Duration.) It always returns.
-- **Memory.** Arranging, searching and asking for more hours never allocate, and nor does a refusal or `into_listings`. A search's queue has at most `room` entries.
-- **Crashes.** Arranging, searching and asking for more hours never panic, with the exceptions below.
+- **Amending.** `amend` fails exactly when the board has no listing of that job in that occupation. It then gives both numbers, and leaves the board as it was. Otherwise it returns such a listing, the board has the corrected one, and the job's other listings change just as described above. No listing is added or lost, or moves to another occupation, and every other job's are as they were. What's proved of searching and of more hours holds for an amended board too. So a search shows the job exactly when its new hours fit and one of its occupations is asked for, and at its new rate, and the advice goes by the same. The wording of the failure's message is only tested.
+- **Memory.** Arranging, amending, searching and asking for more hours never allocate, and nor does a refusal, a failed amendment or `into_listings`. A search's queue has at most `room` entries.
+- **Crashes.** Arranging, amending, searching and asking for more hours never panic, with the exceptions below.
 
 ### Where the proofs stop
-- The proofs are about calls that return. That's proved of `more_hours_for` and of starting a `search`. That arranging and a search's `next` don't run forever is only tested.
+- The proofs are about calls that return. That's proved of `more_hours_for` and of starting a `search`. That arranging, amending and a search's `next` don't run forever is only tested.
 - A search is proved for rooms of 2, 100, 4,096 and 140,000. It's the same code for any other, but Stet proves each size separately.
 - When a queue overflows, it asks `sorted.select_nth` which entries to keep. That makes no claim about its answer, so the answer is checked each time, and a wrong one would panic.
-- It isn't proved that the stack is large enough, either for arranging, which recurses, or for a search's room. `reads()` would panic after 2^56 reads, and a query after 2^63.
+- It isn't proved that the stack is large enough, either for arranging and amending, which recurse, or for a search's room. `reads()` would panic after 2^56 reads, and a query after 2^63.
 - The rule for a month or a year (NOTES.md) is restated in proved.stet as `pay_per_minute`, which the claims about pay take as their meaning.
 
 ### What's only tested
-How much a query reads is only tested: on boards that are hard for it (tests/reads.tests, core/reach.tests), and on the two million listings of the busy board (test/reads.stet). There, reading every job from 18 to 26 hours takes about 2 reads for each job from 30 occupations, and 15 from all 800, which outgrows the default room. From 0 to 168 hours it takes 5 and 55. The rule for a search's room is tested on the hard boards, and on two million listings up to what the largest room covers (test/export.stet). What flexible jobs cost in reads and in room is tested on the hard boards too, and on two million listings (test/flexible.stet). That a board takes 16 bytes for each listing is tested too, and so is that recovering from a refusal adds under 2 MB to the peak memory of two million (test/refusal.stet). The times and the stack sizes above were only measured.
+How much a query reads is only tested: on boards that are hard for it (tests/reads.tests, core/reach.tests), and on the two million listings of the busy board (test/reads.stet). There, reading every job from 18 to 26 hours takes about 2 reads for each job from 30 occupations, and 15 from all 800, which outgrows the default room. From 0 to 168 hours it takes 5 and 55. The rule for a search's room is tested on the hard boards, and on two million listings up to what the largest room covers (test/export.stet). What flexible jobs cost in reads and in room is tested on the hard boards too, and on two million listings (test/flexible.stet). That a board takes 16 bytes for each listing is tested too, and so is that recovering from a refusal adds under 2 MB to the peak memory of two million (test/refusal.stet). So are an amendment's time against making the board, and a search's reads afterward, on two million listings in 800 occupations (test/amend.stet). The other times and the stack sizes above were only measured.
 
-The tests also compare the answers with a plain model (tests/model.tests), including on lopsided boards and boards of the closest rates that there are, and with scans of two million listings (test/). test/readme.sh runs the three programs on this page.
+The tests also compare the answers with a plain model (tests/model.tests), including on lopsided boards, boards of the closest rates that there are and boards that have been amended, and with scans of two million listings (test/). test/readme.sh runs the four programs on this page.

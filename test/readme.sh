@@ -24,6 +24,10 @@ job 10 at 3100 cents an hour
 job 21 at 3200 cents an hour, for 16 to 24 hours
 job 20 at 3000 cents an hour, for 20 to 20 hours
 120 more minutes reach job 22
+job 30 paid 3000 cents an hour
+job 30 at 3500 cents an hour
+job 31 at 3300 cents an hour
+the board has no listing of job 31 in occupation 1
 the listings of job 11 differ in their hours or hourly rate
 job 11 at 3300 cents an hour
 job 10 at 3100 cents an hour
