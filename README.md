@@ -209,23 +209,25 @@ bench/main.stet measured these, with a million listings and a range of eight hou
 | More hours for a wage | 0.3 µs | 0.3 µs |
 
 ## What's proved
-These hold for any listings and any query. The claims are in bestpay.stet, proved.stet and core/listing.stet, and the longer lemmas are in core/proofs/.
+These hold for any listings and any query, within the limits under "Where the proofs stop". The claims are in bestpay.stet, proved.stet and core/listing.stet, and the longer lemmas are in core/proofs/.
 
-- **Pay.** `Rate.compare` orders any two quotes, fixed or flexible, or a quote and an hourly wage, exactly as their hourly rates are ordered. So does the quicker key that arranging and searching use. `per_hour_rounded_down` is the pay for an hour, rounded down.
-- **Listings.** `Listing` and `Listing.flexible` accept exactly the hours described above, and keep what they were given. Which error a refused listing gets is only tested.
-- **Arranging.** `Board` fails exactly when two listings of a job disagree on either end or on the rate, and names the lowest such job. The board or the refusal has the listings that were given, none lost, changed or repeated. A board has each occupation's fixed listings in one tree and its flexible ones in another, and `into_listings` gives them back.
+- **Pay.** `Rate.compare` orders any two quotes, fixed or flexible, or a quote and an hourly wage, exactly as their hourly rates are ordered. `per_hour_rounded_down` is the pay for an hour, rounded down.
+- **Listings.** `Listing` and `Listing.flexible` accept exactly the hours described above, and keep what they were given.
+- **Arranging.** `Board` fails exactly when two listings of a job disagree on either end or on the rate, and names the lowest such job. The board or the refusal has the listings that were given, none lost, changed or repeated. `into_listings` gives a board's listings back.
 - **Searching.** A search that's read to its end gives every job in its occupations that has a whole number of minutes in common with its hours, and no other. It gives each job once. Pay never rises, and ties go by fewest hours and then by job number. All that holds when its queue overflows too.
-- **More hours.** `more_hours_for` has an answer exactly when some job in the occupations pays the wage and allows at least `least` hours. It names the best paid of the shortest. With `extra` added to `most`, that job fits, and a search's first job pays the wage. With any less, none that it finds does. (If `most` is 36,000 years below zero, `extra` stops short, at the longest Duration.) It always returns.
-- **Amending.** `amend` fails exactly when the board has no listing of that job in that occupation. It then gives both numbers, and leaves the board as it was. Otherwise it returns such a listing, the board has the corrected one, and the job's other listings change just as described above. No listing is added or lost, or moves to another occupation, and every other job's are as they were. What's proved of searching and of more hours holds for an amended board too. So a search shows the job exactly when its new hours fit and one of its occupations is asked for, and at its new rate, and the advice goes by the same. The wording of the failure's message is only tested.
-- **Memory.** Arranging, amending, searching and asking for more hours never allocate, and nor does a refusal, a failed amendment or `into_listings`. A search's queue has at most `room` entries.
+- **More hours.** `more_hours_for` has an answer exactly when some job in the occupations pays the wage and allows at least `least` hours. It names the best paid of the shortest. With `extra` added to `most`, that job fits, and a search's first job pays the wage. With any less, a search finds no job that pays it. (If `most` is 36,000 years below zero, `extra` stops short, at the longest Duration.)
+- **Amending.** `amend` fails exactly when the board has no listing of that job in that occupation. The failure has both numbers, and the board is left as it was. Otherwise the old listing comes back, and the board has the corrected one. The job's listings in other occupations get the new hours and pay if they'd disagree with it, and are left alone if not. No listing is added or lost, or moves to another occupation, and every other job's are as they were. From then on, searches and advice on more hours go by the job's new hours and rate, in each of its occupations.
+- **Memory.** Arranging, amending, searching and asking for more hours never allocate on the heap, and nor does a refusal, a failed amendment or `into_listings`. (Stet still copies your list if you use it again after giving it to `Board`.) A search's queue has at most `room` entries.
 - **Crashes.** Arranging, amending, searching and asking for more hours never panic, with the exceptions below.
 
 ### Where the proofs stop
-- The proofs are about calls that return. That's proved of `more_hours_for` and of starting a `search`. That arranging, amending and a search's `next` don't run forever is only tested.
-- A search is proved for rooms of 2, 100, 4,096 and 140,000. It's the same code for any other, but Stet proves each size separately.
-- When a queue overflows, it asks `sorted.select_nth` which entries to keep. That makes no claim about its answer, so the answer is checked each time, and a wrong one would panic.
-- It isn't proved that the stack is large enough, either for arranging and amending, which recurse, or for a search's room. `reads()` would panic after 2^56 reads, and a query after 2^63.
-- The rule for a month or a year (NOTES.md) is restated in proved.stet as `pay_per_minute`, which the claims about pay take as their meaning.
+- Searching is proved for the default room of 4,096, and for rooms of 2, 100 and 140,000. Any other room, including the one in the export above, runs the same code but isn't proved, since Stet proves each size separately.
+- It isn't proved that the stack is large enough, for arranging, amending or a search. A search takes stack for all the room that it's given, even above 131,072, and a room of 900,000 overflows it and panics (REVIEWS.md).
+- `more_hours_for` and the call that starts a `search` are proved to finish. That arranging, amending, `search_with_room` and getting a search's next job finish is only tested.
+- A listing with bad hours is proved not to be accepted. That it fails with the right error, and doesn't panic, is only tested. No message's wording is proved.
+- When a queue overflows, it asks Stet's `sorted.select_nth` which entries to keep. That answer isn't proved, so it's checked on every call, and a wrong one would panic.
+- `reads()` would panic after 2^56 reads, and a query after 2^63.
+- The proofs take as given what a quote means by the hour: a year is 52 weeks, 26 fortnights, 24 half months or 12 months, and pay that isn't hourly is for a job's most hours. That's `pay_per_minute` in proved.stet.
 
 ### What's only tested
 How much a query reads is only tested: on boards that are hard for it (tests/reads.tests, core/reach.tests), and on the two million listings of the busy board (test/reads.stet). There, reading every job from 18 to 26 hours takes about 2 reads for each job from 30 occupations, and 15 from all 800, which outgrows the default room. From 0 to 168 hours it takes 5 and 55. The rule for a search's room is tested on the hard boards, and on two million listings up to what the largest room covers (test/export.stet). What flexible jobs cost in reads and in room is tested on the hard boards too, and on two million listings (test/flexible.stet). That a board takes 16 bytes for each listing is tested too, and so is that recovering from a refusal adds under 2 MB to the peak memory of two million (test/refusal.stet). So are an amendment's time against making the board, and a search's reads afterward, on two million listings in 800 occupations (test/amend.stet). The other times and the stack sizes above were only measured.
