@@ -45,3 +45,31 @@ All of it was from a separate program that had added the package.
 - Pages and exports from 1 to 200,000 occupations, and searches from two tasks at once.
 - Amending during a search, and editing `board.listings`. Neither compiles.
 - `stet prove` warns that `Search.next`'s "never allocates" wasn't checked. It is checked, with the programs in the package: an allocation that I added to a copy was refused.
+
+## 2027-01-09, at 43d4a52
+No new bug, and no wrong answer or lost listing. The bug above is still there: a room of 1,000,000 panics. This review looked at large rooms, and at the ways that a program can hold and call the package.
+
+### For the owner to decide
+README.md or NOTES.md names or borders on each of these, so I don't count them as bugs.
+
+1. **A search that outgrows its room reads the flexible jobs that end too soon, even when they pay worse than any job it returns.** README.md only warns of the well-paid ones. Take two million listings in 800 occupations. Half are fixed at 30 to 40 hours and pay 20.00 to 90.00. The rest start at 4 to 12 hours and pay 12.00 to 19.00. These searches of all 800, from 30 to 40 hours, take no job under 83.00:
+
+   | Search | The short jobs are fixed | They allow 8 hours more |
+   |-|-|-|
+   | 2,000 jobs, with room for 512 | 101,367 reads, 0.6 ms | 4,195,407 reads, 11 ms |
+   | 100,000 jobs, with the default room | 1,422,668 reads, 11 ms | 18,716,010 reads, 49 ms |
+   | 100,000 jobs, with room for 63,700 | 243,689 reads, 6 ms | 249,855 reads, 5 ms |
+
+2. **Under `stet run`, large searches in one function can overflow the stack, though each ends before the next starts.** A `main` with seven lines of `Console.print("{board.search_with_room<131_072>([1], 18h, 26h).list().size}")` panics with `stopped: Depth`, on a board of one listing. So do ten `for` loops over such a search. Six of those lines work, and so do both programs after `stet build`.
+3. **The largest room is too much for a library that Python calls.** With one export that used a room of 131,072, even a call of another export, which used the default room, stopped with `Depth` on the usual 8 MB stack. The build does say that a call needs 10,648 KiB. With only the default room it needs 472 KiB, and works.
+4. **A room of 0 or 1 builds, and then panics** with `stopped: Requires`. README.md says to give less room where the stack is small, but not that the least is 2.
+
+### What I tried
+- 72 boards of 1.5 million listings in 3 to 400,000 occupations, against a model of my own, at seven rooms that aren't proved: 4,097, 10,007, 65,537, 94,950 (README.md's export), 131,071, 131,072 and 131,073. The first two read 100,000 and 200,000 jobs, and the rest read to the end. Each board had a job filed 150,000 times and 20 amendments, and each search repeated half of its occupations. The searches, and 360 requests for more hours, all agreed.
+- Peak memory on 10,000 to ten million listings, for README.md's recovery from a refusal, a board inside a record, a refusal that's passed up and taken apart, amending with the board's own listings, and adding 20 jobs one at a time. In a built program it never grew.
+- Four cores amending and searching one locked board of two million listings. No page had a job twice or pay that rose, and the peak was 37 MB.
+- A board that's a `const`, a search that's copied midway, README.md's export room inside tasks, and a wrapper called from four Python threads. All gave the answers that I expected.
+- Ways around the rules: building a `Board` or a `Listing` with braces, replacing the board or changing the occupations during a search, and using `==`, `<`, a sort or a Set on rates. None compiles.
+- bench/busy.stet from before and after amendments were added, which has the same checksums and about the same times. The demo, bench/amend.stet, bench/main.stet, bench/odd.stet and `stet release` all work.
+
+I didn't try a JavaScript or Wasm build.
