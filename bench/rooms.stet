@@ -1,0 +1,30 @@
+// Reads jobs from two million listings in 800 occupations, and prints their count and checksum, the
+// reads and the peak memory in KB. Its arguments are the room and the most jobs to take.
+import bestpay { Board, Listing }
+import unix { Process }
+
+fn main() {
+  [room, jobs] = Env.args().filter_map(arg => arg.to_int())[..] else { panic("give two numbers") }
+  board = Board(List.filled_by(2_000_000, j => {
+    Listing(u32(j), u32(j % 800), (240 + j % 2761) * 1m, u32(1500 + j % 7507), :hour)
+  }))
+
+  match room {
+    131_072 => report<131_072>(board, jobs)
+    301_200 => report<301_200>(board, jobs)
+    500_000 => report<500_000>(board, jobs)
+    926_200 => report<926_200>(board, jobs)
+    else => panic("this isn't built for a room of {room}")
+  }
+}
+
+fn report<room>(board: Board, jobs: Int) {
+  occupations = List.filled_by(800, at => u32(at))
+  var search = board.search_with_room<room>(occupations, 0h, 168h), count = 0, checksum = 0
+  while count < jobs and search.next() is some(listing) {
+    (count, checksum) = (count + 1, checksum *% 1_000_003 +% Int(listing.job))
+  }
+
+  :ok(_, _, peak) = Process.resource_usage() else panic("the peak memory can't be read")
+  Console.print("{count} {checksum} {search.reads()} {peak / 1000}")
+}

@@ -1,0 +1,25 @@
+#!/bin/sh
+# Compares other rooms with the largest. Each search has a process of its own, for its peak memory.
+set -eu
+
+folder=$(mktemp -d)
+trap 'rm -rf "$folder"' EXIT
+stet build bench/rooms.stet -o "$folder/rooms"
+
+# Sets count, checksum, reads and peak, for this room and this many jobs.
+measure() {
+  "$folder/rooms" "$1" "$2" > "$folder/printed"
+  echo "room $1: $(cat "$folder/printed")"
+  read -r count checksum reads peak < "$folder/printed"
+}
+
+# A room above the largest gives the same jobs, in the same reads and within 1 MB of the memory.
+measure 131072 9999999
+[ "$count" -eq 2000000 ]
+expected="$count $checksum $reads" largest_peak=$peak
+for room in 301200 500000 926200; do
+  measure $room 9999999
+  [ "$count $checksum $reads" = "$expected" ]
+  [ "$peak" -le $((largest_peak + 1000)) ]
+  [ "$peak" -ge $((largest_peak - 1000)) ]
+done
