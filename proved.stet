@@ -58,12 +58,14 @@ pub proof fn better_pay_ranks_first(a: Listing, b: Listing) {
 }
 
 // A size is only proved where it's used. These are the least room, one that isn't a power of two,
-// the default, and more than a queue can use.
+// the default, the largest, and two that are more than a queue can use.
 pub fn search_with_any_room(board: Board, occupations: [u32], least: Duration, most: Duration) {
   try_room<2>(board, occupations, least, most)
   try_room<100>(board, occupations, least, most)
   try_room<default_room>(board, occupations, least, most)
+  try_room<131_072>(board, occupations, least, most)
   try_room<140_000>(board, occupations, least, most)
+  try_room<10_000_000>(board, occupations, least, most)
 }
 
 pub fn try_room<room>(board: Board, occupations: [u32], least: Duration, most: Duration) {

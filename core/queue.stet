@@ -8,9 +8,8 @@ import ./key { Key, after_all, is_key, key_step, spare_of }
 import ./slots { Entry }
 import ./tournament
 
-// A slot's number has to fit in a key's spare bits. A queue with more room, which would be over
-// 8 MB, works as if it had this much.
-const most_slots = key_step
+// A slot's number has to fit in a key's spare bits, so any more room would go to waste.
+pub const most_slots = key_step
 const first_width = 16
 
 pub type Queue<T: Plain, room> {
@@ -28,7 +27,7 @@ pub type Queue<T: Plain, room> {
 
   // Entries from this key on may have been forgotten.
   pub readonly horizon: Key = after_all,
-} where room >= 2 and width <= room
+} where 2 <= room <= most_slots and width <= room
 
 // Each entry has one of the `width` slots to itself, so the queue holds at most `room` of them.
 pub spec fn Queue.holds<T: Plain, room>(self, entry: Entry<T>) -> Bool {
@@ -63,7 +62,7 @@ pub spec fn Queue.is_new<T: Plain, room>(self) -> Bool {
 
 // The blank only gives the unused slots a value.
 pub inline fn Queue.new<T: Plain, room>(blank: T) -> Queue<T, room> {
-  require room >= 2
+  require 2 <= room <= most_slots
 
   Queue { keys: Buffer<Key, 2 * room>(0), values: Buffer<T, room>(blank), blank }
 }
