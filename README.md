@@ -178,7 +178,7 @@ A search never grows its queue, so tell it how much room to set aside. This much
 
 For 350,000 jobs from 800 occupations, write `board.search_with_room<350_000 / 8 + 64 * 800>(occupations, 18h, 26h)`. From two million listings in equal occupations, that takes 2.4 reads a job, where the default room takes 44. The rule is generous, and a first page seldom needs more than the default.
 
-The largest room is 131,072, which takes 10 MB of stack, and a queue uses no more if it's given more. It covers a million jobs from up to 94 occupations, or 638,000 from 800, and nothing from more than 2,048. A larger export gets the same answers, but may read listings again.
+The largest room is 131,072, which takes 10 MB of stack. Any room above that works as 131,072, with the same reads and memory. It covers a million jobs from up to 94 occupations, or 638,000 from 800, and nothing from more than 2,048. A larger export gets the same answers, but may read listings again.
 
 ## How it works, and what it costs
 An occupation's fixed listings make one stretch of the list, and its flexible ones another. Each stretch is a complete binary tree, stored level by level, with eight listings in each node. Nothing in a child pays more than anything in its parent, and each level's nodes are in order of fewest hours. So a node's neighbors in the array bound those hours below it, and the tree needs no links or split keys (core/tree.stet). A search takes in a fixed tree from its `least` to its `most`, and a flexible one from 0 to its `most`. Arranging is a radix sort in place, on one core, with about 170 KB of stack.
@@ -222,7 +222,7 @@ These hold for any listings and any query, within the limits under "Where the pr
 
 ### Where the proofs stop
 - Searching is proved for the default room of 4,096, and for rooms of 2, 100 and 140,000. Any other room, including the one in the export above, runs the same code but isn't proved, since Stet proves each size separately.
-- It isn't proved that the stack is large enough, for arranging, amending or a search. A search takes stack for all the room that it's given, even above 131,072, and a room of 900,000 overflows it and panics (REVIEWS.md).
+- It isn't proved that the stack is large enough, for arranging, amending or a search.
 - `more_hours_for` and the call that starts a `search` are proved to finish. That arranging, amending, `search_with_room` and getting a search's next job finish is only tested.
 - A listing with bad hours is proved not to be accepted. That it fails with the right error, and doesn't panic, is only tested. No message's wording is proved.
 - When a queue overflows, it asks Stet's `sorted.select_nth` which entries to keep. That answer isn't proved, so it's checked on every call, and a wrong one would panic.

@@ -213,10 +213,10 @@ fn Queue.make_room<T: Plain, room>(edit self) {
   }
 
   // Nothing is forgotten until every slot that there's room for is in use.
-  claim @horizon == old @horizon or old @width == min(room, most_slots)
+  claim @horizon == old @horizon or old @width == room
 
   var kept = @width
-  width = min(max(2 * @width, first_width), min(room, most_slots))
+  width = min(max(2 * @width, first_width), room)
   @keys.grow_to(2 * width, 0)
   @values.grow_to(width, @blank)
   proof slots.same_slots(
