@@ -26,3 +26,8 @@ test "so does any room above the largest" {
   expect jobs<1_100_000>() == [4, 2, 1, 5]
   expect jobs<10_000_000>() == [4, 2, 1, 5]
 }
+
+test "so does a room below the least" {
+  expect jobs<0>() == [4, 2, 1, 5]
+  expect jobs<1>() == [4, 2, 1, 5]
+}
