@@ -57,9 +57,11 @@ pub proof fn better_pay_ranks_first(a: Listing, b: Listing) {
   claim if rank_of(a).is_before(rank_of(b)) { not pays_more(b, a) }
 }
 
-// A size is only proved where it's used. These are the least room, one that isn't a power of two,
-// the default, the largest, and two that are more than a queue can use.
+// A size is only proved where it's used. These are the least room that a queue can have and those
+// below it, one that isn't a power of two, the default, the largest and two above it.
 pub fn search_with_any_room(board: Board, occupations: [u32], least: Duration, most: Duration) {
+  try_room<0>(board, occupations, least, most)
+  try_room<1>(board, occupations, least, most)
   try_room<2>(board, occupations, least, most)
   try_room<100>(board, occupations, least, most)
   try_room<default_room>(board, occupations, least, most)
@@ -69,8 +71,6 @@ pub fn search_with_any_room(board: Board, occupations: [u32], least: Duration, m
 }
 
 pub fn try_room<room>(board: Board, occupations: [u32], least: Duration, most: Duration) {
-  require room >= 2
-
   _ = search_to_the_end<room>(board, occupations, least, most)
   search_for_a_while<room>(board, occupations, least, most, board.listings.size)
 }
@@ -82,7 +82,6 @@ pub fn search_for_a_while<room>(
   most: Duration,
   calls: Size,
 ) {
-  require room >= 2
   claim never panics except [Reader.count, select_nth_is_wrong]
 
   var search = board.search_with_room<room>(occupations, least, most)
@@ -95,8 +94,6 @@ pub fn search_to_the_end<room>(
   least: Duration,
   most: Duration,
 ) -> List<Listing> {
-  require room >= 2
-
   // I'm shown every job in my occupations that fits my hours, and no other.
   claim every shown in result {
     board.listings.has(shown) and occupations.has(shown.occupation) and fits(shown, least, most)
