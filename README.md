@@ -185,7 +185,7 @@ An occupation's fixed listings make one stretch of the list, and its flexible on
 
 A search keeps its place in a fixed queue of 4,096 entries. That's 256 KB inside the iterator, so pass a search by `edit` and don't copy it. Most searches only touch the first 4 or 16 KB. Filling the queue takes another 64 KB of stack, for a table that spots an occupation that's requested twice. While the queue has room, the search makes at most three reads for each listing that it passes, whether that's in range or a flexible one that ends too soon, and reads a few nodes on each level of each tree.
 
-If the queue overflows, the answers are the same, but the search walks all of its trees again to recover what it dropped, every few thousand jobs. So the time for a long export can grow as the square of its length. Where the stack is small, give a search less room. Each entry takes 64 bytes, and 16 in that table.
+If the queue overflows, the answers are the same, but the search walks all of its trees again to recover what it dropped, every few thousand jobs. So the time for a long export can grow as the square of its length. Where the stack is small, give a search less room. Each entry takes 64 bytes, and 16 in that table. A room below 2 works as a room of 2.
 
 bench/busy.stet times a busy job board, with two million listings in 800 occupations. These are its times on one core. They were taken before the proofs were added, which cost about 3% here, and before flexible jobs, which cost the seekers about 6% more on this board of fixed ones. Each rate's key now takes a 64-bit integer division, which is slower on some older processors.
 
@@ -217,7 +217,7 @@ These hold for any listings and any query, within the limits under "Where the pr
 - **Searching.** A search that's read to its end gives every job in its occupations that has a whole number of minutes in common with its hours, and no other. It gives each job once. Pay never rises, and ties go by fewest hours and then by job number. All that holds when its queue overflows too.
 - **More hours.** `more_hours_for` has an answer exactly when some job in the occupations pays the wage and allows at least `least` hours. It names the best paid of the shortest. With `extra` added to `most`, that job fits, and a search's first job pays the wage. With any less, a search finds no job that pays it. (If `most` is 36,000 years below zero, `extra` stops short, at the longest Duration.)
 - **Amending.** `amend` fails exactly when the board has no listing of that job in that occupation. The failure has both numbers, and the board is left as it was. Otherwise the old listing comes back, and the board has the corrected one. The job's listings in other occupations get the new hours and pay if they'd disagree with it, and are left alone if not. No listing is added or lost, or moves to another occupation, and every other job's are as they were. From then on, searches and advice on more hours go by the job's new hours and rate, in each of its occupations.
-- **Memory.** Arranging, amending, searching and asking for more hours never allocate on the heap, and nor does a refusal, a failed amendment or `into_listings`. (Stet still copies your list if you use it again after giving it to `Board`.) A search's queue has at most `room` entries.
+- **Memory.** Arranging, amending, searching and asking for more hours never allocate on the heap, and nor does a refusal, a failed amendment or `into_listings`. (Stet still copies your list if you use it again after giving it to `Board`.) A search's queue has at most `room` entries, or 2 if `room` is less, and never more than 131,072.
 - **Crashes.** Arranging, amending, searching and asking for more hours never panic, with the exceptions below.
 
 ### Where the proofs stop

@@ -82,14 +82,13 @@ pub fn Board.search(
 }
 
 // Gives the same jobs as `search`. With more room, a long search reads fewer listings twice.
-// README.md says how much is enough.
+// README.md says how much is enough. A room below 2 works as 2, and one above 131,072 as 131,072.
 pub fn Board.search_with_room<room>(
   self,
   occupations: [u32],
   least: Duration,
   most: Duration,
 ) -> Search<room> {
-  require room >= 2
   claim never allocates
   claim every x: Listing { result.is_to_come(x) == @offers(x, occupations, least, most) }
 

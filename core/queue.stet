@@ -10,6 +10,9 @@ import ./tournament
 
 // A slot's number has to fit in a key's spare bits, so any more room would go to waste.
 pub const most_slots = key_step
+
+// A tournament needs two players.
+pub const fewest_slots = 2
 const first_width = 16
 
 pub type Queue<T: Plain, room> {
@@ -27,7 +30,7 @@ pub type Queue<T: Plain, room> {
 
   // Entries from this key on may have been forgotten.
   pub readonly horizon: Key = after_all,
-} where 2 <= room <= most_slots and width <= room
+} where fewest_slots <= room <= most_slots and width <= room
 
 // Each entry has one of the `width` slots to itself, so the queue holds at most `room` of them.
 pub spec fn Queue.holds<T: Plain, room>(self, entry: Entry<T>) -> Bool {
@@ -62,7 +65,7 @@ pub spec fn Queue.is_new<T: Plain, room>(self) -> Bool {
 
 // The blank only gives the unused slots a value.
 pub inline fn Queue.new<T: Plain, room>(blank: T) -> Queue<T, room> {
-  require 2 <= room <= most_slots
+  require fewest_slots <= room <= most_slots
 
   Queue { keys: Buffer<Key, 2 * room>(0), values: Buffer<T, room>(blank), blank }
 }

@@ -3,13 +3,13 @@ import ./conflicts
 import ./frontier { Frontier, is_filed }
 import ./key { keys_are_in_order_of_rank, standing }
 import ./listing { Listing, is_same_job, rank_of }
-import ./queue { most_slots }
+import ./queue { fewest_slots, most_slots }
 import ./reader { Window }
 import ./shape { is_arranged }
 
 // A search in progress, which borrows its board and its occupations. `room` is the number of
-// listings that it can keep waiting, up to the most that a queue can have.
-pub type Search<room> { frontier: Frontier<min(room, most_slots)> }
+// listings that it can keep waiting, within the sizes that a queue can have.
+pub type Search<room> { frontier: Frontier<min(max(room, fewest_slots), most_slots)> }
   claim @frontier.is_sound()
 
 // Whether the search has yet to return this listing, or another of the same job.
