@@ -10,6 +10,8 @@ fn main() {
   }))
 
   match room {
+    94_950 => report<94_950>(board, jobs)
+    131_071 => report<131_071>(board, jobs)
     131_072 => report<131_072>(board, jobs)
     301_200 => report<301_200>(board, jobs)
     500_000 => report<500_000>(board, jobs)

@@ -23,3 +23,14 @@ for room in 301200 500000 926200; do
   [ "$peak" -le $((largest_peak + 1000)) ]
   [ "$peak" -ge $((largest_peak - 1000)) ]
 done
+
+# A smaller room takes no more memory, however far the search goes.
+for jobs in 20 50000 350000 9999999; do
+  measure 131072 $jobs
+  expected="$count $checksum" largest_peak=$peak
+  for room in 94950 131071; do
+    measure $room $jobs
+    [ "$count $checksum" = "$expected" ]
+    [ "$peak" -le $((largest_peak + 1000)) ]
+  done
+done
