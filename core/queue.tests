@@ -79,3 +79,31 @@ test "entries that are loaded come out as those that are offered do" (numbers: L
   loaded.play_all()
   expect drain(edit loaded) == drain(edit offered)
 }
+
+// How many keys and values have been cleared, after each of more entries than any queue can hold.
+fn storage_as_it_fills<room>() -> List<(Size, Size)> {
+  var queue = Queue<u8, room>(0), sizes = List<(Size, Size)>()
+  for _ in 0..=most_slots {
+    queue.load(entry_for(0))
+    sizes.push((queue.keys.items().size, queue.values.items().size))
+  }
+
+  sizes
+}
+
+test "however full it is, a queue with less room never touches more memory" {
+  by_room = [
+    storage_as_it_fills<100>(),
+    storage_as_it_fills<4096>(),
+    storage_as_it_fills<20_000>(),
+    storage_as_it_fills<65_536>(),
+    storage_as_it_fills<most_slots - 1>(),
+    storage_as_it_fills<most_slots>(),
+  ]
+
+  for larger in 1..by_room.size {
+    for at, (keys, values) in by_room[larger - 1] {
+      expect keys <= by_room[larger][at].0 and values <= by_room[larger][at].1
+    }
+  }
+}
