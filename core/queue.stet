@@ -16,8 +16,8 @@ pub const fewest_slots = 2
 const first_width = 16
 
 pub type Queue<T: Plain, room> {
-  keys: Buffer<Key, 2 * room>,
-  values: Buffer<T, room>,
+  keys: Buffer<Key, room, 2>,
+  values: Buffer<T, room, 1>,
   blank: T,
 
   // The number of slots that take part. It grows as needed, so a short queue has few rounds.
@@ -67,7 +67,7 @@ pub spec fn Queue.is_new<T: Plain, room>(self) -> Bool {
 pub inline fn Queue.new<T: Plain, room>(blank: T) -> Queue<T, room> {
   require fewest_slots <= room <= most_slots
 
-  Queue { keys: Buffer<Key, 2 * room>(0), values: Buffer<T, room>(blank), blank }
+  Queue { keys: Buffer<Key, room, 2>(0), values: Buffer<T, room, 1>(blank), blank }
 }
 
 // The best entry, unless something that's been forgotten might be better.

@@ -2,13 +2,13 @@
 import ./buffer { Buffer }
 
 // It's a hash table that's never more than half full.
-pub type Seen<room> { table: Buffer<u32?, 2 * room>, count: Size = 0 }
+pub type Seen<room> { table: Buffer<u32?, room, 2>, count: Size = 0 }
 
 // Only clears enough of the table for the most occupations that will be added.
 pub inline fn Seen.new<room>(most: Size) -> Seen<room> {
   claim every occupation: u32 { not result.holds(occupation) }
 
-  var seen = Seen<room> { table: Buffer<u32?, 2 * room>(none) }
+  var seen = Seen<room> { table: Buffer<u32?, room, 2>(none) }
   seen.table.grow_to(2 * min(most, room), none)
   seen
 }
