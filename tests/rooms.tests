@@ -1,4 +1,4 @@
-import bestpay { Board, Listing }
+import bestpay { Board, Listing, Rate }
 
 fn sample() -> Board {
   Board([
@@ -30,4 +30,9 @@ test "so does any room above the largest" {
 test "so does a room below the least" {
   expect jobs<0>() == [4, 2, 1, 5]
   expect jobs<1>() == [4, 2, 1, 5]
+}
+
+test "advice on the same board isn't changed by repeated occupations" {
+  more = sample().more_hours_for(Rate.hourly(36_00), [2, 1, 2, 9, 1, 1], 18h, 26h)
+  expect more?.extra == 4h and more?.listing.job == 3
 }
