@@ -1,4 +1,6 @@
 import random
+import ./occupations as by_occupation
+import ./radix { Scratch }
 import ./tree
 
 test "finding the shortest job reads a few listings on each level" {
@@ -44,4 +46,66 @@ test "once a job is found, the longer flexible jobs that end too soon aren't rea
   var reader = Reader(listings)
   expect shortest_paying(edit reader, Rate.hourly(0), [0], 18h / 1m)?.job == 0
   expect reader.reads <= 2 * 12 + 9 * (8 + 2 * 7)
+}
+
+// Each of the codes gets this many jobs, of which about half are flexible.
+fn arranged_listings(edit rng: random.Rng, codes: [u32], jobs_each: Size) -> List<Listing> {
+  var listings = List.filled_by(codes.size * jobs_each, job => {
+    (fewest, leeway) = (rng.between(1, 30) * 1h, rng.below(2) * rng.between(1, 8) * 1h)
+    occupation = codes[job % codes.size]
+    Listing.flexible(u32(job), occupation, fewest, fewest + leeway, u32(rng.below(100)), :hour)
+  })
+
+  var scratch = Scratch()
+  by_occupation.arrange(edit listings, edit scratch)
+  listings
+}
+
+// The answer, and the reads that it took beyond those that find the request's trees. An occupation
+// with no listings is only known to have none once its root has been looked for.
+fn advice(listings: [Listing], request: [u32], wage: u32, least: Int) -> (Listing?, Int) {
+  var reader = Reader(listings), finder = Reader(listings)
+  shortest = shortest_paying(edit reader, Rate.hourly(wage), request, least)
+  filed = Set.of(listings.map(x => x.occupation))
+  for batch in request.chunks(batch_size) {
+    starts = finder.starts_of(batch)
+    for at, occupation in batch {
+      if not filed.has(occupation) { _ = finder.at(starts.fixed_tree(at, occupation), 0) }
+    }
+  }
+
+  (shortest, reader.reads - finder.reads)
+}
+
+test "however a request repeats its occupations, a repeat only costs the reads that find its trees" (
+  seed: u32,
+) {
+  var rng = random.new(seed)
+  codes = List.filled_by(rng.between(1, 100), _ => u32(rng.below(1 << 32) >> rng.below(32)))
+  listings = arranged_listings(edit rng, codes.first_items(20), rng.between(1, 30))
+  request = List.filled_by(rng.between(2, 300), _ => codes[rng.below(codes.size)])
+  (wage, least) = (u32(rng.below(110)), rng.below(40 * 60))
+  expect advice(listings, request, wage, least)
+    == advice(listings, Set.of(request).keys(), wage, least)
+}
+
+test "that holds for 4,096 occupations with listings, however many others come first" {
+  var rng = random.new(1)
+  codes = List.filled_by(4096, at => u32(2 * at))
+  listings = arranged_listings(edit rng, codes, 2)
+  request = List.filled_by(5000, at => u32(2 * at + 1)) + codes
+  expect advice(listings, request + request, 50, 18 * 60) == advice(listings, request, 50, 18 * 60)
+}
+
+test "with more occupations than that, a repeat still changes no answer" {
+  var rng = random.new(1)
+  codes = List.filled_by(5000, at => u32(at))
+  listings = arranged_listings(edit rng, codes, 1)
+  for wage in [u32(0), 50, 90, 99] {
+    expected = listings
+      .filter(x => x.pay >= wage and x.most_hours() >= 18h)
+      .min_by(x => (x.fewest_minutes(), -Int(x.pay), x.job))
+    expect advice(listings, codes + codes, wage, 18 * 60).0 == expected
+    expect advice(listings, codes.reversed() + codes, wage, 18 * 60).0 == expected
+  }
 }
