@@ -18,7 +18,7 @@
 ## Other rules
 - A year is 52 weeks, 26 fortnights, 24 half months or 12 months.
 - A job that's filed under several requested occupations is returned as one of those listings, with no promise of which.
-- Filing a job twice under one occupation, or requesting an occupation twice, changes no result. A repeated request only costs the reads that find its trees, unless more different occupations have listings than the search has room for.
+- Filing a job twice under one occupation, or requesting an occupation twice, changes no result. A repeated request only costs the reads that find its trees, unless more of the different occupations have listings than a search has room for, or than 4,096 in advice on more hours.
 - An occupation with no listings, or a range that holds no whole minute, finds nothing and isn't an error. That includes a range whose `least` is above its `most`, even if a flexible job spans both.
 - A wage is reached by pay that equals it. The job that's named is the best paid of the shortest that do, even when the range already has one. A flexible job is as short as its fewest hours, even if they're below `least`.
 - Jobs whose most hours are below `least` never count toward reaching a wage.

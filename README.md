@@ -183,7 +183,7 @@ The largest room is 131,072, which takes 10 MB of stack. Any room above that wor
 ## How it works, and what it costs
 An occupation's fixed listings make one stretch of the list, and its flexible ones another. Each stretch is a complete binary tree, stored level by level, with eight listings in each node. Nothing in a child pays more than anything in its parent, and each level's nodes are in order of fewest hours. So a node's neighbors in the array bound those hours below it, and the tree needs no links or split keys (core/tree.stet). A search takes in a fixed tree from its `least` to its `most`, and a flexible one from 0 to its `most`. Arranging is a radix sort in place, on one core, with about 170 KB of stack.
 
-A search keeps its place in a fixed queue of 4,096 entries. That's 256 KB inside the iterator, so pass a search by `edit` and don't copy it. Most searches only touch the first 4 or 16 KB. Filling the queue takes another 64 KB of stack, for a table that spots an occupation that's requested twice. While the queue has room, the search makes at most three reads for each listing that it passes, whether that's in range or a flexible one that ends too soon, and reads a few nodes on each level of each tree.
+A search keeps its place in a fixed queue of 4,096 entries. That's 256 KB inside the iterator, so pass a search by `edit` and don't copy it. Most searches only touch the first 4 or 16 KB. Filling the queue takes another 64 KB of stack, for a table that spots an occupation that's requested twice, and `more_hours_for` has such a table too. While the queue has room, the search makes at most three reads for each listing that it passes, whether that's in range or a flexible one that ends too soon, and reads a few nodes on each level of each tree.
 
 If the queue overflows, the answers are the same, but the search walks all of its trees again to recover what it dropped, every few thousand jobs. So the time for a long export can grow as the square of its length. Where the stack is small, give a search less room. Each entry takes 64 bytes, and 16 in that table. A room below 2 works as a room of 2.
 

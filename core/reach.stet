@@ -3,9 +3,13 @@ import ./key { keys_are_in_order_of_rank, standing }
 import ./listing { Listing, group_of }
 import ./pay { Rate, minutes_in_week, rates_are_in_one_order }
 import ./reader { Reader, Tree, Window, batch_size }
+import ./seen { Seen }
 import ./shape { place_across, is_below, is_in_subtree, is_left_in, is_tree, is_under }
 import ./tree { Node, is_left_of, offset_of }
 import ./walk { is_ahead, node_after }
+
+// A repeat is spotted if it's among this many different occupations that have listings.
+const most_remembered = 4096
 
 // Of the listings that allow at least these minutes and pay the wage or more, returns the one that
 // allows the fewest. If several tie, it's the one that a search would give first.
@@ -23,7 +27,7 @@ pub fn shortest_paying(
     if occupations.has(x.occupation) { is_settled(x, result, wage, least) }
   }
 
-  var shortest: Listing? = none, done = 0
+  var shortest: Listing? = none, walked = Seen<most_remembered>(occupations.size), done = 0
   while done < occupations.size {
     invariant if shortest is some(found) {
       counts(found, wage, least)
@@ -38,10 +42,18 @@ pub fn shortest_paying(
         if occupations[..done + at].has(x.occupation) { is_settled(x, shortest, wage, least) }
       }
 
-      improve(edit shortest, edit reader, starts.fixed_tree(at, occupation), wage, least)
-      if starts.flexible_tree(at, occupation) is some(tree) {
-        improve(edit shortest, edit reader, tree, wage, least)
+      invariant every each: u32 {
+        if walked.holds(each) { occupations[..done + at].has(each) }
       }
+
+      if walked.has(occupation) { continue }
+      var has_listings =
+        improve(edit shortest, edit reader, starts.fixed_tree(at, occupation), wage, least)
+      if starts.flexible_tree(at, occupation) is some(tree) {
+        has_listings = improve(edit shortest, edit reader, tree, wage, least)
+      }
+
+      if has_listings { walked.add(occupation) }
     }
 
     done += batch.size
@@ -84,13 +96,14 @@ spec fn is_improved(
 
 // In a fixed tree, this goes below at most two nodes on a level: the last with too few hours, and
 // the first after it that pays enough. In a flexible one, it goes on past jobs that end too soon.
+// Returns whether the tree has any listings.
 inline fn improve(
   edit shortest: Listing?,
   edit reader: Reader,
   tree: Tree,
   wage: Rate,
   least: Int,
-) {
+) -> Bool {
   proved require tree.is_in(reader.listings)
   claim is_improved(shortest, old shortest, reader.listings, tree, wage, least)
   claim every x in reader.listings {
@@ -111,8 +124,11 @@ inline fn improve(
 
     proof walk.a_step_misses_nothing(items, node)
     proof walk.a_step_leaves_fewer(items, node)
-    goes_below = improve_at(edit shortest, edit reader, tree, node, wage, least)
-    node = if goes_below { 2 * node } else { node_after(node) else return }
+    first = reader.at(tree, offset_of(node))
+    if first is none and node == 1 { return false }
+    goes_below =
+      first is some(best) and improve_at(edit shortest, edit reader, tree, node, best, wage, least)
+    node = if goes_below { 2 * node } else { node_after(node) else return true }
   }
 }
 
@@ -122,10 +138,11 @@ inline fn improve_at(
   edit reader: Reader,
   tree: Tree,
   node: Node,
+  best: Listing,
   wage: Rate,
   least: Int,
 ) -> Bool {
-  proved require tree.is_in(reader.listings)
+  proved require tree.is_in(reader.listings) and reader.items(tree).get(offset_of(node)) == best
   claim is_improved(shortest, old shortest, reader.listings, tree, wage, least)
   claim every x: Listing {
     if is_in_subtree(reader.items(tree), node, x) {
@@ -135,7 +152,6 @@ inline fn improve_at(
 
   spec items = reader.items(tree)
   window = Window { least, most: minutes_in_week }
-  best = reader.at(tree, offset_of(node)) else return false
   proof pay_falls_below(items, offset_of(node), wage)
   if best.rate().compare(wage) < 0 or not reader.may_reach(window, tree, node, best) {
     return false
