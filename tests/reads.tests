@@ -237,3 +237,66 @@ test "flexible jobs aren't read through if they start above the range, or if it'
   var search = board.search(occupations, least, most)
   expect search.next() is none and search.reads() <= 16 * levels * occupations.size
 }
+
+const fitting_jobs = size / 8
+
+// One job in eight fits from 30 to 40 hours, and pays from 20.00 to 90.00. Those may be fixed, or
+// flexible, or start as low as the rest. The rest start by 12 hours, allow the given leeway and pay
+// from the given range. They may have occupations of their own, which are the odd ones.
+fn mostly_too_short(seed: u32, count: Size, pay: (Int, Int), leeway: Duration) -> Board {
+  var rng = random.new(seed)
+  (width, shift) = (rng.choice([0h, 2h, 26h]) else never, rng.below(2))
+  Board(List.filled_by(size, job => {
+    occupation = 2 * rng.below(count)
+    if job < fitting_jobs {
+      (most, cents) = (rng.between(30 * 60, 40 * 60) * 1m, u32(rng.between(20_00, 90_00)))
+      Listing.flexible(u32(job), u32(occupation), most - width, most, cents, :hour)
+    } else {
+      (fewest, cents) = (rng.between(4 * 60, 12 * 60) * 1m, u32(rng.between(pay.0, pay.1)))
+      Listing.flexible(u32(job), u32(occupation + shift), fewest, fewest + leeway, cents, :hour)
+    }
+  }))
+}
+
+// The search refills its queue many times, and stops with its pay still above 60.00. Fixed short
+// jobs can spare it some refills, by taking up the left of each tree, so it's also compared with a
+// board that has none.
+test "flexible jobs that end too soon and pay less than I take at most triple my reads" (
+  seed: u32,
+) {
+  var rng = random.new(seed)
+  count = rng.between(1, 40)
+  pay = (0, rng.between(0, 60_00))
+  var occupations = List.filled_by(2 * count, at => u32(at))
+  rng.shuffle(edit occupations)
+  flexible_board = mostly_too_short(seed, count, pay, leeway: 8h)
+  fixed_board = mostly_too_short(seed, count, pay, leeway: 0h)
+  var flexible = flexible_board.search_with_room<16>(occupations, 30h, 40h)
+  var fixed = fixed_board.search_with_room<16>(occupations, 30h, 40h)
+  bare_board = Board(fixed_board.listings.filter(x => x.job < fitting_jobs))
+  var bare = bare_board.search_with_room<16>(occupations, 30h, 40h)
+  for _ in 0..fitting_jobs / 3 { expect flexible.next() == fixed.next() == bare.next() }
+  expect flexible.reads() <= 3 * max(fixed.reads(), bare.reads())
+}
+
+// A queue that filled up with them would be refilled for every few that it passed.
+test "whatever they pay, they hide no job, and are read about once for each queue of jobs" (
+  seed: u32,
+) {
+  var rng = random.new(seed)
+  (count, least_pay) = (rng.between(1, 40), rng.between(0, 100_00))
+  pay = (least_pay, least_pay + rng.below(1 << rng.below(14)))
+  occupations = List.filled_by(2 * count, at => u32(at))
+  flexible_board = mostly_too_short(seed, count, pay, leeway: 8h)
+  fixed_board = mostly_too_short(seed, count, pay, leeway: 0h)
+  var flexible = flexible_board.search_with_room<64>(occupations, 30h, 40h)
+  var fixed = fixed_board.search_with_room<64>(occupations, 30h, 40h)
+  for returned in 1..=fitting_jobs {
+    expect flexible.next() == fixed.next()
+
+    // A full queue keeps 48 of its entries.
+    expect flexible.reads() <= 3 * fixed.reads() + (2 + returned / 48) * size
+  }
+
+  expect flexible.next() is none
+}
