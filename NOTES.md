@@ -11,7 +11,7 @@
 5. The extra hours that I'm told of bring a job at my hourly wage into my search, and no fewer would.
 6. Arranging, amending and searching take no memory beyond the records and a working space of fixed size on the stack, and lose none of the records. Whether my listings are accepted or refused, I can have every one of them back, and they never take twice their memory. Every listing, fixed or flexible, takes 16 bytes.
 7. A search with enough room reads few listings beyond those that it returns and the flexible jobs that it passes over, and the room that README.md tells me to give it is enough. One that outgrows its room may read listings again, but never grows its queue on the heap.
-8. Flexible jobs, however wide, never make a search read through the fixed jobs outside its hours.
+8. Flexible jobs, however wide, never make a search read through the fixed jobs outside its hours. If those that end too soon all pay less than the last job that I take, it doesn't read through them either, whatever its room.
 9. Once a listing is amended, searches and advice on more hours go by its new hours and pay, in every occupation that its job is filed under.
 10. An amendment that fails changes nothing. One that succeeds adds no job, and every other job stays as it was.
 

@@ -1,5 +1,5 @@
 // Moves through the nodes of a tree, stopping only at the listings that a search has to queue.
-import ./key { Key, after_all, before_all, key_of, key_step, spare, spare_of, standing }
+import ./key { Key, after_all, before_all, is_key, key_of, key_step, spare, spare_of, standing }
 import ./listing { Listing, group_of }
 import ./reader { Reader, Tree, Window }
 import ./shape { is_below, is_in_subtree, is_left_in, is_under, node_at, start_of, tree_of }
@@ -185,8 +185,9 @@ pub inline fn children_in_reach(
   (if reader.may_reach(window, tree, left, left_best) { left_best } else { none }, none)
 }
 
-// How far a search has got in a node's subtree.
-pub type Progress = missing | finished | goes_below | stops_at(Entry<Cursor>)
+// How far a search has got in a node's subtree. `passes_over` goes below too, and has the key of a
+// flexible job in the node that ends too soon, and that the search has yet to come to.
+pub type Progress = missing | finished | goes_below | passes_over(Key) | stops_at(Entry<Cursor>)
 
 pub inline fn progress_in(
   edit reader: Reader,
@@ -194,15 +195,17 @@ pub inline fn progress_in(
   tree: Tree,
   node: Node,
   passed: Key,
+  horizon: Key,
 ) -> Progress {
   spec items = (old reader).items(tree)
 
   proved require tree.is_in(reader.listings)
   claim (result is :missing) == (shape.first_of(node) >= items.size)
+  claim if result is :passes_over(short) { is_key(short) }
   claim if result is :stops_at(entry) { points_into(entry, reader.listings, window, tree) }
   claim every x: Listing {
     if is_in_subtree(items, node, x) and window.has(x) and standing(x) > passed {
-      (result is :goes_below and is_under(items, node, x))
+      (result is :goes_below | :passes_over(_) and is_under(items, node, x))
         or (result is :stops_at(entry) and is_below(items, entry.value.offset, x))
     }
   }
@@ -236,11 +239,16 @@ pub inline fn progress_in(
   }
 
   // A refill walks every tree, so it only queues listings in the window. Otherwise it could fill
-  // the queue with others, and be needed again before any job was returned.
+  // the queue with others, and be needed again before any job was returned. But it doesn't look
+  // under a job that's too short and past the queue's horizon, where there may be any number more.
   is_refill = passed != before_all
-  if is_refill and not window.has(listing) {
+  is_too_short = window.is_too_short(listing)
+  if is_refill and not window.has(listing) and not (is_too_short and key >= horizon) {
     ahead = look_ahead(edit reader, window, tree, offset)
-    if ahead == end_of_node { return :goes_below }
+    if ahead == end_of_node {
+      return if is_too_short { :passes_over(key) } else { :goes_below }
+    }
+
     (key, offset) = (ahead - spare_of(ahead), offset + spare_of(ahead))
   }
 

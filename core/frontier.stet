@@ -5,7 +5,7 @@
 // rank.
 import ./conflicts { keys_identify_jobs }
 import ./cursor { Cursor, enter, points_into }
-import ./key { Key, before_all, key_of, standing }
+import ./key { Key, after_all, before_all, key_of, standing }
 import ./listing { Listing, group_of }
 import ./queue { Queue }
 import ./reader { Reader, Tree, Window, batch_size }
@@ -23,6 +23,10 @@ pub type Frontier<room> {
 
   // Every job up to this key has been returned, or lies outside the window.
   pub readonly passed: Key = before_all,
+
+  // The best key of the flexible jobs that were passed over as too short, by the latest filling of
+  // the queue or since.
+  best_too_short: Key = after_all,
 }
   claim keys_identify_jobs(@reader.listings)
 
@@ -134,6 +138,7 @@ pub inline fn Frontier.next<room>(edit self) -> Listing? {
     proof ties_fit_alike(@reader.listings, @window, listing)
     @passed = best.key
     if @window.has(listing) { return listing }
+    if @window.is_too_short(listing) { @best_too_short = min(@best_too_short, best.key) }
   }
 }
 
@@ -238,6 +243,10 @@ pub fn Frontier.fill_queue<room>(edit self) {
   claim never panics except [Reader.count, select_nth_is_wrong]
   claim @is_sound()
 
+  // Looking under the jobs that are too short is wasted if the search never gets down to their pay.
+  // So unless it just has, the queue ends at the best of them.
+  has_reached_short_jobs = @best_too_short <= @waiting.horizon
+  @best_too_short = after_all
   @waiting.clear()
   occupations = @occupations
 
@@ -256,8 +265,10 @@ pub fn Frontier.fill_queue<room>(edit self) {
       }
 
       if walked.has(occupation) { continue }
-      var has_listings = @fill_from(starts.fixed_tree(at, occupation))
-      if starts.flexible_tree(at, occupation) is some(tree) { has_listings = @fill_from(tree) }
+      var has_listings = @fill_from(starts.fixed_tree(at, occupation), has_reached_short_jobs)
+      if starts.flexible_tree(at, occupation) is some(tree) {
+        has_listings = @fill_from(tree, has_reached_short_jobs)
+      }
 
       if has_listings { walked.add(occupation) }
     }
@@ -275,7 +286,7 @@ spec fn Frontier.is_filled_from<room>(self, occupations: [u32]) -> Bool {
 }
 
 // Returns whether the tree has any listings.
-inline fn Frontier.fill_from<room>(edit self, tree: Tree) -> Bool {
+inline fn Frontier.fill_from<room>(edit self, tree: Tree, has_reached_short_jobs: Bool) -> Bool {
   proved require @waiting.is_loaded() and @has_sound_entries()
   proved require tree.is_in(@reader.listings) and @occupations.has(tree.occupation())
   claim @waiting.is_loaded() and @has_sound_entries()
@@ -307,7 +318,7 @@ inline fn Frontier.fill_from<room>(edit self, tree: Tree) -> Bool {
     proof walk.a_step_misses_nothing(items, node)
     proof walk.a_step_leaves_fewer(items, node)
     progress = if node < missing {
-      cursor.progress_in(edit @reader, @window, tree, node, @passed)
+      cursor.progress_in(edit @reader, @window, tree, node, @passed, @waiting.horizon)
     } else {
       :missing
     }
@@ -320,10 +331,18 @@ inline fn Frontier.fill_from<room>(edit self, tree: Tree) -> Bool {
         @waiting.load(entry)
         proof adding_an_entry(@waiting, before, @reader.listings, entry)
       }
+      :passes_over(short) => {
+        @best_too_short = min(@best_too_short, short)
+        if not has_reached_short_jobs { @waiting.forget_from(short) }
+      }
       :finished | :goes_below => {}
     }
 
-    node = if progress is :goes_below { 2 * node } else { node_after(node) else return missing > 1 }
+    node = if progress is :goes_below | :passes_over(_) {
+      2 * node
+    } else {
+      node_after(node) else return missing > 1
+    }
   }
 }
 

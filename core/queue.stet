@@ -192,6 +192,15 @@ pub spec fn Queue.has_kept_the_rest<T: Plain, room>(self, before: Queue<T, room>
   }
 }
 
+// Forgets the entries from this key on, including any that are offered later.
+pub inline fn Queue.forget_from<T: Plain, room>(edit self, key: Key) {
+  proved require @is_loaded() and is_key(key)
+  claim @is_loaded() and @horizon == min(old @horizon, key)
+  claim every entry: Entry<T> { @holds(entry) == (old self).holds(entry) }
+
+  @horizon = min(@horizon, key)
+}
+
 pub fn Queue.has_forgotten<T: Plain, room>(self) -> Bool { @horizon != after_all }
 
 pub fn Queue.clear<T: Plain, room>(edit self) {

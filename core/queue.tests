@@ -107,3 +107,13 @@ test "however full it is, a queue with less room never touches more memory" {
     }
   }
 }
+
+test "it can be told to forget from a key on, however much room it has" {
+  var queue = Queue<u8, 8>(0)
+  for number in [u8(5), 6, 4] { queue.load(entry_for(number)) }
+  queue.forget_from(entry_for(6).key)
+  queue.forget_from(entry_for(9).key)
+  for number in [u8(7), 3] { queue.load(entry_for(number)) }
+  queue.play_all()
+  expect drain(edit queue) == [3, 4, 5] and queue.has_forgotten()
+}

@@ -45,6 +45,12 @@ pub fn Window.has(self, listing: Listing) -> Bool {
   listing.fewest_minutes() <= @most and listing.most_minutes() >= @least
 }
 
+// Whether this is a flexible job whose most hours are below the window. Only its fewest hours have
+// a place in its tree's order, so it has to be read to be ruled out.
+pub inline fn Window.is_too_short(self, listing: Listing) -> Bool {
+  listing.is_flexible() and listing.most_minutes() < @least
+}
+
 // No listing of this tree is in the window if its fewest minutes are below this.
 pub inline fn Window.left_edge(self, tree: Tree) -> Int {
   if tree.is_flexible() { 0 } else { @least }
