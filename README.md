@@ -180,14 +180,38 @@ A search never grows its queue, so tell it how much room to set aside. This much
 
 For 350,000 jobs from 800 occupations, write `board.search_with_room<350_000 / 8 + 64 * 800>(occupations, 18h, 26h)`. From two million listings in equal occupations, that takes 2.4 reads a job, where the default room takes 44. The rule is generous, and a first page seldom needs more than the default.
 
-The largest room is 131,072, which takes 10 MB of stack. Any room above that works as 131,072, with the same reads and memory. It covers a million jobs from up to 94 occupations, or 638,000 from 800, and nothing from more than 2,048. A larger export gets the same answers, but may read listings again.
+The largest room is 131,072, which takes 10 MB of stack. Any room above that works as 131,072, with the same reads and memory. It covers a million jobs from up to 94 occupations, or 638,000 from 800, and nothing from more than 2,048. A larger export gets the same answers, but may read listings again. The least room is 2, and a room below 2 works as a room of 2.
+
+### Large rooms and the stack
+A search's room is on the stack, and a program that runs out of stack stops with "Depth". There are two limits to know of.
+
+**In a library for another language, give a room of at most 32,768.** The calls run on the host's stack, which is usually 8 MB. There, a room of 65,536 can stop its own call, and one of 131,072 stops every call of the library, even those that use the default room. A room of 32,768 needs under 3 MB. `stet build --lib` prints how much a call needs, which matters if your threads have less than 8 MB.
+
+**In an unoptimized run, such as `stet run`, the searches in one function may each keep their own stack,** even if one ends before the next starts. Seven in a row with a room of 131,072 can be too many, though they work after `stet build`. To run several large exports, put the search in a function of its own, and call that for each one.
+
+```stet
+import jobs/bestpay { Board, Listing }
+
+fn jobs_in(board: Board, occupation: u32) -> List<Listing> {
+  board.search_with_room<131_072>([occupation], 18h, 26h).list()
+}
+
+fn main() {
+  board = Board([Listing(job: 40, occupation: 7, hours: 20h, pay: 30_00, per: :hour)])
+
+  // Prints that the exports found 1 job.
+  care = jobs_in(board, 1) + jobs_in(board, 2) + jobs_in(board, 3) + jobs_in(board, 4)
+  trades = jobs_in(board, 5) + jobs_in(board, 6) + jobs_in(board, 7) + jobs_in(board, 8)
+  Console.print("the exports found {care.size + trades.size} job")
+}
+```
 
 ## How it works, and what it costs
 An occupation's fixed listings make one stretch of the list, and its flexible ones another. Each stretch is a complete binary tree, stored level by level, with eight listings in each node. Nothing in a child pays more than anything in its parent, and each level's nodes are in order of fewest hours. So a node's neighbors in the array bound those hours below it, and the tree needs no links or split keys (core/tree.stet). A search takes in a fixed tree from its `least` to its `most`, and a flexible one from 0 to its `most`. Arranging is a radix sort in place, on one core, with about 170 KB of stack.
 
 A search keeps its place in a fixed queue of 4,096 entries. That's 256 KB inside the iterator, so pass a search by `edit` and don't copy it. Most searches only touch the first 4 or 16 KB. Filling the queue takes another 64 KB of stack, for a table that spots an occupation that's requested twice, and `more_hours_for` has such a table too. While the queue has room, the search makes at most three reads for each listing that it passes, whether that's in range or a flexible one that ends too soon, and reads a few nodes on each level of each tree.
 
-If the queue overflows, the answers are the same, but the search walks all of its trees again to recover what it dropped, every few thousand jobs. So the time for a long export can grow as the square of its length. Where the stack is small, give a search less room. Each entry takes 64 bytes, and 16 in that table. A room below 2 works as a room of 2.
+If the queue overflows, the answers are the same, but the search walks all of its trees again to recover what it dropped, every few thousand jobs. So the time for a long export can grow as the square of its length. Where the stack is small, give a search less room. Each entry takes 64 bytes, and 16 in that table. Growing the queue takes up to 32 more for a moment, and never over 1 MB.
 
 bench/busy.stet times a busy job board, with two million listings in 800 occupations. These are its times on one core. They were taken before the proofs were added, which cost about 3% here, and before flexible jobs, which cost the seekers about 6% more on this board of fixed ones. Each rate's key now takes a 64-bit integer division, which is slower on some older processors.
 
@@ -234,4 +258,4 @@ These hold for any listings and any query, within the limits under "Where the pr
 ### What's only tested
 How much a query reads is only tested: on boards that are hard for it (tests/reads.tests, core/reach.tests), and on the two million listings of the busy board (test/reads.stet). There, reading every job from 18 to 26 hours takes about 2 reads for each job from 30 occupations, and 15 from all 800, which outgrows the default room. From 0 to 168 hours it takes 5 and 55. The rule for a search's room is tested on the hard boards, and on two million listings up to what the largest room covers (test/export.stet). What flexible jobs cost in reads and in room is tested on the hard boards too, and on two million listings (test/flexible.stet). That a board takes 16 bytes for each listing is tested too, and so is that recovering from a refusal adds under 2 MB to the peak memory of two million (test/refusal.stet). So are an amendment's time against making the board, and a search's reads afterward, on two million listings in 800 occupations (test/amend.stet). The other times and the stack sizes above were only measured.
 
-The tests also compare the answers with a plain model (tests/model.tests), including on lopsided boards, boards of the closest rates that there are and boards that have been amended, and with scans of two million listings (test/). test/readme.sh runs the four programs on this page.
+The tests also compare the answers with a plain model (tests/model.tests), including on lopsided boards, boards of the closest rates that there are and boards that have been amended, and with scans of two million listings (test/). test/readme.sh runs the five programs on this page, unoptimized, and test/host.sh calls a room of 32,768 from Python on a stack of 8 MB.

@@ -31,4 +31,5 @@ the board has no listing of job 31 in occupation 1
 the listings of job 11 differ in their hours or hourly rate
 job 11 at 3300 cents an hour
 job 10 at 3100 cents an hour
+the exports found 1 job
 END
