@@ -1,7 +1,7 @@
 # Notes
 
 ## Open questions about the spec
-- **What should an amendment do to a job's other listings?** The ticket only speaks of the one with the same job number and occupation. But a job may be filed under several, and if they disagreed on its hours or rate, a seeker would see it twice (rule 4) or at its old pay (rule 9). So those that would disagree are amended too, and keep their occupations. Refusing would keep the rules as well, but then such a job's pay could only change with a new board. Each occupation that changes adds to the time, so a job that's filed under more than about 80 of 800 misses the ticket's tenth.
+- **On which boards should poorly paid flexible jobs at most triple a search's reads?** The ticket asks it of boards like its case 3, and there they take under twice the reads. They aren't read through, but each filling of the queue has a second tree to find in each occupation, which about doubles its cost. And when the short jobs are fixed, they can slow the queue's growth, so that board may need fewer fillings. Where it needs only one or two, the flexible board has taken up to six times its reads.
 
 ## Rules that must always hold
 1. I'm shown a job in my occupations exactly when some whole number of weekly minutes is one that both it and I allow, and I'm shown no other.
@@ -14,11 +14,13 @@
 8. Flexible jobs, however wide, never make a search read through the fixed jobs outside its hours. If those that end too soon all pay less than the last job that I take, it doesn't read through them either, whatever its room.
 9. Once a listing is amended, searches and advice on more hours go by its new hours and pay, in every occupation that its job is filed under.
 10. An amendment that fails changes nothing. One that succeeds adds no job, and every other job stays as it was.
+11. Every room gives me the same jobs in the same order, and none takes more memory than a room of 131,072.
+12. Repeating an occupation changes no answer, and only costs finding its trees, in a search or in advice. That cost holds while the different occupations with listings are no more than the search's room, or 4,096 for advice.
 
 ## Other rules
 - A year is 52 weeks, 26 fortnights, 24 half months or 12 months.
 - A job that's filed under several requested occupations is returned as one of those listings, with no promise of which.
-- Filing a job twice under one occupation, or requesting an occupation twice, changes no result. A repeated request only costs the reads that find its trees, unless more of the different occupations have listings than a search has room for, or than 4,096 in advice on more hours.
+- Filing a job twice under one occupation changes no result.
 - An occupation with no listings, or a range that holds no whole minute, finds nothing and isn't an error. That includes a range whose `least` is above its `most`, even if a flexible job spans both.
 - A wage is reached by pay that equals it. The job that's named is the best paid of the shortest that do, even when the range already has one. A flexible job is as short as its fewest hours, even if they're below `least`.
 - Jobs whose most hours are below `least` never count toward reaching a wage.

@@ -37,9 +37,9 @@ demo/main.stet is a longer example. Build it with `stet build demo/main.stet -o 
 | `Listing.flexible(job, occupation, fewest, most, pay, per)` | The same, for a job that offers a range of hours (see below). `fewest` can't be above `most`, and may be 0 for any pay. With equal ends it's a fixed listing. |
 | `listing.fewest_hours()`, `listing.most_hours()` | The two ends, which differ if `listing.is_flexible()`. `listing.hours()` is the fewest. The pay as it was quoted is `listing.pay` and `listing.per()`. |
 | `Board(listings)` | Takes the list and arranges it. If two listings of one job differ in either end of their hours or in hourly rate, it fails with `ConflictingListings { job, listings }`, which gives the list back in no promised order. If you use your own list after the call, even in a `catch`, Stet copies it, which doubles the memory. |
-| `board.search(occupations, least, most)` | Returns an iterator of the jobs that allow some whole number of minutes in that range of hours, including both ends. Better pay comes first, then fewer hours, then the lower job number. Its `reads()` counts the listings read so far. |
+| `board.search(occupations, least, most)` | Returns an iterator of the jobs that allow some whole number of minutes in that range of hours, including both ends. Better pay comes first, then fewer hours, then the lower job number. A repeated occupation only costs finding it, while no more of the different ones have listings than the search has room for. Its `reads()` counts the listings read so far. |
 | `board.search_with_room<n>(…)` | The same, with a queue of another size, for a long export (see below). |
-| `board.more_hours_for(wage, occupations, least, most)` | Returns how far `most` has to rise to reach the wage, and the job that it reaches. That's `0s` if the range has such a job already, and none if more hours wouldn't help. The wage is `Rate.hourly(amount)` or some listing's `rate()`. |
+| `board.more_hours_for(wage, occupations, least, most)` | Returns how far `most` has to rise to reach the wage, and the job that it reaches. That's `0s` if the range has such a job already, and none if more hours wouldn't help. The wage is `Rate.hourly(amount)` or some listing's `rate()`. A repeated occupation only costs finding it, while at most 4,096 of the different ones have listings. |
 | `board.amend(corrected)` | Puts a listing in place of the one with its job number and occupation, and returns the old one. The job's other listings are kept in agreement (see below). If there's none to replace, it fails with `NoSuchListing { job, occupation }` and changes nothing. |
 | `board.into_listings()` | Gives the list back. To add or remove a job, change it and make a new board. |
 
@@ -73,7 +73,7 @@ fn main() {
 ### When they get costly
 A search passes over the flexible jobs that end too soon, which are those whose most hours are below its `least`. It reads each one that pays better than the last job that you take, and all of them if you read to the end. So it gets costly when your occupations have many well-paid flexible jobs that end too soon, and few that fit. If all of two million do, it takes 2.3 million reads and 25 ms to find nothing. **It may also read all those whose pay only ties with that job's,** as it does at a minimum wage, since fewer hours come first. `more_hours_for` may likewise read all those that pay the wage and end too soon.
 
-If they all pay less than the last job that you take, it doesn't read through them, even when it outgrows its room. With a million of them and a million that fit, in 800 occupations, the best 100,000 jobs take 1.5 million reads, against 1.4 million if the short ones are fixed. With room for 512, the best 2,000 take 189,000 against 100,000. But if a search outgrows its room while it's passing over better-paid ones, it may read poorly paid ones as well.
+If they all pay less than the last job that you take, it doesn't read through them, even when it outgrows its room. With a million of them and a million that fit, in 800 occupations, the best 100,000 jobs take 1.5 million reads, against 1.4 million if the short ones are fixed. With room for 512, the best 2,000 take 189,000 against 100,000. The gap can be wider, up to six times in our trials, where the fixed board hardly outgrows its room. And if a search outgrows its room while it's passing over better-paid ones, it may read poorly paid ones as well.
 
 A job's width costs nothing. Neither query reads through the fixed jobs outside its hours, and a search doesn't read through the flexible ones that start above them. With a third of two million jobs flexible, reading every job from 18 to 26 hours in 30 of 800 occupations takes 2.6 reads a job.
 
@@ -247,7 +247,7 @@ These hold for any listings and any query, within the limits under "Where the pr
 - **Crashes.** Arranging, amending, searching and asking for more hours never panic, with the exceptions below.
 
 ### Where the proofs stop
-- Searching is proved for the default room of 4,096, and for rooms of 2, 100 and 140,000. Any other room, including the one in the export above, runs the same code but isn't proved, since Stet proves each size separately.
+- Searching is proved for the default room of 4,096, and for rooms of 0, 1, 2, 100, 131,072, 140,000 and 10,000,000. Any other room, including the one in the export above, runs the same code but isn't proved, since Stet proves each size separately.
 - It isn't proved that the stack is large enough, for arranging, amending or a search.
 - `more_hours_for` and the call that starts a `search` are proved to finish. That arranging, amending, `search_with_room` and getting a search's next job finish is only tested.
 - A listing with bad hours is proved not to be accepted. That it fails with the right error, and doesn't panic, is only tested. No message's wording is proved.
@@ -256,6 +256,6 @@ These hold for any listings and any query, within the limits under "Where the pr
 - The proofs take as given what a quote means by the hour: a year is 52 weeks, 26 fortnights, 24 half months or 12 months, and pay that isn't hourly is for a job's most hours. That's `pay_per_minute` in proved.stet.
 
 ### What's only tested
-How much a query reads is only tested: on boards that are hard for it (tests/reads.tests, core/reach.tests), and on the two million listings of the busy board (test/reads.stet). There, reading every job from 18 to 26 hours takes about 2 reads for each job from 30 occupations, and 15 from all 800, which outgrows the default room. From 0 to 168 hours it takes 5 and 55. The rule for a search's room is tested on the hard boards, and on two million listings up to what the largest room covers (test/export.stet). What flexible jobs cost in reads and in room is tested on the hard boards too, and on two million listings (test/flexible.stet). That a board takes 16 bytes for each listing is tested too, and so is that recovering from a refusal adds under 2 MB to the peak memory of two million (test/refusal.stet). So are an amendment's time against making the board, and a search's reads afterward, on two million listings in 800 occupations (test/amend.stet). The other times and the stack sizes above were only measured.
+How much a query reads is only tested: on boards that are hard for it (tests/reads.tests, core/reach.tests), and on the two million listings of the busy board (test/reads.stet). There, reading every job from 18 to 26 hours takes about 2 reads for each job from 30 occupations, and 15 from all 800, which outgrows the default room. From 0 to 168 hours it takes 5 and 55. The rule for a search's room is tested on the hard boards, and on two million listings up to what the largest room covers (test/export.stet). What flexible jobs cost in reads and in room is tested on the hard boards too, and on two million listings (test/flexible.stet, test/too_short.stet). So is what a repeated occupation costs a search or advice (test/repeats.stet times advice), and that no room takes more memory than the largest (core/queue.tests, test/rooms.sh). That a board takes 16 bytes for each listing is tested too, and so is that recovering from a refusal adds under 2 MB to the peak memory of two million (test/refusal.stet). So are an amendment's time against making the board, and a search's reads afterward, on two million listings in 800 occupations (test/amend.stet). The other times and the stack sizes above were only measured.
 
 The tests also compare the answers with a plain model (tests/model.tests), including on lopsided boards, boards of the closest rates that there are and boards that have been amended, and with scans of two million listings (test/). test/readme.sh runs the five programs on this page, unoptimized, and test/host.sh calls a room of 32,768 from Python on a stack of 8 MB.
