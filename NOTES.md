@@ -1,7 +1,7 @@
 # Notes
 
 ## Open questions about the spec
-- **On which boards should poorly paid flexible jobs at most triple a search's reads?** The ticket asks it of boards like its case 3, and there they take under twice the reads. They aren't read through, but each filling of the queue has a second tree to find in each occupation, which about doubles its cost. And when the short jobs are fixed, they can slow the queue's growth, so that board may need fewer fillings. Where it needs only one or two, the flexible board has taken up to six times its reads.
+- **On which boards should poorly paid flexible jobs at most triple a search's reads?** The ticket asks it of boards like its case 3, and that case's two searches take under twice the reads. They aren't read through, but each filling of the queue has a second tree to find in each occupation, which about doubles its cost. And when the short jobs are fixed, they can slow the queue's growth, so that board may need fewer fillings. Where it needs only one or two, the flexible board has taken about six times its reads.
 
 ## Rules that must always hold
 1. I'm shown a job in my occupations exactly when some whole number of weekly minutes is one that both it and I allow, and I'm shown no other.

@@ -73,7 +73,7 @@ fn main() {
 ### When they get costly
 A search passes over the flexible jobs that end too soon, which are those whose most hours are below its `least`. It reads each one that pays better than the last job that you take, and all of them if you read to the end. So it gets costly when your occupations have many well-paid flexible jobs that end too soon, and few that fit. If all of two million do, it takes 2.3 million reads and 25 ms to find nothing. **It may also read all those whose pay only ties with that job's,** as it does at a minimum wage, since fewer hours come first. `more_hours_for` may likewise read all those that pay the wage and end too soon.
 
-If they all pay less than the last job that you take, it doesn't read through them, even when it outgrows its room. With a million of them and a million that fit, in 800 occupations, the best 100,000 jobs take 1.5 million reads, against 1.4 million if the short ones are fixed. With room for 512, the best 2,000 take 189,000 against 100,000. The gap can be wider, up to six times in our trials, where the fixed board hardly outgrows its room. And if a search outgrows its room while it's passing over better-paid ones, it may read poorly paid ones as well.
+If they all pay less than the last job that you take, it doesn't read through them, even when it outgrows its room. With a million of them and a million that fit, in 800 occupations, the best 100,000 jobs take 1.5 million reads, against 1.4 million if the short ones are fixed. With room for 512, the best 2,000 take 189,000 against 100,000. The gap can be wider where the fixed board hardly outgrows its room, and has been about six times. And if a search outgrows its room while it's passing over better-paid ones, it may read poorly paid ones as well.
 
 A job's width costs nothing. Neither query reads through the fixed jobs outside its hours, and a search doesn't read through the flexible ones that start above them. With a third of two million jobs flexible, reading every job from 18 to 26 hours in 30 of 800 occupations takes 2.6 reads a job.
 
