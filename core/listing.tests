@@ -69,6 +69,22 @@ test "a range that no job could have is refused" {
   expect "{HoursError.fewest_above_most}" == "a job's fewest weekly hours can't be above its most"
 }
 
+test "a listing with several faults is refused for the first of them" {
+  (fewest, most, message): (Duration, Duration, Text) = each(
+    (169h + 30s, 16h, "weekly hours have to be from 0 to 168"),
+    (24h + 30s, 16h, "weekly hours have to be a whole number of minutes"),
+    (1h, 0h, "a job's fewest weekly hours can't be above its most"),
+    (0h, 0h, "a job with no weekly hours has to be paid by the hour"),
+  )
+
+  _ = Listing.flexible(1, 1, fewest, most, 600_00, :week) catch fault {
+    expect "{fault}" == message
+    return
+  }
+
+  panic("the listing should be refused")
+}
+
 test "the fewest hours may be 0 for any pay, and the most for hourly pay" {
   listing = each(
     Listing.flexible(1, 1, 0h, 0h, 20_00, :hour),

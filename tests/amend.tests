@@ -125,6 +125,14 @@ test "a job's other listings keep their own quotes while they still agree" {
   expect listings_of(board, 7) == expected
 }
 
+test "undoing an amendment leaves each of the job's listings with the quote that came back" {
+  var board = Board([Listing(1, 1, 20h, 30_00, :hour), Listing(1, 2, 20h, 31_200_00, :year)])
+  replaced = board.amend(Listing(1, 1, 20h, 35_00, :hour))
+  expect replaced == Listing(1, 1, 20h, 30_00, :hour)
+  expect board.amend(replaced) == Listing(1, 1, 20h, 35_00, :hour)
+  expect board.listings == [Listing(1, 1, 20h, 30_00, :hour), Listing(1, 2, 20h, 30_00, :hour)]
+}
+
 test "a job that's filed twice under one occupation has both listings replaced" {
   twice = [Listing(7, 1, 20h, 31_00, :hour), Listing(7, 1, 20h, 620_00, :week)]
   var board = Board(sample().listings + twice)

@@ -70,3 +70,21 @@ test "a salary is for the most hours, and is compared exactly" {
 
   expect found(board, 18h, 26h) == [(10, 32_05), (8, 32_05), (9, 32_05)]
 }
+
+test "jobs that are all shown at 26.66 an hour are still searched and advised on by exact pay" {
+  board = Board([
+    Listing.flexible(1, 1, 20h, 30h, 200_00, :day(4)),
+    Listing(2, 1, 18h, 26_66, :hour),
+    Listing.flexible(3, 1, 12h, 18h, 1_040_00, :half_month),
+    Listing(4, 1, 27h, 26_67, :hour),
+    Listing.flexible(5, 1, 24h, 36h, 4_160_00, :month),
+  ])
+
+  expect found(board, 18h, 26h) == [(3, 26_66), (1, 26_66), (5, 26_66), (2, 26_66)]
+
+  more = board.more_hours_for(Rate.hourly(26_67), [1], 18h, 26h)
+  expect more?.extra == 1h and more?.listing.job == 4
+
+  from_below_zero = board.more_hours_for(Rate.hourly(26_66), [1], 18h, -2h)
+  expect from_below_zero?.extra == 20h and from_below_zero?.listing.job == 3
+}
