@@ -128,6 +128,35 @@ pub inline fn enter(
   Entry { key: key_of(listing), value: Cursor { start: tree.start, offset, ahead } }
 }
 
+// Like `step`, but from any offset, and it doesn't look further ahead for an entry that the search
+// may never come to.
+pub inline fn next_in_window(
+  edit reader: Reader,
+  window: Window,
+  tree: Tree,
+  offset: Size,
+) -> Entry<Cursor>? {
+  spec items = (old reader).items(tree)
+
+  proved require tree.is_in(reader.listings) and offset < items.size
+  claim if result is some(next) { points_into(next, reader.listings, window, tree) }
+  claim every x: Listing {
+    if is_below(items, offset, x) and window.has(x) and x != items[offset] {
+      if result is some(next) {
+        is_below(items, next.value.offset, x)
+      } else {
+        is_under(items, node_at(offset), x)
+      }
+    }
+  }
+
+  ahead = look_ahead(edit reader, window, tree, offset)
+  if ahead == end_of_node { return none }
+  distance = spare_of(ahead)
+  proof reader.shows_its_tree(tree, offset + distance)
+  Entry { key: ahead - distance, value: Cursor { start: tree.start, offset: offset + distance } }
+}
+
 // The `ahead` of the listing at this offset.
 inline fn look_ahead(edit reader: Reader, window: Window, tree: Tree, offset: Size) -> Key {
   spec items = (old reader).items(tree)
@@ -185,28 +214,32 @@ pub inline fn children_in_reach(
   (if reader.may_reach(window, tree, left, left_best) { left_best } else { none }, none)
 }
 
-// How far a search has got in a node's subtree. `passes_over` goes below too, and has the key of a
-// flexible job in the node that ends too soon, and that the search has yet to come to.
-pub type Progress = missing | finished | goes_below | passes_over(Key) | stops_at(Entry<Cursor>)
+// How far a search has got in a node's subtree. It may have passed all of it that could be in the
+// window, or the whole node and maybe more, or else it has yet to pass one of the node's listings.
+pub type Progress = missing | finished | below_the_node | at(Entry<Cursor>, Listing)
 
+// Skips the listings up to the key `passed`.
 pub inline fn progress_in(
   edit reader: Reader,
   window: Window,
   tree: Tree,
   node: Node,
   passed: Key,
-  horizon: Key,
 ) -> Progress {
   spec items = (old reader).items(tree)
 
   proved require tree.is_in(reader.listings)
   claim (result is :missing) == (shape.first_of(node) >= items.size)
-  claim if result is :passes_over(short) { is_key(short) }
-  claim if result is :stops_at(entry) { points_into(entry, reader.listings, window, tree) }
+  claim if result is :at(entry, listing) {
+    points_into(entry, reader.listings, window, tree)
+      and items.get(entry.value.offset) == listing
+      and node_at(entry.value.offset) == node
+  }
+
   claim every x: Listing {
     if is_in_subtree(items, node, x) and window.has(x) and standing(x) > passed {
-      (result is :goes_below | :passes_over(_) and is_under(items, node, x))
-        or (result is :stops_at(entry) and is_below(items, entry.value.offset, x))
+      (result is :below_the_node and is_under(items, node, x))
+        or (result is :at(entry, _) and is_below(items, entry.value.offset, x))
     }
   }
 
@@ -221,7 +254,7 @@ pub inline fn progress_in(
       proof shape.a_nodes_last_is_its_worst(items, node, offset)
       is_finished = last.fewest_minutes() == listing.fewest_minutes()
         and has_passed_subtree(edit reader, tree, node, passed)
-      return if is_finished { :finished } else { :goes_below }
+      return if is_finished { :finished } else { :below_the_node }
     }
 
     while key <= passed {
@@ -238,22 +271,8 @@ pub inline fn progress_in(
     }
   }
 
-  // A refill walks every tree, so it only queues listings in the window. Otherwise it could fill
-  // the queue with others, and be needed again before any job was returned. But it doesn't look
-  // under a job that's too short and past the queue's horizon, where there may be any number more.
-  is_refill = passed != before_all
-  is_too_short = window.is_too_short(listing)
-  if is_refill and not window.has(listing) and not (is_too_short and key >= horizon) {
-    ahead = look_ahead(edit reader, window, tree, offset)
-    if ahead == end_of_node {
-      return if is_too_short { :passes_over(key) } else { :goes_below }
-    }
-
-    (key, offset) = (ahead - spare_of(ahead), offset + spare_of(ahead))
-  }
-
   proof reader.shows_its_tree(tree, offset)
-  :stops_at(Entry { key, value: Cursor { start: tree.start, offset } })
+  :at(Entry { key, value: Cursor { start: tree.start, offset } }, listing)
 }
 
 // Listings with equal fewest hours are in order of rank across the tree. So if a subtree lies

@@ -5,6 +5,7 @@
 // rank.
 import ./conflicts { keys_identify_jobs }
 import ./cursor { Cursor, enter, points_into }
+import ./filling { Filling }
 import ./key { Key, after_all, before_all, key_of, standing }
 import ./listing { Listing, group_of }
 import ./queue { Queue }
@@ -20,13 +21,10 @@ pub type Frontier<room> {
   pub readonly occupations: [u32],
   pub readonly window: Window,
   waiting: Queue<Cursor, room>,
+  filling: Filling = Filling.first(),
 
   // Every job up to this key has been returned, or lies outside the window.
   pub readonly passed: Key = before_all,
-
-  // The best key of the flexible jobs that were passed over as too short, by the latest filling of
-  // the queue or since.
-  best_too_short: Key = after_all,
 }
   claim keys_identify_jobs(@reader.listings)
 
@@ -122,6 +120,7 @@ pub inline fn Frontier.next<room>(edit self) -> Listing? {
 
     best = @waiting.peek() else {
       if not @waiting.has_forgotten() { return none }
+      @filling = @filling.refill(@waiting.horizon)
       @fill_queue()
       continue
     }
@@ -138,7 +137,7 @@ pub inline fn Frontier.next<room>(edit self) -> Listing? {
     proof ties_fit_alike(@reader.listings, @window, listing)
     @passed = best.key
     if @window.has(listing) { return listing }
-    if @window.is_too_short(listing) { @best_too_short = min(@best_too_short, best.key) }
+    @filling.pass_over(@window, listing, best.key)
   }
 }
 
@@ -238,15 +237,11 @@ inline fn Frontier.offer<room>(edit self, entry: Entry<Cursor>, tree: Tree) {
 }
 
 // Queues the topmost listings that haven't been passed. At first those are the roots. Later this
-// recovers what a full queue had to forget.
+// recovers what the queue has forgotten.
 pub fn Frontier.fill_queue<room>(edit self) {
   claim never panics except [Reader.count, select_nth_is_wrong]
   claim @is_sound()
 
-  // Looking under the jobs that are too short is wasted if the search never gets down to their pay.
-  // So unless it just has, the queue ends at the best of them.
-  has_reached_short_jobs = @best_too_short <= @waiting.horizon
-  @best_too_short = after_all
   @waiting.clear()
   occupations = @occupations
 
@@ -265,10 +260,8 @@ pub fn Frontier.fill_queue<room>(edit self) {
       }
 
       if walked.has(occupation) { continue }
-      var has_listings = @fill_from(starts.fixed_tree(at, occupation), has_reached_short_jobs)
-      if starts.flexible_tree(at, occupation) is some(tree) {
-        has_listings = @fill_from(tree, has_reached_short_jobs)
-      }
+      var has_listings = @fill_from(starts.fixed_tree(at, occupation))
+      if starts.flexible_tree(at, occupation) is some(tree) { has_listings = @fill_from(tree) }
 
       if has_listings { walked.add(occupation) }
     }
@@ -286,7 +279,7 @@ spec fn Frontier.is_filled_from<room>(self, occupations: [u32]) -> Bool {
 }
 
 // Returns whether the tree has any listings.
-inline fn Frontier.fill_from<room>(edit self, tree: Tree, has_reached_short_jobs: Bool) -> Bool {
+inline fn Frontier.fill_from<room>(edit self, tree: Tree) -> Bool {
   proved require @waiting.is_loaded() and @has_sound_entries()
   proved require tree.is_in(@reader.listings) and @occupations.has(tree.occupation())
   claim @waiting.is_loaded() and @has_sound_entries()
@@ -318,32 +311,53 @@ inline fn Frontier.fill_from<room>(edit self, tree: Tree, has_reached_short_jobs
     proof walk.a_step_misses_nothing(items, node)
     proof walk.a_step_leaves_fewer(items, node)
     progress = if node < missing {
-      cursor.progress_in(edit @reader, @window, tree, node, @passed, @waiting.horizon)
+      cursor.progress_in(edit @reader, @window, tree, node, @passed)
     } else {
       :missing
     }
 
-    match progress {
-      :missing => missing = min(missing, node)
-      :stops_at(entry) => {
-        proof about_an_entry(entry, @reader.listings, @occupations, @window, tree)
-        spec before = @waiting
-        @waiting.load(entry)
-        proof adding_an_entry(@waiting, before, @reader.listings, entry)
-      }
-      :passes_over(short) => {
-        @best_too_short = min(@best_too_short, short)
-        if not has_reached_short_jobs { @waiting.forget_from(short) }
-      }
-      :finished | :goes_below => {}
+    if progress is :missing { missing = min(missing, node) }
+    goes_below = match progress {
+      :missing | :finished => false
+      :below_the_node => true
+      :at(entry, listing) => not @load_from_node(tree, entry, listing)
     }
 
-    node = if progress is :goes_below | :passes_over(_) {
-      2 * node
-    } else {
-      node_after(node) else return missing > 1
+    node = if goes_below { 2 * node } else { node_after(node) else return missing > 1 }
+  }
+}
+
+// Queues the entry that the filling chooses from this one's node. Returns false if it chooses none.
+inline fn Frontier.load_from_node<room>(
+  edit self,
+  tree: Tree,
+  entry: Entry<Cursor>,
+  listing: Listing,
+) -> Bool {
+  spec items = (old @reader).items(tree)
+
+  proved require @waiting.is_loaded() and @has_sound_entries()
+  proved require points_into(entry, @reader.listings, @window, tree)
+    and @occupations.has(tree.occupation())
+    and items.get(entry.value.offset) == listing
+  claim @waiting.is_loaded() and @has_sound_entries()
+  claim every x: Listing {
+    if (old self).covers(x) { @covers(x) }
+  }
+
+  claim every x: Listing {
+    if is_below(items, entry.value.offset, x) and @window.has(x) {
+      if result { @covers(x) } else { is_under(items, node_at(entry.value.offset), x) }
     }
   }
+
+  chosen =
+    @filling.choose(edit @waiting, edit @reader, @window, tree, entry, listing) else return false
+  proof about_an_entry(chosen, @reader.listings, @occupations, @window, tree)
+  spec before = @waiting
+  @waiting.load(chosen)
+  proof adding_an_entry(@waiting, before, @reader.listings, chosen)
+  true
 }
 
 proof fn ties_fit_alike(listings: [Listing], window: Window, listing: Listing) {

@@ -1,5 +1,6 @@
-// A priority queue of fixed size. When it's full it forgets its worst entries, and notes from which
-// key on it has forgotten things, so that what it does return is never out of turn.
+// A priority queue of fixed size. It forgets its worst entries when it's full, and also when it's
+// told to by `forget_from`. Its horizon is the key from which on it may have forgotten things, and
+// it returns nothing from there on, so what it does return is never out of turn.
 //
 // It's a tournament. An entry stays in one slot, and a change replays the matches from that slot
 // to the final, which takes no branch that depends on the keys.
