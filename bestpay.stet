@@ -149,9 +149,8 @@ pub fn Board.more_hours_for(
     }
   }
 
-  var reader = Reader(@listings)
   least_minutes = minutes_rounded_up(least)
-  listing = try reach.shortest_paying(edit reader, wage, occupations, least_minutes)
+  listing = try reach.shortest_paying(@listings, wage, occupations, least_minutes).listing
 
   // A flexible job may start below `least`, and `most` still has to get that far.
   needed = max(Int(listing.fewest_minutes()), least_minutes) * 1m

@@ -8,9 +8,9 @@ import ./cursor { Cursor, enter, points_into }
 import ./filling { Filling }
 import ./key { Key, after_all, before_all, key_of, standing }
 import ./listing { Listing, group_of }
+import ./query { Query, walk_trees }
 import ./queue { Queue }
-import ./reader { Reader, Tree, Window, batch_size }
-import ./seen { Seen }
+import ./reader { Reader, Starts, Tree, Window }
 import ./shape { is_arranged, is_below, is_in_subtree, is_left_in, is_under, node_at, tree_of }
 import ./slots { Entry, select_nth_is_wrong }
 import ./tree { Node, node_size, offset_of }
@@ -243,43 +243,20 @@ pub fn Frontier.fill_queue<room>(edit self) {
   claim @is_sound()
 
   @waiting.clear()
-  occupations = @occupations
-
-  // A tree that was queued twice would be read twice, all the way down.
-  var walked = Seen<room>(occupations.size), done = 0
-  while done < occupations.size {
-    // The queue leads to all that's to come from the occupations so far.
-    invariant 0 <= done <= occupations.size and @is_filled_from(occupations[..done])
-
-    batch = occupations[done..].first_items(batch_size)
-    starts = @reader.starts_of(batch)
-    for at, occupation in batch {
-      invariant @is_filled_from(occupations[..done + at])
-      invariant every each: u32 {
-        if walked.holds(each) { occupations[..done + at].has(each) }
-      }
-
-      if walked.has(occupation) { continue }
-      var has_listings = @fill_from(starts.fixed_tree(at, occupation))
-      if starts.flexible_tree(at, occupation) is some(tree) { has_listings = @fill_from(tree) }
-
-      if has_listings { walked.add(occupation) }
-    }
-
-    done += batch.size
-  }
-
+  walk_trees<room, Frontier<room>>(edit self, @occupations)
   @waiting.play_all()
 }
 
-spec fn Frontier.is_filled_from<room>(self, occupations: [u32]) -> Bool {
-  @waiting.is_loaded() and @has_sound_entries() and every x: Listing {
-    if @is_to_come(x) and occupations.has(x.occupation) { @covers(x) }
-  }
+Frontier<room> is Query {
+  inline fn listings(self) -> [Listing] { @reader.listings }
+  inline fn starts_of(edit self, batch: [u32]) -> Starts { @reader.starts_of(batch) }
+  spec fn requested(self) -> [u32] { @occupations }
+  spec fn is_right_so_far(self) -> Bool { @waiting.is_loaded() and @has_sound_entries() }
+  spec fn has_dealt_with(self, x: Listing) -> Bool { not @is_to_come(x) or @covers(x) }
+  inline fn walk_tree(edit self, tree: Tree) { @fill_from(tree) }
 }
 
-// Returns whether the tree has any listings.
-inline fn Frontier.fill_from<room>(edit self, tree: Tree) -> Bool {
+inline fn Frontier.fill_from<room>(edit self, tree: Tree) {
   proved require @waiting.is_loaded() and @has_sound_entries()
   proved require tree.is_in(@reader.listings) and @occupations.has(tree.occupation())
   claim @waiting.is_loaded() and @has_sound_entries()
@@ -323,7 +300,7 @@ inline fn Frontier.fill_from<room>(edit self, tree: Tree) -> Bool {
       :at(entry, listing) => not @load_from_node(tree, entry, listing)
     }
 
-    node = if goes_below { 2 * node } else { node_after(node) else return missing > 1 }
+    node = if goes_below { 2 * node } else { node_after(node) else return }
   }
 }
 

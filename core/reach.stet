@@ -2,64 +2,65 @@
 import ./key { keys_are_in_order_of_rank, standing }
 import ./listing { Listing, group_of }
 import ./pay { Rate, minutes_in_week, rates_are_in_one_order }
-import ./reader { Reader, Tree, Window, batch_size }
-import ./seen { Seen }
-import ./shape { place_across, is_below, is_in_subtree, is_left_in, is_tree, is_under }
+import ./query { Query, walk_trees }
+import ./reader { Reader, Starts, Tree, Window }
+import ./shape { place_across, is_arranged, is_below, is_in_subtree, is_left_in, is_tree, is_under }
 import ./tree { Node, is_left_of, offset_of }
 import ./walk { is_ahead, node_after }
 
 // A repeat is spotted if it's among this many different occupations that have listings.
 const most_remembered = 4096
 
-// Of the listings that allow at least these minutes and pay the wage or more, returns the one that
+// The listing that was found, if any, and the reads that it took.
+pub data Shortest { listing: Listing?, reads: Int }
+
+// Of the listings that allow at least these minutes and pay the wage or more, finds the one that
 // allows the fewest. If several tie, it's the one that a search would give first.
 pub fn shortest_paying(
-  edit reader: Reader,
+  listings: [Listing],
   wage: Rate,
   occupations: [u32],
   least: Int,
-) -> Listing? {
-  claim if result is some(found) {
-    counts(found, wage, least) and reader.listings.has(found) and occupations.has(found.occupation)
+) -> Shortest {
+  proved require is_arranged(listings)
+  claim if result.listing is some(found) {
+    counts(found, wage, least) and listings.has(found) and occupations.has(found.occupation)
   }
 
-  claim every x in reader.listings {
-    if occupations.has(x.occupation) { is_settled(x, result, wage, least) }
+  claim every x in listings {
+    if occupations.has(x.occupation) { is_settled(x, result.listing, wage, least) }
   }
 
-  var shortest: Listing? = none, walked = Seen<most_remembered>(occupations.size), done = 0
-  while done < occupations.size {
-    invariant if shortest is some(found) {
-      counts(found, wage, least)
-        and reader.listings.has(found)
-        and occupations.has(found.occupation)
+  var advice = Advice { reader: Reader(listings), wage, occupations, least }
+  walk_trees<most_remembered, Advice>(edit advice, occupations)
+  Shortest { listing: advice.shortest, reads: advice.reader.reads }
+}
+
+type Advice {
+  reader: Reader,
+  wage: Rate,
+  occupations: [u32],
+  least: Int,
+  shortest: Listing? = none,
+}
+
+Advice is Query {
+  inline fn listings(self) -> [Listing] { @reader.listings }
+  inline fn starts_of(edit self, batch: [u32]) -> Starts { @reader.starts_of(batch) }
+  spec fn requested(self) -> [u32] { @occupations }
+
+  spec fn is_right_so_far(self) -> Bool {
+    if @shortest is some(found) {
+      counts(found, @wage, @least)
+        and @reader.listings.has(found)
+        and @occupations.has(found.occupation)
     }
-
-    batch = occupations[done..].first_items(batch_size)
-    starts = reader.starts_of(batch)
-    for at, occupation in batch {
-      invariant every x in reader.listings {
-        if occupations[..done + at].has(x.occupation) { is_settled(x, shortest, wage, least) }
-      }
-
-      invariant every each: u32 {
-        if walked.holds(each) { occupations[..done + at].has(each) }
-      }
-
-      if walked.has(occupation) { continue }
-      var has_listings =
-        improve(edit shortest, edit reader, starts.fixed_tree(at, occupation), wage, least)
-      if starts.flexible_tree(at, occupation) is some(tree) {
-        has_listings = improve(edit shortest, edit reader, tree, wage, least)
-      }
-
-      if has_listings { walked.add(occupation) }
-    }
-
-    done += batch.size
   }
 
-  shortest
+  spec fn has_dealt_with(self, x: Listing) -> Bool { is_settled(x, @shortest, @wage, @least) }
+  inline fn walk_tree(edit self, tree: Tree) {
+    improve(edit @shortest, edit @reader, tree, @wage, @least)
+  }
 }
 
 pub spec fn counts(x: Listing, wage: Rate, least: Int) -> Bool {
@@ -96,14 +97,13 @@ spec fn is_improved(
 
 // In a fixed tree, this goes below at most two nodes on a level: the last with too few hours, and
 // the first after it that pays enough. In a flexible one, it goes on past jobs that end too soon.
-// Returns whether the tree has any listings.
 inline fn improve(
   edit shortest: Listing?,
   edit reader: Reader,
   tree: Tree,
   wage: Rate,
   least: Int,
-) -> Bool {
+) {
   proved require tree.is_in(reader.listings)
   claim is_improved(shortest, old shortest, reader.listings, tree, wage, least)
   claim every x in reader.listings {
@@ -124,11 +124,9 @@ inline fn improve(
 
     proof walk.a_step_misses_nothing(items, node)
     proof walk.a_step_leaves_fewer(items, node)
-    first = reader.at(tree, offset_of(node))
-    if first is none and node == 1 { return false }
-    goes_below =
-      first is some(best) and improve_at(edit shortest, edit reader, tree, node, best, wage, least)
-    node = if goes_below { 2 * node } else { node_after(node) else return true }
+    goes_below = reader.at(tree, offset_of(node)) is some(best)
+      and improve_at(edit shortest, edit reader, tree, node, best, wage, least)
+    node = if goes_below { 2 * node } else { node_after(node) else return }
   }
 }
 

@@ -1,6 +1,7 @@
 import random
 import ./occupations as by_occupation
 import ./radix { Scratch }
+import ./reader { batch_size }
 import ./tree
 
 test "finding the shortest job reads a few listings on each level" {
@@ -19,9 +20,7 @@ test "finding the shortest job reads a few listings on each level" {
   var reads = List<Int>()
   for wage in 0..6600 by 110 {
     for least in 0..3200 by 160 {
-      var reader = Reader(listings)
-      _ = shortest_paying(edit reader, Rate.hourly(u32(wage)), [0], least)
-      reads.push(reader.reads)
+      reads.push(shortest_paying(listings, Rate.hourly(u32(wage)), [0], least).reads)
     }
   }
 
@@ -43,9 +42,9 @@ test "once a job is found, the longer flexible jobs that end too soon aren't rea
 
   listings.sort_with(is_left_of)
   tree.arrange(edit listings)
-  var reader = Reader(listings)
-  expect shortest_paying(edit reader, Rate.hourly(0), [0], 18h / 1m)?.job == 0
-  expect reader.reads <= 2 * 12 + 9 * (8 + 2 * 7)
+  shortest = shortest_paying(listings, Rate.hourly(0), [0], 18h / 1m)
+  expect shortest.listing?.job == 0
+  expect shortest.reads <= 2 * 12 + 9 * (8 + 2 * 7)
 }
 
 // Each of the codes gets this many jobs, of which about half are flexible.
@@ -64,8 +63,8 @@ fn arranged_listings(edit rng: random.Rng, codes: [u32], jobs_each: Size) -> Lis
 // The answer, and the reads that it took beyond those that find the request's trees. An occupation
 // with no listings is only known to have none once its root has been looked for.
 fn advice(listings: [Listing], request: [u32], wage: u32, least: Int) -> (Listing?, Int) {
-  var reader = Reader(listings), finder = Reader(listings)
-  shortest = shortest_paying(edit reader, Rate.hourly(wage), request, least)
+  shortest = shortest_paying(listings, Rate.hourly(wage), request, least)
+  var finder = Reader(listings)
   filed = Set.of(listings.map(x => x.occupation))
   for batch in request.chunks(batch_size) {
     starts = finder.starts_of(batch)
@@ -74,7 +73,7 @@ fn advice(listings: [Listing], request: [u32], wage: u32, least: Int) -> (Listin
     }
   }
 
-  (shortest, reader.reads - finder.reads)
+  (shortest.listing, shortest.reads - finder.reads)
 }
 
 test "however a request repeats its occupations, a repeat only costs the reads that find its trees" (

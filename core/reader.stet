@@ -84,6 +84,14 @@ pub inline fn Starts.flexible_tree(self, at: Size, occupation: u32) -> Tree? {
   Tree { start: @flexible[at], group: group_for(occupation, is_flexible: true) }
 }
 
+// This looks at an occupation's first listing without counting it, so it's only for an occupation
+// whose trees are then walked, which reads that same listing and counts it.
+pub inline fn Starts.has_listings(self, at: Size, occupation: u32, listings: [Listing]) -> Bool {
+  require at < batch_size
+
+  listings.get(@flexible[at])?.occupation == occupation
+}
+
 pub inline fn Reader.starts_of(edit self, occupations: [u32]) -> Starts {
   require occupations.size <= batch_size
   claim are_starts(result.flexible, @listings, occupations, is_flexible: true)
