@@ -3,7 +3,7 @@ import ./key { standing }
 import ./listing { Listing }
 import ./pay { order_of }
 import ./places { Keys, places_of }
-import ./radix { Field, Scratch, all_come_before, are_alike, number_of }
+import ./radix { Field, Piece, Scratch, all_come_before, are_alike, number_of }
 import ./reorder
 import ./shape { place_across }
 
@@ -36,19 +36,14 @@ fn sort_by(edit listings: [Listing], edit scratch: Scratch, field: Field) {
   proved require is_next_field(listings, field)
   claim is_permutation(listings, old listings) and is_sorted(listings)
 
-  digit = radix.spread(edit listings, edit scratch, few, field)
+  var pieces = radix.spread(edit listings, edit scratch, few, field)
     else return finish(edit listings, edit scratch, field)
-  var start = 0
-  while start < listings.size {
-    invariant 0 <= start <= listings.size and is_permutation(listings, old listings)
-    invariant is_sorted(listings[..start]) and digit.has_spread(listings[start..])
-    invariant all_come_before(listings[..start], listings[start..], field)
+  while pieces.next(listings) is some(Piece { start, end, needs_spreading }) {
+    invariant is_permutation(listings, old listings) and pieces.lie_in(listings)
+    invariant is_sorted(listings[..pieces.done])
 
     spec before = listings
-    piece = digit.next_piece(listings[start..], few)
-    end = start + piece.size
-    proof radix.taking_a_piece(listings, old listings, start, end)
-    if piece.needs_spreading {
+    if needs_spreading {
       sort_by(edit listings[start..end], edit scratch, field)
     } else {
       finish(edit listings[start..end], edit scratch, field)
@@ -56,7 +51,6 @@ fn sort_by(edit listings: [Listing], edit scratch: Scratch, field: Field) {
 
     proof radix.finishing_a_piece(listings, before, old listings, start, end, field)
     proof sorted_pieces_join(listings, start, end, field)
-    start = end
   }
 }
 

@@ -1,7 +1,7 @@
 // Finds a job whose listings disagree on either end of its hours, or on its hourly rate.
 import ./key { standing }
 import ./listing { Listing, is_same_job }
-import ./radix { Scratch, all_come_before }
+import ./radix { Piece, Scratch, all_come_before }
 
 const piece_size = 4096
 const fewest_to_hash = 64
@@ -67,22 +67,17 @@ pub fn lowest(edit listings: [Listing], edit scratch: Scratch) -> u32? {
   can_hash = fewest_to_hash <= listings.size <= piece_size
   if can_hash and is_cleared_by_hashing(listings) { return none }
   few = if listings.size > piece_size { piece_size } else { fewest_to_hash - 1 }
-  digit =
+  var pieces =
     radix.spread(edit listings, edit scratch, few, :job) else return lowest_in_piece(edit listings)
-  var start = 0
-  while start < listings.size {
-    invariant 0 <= start <= listings.size and is_permutation(listings, old listings)
-    invariant are_none_in(listings[..start]) and digit.has_spread(listings[start..])
-    invariant all_come_before(listings[..start], listings[start..], :job)
+  while pieces.next(listings) is some(Piece { start, end, .. }) {
+    invariant is_permutation(listings, old listings) and pieces.lie_in(listings)
+    invariant are_none_in(listings[..pieces.done])
 
     spec before = listings
-    end = start + digit.next_piece(listings[start..], few).size
-    proof radix.taking_a_piece(listings, old listings, start, end)
     found = lowest(edit listings[start..end], edit scratch)
     proof radix.finishing_a_piece(listings, before, old listings, start, end, :job)
     proof pieces_share_no_job(listings, start, end, found)
     if found is not none { return found }
-    start = end
   }
 
   none

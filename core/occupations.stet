@@ -1,7 +1,7 @@
 // Gives each occupation a stretch of the listings, and makes a tree of each of its two groups.
 import ./across
 import ./listing { Group, Listing, group_of }
-import ./radix { Scratch, all_come_before, are_alike }
+import ./radix { Piece, Scratch, all_come_before, are_alike }
 import ./shape { is_arranged, is_in_group_order, is_tree, start_of, tree_of }
 import ./tree
 
@@ -11,20 +11,15 @@ const few = 16
 pub fn arrange(edit listings: [Listing], edit scratch: Scratch) {
   claim is_permutation(listings, old listings) and is_arranged(listings)
 
-  digit = radix.spread(edit listings, edit scratch, few, :group)
+  var pieces = radix.spread(edit listings, edit scratch, few, :group)
     else return arrange_piece(edit listings, edit scratch)
-  var start = 0
   proof one_tree_is_arranged(listings[..0])
-  while start < listings.size {
-    invariant 0 <= start <= listings.size and is_permutation(listings, old listings)
-    invariant is_arranged(listings[..start]) and digit.has_spread(listings[start..])
-    invariant all_come_before(listings[..start], listings[start..], :group)
+  while pieces.next(listings) is some(Piece { start, end, needs_spreading }) {
+    invariant is_permutation(listings, old listings) and pieces.lie_in(listings)
+    invariant is_arranged(listings[..pieces.done])
 
     spec before = listings
-    piece = digit.next_piece(listings[start..], few)
-    end = start + piece.size
-    proof radix.taking_a_piece(listings, old listings, start, end)
-    if piece.needs_spreading {
+    if needs_spreading {
       arrange(edit listings[start..end], edit scratch)
     } else {
       arrange_piece(edit listings[start..end], edit scratch)
@@ -32,7 +27,6 @@ pub fn arrange(edit listings: [Listing], edit scratch: Scratch) {
 
     proof radix.finishing_a_piece(listings, before, old listings, start, end, :group)
     proof arranged_pieces_join(listings, start, end)
-    start = end
   }
 }
 

@@ -1,7 +1,7 @@
 // Puts listings in order of a field, in place, by the leading digits of its range.
 //
-// A sort calls `spread` to order them by one digit, and then `next_piece` to cut them into pieces
-// that share no number. It finishes each piece in its own way, or else spreads that one again.
+// A sort calls `spread` to order them by one digit, which cuts them into pieces that share no
+// number. It finishes each piece in its own way, or else spreads that one again.
 part proofs/radix
 
 import ./listing { Listing, group_of }
@@ -66,12 +66,7 @@ fn Scratch.prepare(edit self, filler: Listing) {
 }
 
 // Says which bucket a listing goes in.
-pub type Digit {
-  pub readonly field: Field,
-  lowest: Number,
-  shift: Int where 0 <= it < 64,
-  buckets: Size,
-}
+type Digit { field: Field, lowest: Number, shift: Int where 0 <= it < 64, buckets: Size }
 
 inline fn Digit.of(self, listing: Listing) -> Int {
   claim result == @bucket(listing)
@@ -85,24 +80,24 @@ spec fn Digit.bucket(self, listing: Listing) -> Int {
   (number_of(listing, @field) - @lowest) >> @shift
 }
 
-pub spec fn Digit.has_spread(self, listings: [Listing]) -> Bool {
+spec fn Digit.has_spread(self, listings: [Listing]) -> Bool {
   every j in 0..listings.size {
     every i in 0..j { @bucket(listings[i]) <= @bucket(listings[j]) }
   }
 }
 
-// Puts the listings in order of a digit, and returns it. Returns none, and leaves them alone, if
-// they make one piece: they're no more than `few`, or they all have one number.
+// Puts the listings in order of a digit, and returns their pieces. Returns none, and leaves them
+// alone, if they make one piece: they're no more than `few`, or they all have one number.
 pub inline fn spread(
   edit listings: [Listing],
   edit scratch: Scratch,
   few: Size,
   field: Field,
-) -> Digit? {
+) -> Pieces? {
   require few > 0
   claim is_permutation(listings, old listings)
-  claim if result is some(digit) {
-    digit.field == field and digit.has_spread(listings)
+  claim if result is some(pieces) {
+    (pieces.field(), pieces.few, pieces.done) == (field, few, 0) and pieces.lie_in(listings)
   } else {
     listings.size <= few or are_alike(listings, field)
   }
@@ -141,20 +136,57 @@ pub inline fn spread(
     swap_into_buckets(edit listings, edit tables, digit)
   }
 
-  digit
+  Pieces { digit, few }
 }
 
-// The start of some spread listings. If it's longer than `few`, it's one bucket.
-pub data Piece { size: Size, needs_spreading: Bool }
+// Goes through spread listings a piece at a time. The caller may reorder each piece as it comes.
+//
+// Each caller keeps a short loop around `next`, because its proof needs an invariant of its own
+// about the pieces that are done.
+pub type Pieces { digit: Digit, pub readonly few: Size, pub readonly done: Size = 0 } where few > 0
 
-pub inline fn Digit.next_piece(self, listings: [Listing], few: Size) -> Piece {
+// If a piece is longer than `few`, it's one bucket.
+pub data Piece { start: Size, end: Size, needs_spreading: Bool }
+
+pub spec fn Pieces.field(self) -> Field { @digit.field }
+
+// The listings that are left are still spread, and come after those that are done.
+pub spec fn Pieces.lie_in(self, listings: [Listing]) -> Bool {
+  @done <= listings.size
+    and @digit.has_spread(listings[@done..])
+    and all_come_before(listings[..@done], listings[@done..], @field())
+}
+
+pub inline fn Pieces.next(edit self, listings: [Listing]) -> Piece? {
+  proved require @lie_in(listings)
+  claim (result is none) == (old @done == listings.size)
+  claim if result is some(piece) {
+    (piece.start, piece.end) == (old @done, @done)
+      and piece.start < piece.end <= listings.size
+      and @digit.has_spread(listings[piece.end..])
+      and all_come_before(listings[piece.start..piece.end], listings[piece.end..], @field())
+      and (piece.needs_spreading
+        or piece.end - piece.start <= @few
+        or are_alike(listings[piece.start..piece.end], @field()))
+  }
+
+  start = @done
+  if start >= listings.size { return none }
+  (size, needs_spreading) = @digit.first_piece(listings[start..], @few)
+  @done += size
+  proof taking_a_piece(listings, start, @done)
+  Piece { start, end: @done, needs_spreading }
+}
+
+// The size of the piece that these listings start with, and whether it needs spreading.
+inline fn Digit.first_piece(self, listings: [Listing], few: Size) -> (Size, Bool) {
   require few > 0 and listings.size > 0
   proved require @has_spread(listings)
-  claim 0 < result.size <= listings.size and @has_spread(listings[result.size..])
-  claim all_come_before(listings[..result.size], listings[result.size..], @field)
-  claim result.needs_spreading or result.size <= few or are_alike(listings[..result.size], @field)
+  claim 0 < result.0 <= listings.size and @has_spread(listings[result.0..])
+  claim all_come_before(listings[..result.0], listings[result.0..], @field)
+  claim result.1 or result.0 <= few or are_alike(listings[..result.0], @field)
 
-  if listings.size <= few { return Piece { size: listings.size, needs_spreading: false } }
+  if listings.size <= few { return (listings.size, false) }
 
   // Short buckets are finished together, so this looks for the first that doesn't fit.
   bucket = @of(listings[few])
@@ -170,7 +202,7 @@ pub inline fn Digit.next_piece(self, listings: [Listing], few: Size) -> Piece {
     size = end_of_run(listings, few, each => @of(each) == bucket)
   }
 
-  Piece { size, needs_spreading: is_one_bucket and @shift > 0 }
+  (size, is_one_bucket and @shift > 0)
 }
 
 // Gives each number a bucket if that's cheap, and otherwise aims for a few buckets to a piece.

@@ -13,19 +13,15 @@ fn draw(shape: Shape, edit rng: random.Rng) -> Int {
 }
 
 fn split(edit listings: [Listing], edit scratch: Scratch, few: Size, edit seen: List<Listing>) {
-  digit =
+  var pieces =
     spread(edit listings, edit scratch, few, :job) else return finish(edit listings, few, edit seen)
-  var start = 0
-  while start < listings.size {
-    piece = digit.next_piece(listings[start..], few)
-    edit part = listings[start..start + piece.size]
+  while pieces.next(listings) is some(piece) {
+    edit part = listings[piece.start..piece.end]
     if piece.needs_spreading {
       split(edit part, edit scratch, few, edit seen)
     } else {
       finish(edit part, few, edit seen)
     }
-
-    start += piece.size
   }
 }
 

@@ -85,14 +85,13 @@ proof fn all_are_home(listings: [Listing], given: [Listing], heads: [Int], digit
   buckets_are_in_order(listings, buckets, digit)
 }
 
-// These two lemmas are the steps of a loop over pieces.
-pub proof fn taking_a_piece(listings: [Listing], given: [Listing], start: Int, end: Int) {
-  require is_permutation(listings, given), 0 <= start <= end <= listings.size
+proof fn taking_a_piece(listings: [Listing], start: Int, end: Int) {
+  require 0 <= start <= end <= listings.size
   claim listings[start..][..end - start] == listings[start..end]
   claim listings[start..][end - start..] == listings[end..]
-  claim every x in listings[start..end] { given.has(x) }
 }
 
+// The step of a loop that reorders one piece after another.
 pub proof fn finishing_a_piece(
   listings: [Listing],
   before: [Listing],
