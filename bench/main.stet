@@ -1,7 +1,8 @@
 // Times the package on a million listings in ten occupations, and counts what its searches read.
-import bestpay { Board, Listing, Rate, Search }
+import bestpay { Board, Listing, Rate }
 import extra/timing
 import ./market
+import ../support/reading { read, read_each }
 
 const occupations: List<u32> = [2, 5, 7]
 
@@ -17,23 +18,25 @@ fn report(title: Str, step: Duration) {
   Console.print("{title}: arranged in {Clock.monotonic() - start}")
 
   for count in [20, 200, 2000, board.listings.size] {
-    (found, reads) = read(board.search(occupations, 18h, 26h), count)
-    (_, cramped_reads) = read(board.search_with_room<512>(occupations, 18h, 26h), count)
-    Console.print("{found} jobs take {reads} reads, or {cramped_reads} with room for 512")
+    found = read(board.search(occupations, 18h, 26h), count)
+    cramped = read(board.search_with_room<512>(occupations, 18h, 26h), count)
+    Console.print(
+      "{found.listings.size} jobs take {found.reads} reads, or {cramped.reads} with room for 512"
+    )
   }
 
   starts = timing.inputs(List.filled_by(40, i => (i + 1) * 1h))
   timings = timing.run((edit bench) => {
     for count in [1, 20, 200, 2000, board.listings.size] {
-      bench.time(
-        "best {count}",
-        starts,
-        least => read(board.search(occupations, least, least + 8h), count),
-      )
+      bench.time("best {count}", starts, least => {
+        var search = board.search(occupations, least, least + 8h)
+        read_each(edit search, count, _ => {})
+      })
     }
 
     bench.time("all, with room for 512", starts, least => {
-      read(board.search_with_room<512>(occupations, least, least + 8h), board.listings.size)
+      var search = board.search_with_room<512>(occupations, least, least + 8h)
+      read_each(edit search, board.listings.size, _ => {})
     })
 
     bench.time("more hours", starts, least => {
@@ -48,13 +51,6 @@ fn report(title: Str, step: Duration) {
   })
 
   Console.print(timings.text())
-}
-
-// Takes up to `count` jobs, and returns how many there were and how many reads they took.
-fn read<room>(take search: Search<room>, count: Size) -> (Size, Size) {
-  var found = 0
-  while found < count and search.next() is not none { found += 1 }
-  (found, search.reads())
 }
 
 fn filter_and_sort(listings: [Listing], least: Duration, most: Duration) -> List<Listing> {

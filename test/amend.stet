@@ -1,7 +1,8 @@
 // Amends a board of two million listings, and compares its time and its answers with a new board's.
 import bestpay { Board, Listing }
 import random { Rng }
-import unix { Process }
+import ../support/reading { read }
+import ../support/usage { Usage }
 
 const jobs = 2_000_000
 const occupation_count = 800
@@ -14,9 +15,9 @@ fn main() {
   })
 
   var given = copy listings
-  at_first = usage()
+  at_first = Usage.now()
   var board = Board(take given)
-  arranged = usage()
+  arranged = Usage.now()
 
   for _ in 0..amendments {
     edit listing = listings[rng.below(jobs)]
@@ -25,7 +26,7 @@ fn main() {
     listing = corrected
   }
 
-  amended = usage()
+  amended = Usage.now()
   (arranging, amending) =
     (arranged.time - at_first.time, (amended.time - arranged.time) / amendments)
   Console.print("arranging took {arranging}, and an amendment {amending}")
@@ -33,11 +34,16 @@ fn main() {
   growth = amended.peak_memory - arranged.peak_memory
   if growth > 2_000_000 { panic("amending took {growth} more bytes") }
 
-  (found, reads) = read_all(board)
-  (expected, new_reads) = read_all(Board(listings))
-  Console.print("{found.size} jobs took {reads} reads, and {new_reads} on a new board")
-  if found != expected { panic("the search differs from a new board's") }
-  if (reads - new_reads).abs() > new_reads / 10 { panic("the reads should be within a tenth") }
+  occupations = List.filled_by(occupation_count, at => u32(at))
+  found = read(board.search(occupations, 18h, 26h))
+  new = read(Board(listings).search(occupations, 18h, 26h))
+  Console.print(
+    "{found.listings.size} jobs took {found.reads} reads, and {new.reads} on a new board"
+  )
+  if found.listings != new.listings { panic("the search differs from a new board's") }
+  if (found.reads - new.reads).abs() > new.reads / 10 {
+    panic("the reads should be within a tenth")
+  }
 }
 
 // A flexible job allows from 2 to 16 hours more.
@@ -45,20 +51,4 @@ fn draw(edit rng: Rng, job: u32, occupation: u32, is_flexible: Bool) -> Listing 
   fewest = rng.between(4 * 60, 50 * 60) * 1m
   most = if is_flexible { fewest + rng.between(2 * 60, 16 * 60) * 1m } else { fewest }
   Listing.flexible(job, occupation, fewest, most, u32(rng.between(15_00, 90_00)), :hour)
-}
-
-// Every occupation's listings from 18 to 26 hours, and the reads that they took.
-fn read_all(board: Board) -> (List<Listing>, Size) {
-  occupations = List.filled_by(occupation_count, at => u32(at))
-  var search = board.search(occupations, 18h, 26h), found = List<Listing>()
-  while search.next() is some(listing) { found.push(listing) }
-  (found, search.reads())
-}
-
-// The time is the processor's, since other scripts run beside this one.
-data Usage { time: Duration, peak_memory: Int }
-
-fn usage() -> Usage {
-  :ok(user, system, peak_memory) = Process.resource_usage() else panic("the usage can't be read")
-  Usage { time: (user + system) * 1us, peak_memory }
 }

@@ -1,6 +1,7 @@
 // Counts the reads of whole searches exactly, so that a change to how trees are found, walked or
 // queued again can't go unnoticed.
 import bestpay { Board, Listing, Search }
+import ../support/reading { read }
 
 fn main() {
   an_occupation_with_no_fixed_listing()
@@ -44,10 +45,9 @@ fn an_occupation_for_each_job() {
 }
 
 fn check<room>(take search: Search<room>, expected: [u32], reads: Size) {
-  var jobs = List<u32>()
-  while search.next() is some(listing) { jobs.push(listing.job) }
-  if jobs != expected { panic("room for {room} gives other jobs, or another order") }
-  if search.reads() != reads {
-    panic("{jobs.size} jobs took {search.reads()} reads, not {reads}")
+  found = read(search)
+  if found.jobs() != expected { panic("room for {room} gives other jobs, or another order") }
+  if found.reads != reads {
+    panic("{expected.size} jobs took {found.reads} reads, not {reads}")
   }
 }

@@ -1,6 +1,7 @@
 // Reads long exports from two million listings, with the room that README.md's rule gives.
 import bestpay { Board, Listing }
 import random
+import ../support/reading { read }
 
 const largest_room = 131_072
 
@@ -16,10 +17,10 @@ const export_room = export_jobs / 8 + 64 * 800
 fn all_of_a_range() {
   occupations = List.filled_by(800, at => u32(at))
   board = even_board(occupations.size)
-  var search = board.search_with_room<export_room>(occupations, 18h, 26h), jobs = List<u32>()
-  while search.next() is some(listing) { jobs.push(listing.job) }
+  found = read(board.search_with_room<export_room>(occupations, 18h, 26h))
+  jobs = found.jobs()
   if not (export_jobs * 99 / 100 <= jobs.size <= export_jobs) { panic("found {jobs.size} jobs") }
-  if search.reads() >= 4 * jobs.size { panic("{jobs.size} jobs took {search.reads()} reads") }
+  if found.reads >= 4 * jobs.size { panic("{jobs.size} jobs took {found.reads} reads") }
   if jobs != board.search(occupations, 18h, 26h).map(x => x.job) {
     panic("the default room gives other jobs, or another order")
   }
@@ -29,9 +30,9 @@ fn the_most_that_the_largest_room_covers(count: Size, jobs: Size) {
   if jobs / 8 + 64 * count != largest_room { panic("the rule gives {jobs} jobs another room") }
   occupations = List.filled_by(count, at => u32(at))
   board = even_board(count)
-  var search = board.search_with_room<largest_room>(occupations, 5h, 49h)
-  for _ in 0..jobs { _ = search.next() else panic("there should be {jobs} jobs") }
-  if search.reads() >= 3 * jobs { panic("{jobs} jobs took {search.reads()} reads") }
+  found = read(board.search_with_room<largest_room>(occupations, 5h, 49h), jobs)
+  if found.listings.size != jobs { panic("there should be {jobs} jobs") }
+  if found.reads >= 3 * jobs { panic("{jobs} jobs took {found.reads} reads") }
 }
 
 // Hours to the minute leave a refill few subtrees to skip, so too little room costs the most here.

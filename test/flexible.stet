@@ -1,7 +1,8 @@
 // Searches two million listings that include flexible jobs, and counts the reads.
-import bestpay { Board, Listing, Rate, Search }
+import bestpay { Board, Listing, Rate }
 import bytes
 import random
+import ../support/reading { read }
 
 const jobs = 2_000_000
 const occupation_count = 800
@@ -29,11 +30,11 @@ fn a_third_are_flexible(occupations: [u32]) {
   counted = expected.size + ranked.count(x => x.is_flexible() and x.most_hours() < 18h)
   if not (counted_jobs * 95 / 100 <= counted <= counted_jobs) { panic("the rule counts {counted}") }
 
-  (found, reads) = read_all(board.search_with_room<room>(occupations, 18h, 26h))
-  if found != expected { panic("the search differs from the scan") }
-  if reads >= 4 * found.size { panic("{found.size} jobs took {reads} reads") }
-  if read_all(board.search(occupations, 18h, 26h)).0 != expected
-      or read_all(board.search_with_room<100>(occupations, 18h, 26h)).0 != expected {
+  found = read(board.search_with_room<room>(occupations, 18h, 26h))
+  if found.jobs() != expected { panic("the search differs from the scan") }
+  if found.reads >= 4 * expected.size { panic("{expected.size} jobs took {found.reads} reads") }
+  if read(board.search(occupations, 18h, 26h)).jobs() != expected
+      or read(board.search_with_room<100>(occupations, 18h, 26h)).jobs() != expected {
     panic("less room gives other jobs, or another order")
   }
 
@@ -50,7 +51,8 @@ fn a_third_are_flexible(occupations: [u32]) {
 
 fn each_occupation_gains_a_wide_job(occupations: [u32]) {
   var board = Board(even_listings(has_flexible_jobs: false))
-  (fixed_jobs, fixed_reads) = read_all(board.search(occupations, 45h, 46h))
+  fixed = read(board.search(occupations, 45h, 46h))
+  fixed_jobs = fixed.jobs()
   if not (1550 <= fixed_jobs.size <= 1750) { panic("found {fixed_jobs.size} fixed jobs") }
 
   var listings = board.into_listings()
@@ -59,19 +61,12 @@ fn each_occupation_gains_a_wide_job(occupations: [u32]) {
   }
 
   board = Board(listings)
-  (found, reads) = read_all(board.search(occupations, 45h, 46h))
-  if found != occupations.map(each => jobs + each) + fixed_jobs {
+  found = read(board.search(occupations, 45h, 46h))
+  if found.jobs() != occupations.map(each => jobs + each) + fixed_jobs {
     panic("the wide jobs should come first, and then the same jobs as before")
   }
 
-  if reads >= 2 * fixed_reads { panic("the reads rose from {fixed_reads} to {reads}") }
-}
-
-// The search's jobs, and the reads that they took.
-fn read_all<size>(take search: Search<size>) -> (List<u32>, Size) {
-  var found = List<u32>()
-  while search.next() is some(listing) { found.push(listing.job) }
-  (found, search.reads())
+  if found.reads >= 2 * fixed.reads { panic("the reads rose from {fixed.reads} to {found.reads}") }
 }
 
 // If it has flexible jobs, every third allows from 2 to 16 hours more.

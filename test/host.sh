@@ -7,12 +7,7 @@ if ! command -v python3 > /dev/null; then
   exit 0
 fi
 
-package=$PWD
-program=$(mktemp -d)
-trap 'rm -rf "$program"' EXIT
-cd "$program"
-cp "$package/package.stet" .
-stet add "$package" jobs/bestpay
+. ./support/new_program.sh
 
 cat > wrapper.stet <<END
 import jobs/bestpay { Board, Listing }

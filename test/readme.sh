@@ -2,12 +2,7 @@
 # Runs each of README.md's examples as it's shown, in a program that has added the package.
 set -eu
 
-package=$PWD
-program=$(mktemp -d)
-trap 'rm -rf "$program"' EXIT
-cd "$program"
-cp "$package/package.stet" .
-stet add "$package" jobs/bestpay
+. ./support/new_program.sh
 
 awk '
   /^```stet/ { file = "example" ++count ".stet"; next }

@@ -1,13 +1,13 @@
 // Adds a bad filing to a live board of two million listings, and recovers from the refusal in the
 // memory that the board already had.
 import bestpay { Board, Listing }
-import unix { Process }
+import ../support/usage { Usage }
 
 const jobs = 2_000_000
 
 fn main() {
   var board = Board(List.filled_by(jobs, listing_of))
-  never_refused = peak_memory()
+  never_refused = Usage.now().peak_memory
 
   bad = Listing(5, 0, 60h, 20_00, :hour)
   var listings = board.into_listings()
@@ -16,7 +16,7 @@ fn main() {
   listings.swap_remove(listings.find(bad) else panic("the bad filing didn't come back"))
   board = Board(listings)
 
-  growth = peak_memory() - never_refused
+  growth = Usage.now().peak_memory - never_refused
   if growth > 2_000_000 { panic("recovering took {growth} more bytes") }
 
   var by_job = board.into_listings()
@@ -40,9 +40,4 @@ fn refused(take listings: List<Listing>) -> List<Listing> {
   }
 
   panic("the listings should be refused")
-}
-
-fn peak_memory() -> Int {
-  :ok(_, _, bytes) = Process.resource_usage() else panic("the peak memory can't be read")
-  bytes
 }

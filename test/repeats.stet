@@ -1,7 +1,7 @@
 // Times advice on more hours for a request that repeats its occupations, on two million listings
 // that it has to read through.
 import bestpay { Board, Listing, Rate }
-import unix { Process }
+import ../support/usage { Usage }
 
 fn main() {
   board = Board(List.filled_by(2_000_000, j => {
@@ -26,14 +26,8 @@ fn main() {
 }
 
 fn time_advice(board: Board, occupations: [u32]) -> Duration {
-  start = processor_time()
+  start = Usage.now().time
   more = board.more_hours_for(Rate.hourly(12_00), occupations, 18h, 26h)
   if more?.extra != 0s or more?.listing.job != 0 { panic("job 0 should need no more hours") }
-  processor_time() - start
-}
-
-// Other scripts run beside this one, so the clock's time would be less steady.
-fn processor_time() -> Duration {
-  :ok(user, system, _) = Process.resource_usage() else panic("the usage can't be read")
-  (user + system) * 1us
+  Usage.now().time - start
 }

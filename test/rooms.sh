@@ -4,7 +4,7 @@ set -eu
 
 folder=$(mktemp -d)
 trap 'rm -rf "$folder"' EXIT
-stet build bench/rooms.stet -o "$folder/rooms"
+stet build support/rooms.stet -o "$folder/rooms"
 
 # Sets count, checksum, reads and peak, for this room and this many jobs.
 measure() {

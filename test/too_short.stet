@@ -1,6 +1,7 @@
 // Counts the reads of searches that outgrow their room, on two million listings of which half end
 // too soon.
 import bestpay { Board, Listing, Search }
+import ../support/reading { Reading, read }
 
 const occupation_count = 800
 
@@ -13,17 +14,21 @@ fn main() {
   cramped = read(fixed.search_with_room<512>(occupations, 30h, 40h), 2000)
   long = read(fixed.search(occupations, 30h, 40h), 100_000)
   page = read(fixed.search(occupations, 30h, 40h), 20)
-  if (cramped.jobs.last()?.pay, long.jobs.last()?.pay) != (some(89_86), some(82_96)) {
+  if [cramped, long, page].map(each => each.listings.size) != [2000, 100_000, 20] {
+    panic("the fixed board should have enough jobs")
+  }
+
+  if (cramped.listings.last()?.pay, long.listings.last()?.pay) != (some(89_86), some(82_96)) {
     panic("the last jobs should pay 89.86 and 82.96")
   }
 
-  check(poorly_paid.search_with_room<512>(occupations, 30h, 40h), cramped.jobs, 3 * cramped.reads)
-  check(poorly_paid.search(occupations, 30h, 40h), long.jobs, 3 * long.reads)
+  check(poorly_paid.search_with_room<512>(occupations, 30h, 40h), cramped, 3 * cramped.reads)
+  check(poorly_paid.search(occupations, 30h, 40h), long, 3 * long.reads)
 
   // These may take a quarter more than a search that reads every short job at each refill.
-  check(well_paid.search_with_room<512>(occupations, 30h, 40h), cramped.jobs, 2_263_136 * 5 / 4)
-  check(well_paid.search(occupations, 30h, 40h), page.jobs, 1_150_921 * 5 / 4)
-  check(well_paid.search(occupations, 30h, 40h), long.jobs, 6_167_334 * 5 / 4)
+  check(well_paid.search_with_room<512>(occupations, 30h, 40h), cramped, 2_263_136 * 5 / 4)
+  check(well_paid.search(occupations, 30h, 40h), page, 1_150_921 * 5 / 4)
+  check(well_paid.search(occupations, 30h, 40h), long, 6_167_334 * 5 / 4)
 }
 
 // The even jobs are fixed at 30 to 40 hours. The odd ones start at 4 to 12, and pay up to 7.00 more
@@ -41,16 +46,9 @@ fn board_of(short_jobs_pay: Int, leeway: Duration) -> Board {
   }))
 }
 
-data Reading { jobs: List<Listing>, reads: Size }
-
-fn read<room>(take search: Search<room>, count: Size) -> Reading {
-  jobs = List.filled_by(count, _ => search.next() else panic("there should be {count} jobs"))
-  Reading { jobs, reads: search.reads() }
-}
-
-fn check<room>(take search: Search<room>, expected: [Listing], most_reads: Size) {
-  Reading { jobs, reads } = read(search, expected.size)
-  Console.print("{jobs.size} jobs with room for {room} took {reads} reads, of {most_reads}")
-  if jobs != expected { panic("the jobs differ from those of the fixed board") }
+fn check<room>(take search: Search<room>, fixed: Reading, most_reads: Size) {
+  Reading { listings, reads } = read(search, fixed.listings.size)
+  Console.print("{listings.size} jobs with room for {room} took {reads} reads, of {most_reads}")
+  if listings != fixed.listings { panic("the jobs differ from those of the fixed board") }
   if reads > most_reads { panic("that's too many reads") }
 }

@@ -1,7 +1,9 @@
-// Reads jobs from two million listings in 800 occupations, and prints their count and checksum, the
-// reads and the peak memory in KB. Its arguments are the room and the most jobs to take.
+// Makes one search for test/rooms.sh, on two million listings in 800 occupations. Its arguments are
+// the room and the most jobs to take. It prints their count and checksum, the reads and the peak
+// memory in KB.
 import bestpay { Board, Listing }
-import unix { Process }
+import ./reading { read_each }
+import ./usage { Usage }
 
 fn main() {
   [room, jobs] = Env.args().filter_map(arg => arg.to_int())[..] else { panic("give two numbers") }
@@ -23,10 +25,9 @@ fn main() {
 fn report<room>(board: Board, jobs: Int) {
   occupations = List.filled_by(800, at => u32(at))
   var search = board.search_with_room<room>(occupations, 0h, 168h), count = 0, checksum = 0
-  while count < jobs and search.next() is some(listing) {
+  reads = read_each(edit search, jobs, listing => {
     (count, checksum) = (count + 1, checksum *% 1_000_003 +% Int(listing.job))
-  }
+  })
 
-  :ok(_, _, peak) = Process.resource_usage() else panic("the peak memory can't be read")
-  Console.print("{count} {checksum} {search.reads()} {peak / 1000}")
+  Console.print("{count} {checksum} {reads} {Usage.now().peak_memory / 1000}")
 }
