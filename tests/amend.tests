@@ -1,6 +1,7 @@
 import bestpay { Board, Listing, NoSuchListing, Rate }
 import random
 import ../core/advert { Advert }
+import ./draw
 import ./model { in_order }
 
 fn sample() -> Board {
@@ -146,12 +147,11 @@ test "a run of amendments matches the model, on boards with many ties or few" (
   size: u8,
 ) {
   (jobs, variety) = (1 + Int(size), each(2, 40))
-  var listings = model.with_flexible_jobs(model.random_listings(seed, jobs, variety), each(0, 50))
+  var listings = draw.with_flexible_jobs(draw.random_listings(seed, jobs, variety), each(0, 50))
   var board = Board(listings), rng = random.new(seed)
 
   // These have the same job numbers and one more, but other occupations, hours and pay.
-  corrections =
-    model.with_flexible_jobs(model.random_listings(Int(seed) + 1, jobs + 1, variety), 30)
+  corrections = draw.with_flexible_jobs(draw.random_listings(Int(seed) + 1, jobs + 1, variety), 30)
   for corrected in corrections.first_items(8) {
     amend_both(edit board, edit listings, corrected)
     least = rng.below(variety + 1) * 1h

@@ -1,6 +1,6 @@
 import bestpay { Board, ConflictingListings, Listing }
 import bytes
-import ./model
+import ./draw
 
 test "each occupation gets a stretch of its own, with its best pay first" {
   board = Board([
@@ -21,7 +21,7 @@ test "a board can be empty, and gives its list back for a change" {
 }
 
 test "a board takes as much memory as a list with 16 bytes for each listing" {
-  listings = model.with_flexible_jobs(model.random_listings(1, each(0, 1, 500), 12), each(0, 50))
+  listings = draw.with_flexible_jobs(draw.random_listings(1, each(0, 1, 500), 12), each(0, 50))
   packed = bytes.memory_size(List.filled(listings.size, [u8(0); 16])) else never
   expect bytes.memory_size(Board(listings)) == packed
 }
@@ -43,8 +43,8 @@ test "a job's listings may quote one rate in different ways" {
 }
 
 test "arranging keeps every listing as it was given" (seed: u32, size: u8) {
-  fixed = model.random_listings(seed, 2 * Int(size), each(1, 12, 160))
-  listings = model.with_flexible_jobs(fixed, each(0, 50))
+  fixed = draw.random_listings(seed, 2 * Int(size), each(1, 12, 160))
+  listings = draw.with_flexible_jobs(fixed, each(0, 50))
   var counts = Map<Text, Int>()
   for listing in listings { counts.increment(describe(listing)) }
   for listing in Board(listings).listings { counts.get_or_insert(describe(listing), 0) -= 1 }

@@ -1,5 +1,6 @@
 import bestpay { Board, Listing, Rate }
 import ../core/advert { Advert }
+import ./draw
 import ./model
 
 // The extra hours and the job, for someone who can work from 18 to 26 hours in occupation 1 or 2.
@@ -34,7 +35,7 @@ test "an empty board reaches no wage" {
 test "the advice agrees with the model, and with a search" (seed: u32, size: u8) {
   variety = each(1, 3, 12, 160)
   listings =
-    model.with_flexible_jobs(model.random_listings(seed, 1 + Int(size), variety), each(0, 50))
+    draw.with_flexible_jobs(draw.random_listings(seed, 1 + Int(size), variety), each(0, 50))
   board = Board(listings)
   occupations: List<u32> = [seed % 5, seed / 5 % 5]
   least = Int(seed) % (variety + 2) * 1h

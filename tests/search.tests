@@ -1,5 +1,6 @@
 import bestpay { Board, Listing }
 import ../core/advert { Advert }
+import ./draw
 import ./model
 
 const nurse: u32 = 1
@@ -83,7 +84,7 @@ test "a search agrees with the model, whatever its room" (seed: u32, size: u8) {
   most = least + Int(seed) / 256 % (variety + 1)
   occupations: List<u32> = [seed % 5, seed / 5 % 5, seed / 25 % 5]
   expect_the_models_jobs(
-    model.with_flexible_jobs(model.random_listings(seed, size, variety), each(0, 50)),
+    draw.with_flexible_jobs(draw.random_listings(seed, size, variety), each(0, 50)),
     occupations,
     least * 1h,
     most * 1h,
@@ -91,7 +92,7 @@ test "a search agrees with the model, whatever its room" (seed: u32, size: u8) {
 }
 
 test "every range of a small board agrees with the model" {
-  listings = model.with_flexible_jobs(model.random_listings(1, 120, 8), each(0, 50, 100))
+  listings = draw.with_flexible_jobs(draw.random_listings(1, 120, 8), each(0, 50, 100))
   expect_the_models_jobs(listings, [0, 2], each(0..10) * 1h, each(0..10) * 1h)
 }
 
@@ -123,8 +124,8 @@ test "deep trees agree with the model too, whatever the room" (seed: u32) {
   variety = each(2, 12, 160)
   least = Int(seed) % variety
   most = least + Int(seed) / 256 % variety
-  fixed = model.random_listings(seed, 700 + Int(seed) % 64, variety)
-  listings = model.with_flexible_jobs(fixed, each(0, 70))
+  fixed = draw.random_listings(seed, 700 + Int(seed) % 64, variety)
+  listings = draw.with_flexible_jobs(fixed, each(0, 70))
   board = Board(listings)
   occupations: List<u32> = [seed % 4, seed / 4 % 4]
   expected = model.search(listings, occupations, least * 1h, most * 1h)
