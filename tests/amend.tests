@@ -1,8 +1,9 @@
-import bestpay { Board, Listing, NoSuchListing, Rate }
+import bestpay { Board, Listing, NoSuchListing }
 import random
 import ../core/advert { Advert }
+import ./answers { advice, expect_the_models_advice, expect_the_models_jobs, found, in_order }
 import ./draw
-import ./model { in_order }
+import ./model
 
 fn sample() -> Board {
   Board([
@@ -14,18 +15,7 @@ fn sample() -> Board {
   ])
 }
 
-// Each job that's found, with its pay for an hour.
-fn found(board: Board, least: Duration = 18h, most: Duration = 26h) -> List<(u32, Int)> {
-  board.search([1, 2], least, most).map(x => (x.job, x.rate().per_hour_rounded_down()))
-}
-
 const at_first: List<(u32, Int)> = [(4, 33_00), (2, 32_00), (1, 30_00), (5, 28_00)]
-
-// The extra hours that a wage of 36.00 needs, and the job that they reach.
-fn advice(board: Board) -> (Duration, u32)? {
-  more = try board.more_hours_for(Rate.hourly(36_00), [1, 2], 18h, 26h)
-  (more.extra, more.listing.job)
-}
 
 test "a job's pay can rise and fall, and the old listing comes back as it was quoted" {
   var board = sample()
@@ -41,14 +31,14 @@ test "a job's pay can rise and fall, and the old listing comes back as it was qu
 
 test "a fixed job can become flexible, and the advice goes by its new hours" {
   var board = sample()
-  expect advice(board) == (4h, 3)
+  expect advice(board, 36_00) == (4h, 3)
 
   _ = board.amend(Listing.flexible(3, 1, 27.5h, 35h, 1_400_00, :week))
-  expect found(board) == at_first and advice(board) == (90m, 3)
+  expect found(board) == at_first and advice(board, 36_00) == (90m, 3)
 
   _ = board.amend(Listing.flexible(3, 1, 24h, 35h, 1_400_00, :week))
   expect found(board) == [(3, 40_00), (4, 33_00), (2, 32_00), (1, 30_00), (5, 28_00)]
-  expect advice(board) == (0s, 3)
+  expect advice(board, 36_00) == (0s, 3)
 }
 
 test "a flexible job can become fixed, and the listing that came back undoes that" {
@@ -155,7 +145,7 @@ test "a run of amendments matches the model, on boards with many ties or few" (
   for corrected in corrections.first_items(8) {
     amend_both(edit board, edit listings, corrected)
     least = rng.below(variety + 1) * 1h
-    expect_the_models_answers(board, listings, corrected, least, least + rng.below(variety) * 1h)
+    check_amended(board, listings, corrected, least, least + rng.below(variety) * 1h)
   }
 }
 
@@ -169,7 +159,7 @@ test "so does a run with any hours and pay" (first: Advert, adverts: List<Advert
     corrected =
       Advert { ..advert, job: advert.job % 5, occupation: advert.occupation % 3 }.listing()
     amend_both(edit board, edit listings, corrected)
-    expect_the_models_answers(board, listings, corrected, corrected.most_hours(), 100h)
+    check_amended(board, listings, corrected, corrected.most_hours(), 100h)
   }
 }
 
@@ -188,18 +178,17 @@ fn amend_both(edit board: Board, edit listings: List<Listing>, corrected: Listin
   expect in_order(board.listings) == in_order(listings)
 }
 
-fn expect_the_models_answers(
+// Asks for the rate of the listing that was just corrected.
+fn check_amended(
   board: Board,
   listings: [Listing],
-  wanted: Listing,
+  corrected: Listing,
   least: Duration,
   most: Duration,
 ) {
   occupations: List<u32> = [0, 1, 3]
-  expect board.search(occupations, least, most).map(x => x.job)
-    == model.search(listings, occupations, least, most)
-  expect board.more_hours_for(wanted.rate(), occupations, least, most)?.listing.job
-    == model.shortest_paying(listings, wanted, occupations, least)?.job
+  expect_the_models_jobs(board, listings, occupations, least, most)
+  _ = expect_the_models_advice(board, listings, corrected, occupations, least, most)
 
   // Each job is where a new board would have it, so a search makes the same reads.
   expect board.listings.map(x => x.job) == Board(listings).listings.map(x => x.job)

@@ -1,4 +1,5 @@
-import bestpay { Board, ConflictingListings, Listing, Rate }
+import bestpay { Board, ConflictingListings, Listing }
+import ./answers { advice, found }
 
 fn sample() -> List<Listing> {
   [
@@ -11,11 +12,6 @@ fn sample() -> List<Listing> {
     Listing.flexible(6, 1, 27.5h, 40h, 1_800_00, :week),
     Listing.flexible(7, 1, 16h, 20h, 600_00, :week),
   ]
-}
-
-// Each job that's found, with its pay for an hour.
-fn found(board: Board, least: Duration, most: Duration) -> List<(u32, Int)> {
-  board.search([1, 2], least, most).map(x => (x.job, x.rate().per_hour_rounded_down()))
 }
 
 test "a job is found if its hours meet the seeker's, and ties go by its fewest" {
@@ -32,21 +28,16 @@ test "a range with no whole minute finds nothing, even in a job that spans it" {
   expect found(board, 18h + 10s, 18h + 50s) == []
 }
 
-// The extra hours, and the job that they reach.
-fn advice(wage: u32, least: Duration, most: Duration) -> (Duration, u32)? {
-  more = try Board(sample()).more_hours_for(Rate.hourly(wage), [1, 2], least, most)
-  (more.extra, more.listing.job)
-}
-
 test "more hours reach a flexible job at its fewest, or at the seeker's least" {
-  expect advice(33_00, 18h, 26h) == (90m, 6)
-  expect advice(30_00, 18h, 26h) == (0s, 1)
-  expect advice(29_00, 18h, 26h) == (0s, 5)
-  expect advice(45_01, 18h, 26h) is none
-  expect advice(30_00, 22h, 19h) == (3h, 1)
-  expect advice(30_00, 18h + 10s, 18h + 50s) == (10s, 1)
-  expect advice(0, 168h, 0h) == (168h, 5)
-  expect advice(0, 168h + 1us, 200h) is none
+  board = Board(sample())
+  expect advice(board, 33_00, 18h, 26h) == (90m, 6)
+  expect advice(board, 30_00, 18h, 26h) == (0s, 1)
+  expect advice(board, 29_00, 18h, 26h) == (0s, 5)
+  expect advice(board, 45_01, 18h, 26h) is none
+  expect advice(board, 30_00, 22h, 19h) == (3h, 1)
+  expect advice(board, 30_00, 18h + 10s, 18h + 50s) == (10s, 1)
+  expect advice(board, 0, 168h, 0h) == (168h, 5)
+  expect advice(board, 0, 168h + 1us, 200h) is none
 }
 
 test "a job that's filed again with other ends is refused, and every listing comes back" {
@@ -81,10 +72,6 @@ test "jobs that are all shown at 26.66 an hour are still searched and advised on
   ])
 
   expect found(board, 18h, 26h) == [(3, 26_66), (1, 26_66), (5, 26_66), (2, 26_66)]
-
-  more = board.more_hours_for(Rate.hourly(26_67), [1], 18h, 26h)
-  expect more?.extra == 1h and more?.listing.job == 4
-
-  from_below_zero = board.more_hours_for(Rate.hourly(26_66), [1], 18h, -2h)
-  expect from_below_zero?.extra == 20h and from_below_zero?.listing.job == 3
+  expect advice(board, 26_67, 18h, 26h) == (1h, 4)
+  expect advice(board, 26_66, 18h, -2h) == (20h, 3)
 }

@@ -2,7 +2,7 @@
 // numbers that bunch up at one end of their range, or span many scales.
 import bestpay { Board, Listing, Period }
 import random { Rng }
-import ./model
+import ./answers { expect_the_models_advice, expect_the_models_jobs }
 
 type Spread = even | lowest | highest | rare_outliers | every_scale | all_alike
 
@@ -59,11 +59,8 @@ test "a lopsided board agrees with the model" (
   occupations = listings.first_items(rng.between(1, 60)).map(x => x.occupation)
   (a, b) = (listings[0].hours(), listings[listings.size - 1].hours())
   (least, most) = (min(a, b), max(a, b))
-  expected = model.search(listings, occupations, least, most)
-  expect board.search(occupations, least, most).map(x => x.job) == expected
-  expect board.search_with_room<2>(occupations, least, most).map(x => x.job) == expected
+  expect_the_models_jobs(board, listings, occupations, least, most)
 
   wanted = listings[listings.size / 2]
-  found = board.more_hours_for(wanted.rate(), occupations, least, most)
-  expect found?.listing.job == model.shortest_paying(listings, wanted, occupations, least)?.job
+  _ = expect_the_models_advice(board, listings, wanted, occupations, least, most)
 }

@@ -74,10 +74,3 @@ pub fn amended(listings: [Listing], corrected: Listing) -> List<Listing>? {
     Listing.flexible(job, x.occupation, fewest, most, corrected.pay, corrected.per())
   })
 }
-
-// For comparing lists whose order isn't promised.
-pub fn in_order(listings: [Listing]) -> List<Listing> {
-  listings.sorted_by(
-    x => (x.job, x.occupation, x.fewest_minutes(), x.most_minutes(), x.pay, "{x.per()}")
-  )
-}

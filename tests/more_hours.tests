@@ -1,10 +1,11 @@
 import bestpay { Board, Listing, Rate }
 import ../core/advert { Advert }
+import ./answers { advice, expect_the_models_advice }
 import ./draw
 import ./model
 
 // The extra hours and the job, for someone who can work from 18 to 26 hours in occupation 1 or 2.
-fn advice(wage: u32) -> (Duration, u32)? {
+fn advice_for(wage: u32) -> (Duration, u32)? {
   board = Board([
     Listing(1, 1, 10h, 90_00, :hour),
     Listing(2, 1, 20h, 25_00, :hour),
@@ -14,11 +15,10 @@ fn advice(wage: u32) -> (Duration, u32)? {
     Listing(6, 3, 27h, 90_00, :hour),
   ])
 
-  more = try board.more_hours_for(Rate.hourly(wage), [1, 2], 18h, 26h)
-  (more.extra, more.listing.job)
+  advice(board, wage)
 }
 
-test advice {
+test advice_for {
   0     => (0s, 2)
   25_00 => (0s, 2)
   25_01 => (1.5h, 3)
@@ -41,11 +41,7 @@ test "the advice agrees with the model, and with a search" (seed: u32, size: u8)
   least = Int(seed) % (variety + 2) * 1h
   most = Int(seed) / 256 % (variety + 1) * 1h
   for wanted in listings.first_items(8) {
-    expected = model.shortest_paying(listings, wanted, occupations, least)
-    found = board.more_hours_for(wanted.rate(), occupations, least, most)
-    expect found?.listing.job == expected?.job
-
-    more = found else continue
+    more = expect_the_models_advice(board, listings, wanted, occupations, least, most) else continue
     expect more.extra >= 0s and reaches(board, wanted, occupations, least, most + more.extra)
     if more.extra > 0s {
       expect not reaches(board, wanted, occupations, least, most + more.extra - 1us)
@@ -65,8 +61,7 @@ test "so does the advice on any jobs, for a range that may end between minutes" 
   board = Board(listings)
   (least, most) = (Int(least_seconds) * 10s, Int(most_seconds) * 10s)
   for wanted in listings.first_items(8) {
-    found = board.more_hours_for(wanted.rate(), [0, 1], least, most)
-    expect found?.listing == model.shortest_paying(listings, wanted, [0, 1], least)
+    found = expect_the_models_advice(board, listings, wanted, [0, 1], least, most)
     expect reaches(board, wanted, [0, 1], least, most + (found?.extra else 300h))
       == (found is not none)
     if found is some(more) and more.extra > 0s {

@@ -1,5 +1,5 @@
 import bestpay { Board, ConflictingListings, Listing }
-import ./model { in_order }
+import ./answers { found, in_order }
 
 fn refusal_of(take listings: List<Listing>) -> ConflictingListings {
   _ = Board(listings) catch refusal { return refusal }
@@ -13,9 +13,7 @@ test "refused listings come back as they were quoted, and make a board without t
   expect refusal.job == 11 and in_order(refusal.listings) == given
 
   refusal.listings.retain(x => x != bad)
-  board = Board(refusal.listings)
-  found = board.search([1, 2], 18h, 26h).map(x => (x.job, x.rate().per_hour_rounded_down()))
-  expect found == [(11, 33_00), (10, 31_00)]
+  expect found(Board(refusal.listings)) == [(11, 33_00), (10, 31_00)]
 }
 
 test "each refusal names the lowest job that's still in conflict" {

@@ -1,7 +1,7 @@
 import bestpay { Board, Listing }
 import ../core/advert { Advert }
+import ./answers { expect_the_models_jobs }
 import ./draw
-import ./model
 
 const nurse: u32 = 1
 const aide: u32 = 2
@@ -63,37 +63,18 @@ test "a job that's filed more often than the search has room comes once, and hid
   expect found == List.filled_by(21, i => u32(1 + i))
 }
 
-fn expect_the_models_jobs(
-  listings: [Listing],
-  occupations: [u32],
-  least: Duration,
-  most: Duration,
-) {
-  board = Board(listings)
-  expected = model.search(listings, occupations, least, most)
-  found = board.search(occupations, least, most).list()
-  expect found.map(x => x.job) == expected
-  expect found.all(x => occupations.has(x.occupation) and listings.has(x))
-  expect board.search_with_room<2>(occupations, least, most).map(x => x.job) == expected
-  expect board.search_with_room<7>(occupations, least, most).map(x => x.job) == expected
-}
-
 test "a search agrees with the model, whatever its room" (seed: u32, size: u8) {
   variety = each(1, 3, 12, 160)
   least = Int(seed) % (variety + 2)
   most = least + Int(seed) / 256 % (variety + 1)
   occupations: List<u32> = [seed % 5, seed / 5 % 5, seed / 25 % 5]
-  expect_the_models_jobs(
-    draw.with_flexible_jobs(draw.random_listings(seed, size, variety), each(0, 50)),
-    occupations,
-    least * 1h,
-    most * 1h,
-  )
+  listings = draw.with_flexible_jobs(draw.random_listings(seed, size, variety), each(0, 50))
+  expect_the_models_jobs(Board(listings), listings, occupations, least * 1h, most * 1h)
 }
 
 test "every range of a small board agrees with the model" {
   listings = draw.with_flexible_jobs(draw.random_listings(1, 120, 8), each(0, 50, 100))
-  expect_the_models_jobs(listings, [0, 2], each(0..10) * 1h, each(0..10) * 1h)
+  expect_the_models_jobs(Board(listings), listings, [0, 2], each(0..10) * 1h, each(0..10) * 1h)
 }
 
 test "any pay and any hours agree with the model" (drawn: List<Advert>, least: u16, most: u16) {
@@ -101,7 +82,7 @@ test "any pay and any hours agree with the model" (drawn: List<Advert>, least: u
     Advert { ..drawn[i], job: u32(i), occupation: drawn[i].occupation % 2 }.listing()
   })
 
-  expect_the_models_jobs(listings, [0, 1], Int(least) * 1m, Int(most) * 1m)
+  expect_the_models_jobs(Board(listings), listings, [0, 1], Int(least) * 1m, Int(most) * 1m)
 }
 
 test "so does a range that ends between minutes" {
@@ -110,13 +91,13 @@ test "so does a range that ends between minutes" {
   })
 
   (least, most) = (each(-1..5) * 1m + each(0s, 1us), each(-1..5) * 1m - each(0s, 1us))
-  expect_the_models_jobs(listings, [0], least, most)
+  expect_the_models_jobs(Board(listings), listings, [0], least, most)
 }
 
 test "a search finds its trees among many, in any order" {
   listings = List.filled_by(300, i => Listing(u32(i), u32(i * i % 199), 20h, u32(i % 7), :hour))
   occupations = List.filled_by(each(31, 32, 33, 150), i => u32(i * 37 % 211))
-  expect_the_models_jobs(listings, occupations, 0h, 40h)
+  expect_the_models_jobs(Board(listings), listings, occupations, 0h, 40h)
 }
 
 test "deep trees agree with the model too, whatever the room" (seed: u32) {
@@ -126,9 +107,5 @@ test "deep trees agree with the model too, whatever the room" (seed: u32) {
   most = least + Int(seed) / 256 % variety
   fixed = draw.random_listings(seed, 700 + Int(seed) % 64, variety)
   listings = draw.with_flexible_jobs(fixed, each(0, 70))
-  board = Board(listings)
-  occupations: List<u32> = [seed % 4, seed / 4 % 4]
-  expected = model.search(listings, occupations, least * 1h, most * 1h)
-  expect board.search(occupations, least * 1h, most * 1h).map(x => x.job) == expected
-  expect board.search_with_room<5>(occupations, least * 1h, most * 1h).map(x => x.job) == expected
+  expect_the_models_jobs(Board(listings), listings, [seed % 4, seed / 4 % 4], least * 1h, most * 1h)
 }
