@@ -15,7 +15,7 @@ test "any listings are put in the order of a plain sort" (adverts: List<Advert>)
   expect_a_plain_sorts_order(adverts.map(each => each.listing()))
 }
 
-test "so are listings that tie in their hours, their pay or their job" {
+test "listings that tie in their hours, pay or job are put in the order of a plain sort" {
   (hours, pays, jobs) = (each(1, 3, 168), each(1, 5, 1 << 32), each(1, 1 << 32))
   var rng = random.new(1)
   expect_a_plain_sorts_order(List.filled_by(each(few + 1, 2500), _ => {

@@ -53,7 +53,7 @@ test "a flexible listing gives back both ends and its quote" (per: Period, pay: 
   expect listing.rate().compare(rate(most, pay, per)) == 0
 }
 
-test "with equal ends, it's a fixed listing" {
+test "a flexible listing with equal ends is a fixed listing" {
   listing = Listing.flexible(1, 2, 20h, 20h, 600_00, :week)
   expect listing == Listing(1, 2, 20h, 600_00, :week) and not listing.is_flexible()
 }

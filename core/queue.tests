@@ -18,7 +18,7 @@ fn drain<room>(edit queue: Queue<u8, room>) -> List<u8> {
 type Step = offer(u8) | replace(u8) | pop
 type Steps = List<Step> where it.size <= 64
 
-test "with enough room, it behaves like a sorted list" (steps: Steps) {
+test "with enough room, a queue behaves like a sorted list" (steps: Steps) {
   var queue = Queue<u8, 64>(0), model = List<u8>()
   for step in steps {
     match step {
@@ -40,7 +40,7 @@ test "with enough room, it behaves like a sorted list" (steps: Steps) {
   expect drain(edit queue) == model and not queue.has_forgotten()
 }
 
-test "with too little room, it keeps the best few and says so" (numbers: List<u8>) {
+test "with too little room, a queue keeps the best few and says so" (numbers: List<u8>) {
   var queue = Queue<u8, 6>(0)
   for number in numbers { offer(edit queue, number) }
   kept = drain(edit queue)
@@ -62,7 +62,7 @@ test "what ranks after a forgotten entry stays out until the queue is cleared" {
   expect drain(edit queue) == [7] and not queue.has_forgotten()
 }
 
-test "it keeps its entries as it grows through each size of storage" {
+test "a queue keeps its entries as it grows through each size of storage" {
   var queue = Queue<u8, 1024>(0)
   numbers = List.filled_by(each(16, 17, 65, 257, 1024), i => u8(i * 101 % 256))
   for number in numbers { offer(edit queue, number) }
@@ -108,7 +108,7 @@ test "however full it is, a queue with less room never touches more memory" {
   }
 }
 
-test "it can be told to forget from a key on, however much room it has" {
+test "a queue can be told to forget from a key on, however much room it has" {
   var queue = Queue<u8, 8>(0)
   for number in [u8(5), 6, 4] { queue.load(entry_for(number)) }
   queue.forget_from(entry_for(6).key)

@@ -76,7 +76,7 @@ fn advice(listings: [Listing], request: [u32], wage: u32, least: Int) -> (Listin
   (shortest.listing, shortest.reads - finder.reads)
 }
 
-test "however a request repeats its occupations, a repeat only costs the reads that find its trees" (
+test "however a request repeats its occupations, advice only spends reads on finding them" (
   seed: u32,
 ) {
   var rng = random.new(seed)
@@ -88,7 +88,7 @@ test "however a request repeats its occupations, a repeat only costs the reads t
     == advice(listings, Set.of(request).keys(), wage, least)
 }
 
-test "that holds for 4,096 occupations with listings, however many others come first" {
+test "advice spots repeats among 4,096 occupations with listings, after any number with none" {
   var rng = random.new(1)
   codes = List.filled_by(4096, at => u32(2 * at))
   listings = arranged_listings(edit rng, codes, 2)
@@ -96,7 +96,7 @@ test "that holds for 4,096 occupations with listings, however many others come f
   expect advice(listings, request + request, 50, 18 * 60) == advice(listings, request, 50, 18 * 60)
 }
 
-test "with more occupations than that, a repeat still changes no answer" {
+test "with more occupations than advice remembers, a repeat changes no answer" {
   var rng = random.new(1)
   codes = List.filled_by(5000, at => u32(at))
   listings = arranged_listings(edit rng, codes, 1)

@@ -149,7 +149,10 @@ test "a run of amendments matches the model, on boards with many ties or few" (
   }
 }
 
-test "so does a run with any hours and pay" (first: Advert, adverts: List<Advert>) {
+test "a run of amendments with any hours and pay matches the model" (
+  first: Advert,
+  adverts: List<Advert>,
+) {
   var listings = List.filled_by(9, at => {
     Advert { ..first, job: u32(at / 2), occupation: u32(at % 3) }.listing()
   })

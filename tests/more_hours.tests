@@ -28,6 +28,20 @@ test advice_for {
   35_01 => none
 }
 
+test "repeated occupations don't change the advice" {
+  board = Board([
+    Listing(1, 1, 20h, 30_00, :hour),
+    Listing.flexible(2, 1, 16h, 24h, 768_00, :week),
+    Listing(3, 1, 30h, 40_00, :hour),
+    Listing(4, 1, 26h, 33_00, :hour),
+    Listing(4, 2, 26h, 44_616_00, :year),
+    Listing(5, 2, 18h, 28_00, :hour),
+  ])
+
+  more = board.more_hours_for(Rate.hourly(36_00), [2, 1, 2, 9, 1, 1], 18h, 26h)
+  expect more?.extra == 4h and more?.listing.job == 3
+}
+
 test "an empty board reaches no wage" {
   expect Board([]).more_hours_for(Rate.hourly(0), [1], 0h, 1h) is none
 }
@@ -49,7 +63,7 @@ test "the advice agrees with the model, and with a search" (seed: u32, size: u8)
   }
 }
 
-test "so does the advice on any jobs, for a range that may end between minutes" (
+test "advice agrees with the model for any jobs, and a range that may end between minutes" (
   drawn: List<Advert>,
   least_seconds: u16,
   most_seconds: i16,

@@ -1,4 +1,4 @@
-import bestpay { Board, Listing, Rate }
+import bestpay { Board, Listing }
 
 fn sample() -> Board {
   Board([
@@ -20,19 +20,14 @@ test "the least and the largest rooms give the same jobs" {
   expect jobs<131_072>() == [4, 2, 1, 5]
 }
 
-test "so does any room above the largest" {
+test "a room above the largest gives the same jobs as any other" {
   expect jobs<131_073>() == [4, 2, 1, 5]
   expect jobs<926_200>() == [4, 2, 1, 5]
   expect jobs<1_100_000>() == [4, 2, 1, 5]
   expect jobs<10_000_000>() == [4, 2, 1, 5]
 }
 
-test "so does a room below the least" {
+test "a room below the least gives the same jobs as any other" {
   expect jobs<0>() == [4, 2, 1, 5]
   expect jobs<1>() == [4, 2, 1, 5]
-}
-
-test "advice on the same board isn't changed by repeated occupations" {
-  more = sample().more_hours_for(Rate.hourly(36_00), [2, 1, 2, 9, 1, 1], 18h, 26h)
-  expect more?.extra == 4h and more?.listing.job == 3
 }

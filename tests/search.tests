@@ -85,7 +85,7 @@ test "any pay and any hours agree with the model" (drawn: List<Advert>, least: u
   expect_the_models_jobs(Board(listings), listings, [0, 1], Int(least) * 1m, Int(most) * 1m)
 }
 
-test "so does a range that ends between minutes" {
+test "a range that ends between minutes agrees with the model" {
   listings = List.filled_by(16, i => {
     Listing.flexible(u32(i), 0, min(i / 4, i % 4) * 1m, max(i / 4, i % 4) * 1m, 10_00, :hour)
   })
@@ -100,7 +100,7 @@ test "a search finds its trees among many, in any order" {
   expect_the_models_jobs(Board(listings), listings, occupations, 0h, 40h)
 }
 
-test "deep trees agree with the model too, whatever the room" (seed: u32) {
+test "deep trees agree with the model, whatever the room" (seed: u32) {
   set_time_limit(120s)
   variety = each(2, 12, 160)
   least = Int(seed) % variety
