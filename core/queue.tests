@@ -62,11 +62,24 @@ test "what ranks after a forgotten entry stays out until the queue is cleared" {
   expect drain(edit queue) == [7] and not queue.has_forgotten()
 }
 
-test "a queue keeps its entries as it grows through each size of storage" {
-  var queue = Queue<u8, 1024>(0)
-  numbers = List.filled_by(each(16, 17, 65, 257, 1024), i => u8(i * 101 % 256))
+// Returns how many values the queue's storage has grown to hold.
+fn fill_and_drain<room>(count: Size) -> Size {
+  var queue = Queue<u8, room>(0)
+  numbers = List.filled_by(count, i => u8(i * 101 % 256))
   for number in numbers { offer(edit queue, number) }
   expect drain(edit queue) == numbers.sorted() and not queue.has_forgotten()
+  queue.values.items().size
+}
+
+// These are the six stages of a Buffer.
+test "a queue keeps its entries as it grows through each size of storage" {
+  counts = [16, 17, 65, 257, 1025, 8193, 32_769]
+  expect counts.map(count => fill_and_drain<40_000>(count))
+    == [64, 64, 256, 1024, 8192, 32_768, 40_000]
+}
+
+test "a queue whose room ends at a stage of its storage can use all of it" {
+  expect fill_and_drain<1024>(1024) == 1024
 }
 
 test "entries that are loaded come out as those that are offered do" (numbers: List<u8>) {
