@@ -23,8 +23,8 @@ pub type WeeklyMinutes = pay.WeeklyMinutes
 pub type Rate = pay.Rate
 pub type Search<room> = search.Search<room>
 
-// A search sets aside 64 bytes for each place in its room, and 16 more while it fills them. It only
-// touches those that it needs.
+// The room that `Board.search` has, which is how many listings it can keep waiting in its queue.
+// A search that needs more gives the same jobs, but reads some listings again.
 pub const default_room = 4096
 
 // The listings, and nothing else. They're in order of occupation, and each occupation's stretch of

@@ -2,7 +2,7 @@
 import ./key { Key, after_all, before_all, is_key, key_of, key_step, spare, spare_of, standing }
 import ./listing { Listing, group_of }
 import ./reader { Reader, Tree, Window }
-import ./shape { is_below, is_in_subtree, is_left_in, is_under, node_at, start_of, tree_of }
+import ./shape { is_below, is_in_subtree, remains_in, is_under, node_at, group_start, tree_of }
 import ./slots { Entry }
 import ./tree { Node, node_size, offset_of }
 
@@ -35,10 +35,12 @@ pub spec fn points_into(
     and listings.get(cursor.start + cursor.offset) == listing
     and group_of(listing) == tree.group
     and entry.key == standing(listing)
-    and (cursor.ahead == not_looked_up or is_ahead(items, window, cursor.offset, cursor.ahead))
+    and (cursor.ahead == not_looked_up
+      or is_sound_lookahead(items, window, cursor.offset, cursor.ahead))
 }
 
-pub spec fn is_ahead(items: [Listing], window: Window, offset: Int, ahead: Int) -> Bool {
+// Whether a cursor at this offset could have this `ahead`, and skip nothing in the window by it.
+pub spec fn is_sound_lookahead(items: [Listing], window: Window, offset: Int, ahead: Int) -> Bool {
   opaque
 
   distance = spare(ahead)
@@ -162,14 +164,14 @@ inline fn look_ahead(edit reader: Reader, window: Window, tree: Tree, offset: Si
   spec items = (old reader).items(tree)
 
   proved require tree.is_in(reader.listings) and offset < items.size
-  claim is_ahead(items, window, offset, result)
+  claim is_sound_lookahead(items, window, offset, result)
 
   var next = offset + 1
   while next % node_size != 0 {
     invariant offset < next <= shape.first_of(node_at(offset) + 1)
     invariant every x: Listing {
       if is_below(items, offset, x) and window.has(x) {
-        x == items[offset] or is_left_in(items, node_at(offset), next, x)
+        x == items[offset] or remains_in(items, node_at(offset), next, x)
       }
     }
 

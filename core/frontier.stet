@@ -11,10 +11,10 @@ import ./listing { Listing, group_of }
 import ./query { Query, walk_trees }
 import ./queue { Queue }
 import ./reader { Reader, Starts, Tree, Window }
-import ./shape { is_arranged, is_below, is_in_subtree, is_left_in, is_under, node_at, tree_of }
+import ./shape { is_arranged, is_below, is_in_subtree, remains_in, is_under, node_at, tree_of }
 import ./slots { Entry, select_nth_is_wrong }
 import ./tree { Node, node_size, offset_of }
-import ./walk { is_ahead, node_after }
+import ./walk { is_yet_to_meet, node_after }
 
 pub type Frontier<room> {
   pub readonly reader: Reader,
@@ -281,7 +281,7 @@ inline fn Frontier.fill_from<room>(edit self, tree: Tree) {
 
     invariant every x: Listing {
       if is_in_subtree(items, 1, x) and @window.has(x) and standing(x) > @passed {
-        @covers(x) or is_ahead(items, node, x)
+        @covers(x) or is_yet_to_meet(items, node, x)
       }
     }
 

@@ -213,7 +213,7 @@ inline fn choose_digit(field: Field, lowest: Int, range: Int, size: Size, few: S
 }
 
 // Where a bucket starts once these buckets are in order.
-spec fn start_of(buckets: [Int], bucket: Int) -> Int { reorder.place_in(buckets, bucket) }
+spec fn bucket_start(buckets: [Int], bucket: Int) -> Int { reorder.place_in(buckets, bucket) }
 
 // The listings are in `spare`, and their numbers in `ends`.
 fn copy_back(edit listings: [Listing], edit tables: Tables, digit: Digit) {
@@ -244,13 +244,13 @@ fn copy_back(edit listings: [Listing], edit tables: Tables, digit: Digit) {
   spec var places = List<Int>()
   for at in 0..listings.size {
     invariant every b in 0..digit.buckets {
-      tables.heads[b] == start_of(buckets, b) + buckets[..at].count_of(b)
+      tables.heads[b] == bucket_start(buckets, b) + buckets[..at].count_of(b)
     }
 
     invariant places.size == at
     invariant every i, place in places {
-      start_of(buckets, buckets[i]) <= place < tables.heads[buckets[i]]
-        and place < start_of(buckets, buckets[i] + 1) <= listings.size
+      bucket_start(buckets, buckets[i]) <= place < tables.heads[buckets[i]]
+        and place < bucket_start(buckets, buckets[i] + 1) <= listings.size
         and listings[place] == (old listings)[i]
     }
 
@@ -272,17 +272,17 @@ fn copy_back(edit listings: [Listing], edit tables: Tables, digit: Digit) {
 }
 
 spec fn is_in_its_bucket(buckets: [Int], bucket: Int, at: Int) -> Bool {
-  start_of(buckets, bucket) <= at < start_of(buckets, bucket + 1)
+  bucket_start(buckets, bucket) <= at < bucket_start(buckets, bucket + 1)
 }
 
 inline fn turn_counts_into_starts(edit heads: [Int], _buckets: ProofOnly<List<Int>>) {
   proved require _buckets.size <= 1 << 56 and every bucket in _buckets { bucket >= 0 }
   proved require every bucket, count in heads { count == _buckets.count_of(bucket) }
-  claim every bucket, start in heads { start == start_of(_buckets, bucket) }
+  claim every bucket, start in heads { start == bucket_start(_buckets, bucket) }
 
   var start = 0
   for bucket in 0..heads.size {
-    invariant start == start_of(_buckets, bucket)
+    invariant start == bucket_start(_buckets, bucket)
 
     (heads[bucket], start) = (start, start + heads[bucket])
   }
@@ -343,8 +343,8 @@ inline fn swap_into_buckets(edit listings: [Listing], edit tables: Tables, digit
 spec fn is_sent_home(listings: [Listing], given: [Listing], heads: [Int], digit: Digit) -> Bool {
   buckets = given.map(x => digit.bucket(x))
   is_permutation(listings, given) and listings.size == given.size and every bucket, head in heads {
-    start_of(buckets, bucket) <= head <= start_of(buckets, bucket + 1)
-      and every at in start_of(buckets, bucket)..head { digit.bucket(listings[at]) == bucket }
+    bucket_start(buckets, bucket) <= head <= bucket_start(buckets, bucket + 1)
+      and every at in bucket_start(buckets, bucket)..head { digit.bucket(listings[at]) == bucket }
   }
 }
 

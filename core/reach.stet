@@ -4,9 +4,9 @@ import ./listing { Listing, group_of }
 import ./pay { Rate, minutes_in_week, rates_are_in_one_order }
 import ./query { Query, walk_trees }
 import ./reader { Reader, Starts, Tree, Window }
-import ./shape { place_across, is_arranged, is_below, is_in_subtree, is_left_in, is_tree, is_under }
+import ./shape { place_across, is_arranged, is_below, is_in_subtree, remains_in, is_tree, is_under }
 import ./tree { Node, is_left_of, offset_of }
-import ./walk { is_ahead, node_after }
+import ./walk { is_yet_to_meet, node_after }
 
 // A repeat is spotted if it's among this many different occupations that have listings.
 const most_remembered = 4096
@@ -118,7 +118,7 @@ inline fn improve(
     invariant is_improved(shortest, old shortest, reader.listings, tree, wage, least)
     invariant every x: Listing {
       if is_in_subtree(items, 1, x) {
-        is_settled(x, shortest, wage, least) or is_ahead(items, node, x)
+        is_settled(x, shortest, wage, least) or is_yet_to_meet(items, node, x)
       }
     }
 
@@ -164,7 +164,7 @@ inline fn improve_at(
   for offset in offset_of(node) + 1..offset_of(node + 1) {
     invariant every x: Listing {
       if is_in_subtree(items, node, x) {
-        is_settled(x, shortest, wage, least) or is_left_in(items, node, offset, x)
+        is_settled(x, shortest, wage, least) or remains_in(items, node, offset, x)
       }
     }
 

@@ -1,7 +1,7 @@
 // Finds the way through a board's trees. Every query reads its listings here, where they're
 // counted.
 import ./listing { Group, Listing, fits, group_for, group_of }
-import ./shape { place_across, is_arranged, is_in_subtree, is_tree, start_of, tree_of }
+import ./shape { place_across, is_arranged, is_in_subtree, is_tree, group_start, tree_of }
 import ./tree { Node, node_size, offset_of }
 
 pub type Reader { pub readonly listings: [Listing], pub readonly reads: Int = 0 }
@@ -14,7 +14,9 @@ pub data Tree { start: Size, group: Group }
 pub spec fn Tree.occupation(self) -> u32 { u32(@group / 2) }
 pub inline fn Tree.is_flexible(self) -> Bool { @group % 2 == 0 }
 
-pub spec fn Tree.is_in(self, listings: [Listing]) -> Bool { @start == start_of(listings, @group) }
+pub spec fn Tree.is_in(self, listings: [Listing]) -> Bool {
+  @start == group_start(listings, @group)
+}
 
 pub spec fn Reader.items(self, tree: Tree) -> [Listing] { tree_of(@listings, tree.group) }
 
@@ -111,7 +113,7 @@ pub spec fn are_starts(
   is_flexible: Bool,
 ) -> Bool {
   occupations.size <= batch_size and every at, occupation in occupations {
-    starts[at] == start_of(listings, group_for(occupation, is_flexible))
+    starts[at] == group_start(listings, group_for(occupation, is_flexible))
   }
 }
 
@@ -130,7 +132,7 @@ inline fn Reader.find_groups(
   var starts = [Size(0); batch_size], span = @listings.size, has_met_flexible = false
   while span > 0 {
     invariant every at, occupation in occupations {
-      start = start_of(@listings, group_for(occupation, is_flexible))
+      start = group_start(@listings, group_for(occupation, is_flexible))
       starts[at] <= start <= starts[at] + span <= @listings.size
         and (has_met_flexible or start < starts[at] + span or not is_flexible_at(@listings, start))
     }

@@ -18,7 +18,7 @@ pub spec fn is_in_group_order(listings: [Listing]) -> Bool {
   }
 }
 
-pub spec fn start_of(listings: [Listing], group: Int) -> Int {
+pub spec fn group_start(listings: [Listing], group: Int) -> Int {
   opaque
 
   claim 0 <= result <= listings.size
@@ -29,8 +29,8 @@ pub spec fn start_of(listings: [Listing], group: Int) -> Int {
 pub spec fn tree_of(listings: [Listing], group: Group) -> [Listing] {
   opaque
 
-  start = start_of(listings, group)
-  listings[start..max(start, start_of(listings, group + 1))]
+  start = group_start(listings, group)
+  listings[start..max(start, group_start(listings, group + 1))]
 }
 
 // These are the two rules at the top of tree.stet.
@@ -99,6 +99,6 @@ pub spec fn is_under(tree: [Listing], node: Int, x: Listing) -> Bool {
 }
 
 // Whether x is still ahead of someone who has read a node up to this offset, which may be its end.
-pub spec fn is_left_in(tree: [Listing], node: Int, offset: Int, x: Listing) -> Bool {
+pub spec fn remains_in(tree: [Listing], node: Int, offset: Int, x: Listing) -> Bool {
   if offset == first_of(node + 1) { is_under(tree, node, x) } else { is_below(tree, offset, x) }
 }

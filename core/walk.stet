@@ -33,7 +33,7 @@ proof fn climbing_drops_zeros(node: Node) {
 }
 
 // Whether a walk that has come to this node has yet to meet x.
-pub spec fn is_ahead(tree: [Listing], node: Int, x: Listing) -> Bool {
+pub spec fn is_yet_to_meet(tree: [Listing], node: Int, x: Listing) -> Bool {
   is_in_subtree(tree, node, x) or is_to_the_right(tree, node, x)
 }
 
@@ -47,11 +47,13 @@ pub spec fn is_to_the_right(tree: [Listing], node: Int, x: Listing) -> Bool {
 pub proof fn a_step_misses_nothing(tree: [Listing], node: Int) {
   require node >= 1
   claim every x: Listing {
-    if is_under(tree, node, x) or is_to_the_right(tree, node, x) { is_ahead(tree, 2 * node, x) }
+    if is_under(tree, node, x) or is_to_the_right(tree, node, x) {
+      is_yet_to_meet(tree, 2 * node, x)
+    }
   }
 
   claim every x: Listing {
-    if is_to_the_right(tree, node, x) { after(node) != 1 and is_ahead(tree, after(node), x) }
+    if is_to_the_right(tree, node, x) { after(node) != 1 and is_yet_to_meet(tree, after(node), x) }
   }
 }
 

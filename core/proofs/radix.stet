@@ -10,12 +10,13 @@ proof fn digits_keep_order(digit: Digit, a: Listing, b: Listing, highest: Int) {
 }
 
 proof fn buckets_adjoin(buckets: [Int], bucket: Int) {
-  claim start_of(buckets, bucket + 1) == start_of(buckets, bucket) + buckets.count_of(bucket)
+  claim bucket_start(buckets, bucket + 1)
+    == bucket_start(buckets, bucket) + buckets.count_of(bucket)
   claim every other: Int {
     if other < bucket {
-      start_of(buckets, other + 1) <= start_of(buckets, bucket)
+      bucket_start(buckets, other + 1) <= bucket_start(buckets, bucket)
     } else if other > bucket {
-      start_of(buckets, bucket + 1) <= start_of(buckets, other)
+      bucket_start(buckets, bucket + 1) <= bucket_start(buckets, other)
     } else {
       true
     }
@@ -40,9 +41,9 @@ proof fn sending_one_home(
 
   require is_sent_home(listings, given, heads, digit),
     every x in given { 0 <= digit.bucket(x) < heads.size }
-  require 0 <= bucket < heads.size, heads[bucket] <= at < start_of(buckets, bucket + 1)
+  require 0 <= bucket < heads.size, heads[bucket] <= at < bucket_start(buckets, bucket + 1)
 
-  claim 0 <= home < heads.size and 0 <= heads[home] < start_of(buckets, home + 1)
+  claim 0 <= home < heads.size and 0 <= heads[home] < bucket_start(buckets, home + 1)
   claim is_sent_home(
     listings.swapped(at, heads[home]),
     given,
@@ -54,7 +55,7 @@ proof fn sending_one_home(
   buckets_adjoin(buckets, bucket)
   now = listings.map(x => digit.bucket(x))
   permutation_count_of(now, buckets, home)
-  one_more_than_a_run(now, start_of(buckets, home), heads[home], at)
+  one_more_than_a_run(now, bucket_start(buckets, home), heads[home], at)
   permutation_swapped(listings, at, heads[home])
 }
 
@@ -71,17 +72,17 @@ proof fn all_are_home(listings: [Listing], given: [Listing], heads: [Int], digit
 
   require is_sent_home(listings, given, heads, digit),
     every x in given { 0 <= digit.bucket(x) < heads.size }
-  require every bucket, head in heads { head == start_of(buckets, bucket + 1) }
+  require every bucket, head in heads { head == bucket_start(buckets, bucket + 1) }
 
   claim digit.has_spread(listings)
 
   prove every end in 0..heads.size + 1 {
-    every at in 0..start_of(buckets, end) {
+    every at in 0..bucket_start(buckets, end) {
       is_in_its_bucket(buckets, digit.bucket(listings[at]), at)
     }
   }
 
-  prove start_of(buckets, heads.size) == listings.size
+  prove bucket_start(buckets, heads.size) == listings.size
   buckets_are_in_order(listings, buckets, digit)
 }
 

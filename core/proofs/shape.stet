@@ -4,7 +4,7 @@ pub proof fn one_step_down(tree: [Listing], offset: Int) {
   require 0 <= offset < tree.size
   claim every x: Listing {
     is_below(tree, offset, x)
-      == (tree[offset] == x or is_left_in(tree, node_at(offset), offset + 1, x))
+      == (tree[offset] == x or remains_in(tree, node_at(offset), offset + 1, x))
   }
 }
 
@@ -69,7 +69,7 @@ pub proof fn below_is_in_the_tree(tree: [Listing], offset: Int, x: Listing) {
 }
 
 pub proof fn trees_are_stretches(listings: [Listing], group: Group) {
-  start = start_of(listings, group)
+  start = group_start(listings, group)
   tree = tree_of(listings, group)
 
   require is_in_group_order(listings)
@@ -82,7 +82,7 @@ pub proof fn trees_are_stretches(listings: [Listing], group: Group) {
 }
 
 pub proof fn a_root_leads_to_its_group(listings: [Listing], group: Group) {
-  start = start_of(listings, group)
+  start = group_start(listings, group)
   tree = tree_of(listings, group)
 
   require is_arranged(listings)
