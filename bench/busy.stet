@@ -1,6 +1,6 @@
 // Times a busy job board's work: three feeds, 300,000 seekers and eleven exports. The checksums
 // cover every answer, so two builds that print the same ones agree.
-import bestpay { Board, Listing, Rate }
+import bestpay { Board, Rate }
 import random
 import ./feed { Popularity, occupation_count }
 

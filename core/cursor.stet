@@ -1,8 +1,8 @@
 // Moves through the nodes of a tree, stopping only at the listings that a search has to queue.
-import ./key { Key, after_all, before_all, is_key, key_of, key_step, spare, spare_of, standing }
+import ./key { Key, after_all, key_of, spare, spare_of, standing }
 import ./listing { Listing, group_of }
 import ./reader { Reader, Tree, Window }
-import ./shape { is_below, is_in_subtree, remains_in, is_under, node_at, group_start, tree_of }
+import ./shape { is_below, is_in_subtree, remains_in, is_under, node_at, tree_of }
 import ./slots { Entry }
 import ./tree { Node, node_size, offset_of }
 

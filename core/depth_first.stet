@@ -6,7 +6,7 @@ import ./across { is_sorted }
 import ./best { move_best_to_front }
 import ./key { standing }
 import ./listing { Listing }
-import ./pay { fixed_point, order_of }
+import ./pay { order_of }
 import ./places { Keys, most_keys, places_of }
 import ./positions { left_share, left_size }
 import ./reorder

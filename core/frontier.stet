@@ -6,14 +6,14 @@
 import ./conflicts { keys_identify_jobs }
 import ./cursor { Cursor, enter, points_into }
 import ./filling { Filling }
-import ./key { Key, after_all, before_all, key_of, standing }
+import ./key { Key, before_all, standing }
 import ./listing { Listing, group_of }
 import ./query { Query, walk_trees }
 import ./queue { Queue }
 import ./reader { Reader, Starts, Tree, Window }
-import ./shape { is_arranged, is_below, is_in_subtree, remains_in, is_under, node_at, tree_of }
+import ./shape { is_arranged, is_below, is_in_subtree, is_under, node_at, tree_of }
 import ./slots { Entry, select_nth_is_wrong }
-import ./tree { Node, node_size, offset_of }
+import ./tree { Node, node_size }
 import ./walk { is_yet_to_meet, node_after }
 
 pub type Frontier<room> {

@@ -8,7 +8,7 @@ import ./positions { depth_first_position, left_share, source, start, weight }
 import ./radix { are_alike }
 import ./reorder
 import ./shape { first_of, is_below, is_first_on_level, is_in_subtree, is_tree, node_at }
-import ./tree { Node, node_size, offset_of }
+import ./tree { node_size, offset_of }
 
 pub fn arrange(edit tree: [Listing]) {
   proved require is_depth_first(tree) and are_alike(tree, :group)

@@ -2,7 +2,7 @@
 import ./across
 import ./listing { Group, Listing, group_of }
 import ./radix { Piece, Scratch, all_come_before, are_alike }
-import ./shape { is_arranged, is_in_group_order, is_tree, group_start, tree_of }
+import ./shape { is_arranged, is_in_group_order, is_tree, tree_of }
 import ./tree
 
 const few = 16

@@ -6,7 +6,7 @@ part proofs/slots
 
 import sorted
 import ./key { Key, after_all, is_key, key_step, spare, spare_bits, spare_of }
-import ./tournament { has_same_players, is_played, is_played_but_for }
+import ./tournament { has_same_players, is_played }
 
 pub data Entry<T: Plain> { key: Key, value: T }
 

@@ -108,21 +108,6 @@ pub proof fn a_nodes_own_listings(size: Size, node: Int) {
   }
 }
 
-// A subtree is its root, its left subtree and then its right one.
-pub proof fn a_subtrees_parts(size: Size, node: Int) {
-  (left, right) = (2 * node, 2 * node + 1)
-
-  require node >= 1
-
-  claim min(weight(size, node), node_size) == min(max(size - first_of(node), 0), node_size)
-  claim weight(size, left) == left_share(weight(size, node))
-  claim weight(size, left) + weight(size, right) == max(weight(size, node) - node_size, 0)
-  claim start(size, left) == start(size, node) + node_size
-  claim start(size, right) == start(size, left) + weight(size, left)
-
-  a_nodes_own_listings(size, node)
-}
-
 spec fn is_inside(size: Int, node: Int, position: Int) -> Bool {
   start(size, node) <= position < start(size, node) + weight(size, node)
 }

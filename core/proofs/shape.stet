@@ -8,11 +8,6 @@ pub proof fn one_step_down(tree: [Listing], offset: Int) {
   }
 }
 
-pub proof fn best_is_on_top(tree: [Listing], offset: Int) {
-  require is_tree(tree)
-  claim is_best_below(tree, offset)
-}
-
 pub proof fn a_nodes_last_is_its_worst(tree: [Listing], node: Int, offset: Int) {
   last = first_of(node + 1) - 1
 
@@ -65,19 +60,6 @@ pub proof fn below_is_in_the_tree(tree: [Listing], offset: Int, x: Listing) {
     below_is_in_the_tree(tree, offset + 1, x)
   } else {
     below_is_in_the_tree(tree, if is_below(tree, left, x) { left } else { left + node_size }, x)
-  }
-}
-
-pub proof fn trees_are_stretches(listings: [Listing], group: Group) {
-  start = group_start(listings, group)
-  tree = tree_of(listings, group)
-
-  require is_in_group_order(listings)
-
-  claim start + tree.size <= listings.size and tree == listings[start..start + tree.size]
-  claim every at, listing in listings {
-    (group_of(listing) < group) == (at < start)
-      and (group_of(listing) > group) == (at >= start + tree.size)
   }
 }
 
