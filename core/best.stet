@@ -27,12 +27,9 @@ pub fn move_best_to_front(edit stretch: [Listing]) {
 
   spec by_rank = positions[..]
   sort_positions(edit positions)
-  proof permutation_map(by_rank, positions[..], at => stretch.get(at) else stretch[0])
   prove best[..] == picked(stretch, by_rank)
   close_gaps(edit stretch, positions, proof_only(standing(best[node_size - 1])))
-  spec rest = stretch[node_size..]
   stretch[..node_size].copy_from(best)
-  prove stretch == best[..] + rest
 }
 
 spec fn picked(stretch: [Listing], positions: [Int]) -> [Listing] {

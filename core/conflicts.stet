@@ -40,8 +40,6 @@ pub proof fn no_conflicts_make_keys_identify_jobs(listings: [Listing]) {
     every b in listings {
       if standing(a) == standing(b) { is_same_job(a, b) }
     }
-  } by {
-    key.keys_are_in_order_of_rank(a, b)
   }
 }
 
@@ -168,7 +166,7 @@ fn is_cleared_by_hashing(piece: [Listing]) -> Bool {
   true
 }
 
-pub proof fn agreeing_with_a_third(a: Listing, b: Listing, third: Listing) {
+proof fn agreeing_with_a_third(a: Listing, b: Listing, third: Listing) {
   require a.job == third.job, not conflict(a, third), not conflict(b, third)
   claim not conflict(a, b)
 

@@ -97,7 +97,6 @@ fn arrange_short(edit stretch: [Listing]) {
   spec in_order = by_hours[..size]
   deal(edit by_rank[..stretch.size], edit by_hours[..stretch.size], ranks, proof_only(stretch))
   proof same_positions_have_same_listings(stretch, by_rank[..size], in_order)
-  prove every position in by_rank[..size] { position < size }
   for at in 0..stretch.size { stretch[at] = given[by_rank[at]] }
 
   prove stretch == at_positions(old stretch, by_rank[..size])

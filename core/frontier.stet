@@ -220,7 +220,6 @@ inline fn Frontier.replace_best<room>(
 
   proof about_an_entry(entry, @reader.listings, @occupations, @window, tree)
   @waiting.replace_best(entry)
-  proof losing_the_best(@waiting, old @waiting, @reader.listings, _best)
 }
 
 inline fn Frontier.offer<room>(edit self, entry: Entry<Cursor>, tree: Tree) {
@@ -361,18 +360,6 @@ proof fn about_an_entry(
   claim every x: Listing {
     leads_to(entry, listings, x)
       == (entry.key == standing(x) or is_below(items, entry.value.offset, x))
-  }
-}
-
-proof fn losing_the_best<room>(
-  queue: Queue<Cursor, room>,
-  before: Queue<Cursor, room>,
-  listings: [Listing],
-  best: Entry<Cursor>,
-) {
-  require before.is_best(best), queue.has_kept_the_rest(before)
-  claim every x: Listing {
-    if covers(before, listings, x) { covers(queue, listings, x) or leads_to(best, listings, x) }
   }
 }
 

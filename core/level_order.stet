@@ -1,7 +1,7 @@
 // Moves the nodes of a tree that's stored depth first, so that it's stored level by level.
 part proofs/level_order
 
-import ./depth_first { has_best_first, is_all_left_of, is_depth_first }
+import ./depth_first { is_all_left_of, is_depth_first }
 import ./key { standing }
 import ./listing { Listing, marked, marking_twice_restores, toggle_mark }
 import ./positions { depth_first_position, left_share, source, start, weight }

@@ -81,8 +81,6 @@ pub inline fn Queue.peek<T: Plain, room>(self) -> Entry<T>? {
 
   proof if @width > 0 {
     slots.winners_slot(@keys.items(), @values.items(), @width, @best, @vacancies)
-  } else {
-    slots.no_slots(@keys.items(), @values.items())
   }
 
   if @best >= @horizon { return none }
@@ -209,7 +207,6 @@ pub fn Queue.clear<T: Plain, room>(edit self) {
 
   (@width, @vacant, @best, @horizon) = (0, 0, after_all, after_all)
   @vacancies = proof_only([])
-  proof slots.no_slots(@keys.items(), @values.items())
 }
 
 // Frees some slots of a full queue, by growing if it can. The matches then have to be played again.

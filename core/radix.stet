@@ -126,9 +126,6 @@ pub inline fn spread(
 
   if lowest == highest { return none }
   digit = choose_digit(field, lowest, highest - lowest, listings.size, few)
-  prove every x in listings { 0 <= digit.bucket(x) < digit.buckets } by {
-    digits_keep_order(digit, x, x, highest)
-  }
 
   if is_short {
     copy_back(edit listings, edit tables, digit)
@@ -174,7 +171,6 @@ pub inline fn Pieces.next(edit self, listings: [Listing]) -> Piece? {
   if start >= listings.size { return none }
   (size, needs_spreading) = @digit.first_piece(listings[start..], @few)
   @done += size
-  proof taking_a_piece(listings, start, @done)
   Piece { start, end: @done, needs_spreading }
 }
 
@@ -315,10 +311,6 @@ inline fn swap_into_buckets(edit listings: [Listing], edit tables: Tables, digit
 
     is_done = true
     for bucket in 0..heads.size {
-      invariant if is_done {
-        every b in 0..bucket { heads[b] == ends[b] }
-      }
-
       (from, to) = (heads[bucket], ends[bucket])
       for at in from..to {
         invariant if is_done {
@@ -355,7 +347,6 @@ pub inline fn sort_piece(edit piece: [Listing], field: Field) {
   for next in 0..piece.size {
     var at = next
     while at > 0 and field.of(piece[at - 1]) > field.of(piece[at]) {
-      invariant 0 <= at <= next and is_permutation(piece, old piece)
       invariant every j in 0..next + 1 {
         every i in 0..j {
           j == at or number_of(piece[i], field) <= number_of(piece[j], field)

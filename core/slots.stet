@@ -168,16 +168,7 @@ fn vacate(edit keys: [Key], width: Size, first: Size) {
   claim every at in width..width + first { keys[at] == (old keys)[at] }
   claim every at in width + first..2 * width { keys[at] >= after_all + (at - width) }
 
-  for slot in first..width {
-    invariant every at in width..width + first { keys[at] == (old keys)[at] }
-    invariant every at in width + first..width + slot {
-      keys[at] == after_all + (at - width + 1) * key_step + (at - width)
-    }
-
-    keys[width + slot] = vacancy(slot, slot + 1)
-  }
-
-  proof unfold are_sound(keys, width, range_list(first, width))
+  for slot in first..width { keys[width + slot] = vacancy(slot, slot + 1) }
 }
 
 // Moves the best entries to the first slots, and vacates the rest. Returns the worst key that's
@@ -206,8 +197,6 @@ pub fn keep_best<T: Plain>(edit keys: [Key], edit values: [T], width: Size, coun
   spec var origins = List<Int>()
   for slot in 0..width {
     invariant kept <= slot and origins.size == kept
-    invariant every at in width + slot..2 * width { keys[at] == (old keys)[at] }
-    invariant every at in slot..width { identical(values[at], (old values)[at]) }
     invariant every at, origin in origins {
       0 <= origin < slot
         and keys[width + at] - at == (old keys)[width + origin] - origin
@@ -225,18 +214,8 @@ pub fn keep_best<T: Plain>(edit keys: [Key], edit values: [T], width: Size, coun
   }
 
   if kept != count { select_nth_is_wrong() }
-  prove every at in width..width + count { spare(keys[at]) == at - width } by {
-    prove keys[width + (at - width)] - (at - width)
-      == (old keys)[width + origins[at - width]] - origins[at - width]
-  }
 
   vacate(edit keys, width, count)
-  prove every at, origin in origins {
-    every entry: Entry<T> {
-      is_in_slot(keys, values, width, entry, at)
-        == is_in_slot(old keys, old values, width, entry, origin)
-    }
-  }
 
   // Each entry up to the worst was moved. Without this step, only the longer search finds a proof.
   prove every origin in 0..width {
@@ -247,13 +226,9 @@ pub fn keep_best<T: Plain>(edit keys: [Key], edit values: [T], width: Size, coun
         holds(keys, values, width, entry)
       }
     }
-  } by {
-    prove origins.has(origin)
   }
 
   spec last = Entry { key: worst - spare_of(worst), value: (old values)[spare_of(worst)] }
-  prove is_in_slot(old keys, old values, width, last, spare_of(worst))
-  prove origins.has(spare_of(worst))
   prove last.key >= after_all or holds(keys, values, width, last)
   worst - spare_of(worst)
 }

@@ -68,12 +68,6 @@ proof fn amending_makes_no_conflict(listings: [Listing], given: [Listing], corre
   // The job's listings all agree with the corrected one, and so with each other.
   prove every a in given {
     every b in given { not conflict(amended(a, corrected), amended(b, corrected)) }
-  } by {
-    amending_one(a, corrected)
-    amending_one(b, corrected)
-    if a.job == corrected.job and b.job == corrected.job {
-      conflicts.agreeing_with_a_third(amended(a, corrected), amended(b, corrected), corrected)
-    }
   }
 }
 

@@ -101,7 +101,6 @@ proof fn adding_a_better_one(
 
   claim are_best_so_far(stretch, at + 1, positions, rates)
 
-  prove place <= at
   prove every i in 0..min(at, node_size) { (i < place) == beats(stretch, old_positions[i], at) }
 }
 

@@ -90,15 +90,6 @@ proof fn cutting_at(positions: [u8], left: Int) {
   require rises(positions), 0 <= left < positions.size
   claim positions.filter(each => each < positions[left]) == positions[..left]
   claim positions.filter(each => each >= positions[left]) == positions[left..]
-
-  all_on_one_side(positions[left..], positions[left])
-}
-
-proof fn all_on_one_side(positions: [u8], first: u8) {
-  (left, right) = (positions.filter(each => each < first), positions.filter(each => each >= first))
-
-  claim if positions.all(each => each < first) { left == positions and right == [] }
-  claim if positions.all(each => each >= first) { right == positions and left == [] }
 }
 
 proof fn filters_keep_order(by_rank: [u8], first: u8, ranks: [Int]) {
@@ -137,9 +128,7 @@ proof fn dealt_subtrees_make_a_tree(
 
   claim is_permutation(done, by_rank) and is_depth_first(at_positions(given, done))
 
-  prove is_permutation(dealt[node_size..middle] + dealt[middle..], rest)
   stretch = at_positions(given, done)
-  prove stretch[node_size..middle] == at_positions(given, done[node_size..middle])
   prove stretch[middle..] == at_positions(given, done[middle..])
   prove every j in node_size..middle { done[j] < first_on_right and rest.has(done[j]) }
 

@@ -128,16 +128,9 @@ proof fn subtrees_are_depth_first(given: [Listing], node: Int) {
   decreases node
   claim is_depth_first(subtree(given, node))
 
-  if node == 1 {
-    a_subtree_is_a_stretch(given, 1)
-    unfold start(given.size, 1)
-    unfold weight(given.size, 1)
-    prove subtree(given, 1) == given
-  } else {
+  if node > 1 {
     subtrees_are_depth_first(given, node / 2)
     a_subtree_splits(given, node / 2)
-    unfold is_depth_first(subtree(given, node / 2))
-    if subtree(given, node / 2).size <= node_size { unfold is_depth_first(subtree(given, node)) }
   }
 }
 
@@ -198,15 +191,11 @@ proof fn level_order_is_a_tree(tree: [Listing], given: [Listing]) {
   } by {
     below_is_in_the_subtree(tree, given, offset, x)
     subtrees_are_depth_first(given, node_at(offset))
-    unfold is_depth_first(subtree(given, node_at(offset)))
-    prove has_best_first(subtree(given, node_at(offset)))
   }
 
   prove every node in 1..tree.size + 1 { shape.is_between_neighbors(tree, node) } by {
     prove every x: Listing {
       if is_in_subtree(tree, node, x) { subtree(given, node).has(x) }
-    } by {
-      below_is_in_the_subtree(tree, given, first_of(node), x)
     }
 
     a_node_heads_its_subtree(tree, given, node - 1)
@@ -214,6 +203,4 @@ proof fn level_order_is_a_tree(tree: [Listing], given: [Listing]) {
     if node > 1 and not is_first_on_level(node) { neighbors_are_in_order(given, node - 1) }
     if not is_first_on_level(node + 1) { neighbors_are_in_order(given, node) }
   }
-
-  unfold is_tree(tree)
 }

@@ -69,7 +69,6 @@ proof fn closed_forms(size: Size, nodes: Node, node: Node) {
   claim weight(size, node) == room - node_size + min(max(to_spare, 0), room)
   claim start(size, node) == node_size * full_position(node, nodes) + min(to_spare, 0)
 
-  unfold weight(size, node)
   widest_level_is_a_power(nodes)
   if node > 1 {
     one_level_down(node, nodes)

@@ -1,14 +1,5 @@
 part of radix
 
-proof fn digits_keep_order(digit: Digit, a: Listing, b: Listing, highest: Int) {
-  number = number_of(a, digit.field)
-
-  claim if number <= number_of(b, digit.field) { digit.bucket(a) <= digit.bucket(b) }
-  claim if digit.lowest <= number <= highest {
-    0 <= digit.bucket(a) <= (highest - digit.lowest) >> digit.shift
-  }
-}
-
 proof fn buckets_adjoin(buckets: [Int], bucket: Int) {
   claim bucket_start(buckets, bucket + 1)
     == bucket_start(buckets, bucket) + buckets.count_of(bucket)
@@ -84,12 +75,6 @@ proof fn all_are_home(listings: [Listing], given: [Listing], heads: [Int], digit
 
   prove bucket_start(buckets, heads.size) == listings.size
   buckets_are_in_order(listings, buckets, digit)
-}
-
-proof fn taking_a_piece(listings: [Listing], start: Int, end: Int) {
-  require 0 <= start <= end <= listings.size
-  claim listings[start..][..end - start] == listings[start..end]
-  claim listings[start..][end - start..] == listings[end..]
 }
 
 // The step of a loop that reorders one piece after another.

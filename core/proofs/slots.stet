@@ -41,8 +41,3 @@ pub proof fn same_slots<T: Plain>(
     holds(keys, values, width, entry) == holds(keys_before, values_before, width, entry)
   }
 }
-
-pub proof fn no_slots<T: Plain>(keys: [Key], values: [T]) {
-  claim are_sound(keys, 0, [])
-  claim every entry: Entry<T> { not holds(keys, values, 0, entry) }
-}
