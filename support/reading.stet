@@ -1,4 +1,4 @@
-// Takes a search's jobs and counts its reads, for the benchmarks and the scripts in test/.
+// Takes a search's jobs and counts its reads, for the tests, scripts and benchmarks.
 import bestpay { Listing, Search }
 
 pub data Reading { listings: List<Listing>, reads: Size }
