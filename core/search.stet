@@ -31,6 +31,8 @@ pub fn start<room>(listings: [Listing], occupations: [u32], window: Window) -> S
 pub Search<room> is Iterator {
   // Returns the best job that hasn't been returned yet, or none if there are no more.
   fn next(edit self) -> Listing? {
+    // `stet prove` warns that this wasn't checked, because the library alone never calls `next`. It
+    // is checked with the programs in the package that do, so an allocation here is refused.
     claim never allocates
     claim if result is some(found) { (old self).is_to_come(found) }
 
