@@ -18,7 +18,7 @@ import ./reader { Reader, Tree, Window }
 import ./shape { is_below, is_under, node_at }
 import ./slots { Entry }
 
-type Kind = first | puts_off_short_jobs | reads_short_jobs
+type Kind = none_yet | first | puts_off_short_jobs | reads_short_jobs
 
 pub type Filling {
   kind: Kind,
@@ -27,13 +27,13 @@ pub type Filling {
   best_short_job: Key = after_all,
 }
 
-pub inline fn Filling.first() -> Filling { Filling { kind: :first } }
+pub inline fn Filling.new() -> Filling { Filling { kind: :none_yet } }
 
 // The filling that follows this one, once the search has come to the queue's horizon.
-pub inline fn Filling.refill(self, horizon: Key) -> Filling {
-  Filling {
-    kind: if @best_short_job <= horizon { :reads_short_jobs } else { :puts_off_short_jobs },
-  }
+pub inline fn Filling.next(self, horizon: Key) -> Filling {
+  if @kind is :none_yet { return Filling { kind: :first } }
+  has_reached_short_jobs = @best_short_job <= horizon
+  Filling { kind: if has_reached_short_jobs { :reads_short_jobs } else { :puts_off_short_jobs } }
 }
 
 // The search has taken this listing from its queue, and found it outside the window.

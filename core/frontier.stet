@@ -21,7 +21,7 @@ pub type Frontier<room> {
   pub readonly occupations: [u32],
   pub readonly window: Window,
   waiting: Queue<Cursor, room>,
-  filling: Filling = Filling.first(),
+  filling: Filling = Filling(),
 
   // Every job up to this key has been returned, or lies outside the window.
   pub readonly passed: Key = before_all,
@@ -120,7 +120,6 @@ pub inline fn Frontier.next<room>(edit self) -> Listing? {
 
     best = @waiting.peek() else {
       if not @waiting.has_forgotten() { return none }
-      @filling = @filling.refill(@waiting.horizon)
       @fill_queue()
       continue
     }
@@ -241,6 +240,7 @@ pub fn Frontier.fill_queue<room>(edit self) {
   claim never panics except [Reader.count, select_nth_is_wrong]
   claim @is_sound()
 
+  @filling = @filling.next(@waiting.horizon)
   @waiting.clear()
   walk_trees<room, Frontier<room>>(edit self, @occupations)
   @waiting.play_all()
