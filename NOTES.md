@@ -18,5 +18,4 @@
 - An occupation with no listings, or a range that holds no whole minute, finds nothing and isn't an error. That includes a range whose `least` is above its `most`, even if a flexible job spans both.
 - A wage is reached by pay that equals it. Advice names the best paid of the shortest such jobs even when the range already has one, and a flexible job is as short as its fewest hours even if they're below `least`.
 - A listing with several faults is refused for the first of these: an end outside a week, an end that isn't whole minutes, fewest above most, and a salary for no hours.
-- On a board with no flexible job, `Board.listings` is in order of occupation, with each one's best pay first. Nothing else about its order is promised.
 - All of a board's pay is taken to be in one currency.
